@@ -1,0 +1,138 @@
+// Hides values that look like account numbers. All that the page saves is made of Masked text.
+import json { Json }
+
+// The shortest account numbers in common use have eight digits.
+const account_digits = 8
+
+pub const bullet: Char = '•'
+
+// Text that has nothing in it that looks like an account number.
+pub type Masked { pub readonly text: Text }
+  claim has_no_account(@text.chars.remaining())
+
+pub fn Masked.new(text: Str) -> Masked {
+  claim result.text.chars.remaining() == mask_accounts(text.char_list())
+
+  chars = mask_accounts(text.char_list())
+  masked = Text.from_chars(chars)
+  prove masked.char_list().map(c => Int(u32(c))) == chars.map(c => Int(u32(c)))
+  prove every at, c in chars {
+    utf8_chars(masked)[at] == u32(c) and masked.char_list()[at] == c
+  }
+
+  prove masked.chars.remaining() == chars
+  Masked { text: masked }
+}
+
+// Text is masked as it's read too, since a file may have been written by hand.
+pub Masked is StandIn {
+  fn stand_in(self) -> Text { copy @text }
+  fn from_stand_in(take text: Text) -> Masked? { Masked(text) }
+}
+
+pub Masked is Json
+
+// Besides 0 to 9, these are the Arabic, Persian, Devanagari and full-width digits.
+fn is_digit(c: Char) -> Bool {
+  c is '0'..='9' | '٠'..='٩' | '۰'..='۹' | '०'..='९' | '０'..='９'
+}
+
+// What people put between an account number's groups, with a word processor's spaces and dashes.
+fn is_separator(c: Char) -> Bool {
+  c is ' ' | '\t' | '-' | '.' | '/' | '_' | '\u{a0}' | '\u{2000}'..='\u{2015}' | '\u{202f}'
+}
+
+fn is_in_number(c: Char) -> Bool { is_digit(c) or is_separator(c) }
+
+// An account number is eight or more digits, with nothing but separators between them.
+spec fn is_account(chars: [Char], from: Int, to: Int) -> Bool {
+  0 <= from <= to <= chars.size
+    and (every at in from..to { is_in_number(chars[at]) })
+    and chars[from..to].count(is_digit) >= 8
+}
+
+spec fn has_no_account(chars: [Char]) -> Bool {
+  every to in 0..=chars.size {
+    every from in 0..to { not is_account(chars, from, to) }
+  }
+}
+
+fn mask_accounts(chars: [Char]) -> List<Char> {
+  claim result.size == chars.size
+
+  // Not one digit of an account number is left.
+  claim every to in 0..=chars.size {
+    every from in 0..to {
+      if is_account(chars, from, to) {
+        every at in from..to { not is_digit(result[at]) }
+      }
+    }
+  }
+
+  // Only digits are hidden, and only in text that has an account number.
+  claim every at, c in chars { result[at] == c or (is_digit(c) and result[at] == bullet) }
+  claim if has_no_account(chars) { result == chars }
+  claim has_no_account(result)
+
+  var masked = chars.list(), start = 0
+  while start < chars.size {
+    invariant if has_no_account(chars) { masked == chars }
+    invariant start == 0 or start > chars.size or not is_in_number(chars[start - 1])
+    invariant every to in 0..start {
+      every from in 0..to {
+        if is_account(chars, from, to) {
+          every at in from..to { not is_digit(masked[at]) }
+        }
+      }
+    }
+
+    end = end_of_number(chars, start)
+    prove every to in start..=end {
+      every from in 0..to {
+        if is_account(chars, from, to) { from >= start and chars[start..end].count(is_digit) >= 8 }
+      }
+    }
+
+    if chars[start..end].count(is_digit) >= account_digits {
+      prove is_account(chars, start, end)
+      hide_digits(edit masked, start, end)
+    }
+
+    start = end + 1
+  }
+
+  // An account number in the result would have no bullets, so it was there before.
+  prove every to in 0..=chars.size {
+    every from in 0..to {
+      if is_account(masked, from, to) {
+        masked[from..to] == chars[from..to] and is_account(chars, from, to)
+      }
+    }
+  }
+
+  masked
+}
+
+fn hide_digits(edit chars: List<Char>, start: Int, end: Int) {
+  require 0 <= start <= end <= chars.size
+  claim chars.size == old chars.size
+  claim every at, c in old chars {
+    chars[at] == if start <= at < end and is_digit(c) { bullet } else { c }
+  }
+
+  for at in start..end {
+    if is_digit(chars[at]) { chars[at] = bullet }
+  }
+}
+
+fn end_of_number(chars: [Char], start: Int) -> Int {
+  require 0 <= start <= chars.size
+  claim start <= result <= chars.size
+  claim every at in start..result { is_in_number(chars[at]) }
+  claim result == chars.size or not is_in_number(chars[result])
+
+  var end = start
+  while end < chars.size and is_in_number(chars[end]) { end += 1 }
+
+  end
+}

@@ -1,0 +1,82 @@
+import ./trace { Language }
+
+// Each cause as "kind: message [calls]", from the root outward.
+fn outline(text: Str) -> List<Text> {
+  parse(text).causes.map(
+    cause => "{cause.kind}: {cause.message} [{cause.frames.map(frame => frame.call).join(" ")}]"
+  )
+}
+
+const java = """
+  Exception in thread "main" a.JobException: job 40317729 failed
+  \tat a.Job.run(Job.java:31)
+  \tat java.base/java.lang.Thread.run(Thread.java:833) ~[na:na]
+  \tSuppressed: a.CloseException: not closed
+  \t\tat a.Pool.close(Pool.java:9)
+  \tCaused by: a.LeakException
+  \t\tat a.Pool.drain(Pool.java:5)
+  Caused by: java.io.IOException: disk: full
+  \tat a.Disk.write(Native Method)
+  \t... 2 more
+  """
+
+const java_outline: List<Text> = [
+  "java.io.IOException: disk: full [a.Disk.write]",
+  "a.JobException: job •••••••• failed [a.Job.run java.lang.Thread.run]",
+]
+
+test "Java's causes are listed from the root, without suppressed errors" {
+  expect outline(java) == java_outline
+  expect parse(java).language == Language.java
+  expect parse(java).causes[1].frames[0].place == "Job.java:31"
+}
+
+fn logged(text: Str, prefix: Str) -> Text {
+  text.lines().map(line => "{prefix}{line}").join("\r\n")
+}
+
+fn any_prefix() -> Str {
+  each(
+    "2027-01-08T14:03:11.482Z ",
+    "[2027-01-08 14:03:11,482] [pool-1] ERROR ",
+    "Jan  8 14:03:11 build-7 job[411]: ",
+    "1799416991482 | ",
+  )
+}
+
+test "a log's prefixes and other lines are ignored" {
+  log = "started at noon (UTC)\na.Runner: it failed\n{java}\nretrying in 5s"
+  expect outline(logged(log, any_prefix())) == java_outline
+}
+
+test "a trace that was escaped for a JSON log is read" {
+  expect outline(java.replace("\n", `\n`).replace("\t", `\t`)) == java_outline
+}
+
+test "only the first of two traces is read" {
+  twice = "{java}\nb.OtherError: no\n\tat b.Other.run(Other.java:1)"
+  expect outline(twice) == java_outline
+  expect parse(twice).has_another and not parse(java).has_another
+}
+
+test "generated code has the same name in every run" {
+  frames = """
+    at app//a.Job.lambda$run$12(Job.java:3)
+    at a.Job$$Lambda$41/0x0000000800c0b440.accept(Unknown Source)
+    at a.Job$$EnhancerBySpringCGLIB$$5f1e22ab.run(<generated>)
+    at jdk.proxy2/jdk.proxy2.$Proxy87.post(Unknown Source)
+    at a.Sha256.<init>(Sha256.kt)
+    """
+  expect outline(frames)
+    == [":  [a.Job.lambda$run$ a.Job.accept a.Job.run jdk.proxy.$Proxy.post a.Sha256.<init>]"]
+}
+
+test "text with no frames has at most a heading" {
+  expect outline("") == [] and outline("it broke at lunch") == []
+  expect outline("I get java.lang.NullPointerException") == ["java.lang.NullPointerException:  []"]
+}
+
+test "a trace that's cut short or damaged is still read" (at: u16, junk: Text) {
+  cut = at % (java.size + 1)
+  expect parse("{java[..cut]}{junk}\n\tat a.Last.call(Last.java:1)").language is not none
+}

@@ -1,0 +1,19 @@
+// A stack trace, in the same form whichever language printed it.
+
+pub table Language | label: Str {
+  java             | "Java"
+  python           | "Python"
+  node             | "Node.js"
+  dotnet           | ".NET"
+}
+
+// `place` is a file and a line, as in "Journal.java:88". `times` is more than 1 if the runtime
+// printed a count in place of the repeats.
+pub data Frame { call: Text, place: Text = "", times: Int = 1 }
+
+// One error, whose frames start at the call that failed.
+pub data Cause { kind: Text = "", message: Text = "", frames: List<Frame> = [] }
+
+// The root cause comes first, and each later one wraps the one before it. `has_another` says that
+// the text went on to a second trace, which wasn't read.
+pub data Trace { language: Language? = none, causes: List<Cause> = [], has_another: Bool = false }

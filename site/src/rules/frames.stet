@@ -9,8 +9,11 @@ const error_endings = ["Exception", "Error", "Throwable", "Failure", "Fault"]
 const before_serial_numbers = ["$", "$Proxy", "jdk.proxy", "Accessor", "__", "DisplayClass"]
 
 pub fn read_frame(line: Str) -> (Language, Frame)? {
+  if python_frame(line) is some(frame) { return (:python, frame) }
   call = try after_at(line)
-  (:java, try java_frame(call))
+  if java_frame(call) is some(frame) { return (:java, frame) }
+  if dotnet_frame(call) is some(frame) { return (:dotnet, frame) }
+  (:node, try node_frame(call))
 }
 
 // Whether a word could be a class's name, such as `Timeout` or `java.io.IOException`.
@@ -25,13 +28,20 @@ pub fn is_error_name(word: Str) -> Bool {
   is_class_name(word) and error_endings.any(ending => word.ends_with(ending))
 }
 
+// The first word, if it's placed as an error's name is: alone, or before ":" or " [CODE]:".
+pub fn heading_name(text: Str) -> Str? {
+  (word, after) = text.cut(' ')
+  has_code = after is some(rest) and rest.starts_with("[") and rest.contains("]:")
+  if after is none or has_code { word.trim_suffix(":") } else { word.strip_suffix(":") }
+}
+
 // What follows the word "at", unless that word is in an error's message.
 fn after_at(line: Str) -> Str? {
   var rest = line
   loop {
     (word, some(after)) = rest.trim().cut(' ') else return none
     if word == "at" { return after.trim() }
-    if word.strip_suffix(":") is some(name) and is_error_name(name) { return none }
+    if heading_name(rest.trim()) is some(name) and is_error_name(name) { return none }
     rest = after
   }
 }
@@ -51,6 +61,59 @@ fn java_call(name: Str) -> Text {
   (owner, method) = name.cut_last('.')
   class = owner.cut_text("$$").0.cut_text("/<id>").0
   without_serial_numbers("{class.cut_last('/').1 else class}.{method else ""}")
+}
+
+// Bank.Mailer.Send(String to) in C:\src\Mailer.cs:line 42
+fn dotnet_frame(text: Str) -> Frame? {
+  (name, some(rest)) = text.cut('(') else return none
+  if name.has(' ') or not name.has('.') or not rest.has(')') { return none }
+  path = rest.cut_text(") in ").1 else ""
+  Frame { call: dotnet_call(name), place: file_name(path).replace(":line ", ":") }
+}
+
+// Older runtimes print the async method Mailer.Send as Mailer.<Send>d__4.MoveNext.
+fn dotnet_call(name: Str) -> Text {
+  if name.cut_text(">d__") is (method, some(_)) { return method.replace(".<", ".") }
+  without_serial_numbers(name)
+}
+
+// async Pool.query (/app/pool.js:45:11), or just the place if the function has no name.
+fn node_frame(text: Str) -> Frame? {
+  call = text.trim_suffix(" \{").trim_prefix("async ")
+  (name, place) = match call.cut_text(" (") {
+    (before, some(after)) => (before.cut_text(" [as ").0, try after.strip_suffix(")"))
+    (_, none) => ("<anonymous>", call)
+  }
+
+  if place is "<anonymous>" | "native" or place.starts_with("index ") {
+    return Frame { call: name }
+  }
+
+  (path, some(line)) = place.cut_last(':').0.cut_last(':') else return none
+  if line.to_int() is none or not (path.has('.') or path.starts_with("node:")) { return none }
+  Frame { call: "{module_name(path)}.{name}", place: "{file_name(path)}:{line}" }
+}
+
+// File "/app/curves.py", line 88, in build
+fn python_frame(line: Str) -> Frame? {
+  (path, some(rest)) = (try line.cut_text(`File "`).1).cut_text(`", line `) else return none
+  (number, name) = rest.trim().cut_text(", in ")
+  Frame { call: "{module_name(path)}.{name else "<module>"}", place: "{file_name(path)}:{number}" }
+}
+
+// Folders differ from one machine to the next, so one is kept only if the file's name says nothing.
+fn module_name(path: Str) -> Text {
+  if path.starts_with("node:") { return path }
+  if path.strip_prefix("<frozen ") is some(name) { return name.trim_suffix(">") }
+  file = file_name(path)
+  stem = file.cut_last('.').0
+  if stem is not "index" | "__init__" | "__main__" or file.size == path.size { return stem }
+  "{file_name(path[..path.size - file.size - 1])}.{stem}"
+}
+
+fn file_name(path: Str) -> Str {
+  name = path.cut_last('/').1 else path
+  name.cut_last('\\').1 else name
 }
 
 fn without_serial_numbers(name: Str) -> Text {

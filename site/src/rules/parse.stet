@@ -1,6 +1,6 @@
 // Finds a trace in pasted text, and separates its causes.
-import ./frames { is_class_name, is_error_name, read_frame }
-import ./trace { Cause, Trace }
+import ./frames { heading_name, is_class_name, is_error_name, read_frame }
+import ./trace { Cause, Frame, Trace }
 import ./values
 
 // The text is scrubbed first, so a Trace has no timestamps or account numbers in it.
@@ -9,7 +9,12 @@ pub fn parse(text: Str) -> Trace {
   lines = scrubbed.text.lines()
   for at, line in lines {
     (language, _) = read_frame(line) else continue
-    (causes, has_another) = read_outermost_first(lines[..at], lines[at..])
+    (causes, has_another) = match language {
+      :java | :node => read_outermost_first(lines[..at], lines[at..])
+      :dotnet => read_dotnet(lines[..at], lines[at..])
+      :python => read_python(lines[at..])
+    }
+
     return Trace { language, causes, has_another }
   }
 
@@ -28,7 +33,7 @@ fn plain_spacing(text: Str) -> Text {
     .replace(`\"`, `"`)
 }
 
-// Java prints an error and then its cause. Also returns whether another trace follows.
+// Java and Node print an error and then its cause. Each reader also says if another trace follows.
 fn read_outermost_first(head: [Str], body: [Str]) -> (List<Cause>, Bool) {
   var causes: List<Cause> = [last_heading(head) else Cause {}]
   var suppressed_indent: Int? = none, has_ended = false
@@ -36,7 +41,7 @@ fn read_outermost_first(head: [Str], body: [Str]) -> (List<Cause>, Bool) {
     if read_frame(line) is some((_, frame)) {
       if has_ended { return (causes.reversed(), true) }
       if suppressed_indent is none { causes[causes.size - 1].frames.push(frame) }
-    } else if after_marker(line, ["Caused by: "]) is some((indent, heading)) {
+    } else if after_marker(line, ["Caused by: ", "[cause]: "]) is some((indent, heading)) {
       // A suppressed error's own causes are indented as far as it is.
       if has_ended or (suppressed_indent is some(depth) and 0 < depth <= indent) { continue }
       suppressed_indent = none
@@ -49,6 +54,64 @@ fn read_outermost_first(head: [Str], body: [Str]) -> (List<Cause>, Bool) {
   }
 
   (causes.reversed(), false)
+}
+
+// .NET prints all the headings from the outside in, and then their frames from the inside out.
+fn read_dotnet(head: [Str], body: [Str]) -> (List<Cause>, Bool) {
+  var causes = dotnet_headings(head), current = 0, has_ended = false
+  for line in body {
+    if read_frame(line) is some((_, frame)) {
+      if has_ended { return (causes, true) }
+      causes[current].frames.push(frame)
+    } else if line.contains("--- End of inner exception") {
+      current += 1
+      if current == causes.size { causes.push(Cause {}) }
+    } else if heading_in(line) is not none {
+      has_ended = true
+    }
+  }
+
+  (causes, false)
+}
+
+fn dotnet_headings(head: [Str]) -> List<Cause> {
+  text = head.map(line => "{line}\n").join("")
+  text.split_text("---> ").map(part => last_heading(part.lines()) else Cause {}).reversed()
+}
+
+// Python prints the root cause first, and each error's heading after its frames.
+fn read_python(body: [Str]) -> (List<Cause>, Bool) {
+  var causes = List<Cause>(), calls = List<Frame>(), prefix_words = 0, has_ended = false
+  for line in body {
+    if read_frame(line) is some((:python, frame)) {
+      if has_ended { return (causes, true) }
+      calls.push(frame)
+      prefix_words = line.cut_text(`File "`).0.words().list().size
+    } else if repeats_in(line) is some(more) and not calls.is_empty() {
+      calls[calls.size - 1].times += more
+    } else if line.contains("above exception") {
+      has_ended = false
+    } else if not calls.is_empty() and python_heading(line, prefix_words) is some(heading) {
+      causes.push(Cause { ..heading, frames: calls.reversed() })
+      calls.clear()
+      has_ended = true
+    }
+  }
+
+  if not calls.is_empty() { causes.push(Cause { frames: calls.reversed() }) }
+  (causes, false)
+}
+
+fn repeats_in(line: Str) -> u32? {
+  count = try line.cut_text("[Previous line repeated ").1
+  u32.of(try count.cut(' ').0.to_int())
+}
+
+// The name has to come first, since the lines of source between frames can name errors too.
+fn python_heading(line: Str, prefix_words: Int) -> Cause? {
+  parts = line.words_n(prefix_words + 1)
+  heading = try parts.get(prefix_words)
+  if is_class_name(heading.cut(':').0.trim()) { cause_from(heading) } else { none }
 }
 
 // How far a marker is indented, and what follows it. One space may just end a log's prefix.
@@ -69,15 +132,12 @@ fn heading_in(line: Str) -> Cause? { last_heading([line]) }
 
 fn is_qualified_class(word: Str) -> Bool { word.has('.') and is_class_name(word) }
 
-// A heading is an error's name that ends its line, or is followed by a colon.
 fn find_heading(lines: [Str], is_name: fn(Str) -> Bool) -> Cause? {
   for line in reverse lines {
     var rest = line.trim()
     while not rest.is_empty() {
-      (word, after) = rest.cut(' ')
-      is_whole = word.ends_with(":") or after is none
-      if is_whole and is_name(word.trim_suffix(":")) { return cause_from(rest) }
-      rest = after else ""
+      if heading_name(rest) is some(name) and is_name(name) { return cause_from(rest) }
+      rest = rest.cut(' ').1 else ""
     }
   }
 

@@ -80,3 +80,82 @@ test "a trace that's cut short or damaged is still read" (at: u16, junk: Text) {
   cut = at % (java.size + 1)
   expect parse("{java[..cut]}{junk}\n\tat a.Last.call(Last.java:1)").language is not none
 }
+
+const python = """
+  Traceback (most recent call last):
+    File "<frozen runpy>", line 88, in _run_code
+    File "C:\\work\\grid\\__init__.py", line 4, in load
+      except KeyError:
+    File "/opt/grid/curves.py", line 12, in walk
+      raise StaleCurve(name)
+    [Previous line repeated 96 more times]
+  grid.StaleCurve: EUR
+
+  During handling of the above exception, another exception occurred:
+
+  Traceback (most recent call last):
+    File "cli.py", line 9, in main
+  SystemExit
+  """
+
+test "Python's frames are turned round, and its source lines skipped" {
+  text = if each(true, false) { logged(python, any_prefix()) } else { python }
+  expect outline(text) == [
+    "grid.StaleCurve: EUR [curves.walk grid.__init__.load runpy._run_code]",
+    "SystemExit:  [cli.main]",
+  ]
+  expect parse(text).causes[0].frames[0]
+    == Frame { call: "curves.walk", place: "curves.py:12", times: 97 }
+}
+
+const node = """
+  Error [ERR_BUILD]: bad token at /app/a.js:1:2
+      at async Builder.run [as start] (/app/lib/build.js:45:11)
+      at async Promise.all (index 3)
+      ... 2 lines matching cause stack trace ...
+      at node:internal/main/run:28:49 \{
+    [cause]: TypeError: x is not a function
+        at new Lexer (C:\\Program Files (x86)\\lex\\index.js:7:3)
+  }
+  """
+
+test "Node's causes are read" {
+  text = if each(true, false) { logged(node, any_prefix()) } else { node }
+  expect outline(text) == [
+    "TypeError: x is not a function [lex.index.new Lexer]",
+    "Error: bad token at /app/a.js:1:2 [build.Builder.run Promise.all node:internal/main/run.<anonymous>]",
+  ]
+}
+
+const dotnet = """
+  Unhandled exception. Bank.SendException: not sent
+   ---> System.Net.WebException: refused ---> System.TimeoutException: slow
+     at Net.Socket.Open(String host, Int32 port)
+     --- End of inner exception stack trace ---
+     at Net.Client.<Get>d__14.MoveNext()
+     --- End of inner exception stack trace ---
+     at Bank.Mailer.Send(String to) in C:\\src\\Mailer.cs:line 42
+  """
+
+test ".NET's headings are paired with their frames" {
+  text = if each(true, false) { logged(dotnet, any_prefix()) } else { dotnet }
+  expect outline(text) == [
+    "System.TimeoutException: slow [Net.Socket.Open]",
+    "System.Net.WebException: refused [Net.Client.Get]",
+    "Bank.SendException: not sent [Bank.Mailer.Send]",
+  ]
+  expect parse(text).causes[2].frames[0].place == "Mailer.cs:42"
+}
+
+test "a trace that's pasted twice is read once" {
+  text = each(java, python, node, dotnet)
+  expect parse("{text}\n{text}") == Trace { ..parse(text), has_another: true }
+}
+
+test "any shuffle of traces' lines and scraps can be read" (picks: List<(u8, u8)>) {
+  all = "{java}\n{python}\n{node}\n{dotnet}"
+  lines = all.lines()
+  text =
+    picks.map(((line, size)) => "{lines[line % lines.size].first_bytes(255 - size)}\n").join("")
+  expect parse(text).causes.sum(cause => cause.frames.size) <= picks.size
+}

@@ -2,7 +2,6 @@
 import ./trace { Frame, Language }
 
 const name_bytes = ascii_set_where(c => c is 'a'..='z' | 'A'..='Z' | '0'..='9' | '_' | '$' | '.')
-const digits = ascii_set("0123456789")
 const error_endings = ["Exception", "Error", "Throwable", "Failure", "Fault"]
 
 // A compiler or a runtime numbers the code that it generates, and the number follows one of these.
@@ -117,10 +116,12 @@ fn file_name(path: Str) -> Str {
 }
 
 fn without_serial_numbers(name: Str) -> Text {
-  var kept = ""
+  var kept = "", at = 0, is_serial = false
   for c in name.chars {
-    is_serial = c.is_digit() and before_serial_numbers.any(before => kept.ends_with(before))
+    is_serial = c.is_digit()
+      and (is_serial or before_serial_numbers.any(before => name[..at].ends_with(before)))
     if not is_serial { kept.push_char(c) }
+    at += c.utf8_size()
   }
 
   kept

@@ -1,0 +1,99 @@
+// The known cases, and what they say about how much each call is worth.
+import ./write_up { Case }
+
+// A runtime's own plumbing says nothing about a failure, however few cases happen to have it.
+const plumbing = [
+  "java.lang.reflect.", "java.lang.Thread.", "java.util.concurrent.", "java.util.stream.",
+  "jdk.internal.reflect.", "jdk.proxy", "sun.reflect.", "com.sun.proxy.", "org.junit.",
+  "org.springframework.aop.", "org.springframework.cglib.", "runpy.", "importlib.", "threading.",
+  "node:internal/", "Promise.", "new Promise", "Array.", "System.Runtime.", "System.Threading.",
+  "System.Reflection.",
+]
+
+// With fewer cases than this, what a tool's cases share is more likely one fault than boilerplate.
+const fewest_cases_for_a_tool = 5
+
+// Only a telling call has any weight. `cases` is how many have it, which may be none.
+pub type Standing = plumbing | common | telling(cases: Size)
+
+// `standings` remembers the answer for each call that the cases have.
+pub type Library { pub readonly cases: List<Case>, standings: Map<Text, Standing> }
+  claim every call, standing in @standings { standing == standing_among(@cases, call) }
+
+pub fn Library.new(take cases: List<Case>) -> Library {
+  claim result.cases == old cases
+
+  var standings = Map<Text, Standing>()
+  for call in cases.flat_map(case => copy case.chain.calls) {
+    if not standings.has(call) { standings[call] = standing_among(cases, call) }
+  }
+
+  Library { cases, standings }
+}
+
+// "Nearly every case" is three in four, of the whole library or of a tool with five cases or more.
+pub spec fn is_in_nearly_every_case(cases: [Case], call: Text) -> Bool {
+  cases.count(case => case.has(call)) * 4 >= cases.size * 3
+    or any case in cases { case.has(call) and is_usual_for(cases, case.tool(), call) }
+}
+
+fn is_usual_for(cases: [Case], tool: Str, call: Text) -> Bool {
+  total = cases.count(case => case.tool() == tool)
+  total >= fewest_cases_for_a_tool
+    and cases.count(case => case.tool() == tool and case.has(call)) * 4 >= total * 3
+}
+
+fn standing_among(cases: [Case], call: Text) -> Standing {
+  claim if is_in_nearly_every_case(cases, call) { result is not :telling(_) }
+  claim if result is :common { is_in_nearly_every_case(cases, call) }
+  claim if result is :telling(count) { count == cases.count(case => case.has(call)) }
+
+  if plumbing.any(prefix => call.starts_with(prefix)) { return :plumbing }
+  count = cases.count(case => case.has(call))
+  if count * 4 >= cases.size * 3 { return :common }
+  if cases.any(case => case.has(call) and is_usual_for(cases, case.tool(), call)) { return :common }
+  :telling(count)
+}
+
+pub fn Library.standing(self, call: Text) -> Standing {
+  claim result == standing_among(@cases, call)
+
+  @standings.get(call) else standing_among(@cases, call)
+}
+
+// The weight of each call in a chain. Noise doesn't count toward the distance from the failure.
+pub fn Library.weigh(self, calls: [Text]) -> List<Int> {
+  claim result.size == calls.size
+  claim every at, call in calls {
+    if @standing(call) is :telling(_) { result[at] > 0 } else { result[at] == 0 }
+  }
+
+  var weights = List<Int>(), distance: Size = 0
+  for call in calls {
+    if @standing(call) is :telling(cases) {
+      weights.push(weight(cases, distance))
+      distance += 1
+    } else {
+      weights.push(0)
+    }
+  }
+
+  weights
+}
+
+// The weight of a call that's at the failure, and in one case at most.
+pub const heaviest = 1_000_000
+
+// A call is worth half as much if three cases have it, or if it's two calls from the failure.
+fn weight(cases: Size, distance: Size) -> Int {
+  claim 0 < result <= heaviest
+
+  falling(max(cases, 1) - 1) * falling(distance)
+}
+
+fn falling(steps: Size) -> Int { max(2000 / (steps + 2), 1) }
+
+pub proof fn rarer_and_nearer_weighs_no_less(rare: Size, near: Size, usual: Size, far: Size) {
+  require rare <= usual and near <= far
+  claim weight(rare, near) >= weight(usual, far)
+}

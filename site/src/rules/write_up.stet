@@ -1,0 +1,54 @@
+// A write-up of a known error, as it's typed and as it's kept.
+import json { Json }
+import ./accounts { Masked }
+import ./chain { Chain, chain_of }
+import ./parse { parse }
+import ./trace { Trace }
+import ./values
+
+// What someone has typed. It may have account numbers in it, so it has no format to be saved in.
+// `snippet` is a command or a setting that goes with the fix.
+pub data Draft {
+  title: Text = "",
+  tool: Text = "",
+  versions: List<Text> = [],
+  why: Text = "",
+  fix: Text = "",
+  snippet: Text = "",
+  trace: Text = "",
+}
+
+pub data WriteUp is Json {
+  title: Masked,
+  tool: Masked,
+  versions: List<Masked>,
+  why: Masked,
+  fix: Masked,
+  snippet: Masked,
+  trace: Masked,
+}
+
+pub fn Draft.masked(self) -> WriteUp {
+  WriteUp {
+    title: Masked(@title.trim()),
+    tool: Masked(@tool.trim()),
+    versions: @versions.map(version => Masked(version.trim())),
+    why: Masked(@why.trim()),
+    fix: Masked(@fix.trim()),
+    snippet: Masked(@snippet.trim_end()),
+    trace: values.scrub(@trace),
+  }
+}
+
+// A write-up whose trace has been read, ready to be searched.
+pub data Case { key id: Text, write_up: WriteUp, trace: Trace, chain: Chain }
+
+pub fn Case.new(id: Str, write_up: WriteUp) -> Case {
+  trace = parse(write_up.trace.text)
+  Case { id, write_up, chain: chain_of(trace), trace }
+}
+
+pub fn Case.title(self) -> Str { @write_up.title.text }
+pub fn Case.tool(self) -> Str { @write_up.tool.text }
+pub fn Case.versions(self) -> List<Text> { @write_up.versions.map(version => copy version.text) }
+pub fn Case.has(self, call: Text) -> Bool { @chain.calls.has(call) }

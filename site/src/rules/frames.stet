@@ -89,7 +89,8 @@ fn node_frame(text: Str) -> Frame? {
   }
 
   (path, some(line)) = place.cut_last(':').0.cut_last(':') else return none
-  if line.to_int() is none or not (path.has('.') or path.starts_with("node:")) { return none }
+  is_number = line.to_int() is not none or line.starts_with("•")  // A very long one is masked.
+  if not is_number or not (path.has('.') or path.starts_with("node:")) { return none }
   Frame { call: "{module_name(path)}.{name}", place: "{file_name(path)}:{line}" }
 }
 

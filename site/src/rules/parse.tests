@@ -159,3 +159,7 @@ test "any shuffle of traces' lines and scraps can be read" (picks: List<(u8, u8)
     picks.map(((line, size)) => "{lines[line % lines.size].first_bytes(255 - size)}\n").join("")
   expect parse(text).causes.sum(cause => cause.frames.size) <= picks.size
 }
+
+test "a frame is kept when its line number is long enough to be masked" {
+  expect outline("Error\n  at load (/app/big.js:10000000:1)") == ["Error:  [big.load]"]
+}

@@ -1,0 +1,68 @@
+import ../rules/library { Library }
+import ../rules/parse { parse }
+import ../rules/search { search }
+import ../rules/values { scrub }
+import ./shelf
+
+const known = Library(shelf.known_cases())
+
+fn ranking(text: Str) -> List<Text> {
+  search(known, parse(text)).map(found => "{found.case.id} {found.score()}")
+}
+
+fn best_id(text: Str) -> Text { search(known, parse(text)).first()?.case.id else "none" }
+
+test "each example finds the write-up that it was written for" {
+  best = Example.all.map(example => best_id(example.trace()))
+  expect best == ["KE-101", "KE-301", "KE-401", "KE-501", "KE-104", "none"]
+}
+
+// Puts `number` in place of each line number, column and part of a time.
+fn renumbered(line: Str, number: u32) -> Text {
+  digits = ascii_set("0123456789")
+  var text: Text = line
+  for mark in [":", "line "] {
+    parts = text.split_text(mark).map(part => "{part}")
+    text = parts[0]
+    for part in parts[1..] {
+      rest = part.trim_start_chars(digits)
+      text.add(if rest.size < part.size { "{mark}{number}{rest}" } else { "{mark}{part}" })
+    }
+  }
+
+  text
+}
+
+test "line numbers, timestamps and recursion don't change a ranking" (
+  example: Example,
+  number: u32,
+  seconds: u32,
+  start: u8,
+  length: u8,
+  turns: u8,
+) {
+  trace = example.trace()
+  lines = trace.lines().first_items(30).list()
+  from = start % lines.size
+  block = lines[from..].first_items(length % 4)
+  repeats = if block.all(line => line.starts_with("  at ") or line.starts_with("  File ")) {
+    turns % 8
+  } else {
+    0
+  }
+
+  deeper = lines[..from].list() + block.repeat(repeats) + lines[from..].list()
+  time = Moment.checked_from_ms(Int(seconds) * 997) else return
+  changed = deeper.map(line => "{time} {renumbered(line, number)}").join("\n")
+  expect ranking(changed) == ranking(trace)
+}
+
+test "an overflow ranks the same wherever in its loop it begins and ends" {
+  trace = Example.overflow.trace()
+  frames = trace.lines()[each(1..4)..each(20..23)].map(line => "{line}\n").join("")
+  expect ranking("java.lang.StackOverflowError\n{frames}") == ["KE-104 100"]
+}
+
+test "a trace reads the same after it's been masked and saved" (example: Example) {
+  expect parse(scrub(example.trace()).text) == parse(example.trace())
+}

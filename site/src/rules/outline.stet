@@ -1,0 +1,119 @@
+// Lays out a trace as lines, and two traces side by side.
+import ./chain { chain_of }
+import ./library { Library, Standing }
+import ./search { Match }
+import ./trace { Trace }
+
+// One call of a trace's chain. `times` is how often its cause has it.
+pub data Step {
+  position: Int,
+  call: Text,
+  place: Text,
+  times: Int,
+  standing: Standing,
+  weight: Int,
+}
+
+pub data Heading { kind: Text, message: Text, is_root: Bool }
+
+// `noise` stands for that many calls in a row that have no weight.
+pub type Line = heading(Heading) | step(Step) | noise(Int)
+
+pub data Row { left: Line?, right: Line?, is_paired: Bool = false }
+
+pub fn lines_of(library: Library, trace: Trace) -> List<Line> {
+  calls = chain_of(trace).calls
+  weights = library.weigh(calls)
+  sightings = last_sightings(trace)
+
+  var lines = List<Line>(), position = 0
+  for at, cause in trace.causes {
+    lines.push(:heading(Heading { kind: cause.kind, message: cause.message, is_root: at == 0 }))
+    while calls.get(position) is some(call) and sightings[call].cause == at {
+      Sighting { place, times, .. } = sightings[call]
+      (standing, weight) = (library.standing(call), weights[position])
+      lines.push(:step(Step { position, call, place, times, standing, weight }))
+      position += 1
+    }
+  }
+
+  lines
+}
+
+type Sighting { cause: Int, place: Text, times: Int }
+
+// A chain keeps the outermost of each call, so that's the one that's shown.
+fn last_sightings(trace: Trace) -> Map<Text, Sighting> {
+  var sightings = Map<Text, Sighting>()
+  for at, cause in trace.causes {
+    for frame in cause.frames {
+      before = if sightings.get(frame.call) is some(seen) and seen.cause == at {
+        seen.times
+      } else {
+        0
+      }
+
+      sightings[frame.call] = Sighting {
+        cause: at,
+        place: frame.place,
+        times: before + frame.times,
+      }
+    }
+  }
+
+  sightings
+}
+
+pub fn telling_steps(lines: [Line]) -> List<Step> {
+  lines.filter_map(line => if line is :step(step) and step.weight > 0 { some(step) } else { none })
+}
+
+pub fn fold_noise(lines: [Line]) -> List<Line> {
+  var folded = List<Line>()
+  for line in lines {
+    if line is not :step(Step { weight: 0, .. }) {
+      folded.push(line)
+    } else if folded.last() is some(:noise(count)) {
+      folded[folded.size - 1] = :noise(count + 1)
+    } else {
+      folded.push(:noise(1))
+    }
+  }
+
+  folded
+}
+
+// Each pair gets a row to itself, and the lines between two pairs share the rows between.
+pub fn side_by_side(library: Library, trace: Trace, found: Match, shows_noise: Bool) -> List<Row> {
+  var left = lines_of(library, trace), right = lines_of(library, found.case.trace)
+  if not shows_noise { (left, right) = (fold_noise(left), fold_noise(right)) }
+
+  var rows = List<Row>(), left_done = 0, right_done = 0
+  for pair in found.pairs {
+    (i, j) = (line_at(left, pair.left), line_at(right, pair.right))
+    rows.append(unpaired(left[left_done..i], right[right_done..j]))
+    rows.push(Row { left: left[i], right: right[j], is_paired: true })
+    (left_done, right_done) = (i + 1, j + 1)
+  }
+
+  rows + unpaired(left[left_done..], right[right_done..])
+}
+
+fn line_at(lines: [Line], position: Int) -> Int {
+  lines.find_where(line => line is :step(step) and step.position == position)
+    else panic("a paired call has no line")
+}
+
+fn unpaired(left: [Line], right: [Line]) -> List<Row> {
+  List.filled_by(max(left.size, right.size), at => Row { left: left.get(at), right: right.get(at) })
+}
+
+// Splits "com.bank.Journal.append" into "com.bank" and "Journal.append".
+pub fn split_call(call: Str) -> (Str, Str) {
+  (package, some(_)) = call.cut_last('.').0.cut_last('.') else return ("", call)
+  (package, call[package.size + 1..])
+}
+
+pub fn short_kind(kind: Str) -> Str {
+  if kind.is_empty() { "Unnamed error" } else { kind.cut_last('.').1 else kind }
+}

@@ -1,0 +1,13 @@
+.bar, main { max-width: 86rem; margin-inline: auto; padding-inline: clamp(0.75rem, 2.5vw, 2rem) }
+
+.bar { display: flex; flex-wrap: wrap; align-items: center; gap: 0.5rem 1.5rem; padding-block: 0.85rem }
+
+.name {
+  display: flex;
+  align-items: center;
+  gap: 0.5rem;
+  color: var(--primary-text);
+  font: 700 1.2rem var(--font-heading);
+}
+
+main { display: grid; grid-template-columns: minmax(0, 1fr); gap: 1.25rem; padding-block: 0 3rem }

@@ -1,0 +1,43 @@
+import icons { Icon }
+import ../write_ups
+import ./causes { Causes }
+import ./paste_box { PasteBox }
+
+pub view SearchScreen() {
+  live is_blank = paste_box.text.is_blank()
+
+  <hgroup class.sr-only={not @is_blank}>
+    <h1>"Someone has probably hit this before."</h1>
+    <p>
+      "Paste a Java, Python, Node or .NET stack trace to search {write_ups.all.cases.size} write-ups. It never leaves your browser."
+    </p>
+  </hgroup>
+  <div class="intake">
+    <PasteBox/>
+    if paste_box.trace.causes.is_empty() {
+      <HowItWorks/>
+    } else {
+      <Causes trace={paste_box.trace}/>
+    }
+  </div>
+}
+
+view HowItWorks() {
+  <ul class="panel how" aria-label="How it works">
+    <li>
+      <Icon name={icons.layers}/>
+      <p><b>"Causes are pulled apart."</b>" Times, ids and account numbers are masked."</p>
+    </li>
+    <li>
+      <Icon name={icons.funnel}/>
+      <p>
+        <b>"Noise is set aside."</b>
+        " Line numbers, recursion and framework calls count for nothing."
+      </p>
+    </li>
+    <li>
+      <Icon name={icons.git_compare_arrows}/>
+      <p><b>"The rest is lined up."</b>" Rare calls near the failure weigh the most."</p>
+    </li>
+  </ul>
+}

@@ -16,7 +16,7 @@
   --mask-wash: light-dark(#fcebbd, #453614);
 }
 
-body { background: var(--paper) }
+html, body { background: var(--paper) }
 
 h1, h2 { font-family: var(--font-heading) }
 

@@ -17,4 +17,5 @@
 .tools label { flex: 1; padding-inline-start: 0.4rem }
 
 .examples { display: flex; flex-wrap: wrap; align-items: center; gap: 0.3rem; font-size: 0.8rem }
-.examples button { border-radius: 1rem; padding-inline: 0.6rem; font-size: inherit }
+.examples button { border: 1px solid var(--border); background: var(--sheet); border-radius: 1rem; padding-inline: 0.6rem; font-size: inherit }
+.examples button:hover { border-color: var(--shared) }

@@ -2,6 +2,7 @@ import icons { Icon }
 import ../write_ups
 import ./causes { Causes }
 import ./paste_box { PasteBox }
+import ./results { Results }
 
 pub view SearchScreen() {
   live is_blank = paste_box.text.is_blank()
@@ -20,6 +21,7 @@ pub view SearchScreen() {
       <Causes trace={paste_box.trace}/>
     }
   </div>
+  if not results.matches.is_empty() { <Results/> }
 }
 
 view HowItWorks() {

@@ -1,0 +1,43 @@
+import test_tabs { css, open_tab }
+import ../steps { paste_over }
+
+with test_tabs
+
+const leak = "Audit hook leaks a connection on each retry"
+const workers = "More posting workers than pooled connections"
+const backfill = "A backfill's audit hook waits for the only connection"
+
+// The scores were worked out separately, from the weights that README.md gives.
+test "the matches are listed with their scores, and the best one is open" {
+  tab = open_tab("/")
+  tab.click("Java timeout")
+  expect tab.texts(css(".match strong")) == [leak, workers, backfill]
+  expect tab.texts(css(".dial")) == ["93", "54", "45"]
+  expect tab.texts(css(".match .eyebrow")) == ["strong match", "likely match", "likely match"]
+  expect tab.texts(css("article hgroup > *")) == [leak, "KE-101 · Ledgerline 4.1, 4.2"]
+  tab.click(css(".match strong", text: workers))
+  expect tab.texts(css("article h2")) == [workers]
+  expect tab.is_visible("Set the number of workers, and keep it below the pool's size.")
+}
+
+test "each facet leaves as many fixes as it says" {
+  tab = open_tab("/")
+  tab.click("Java timeout")
+  tab.click("Ledgerline, 2 fixes")
+  expect tab.texts(css(".match strong")) == [leak, workers]
+  tab.click("Ledgerline 5.0, 1 fix")
+  expect tab.texts(css(".match strong")) == [workers] and tab.texts(css("article h2")) == [workers]
+  expect tab.is_visible("1 of 3 known fixes") and tab.texts(css(".dial")) == ["54"]
+  tab.click(each("Ledgerline 5.0, 1 fix", "Show all"))
+  expect tab.count(css(".match")) == 3
+}
+
+test "a facet outlasts a new line number, but not a new crash" {
+  tab = open_tab("/")
+  tab.click("Java timeout")
+  tab.click("Keystone, 1 fix")
+  paste_over(tab, "Stack trace", tab.value("Stack trace").replace(":197", ":4"))
+  expect tab.texts(css(".match strong")) == [backfill]
+  paste_over(tab, "Stack trace", tab.value("Stack trace").replace("MonthlyFees", "Interest"))
+  expect tab.texts(css(".match strong")) == [leak, workers, backfill]
+}

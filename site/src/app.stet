@@ -1,4 +1,5 @@
 import icons { Icon }
+import widgets/tooltips
 import ./views/search_screen { SearchScreen }
 
 view Page() {
@@ -8,4 +9,5 @@ view Page() {
   <main>
     <SearchScreen/>
   </main>
+  <tooltips.Tooltips popup_class="mono"/>
 }

@@ -104,14 +104,28 @@ fn line_at(lines: [Line], position: Int) -> Int {
     else panic("a paired call has no line")
 }
 
+// Headings face each other where both sides have one.
 fn unpaired(left: [Line], right: [Line]) -> List<Row> {
+  var rows = List<Row>(), mine = left, theirs = right
+  while (first_heading(mine), first_heading(theirs)) is (some(i), some(j)) {
+    rows.append(zipped(mine[..i], theirs[..j]))
+    rows.push(Row { left: mine[i], right: theirs[j] })
+    (mine, theirs) = (mine[i + 1..], theirs[j + 1..])
+  }
+
+  rows + zipped(mine, theirs)
+}
+
+fn first_heading(lines: [Line]) -> Int? { lines.find_where(line => line is :heading(_)) }
+
+fn zipped(left: [Line], right: [Line]) -> List<Row> {
   List.filled_by(max(left.size, right.size), at => Row { left: left.get(at), right: right.get(at) })
 }
 
-// Splits "com.bank.Journal.append" into "com.bank" and "Journal.append".
-pub fn split_call(call: Str) -> (Str, Str) {
-  (package, some(_)) = call.cut_last('.').0.cut_last('.') else return ("", call)
-  (package, call[package.size + 1..])
+// Shortens "com.bank.Journal.append" to "Journal.append".
+pub fn short_call(call: Str) -> Str {
+  (package, some(_)) = call.cut_last('.').0.cut_last('.') else return call
+  call[package.size + 1..]
 }
 
 pub fn short_kind(kind: Str) -> Str {

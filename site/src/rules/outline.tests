@@ -40,6 +40,10 @@ test "pairs share a row, with gaps where one side has more" {
   expect rows("aaxb cmn", "abycm", true) == "root|root aa=a x| b=b wrapper|y c=c m|m n|"
 }
 
+test "headings face each other" {
+  expect rows("ax b", "a yb", false) == "root|root a=a x| wrapper|wrapper |y b=b"
+}
+
 type Call = a | b | c | m
 
 test "the lines have every call of the chain, in order" (causes: List<(Bool, List<Call>)>) {
@@ -56,5 +60,5 @@ test "the lines have every call of the chain, in order" (causes: List<(Bool, Lis
   expect lines.count(line => line is :heading(_)) == causes.size
 }
 
-expect split_call("com.bank.Journal.append") == ("com.bank", "Journal.append")
-expect split_call("curves.build") == ("", "curves.build") and split_call("main") == ("", "main")
+expect short_call("com.bank.Journal.append") == "Journal.append"
+expect short_call("curves.build") == "curves.build" and short_call("main") == "main"

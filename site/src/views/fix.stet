@@ -22,9 +22,9 @@ pub view Fix(case: Case, children: view()) {
     <section>
       <h3 class="eyebrow">"The fix"</h3>
       <p>{case.write_up.fix.text}</p>
+      if not case.write_up.snippet.text.is_empty() {
+        <code_view.Code text={case.write_up.snippet.text} line_numbers={false} wrap={true}/>
+      }
     </section>
   </div>
-  if not case.write_up.snippet.text.is_empty() {
-    <code_view.Code text={case.write_up.snippet.text} line_numbers={false} wrap={true}/>
-  }
 }

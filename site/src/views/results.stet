@@ -3,6 +3,7 @@ import ../rules/chain { chain_of }
 import ../rules/facets { Facet }
 import ../rules/search { Match, strength }
 import ../write_ups
+import ./comparison { Comparison }
 import ./facet_list { FacetList }
 import ./fix { Fix, byline }
 import ./paste_box
@@ -45,6 +46,7 @@ pub view Results() {
     if @opened is some(found) {
       <article class="panel">
         <Fix case={found.case}></Fix>
+        <Comparison trace={paste_box.trace} found={found}/>
       </article>
     }
   </div>

@@ -1,6 +1,7 @@
 import icons { Icon }
 import ../write_ups
 import ./causes { Causes }
+import ./no_match { NoMatch }
 import ./paste_box { PasteBox }
 import ./results { Results }
 
@@ -21,7 +22,11 @@ pub view SearchScreen() {
       <Causes trace={paste_box.trace}/>
     }
   </div>
-  if not results.matches.is_empty() { <Results/> }
+  if not results.matches.is_empty() {
+    <Results/>
+  } else if not @is_blank {
+    <NoMatch trace={paste_box.trace}/>
+  }
 }
 
 view HowItWorks() {

@@ -28,6 +28,8 @@ h1, h2 { font-family: var(--font-heading) }
   padding: 1rem 1.25rem;
 }
 
+.reading { width: 100%; max-width: 60rem; margin-inline: auto }
+
 .eyebrow {
   margin: 0;
   color: var(--muted-foreground);

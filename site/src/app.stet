@@ -1,13 +1,40 @@
 import icons { Icon }
+import router
+import site
 import widgets/tooltips
+import ./views/case_screen { CaseScreen }
+import ./views/library_screen { LibraryScreen }
 import ./views/search_screen { SearchScreen }
+
+const config = site.Config { base: "./" }
+
+type Screen = search | library | case(id: Text)
+
+// The screen is in the query and not the path, so that any host can serve a link to it.
+live screen: Screen = match (router.query("case"), router.query("view")) {
+  (some(id), _) => :case(id)
+  (none, some("library")) => :library
+  else => :search
+}
 
 view Page() {
   <header class="bar">
     <span class="name"><Icon name={icons.scan_search}/>"Known Error Search"</span>
+    <nav>
+      <a href="?view=search" aria-current={if @screen is :search { "page" }}>
+        "Search"
+      </a>
+      <a href="?view=library" aria-current={if @screen is :library { "page" }}>
+        "Library"
+      </a>
+    </nav>
   </header>
   <main>
-    <SearchScreen/>
+    match @screen {
+      :search => <SearchScreen/>
+      :library => <LibraryScreen/>
+      :case(id) => <CaseScreen id={id}/>
+    }
   </main>
   <tooltips.Tooltips popup_class="mono"/>
 }

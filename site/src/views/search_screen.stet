@@ -8,6 +8,7 @@ import ./results { Results }
 pub view SearchScreen() {
   live is_blank = paste_box.text.is_blank()
 
+  <title>"Known Error Search"</title>
   <hgroup class.sr-only={not @is_blank}>
     <h1>"Someone has probably hit this before."</h1>
     <p>

@@ -1,0 +1,53 @@
+import fields
+import extra/data_table { DataTable }
+import ../rules/outline { short_kind }
+import ../rules/write_up { Case }
+import ../write_ups
+
+pub data Listing is fields.Fields {
+  id: Text,
+  title: Text,
+  tool: Text,
+  versions: Text,
+  failure: Text,
+}
+
+fn listing(case: Case) -> Listing {
+  Listing {
+    id: case.id,
+    title: case.title(),
+    tool: case.tool(),
+    versions: case.versions().join(", "),
+    failure: short_kind(case.chain.failure),
+  }
+}
+
+pub view LibraryScreen() {
+  live columns = [
+    data_table.column("title", "Write-up", cell_class: "wrap"),
+    data_table.column("failure", "Root error", cell_class: "mono"),
+    data_table.column("tool", "Tool", filter: true),
+    data_table.column("versions", "Versions", sortable: false),
+    data_table.column("id", "Id"),
+  ]
+  live table =
+    data_table.table(write_ups.all.cases.map(listing), row => row.id, @columns, default_sort: "id")
+
+  <title>"Library · Known Error Search"</title>
+  <header class="row">
+    <hgroup>
+      <h1>"Library"</h1>
+      <p>"The bank, its tools and the write-ups that come with this page are all made up."</p>
+    </hgroup>
+  </header>
+  <section class="panel">
+    <DataTable table={@table} label="Write-ups">
+      view cell(row, field) {
+        match field {
+          "title" => <a class="row-link" href="?case={row.id}">{row.title}</a>
+          else => "{@table.cell_text(row, field)}"
+        }
+      }
+    </DataTable>
+  </section>
+}

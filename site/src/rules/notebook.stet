@@ -1,0 +1,38 @@
+// The write-ups that someone has added in this browser. It's all that the page stores.
+import json { Json }
+import ./write_up { Case, WriteUp }
+
+// A number is never given out twice, so an old link or a late Undo can't reach another write-up.
+pub type Notebook { pub readonly write_ups: Map<Int, WriteUp>, last_number: Int }
+  claim every number, _ in @write_ups { number <= @last_number }
+
+pub Notebook is Json
+
+pub fn Notebook.new() -> Notebook { Notebook { write_ups: Map(), last_number: 0 } }
+
+pub fn Notebook.add(edit self, write_up: WriteUp) -> Int {
+  claim result > old @last_number and @last_number == result
+  claim @write_ups.get(result) == write_up
+  claim every number, other in old @write_ups { @write_ups.get(number) == other }
+
+  number = @last_number + 1
+  @put(number, write_up)
+  number
+}
+
+// Replaces a write-up, or puts back one that was removed.
+pub fn Notebook.put(edit self, number: Int, write_up: WriteUp) {
+  @write_ups[number] = write_up
+  @last_number = max(@last_number, number)
+}
+
+pub fn Notebook.remove(edit self, number: Int) -> WriteUp? { @write_ups.swap_remove(number) }
+
+pub fn Notebook.cases(self) -> List<Case> {
+  @write_ups.keys().sorted().map(number => Case(id_of(number), @write_ups[number]))
+}
+
+pub fn id_of(number: Int) -> Text { "MY-{number}" }
+
+// It's none for a write-up that came with the page.
+pub fn number_of(id: Str) -> Int? { (try id.strip_prefix("MY-")).to_int() }

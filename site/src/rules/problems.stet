@@ -1,0 +1,24 @@
+// What stops a write-up from being saved.
+import ./library { Library }
+import ./write_up { Case, WriteUp }
+
+pub table Problem | advice: Str {
+  no_title        | "Give it a title."
+  no_tool         | "Name the tool."
+  no_version      | "Add a version that it happens in."
+  no_fix          | "Say how to fix it."
+  no_calls        | "Paste a stack trace that has calls in it."
+  only_noise      | "Every call in this trace is noise, so no search could find it."
+}
+
+pub fn problems_with(write_up: WriteUp, library: Library) -> List<Problem> {
+  calls = Case("", write_up).chain.calls
+  Problem.all.filter(problem => match problem {
+    :no_title => write_up.title.text.is_blank()
+    :no_tool => write_up.tool.text.is_blank()
+    :no_version => write_up.versions.is_empty() or write_up.versions.any(it => it.text.is_blank())
+    :no_fix => write_up.fix.text.is_blank()
+    :no_calls => calls.is_empty()
+    :only_noise => not calls.is_empty() and library.weigh(calls).sum() == 0
+  })
+}

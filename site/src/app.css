@@ -12,7 +12,7 @@
 
 main { display: grid; grid-template-columns: minmax(0, 1fr); gap: 1.25rem; padding-block: 0 3rem }
 
-nav { display: flex; gap: 0.25rem }
+nav { display: flex; flex: 1; gap: 0.25rem }
 nav a { border-radius: 1rem; padding: 0.3rem 0.85rem; color: var(--muted-foreground); font-weight: 600; text-decoration: none }
 nav a:hover { color: var(--foreground) }
 nav a[aria-current] { background: var(--sheet); box-shadow: 0 0 0 1px var(--border); color: var(--foreground) }

@@ -1,7 +1,12 @@
 import icons { Icon }
 import router
 import site
+import widgets/dialog
+import widgets/toasts
 import widgets/tooltips
+import ./rules/write_up { Draft }
+import ./views/editor { Editor }
+import ./views/paste_box
 import ./views/case_screen { CaseScreen }
 import ./views/library_screen { LibraryScreen }
 import ./views/search_screen { SearchScreen }
@@ -28,6 +33,12 @@ view Page() {
         "Library"
       </a>
     </nav>
+    <button
+      class="ghost"
+      on.click={editor.open(Draft { trace: if @screen is :search { paste_box.text } else { "" } })}
+    >
+      <Icon name={icons.plus}/>"New write-up"
+    </button>
   </header>
   <main>
     match @screen {
@@ -36,5 +47,8 @@ view Page() {
       :case(id) => <CaseScreen id={id}/>
     }
   </main>
+  <Editor/>
+  <dialog.ConfirmDialog/>
+  <toasts.ToastList/>
   <tooltips.Tooltips popup_class="mono"/>
 }

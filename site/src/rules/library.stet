@@ -31,6 +31,17 @@ pub fn Library.new(take cases: List<Case>) -> Library {
   Library { cases, standings }
 }
 
+pub fn Library.tools(self) -> List<Text> { Set.of(@cases.map(case => "{case.tool()}")).keys() }
+
+pub fn Library.versions_of(self, tool: Str) -> List<Text> {
+  Set.of(@cases.flat_map(case => if case.tool() == tool { case.versions() } else { [] })).keys()
+}
+
+// A tool's name as the library already has it, so that one tool doesn't get two facets.
+pub fn Library.spelling_of(self, tool: Str) -> Text {
+  @cases.first_where(case => case.tool().equals_no_case_ascii(tool.trim()))?.tool() else tool
+}
+
 // "Nearly every case" is three in four, of the whole library or of a tool with five cases or more.
 pub spec fn is_in_nearly_every_case(cases: [Case], call: Text) -> Bool {
   cases.count(case => case.has(call)) * 4 >= cases.size * 3

@@ -40,6 +40,18 @@ pub fn Draft.masked(self) -> WriteUp {
   }
 }
 
+pub fn WriteUp.draft(self) -> Draft {
+  Draft {
+    title: @title.text,
+    tool: @tool.text,
+    versions: @versions.map(version => copy version.text),
+    why: @why.text,
+    fix: @fix.text,
+    snippet: @snippet.text,
+    trace: @trace.text,
+  }
+}
+
 // A write-up whose trace has been read, ready to be searched.
 pub data Case { key id: Text, write_up: WriteUp, trace: Trace, chain: Chain }
 

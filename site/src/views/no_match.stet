@@ -4,7 +4,7 @@ import ../rules/trace { Trace }
 import ../write_ups
 import ./comparison { SingleTrace }
 
-pub view NoMatch(trace: Trace) {
+pub view NoMatch(trace: Trace, on.write_up) {
   live telling = telling_steps(lines_of(write_ups.all, trace)).size
 
   <article class="panel stack reading">
@@ -24,6 +24,9 @@ pub view NoMatch(trace: Trace) {
         <h2>"Nobody has written this one up"</h2>
         <p>"No write-up shares enough of its telling calls. Shared noise doesn't count."</p>
       </hgroup>
+      <div class="row">
+        <button class="primary" on.click={on.write_up()}>"Write it up"</button>
+      </div>
       <SingleTrace trace={trace} caption="These are the calls that were searched for."/>
     }
   </article>

@@ -13,3 +13,11 @@ pub fn fill_in(tab: BrowserTab, title: Str) {
   tab.type(css("#versions"), "5.1")
   tab.paste(css("#fix"), "Set a target.")
 }
+
+// Saves a write-up for the example that has none.
+pub fn write_up(tab: BrowserTab, title: Str) {
+  tab.click("Something new")
+  tab.click("New write-up")
+  fill_in(tab, title)
+  tab.click("Save")
+}

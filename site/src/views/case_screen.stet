@@ -1,4 +1,5 @@
 import ../write_ups
+import ./case_buttons { CaseButtons }
 import ./comparison { SingleTrace }
 import ./fix { Fix }
 
@@ -7,7 +8,7 @@ pub view CaseScreen(id: Str) {
   <h1 class="sr-only">"Write-up {id}"</h1>
   <article class="panel stack reading">
     if write_ups.all.cases.first_where(case => case.id == id) is some(case) {
-      <Fix case={case}></Fix>
+      <Fix case={case}><CaseButtons case={case}/></Fix>
       <SingleTrace trace={case.trace} caption="This is the trace that it's found by."/>
     } else {
       <h2>"There's no such write-up"</h2>

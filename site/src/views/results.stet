@@ -3,6 +3,7 @@ import ../rules/chain { chain_of }
 import ../rules/facets { Facet }
 import ../rules/search { Match, strength }
 import ../write_ups
+import ./case_buttons { CaseButtons }
 import ./comparison { Comparison }
 import ./facet_list { FacetList }
 import ./fix { Fix, byline }
@@ -45,7 +46,7 @@ pub view Results() {
     </aside>
     if @opened is some(found) {
       <article class="panel">
-        <Fix case={found.case}></Fix>
+        <Fix case={found.case}><CaseButtons case={found.case}/></Fix>
         <Comparison trace={paste_box.trace} found={found}/>
       </article>
     }

@@ -1,0 +1,51 @@
+import test_tabs { css, open_tab }
+import ../steps { paste_over, write_up }
+
+with test_tabs
+
+test "editing a write-up replaces it, and it's still found" {
+  tab = open_tab("/")
+  write_up(tab, "First")
+  tab.click("Edit")
+  paste_over(tab, "Title", "Second 12345678")
+  tab.click("Save")
+  expect tab.texts(css(".match strong")) == ["Second ••••••••"]
+    and tab.texts(css(".dial")) == ["100"]
+}
+
+test "Undo brings back a deleted write-up, beside one that was added since" {
+  tab = open_tab("/")
+  write_up(tab, "First")
+  tab.click("Delete")
+  expect tab.is_visible("Nobody has written this one up")
+  write_up(tab, "Second")
+  tab.click("Undo")
+  expect tab.texts(css(".match strong")) == ["First", "Second"]
+}
+
+test "a double click deletes only one write-up" {
+  tab = open_tab("/")
+  write_up(tab, "First")
+  write_up(tab, "Second")
+  tab.double_click("Delete")
+  expect tab.texts(css(".match strong")) == ["Second"]
+}
+
+test "two tabs that are both writing keep both write-ups" {
+  (one, other) = (open_tab("/"), open_tab("/"))
+  one.click("Something new")
+  one.click("Write it up")
+  steps.fill_in(one, "Slow")
+  write_up(other, "Quick")
+  one.click("Save")
+  expect one.texts(css(".match strong")) == ["Quick", "Slow"]
+  expect other.texts(css(".match strong")) == ["Quick", "Slow"]
+}
+
+test "deleting a write-up from its own page goes to the library" {
+  tab = open_tab("/")
+  write_up(tab, "First")
+  tab.visit("/?case=MY-1")
+  tab.click("Delete")
+  expect tab.address() == "/?view=library"
+}

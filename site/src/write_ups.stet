@@ -8,6 +8,7 @@ import ./rules/write_up { WriteUp }
 live stored = storage.slot("write-ups", Notebook(), area: :unsent)
 
 pub live all = Library(shelf.known_cases() + @stored.value.cases())
+pub live own = @stored.value.write_ups.values()
 pub live has_failed = @stored.has_failed
 
 // With no number, it's a new write-up. Returns the number that it's kept under.
@@ -16,5 +17,7 @@ pub fn save(number: Int?, write_up: WriteUp) -> Int {
   @stored.change(book => book.put(known, write_up))
   known
 }
+
+pub fn merge(incoming: [WriteUp]) -> Int { @stored.change(book => book.merge(incoming)) }
 
 pub fn remove(number: Int) -> WriteUp? { @stored.change(book => book.remove(number)) }

@@ -20,6 +20,18 @@ pub fn Notebook.add(edit self, write_up: WriteUp) -> Int {
   number
 }
 
+// Adds those that it doesn't have yet, and returns how many that was.
+pub fn Notebook.merge(edit self, incoming: [WriteUp]) -> Int {
+  claim every number, other in old @write_ups { @write_ups.get(number) == other }
+
+  size_before = @write_ups.size
+  for write_up in incoming {
+    if not @write_ups.any((_, other) => other == write_up) { _ = @add(write_up) }
+  }
+
+  @write_ups.size - size_before
+}
+
 // Replaces a write-up, or puts back one that was removed.
 pub fn Notebook.put(edit self, number: Int, write_up: WriteUp) {
   @write_ups[number] = write_up

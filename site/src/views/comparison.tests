@@ -57,3 +57,10 @@ test "a paste with no calls, or only noise, is told what's missing" {
   tab.paste("Stack trace", ledgerline.runner)
   expect tab.is_visible("That trace is all noise")
 }
+
+test "a trace is copied without its account number" {
+  tab = open_tab("/")
+  tab.click("Something new")
+  tab.click("Copy it for the tools group")
+  expect (tab.copied() else "").starts_with("java.lang.NullPointerException: Account •••••••• has")
+}

@@ -1,8 +1,10 @@
 import fields
 import extra/data_table { DataTable }
+import ../rules/notebook
 import ../rules/outline { short_kind }
 import ../rules/write_up { Case }
 import ../write_ups
+import ./transfer { TransferButtons }
 
 pub data Listing is fields.Fields {
   id: Text,
@@ -23,6 +25,7 @@ fn listing(case: Case) -> Listing {
 }
 
 pub view LibraryScreen() {
+  live own_first = write_ups.all.cases.sorted_by(case => notebook.number_of(case.id) is none)
   live columns = [
     data_table.column("title", "Write-up", cell_class: "wrap"),
     data_table.column("failure", "Root error", cell_class: "mono"),
@@ -30,8 +33,7 @@ pub view LibraryScreen() {
     data_table.column("versions", "Versions", sortable: false),
     data_table.column("id", "Id"),
   ]
-  live table =
-    data_table.table(write_ups.all.cases.map(listing), row => row.id, @columns, default_sort: "id")
+  live table = data_table.table(@own_first.map(listing), row => row.id, @columns)
 
   <title>"Library · Known Error Search"</title>
   <header class="row">
@@ -39,6 +41,7 @@ pub view LibraryScreen() {
       <h1>"Library"</h1>
       <p>"The bank, its tools and the write-ups that come with this page are all made up."</p>
     </hgroup>
+    <TransferButtons/>
   </header>
   <section class="panel">
     <DataTable table={@table} label="Write-ups">

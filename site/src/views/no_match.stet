@@ -1,10 +1,14 @@
 // What's shown when a paste finds nothing.
 import ../rules/outline { lines_of, telling_steps }
 import ../rules/trace { Trace }
+import ../rules/values
+import ../rules/write_up { Draft }
+import ../sharing
 import ../write_ups
+import ./editor
 import ./comparison { SingleTrace }
 
-pub view NoMatch(trace: Trace, on.write_up) {
+pub view NoMatch(text: Str, trace: Trace) {
   live telling = telling_steps(lines_of(write_ups.all, trace)).size
 
   <article class="panel stack reading">
@@ -25,7 +29,10 @@ pub view NoMatch(trace: Trace, on.write_up) {
         <p>"No write-up shares enough of its telling calls. Shared noise doesn't count."</p>
       </hgroup>
       <div class="row">
-        <button class="primary" on.click={on.write_up()}>"Write it up"</button>
+        <button class="primary" on.click={editor.open(Draft { trace: text })}>"Write it up"</button>
+        <button on.click={sharing.copy_trace(values.scrub(text))}>
+          "Copy it for the tools group"
+        </button>
       </div>
       <SingleTrace trace={trace} caption="These are the calls that were searched for."/>
     }

@@ -1,7 +1,5 @@
 import icons { Icon }
-import ../rules/write_up { Draft }
 import ../write_ups
-import ./editor
 import ./causes { Causes }
 import ./no_match { NoMatch }
 import ./paste_box { PasteBox }
@@ -28,7 +26,7 @@ pub view SearchScreen() {
   if not results.matches.is_empty() {
     <Results/>
   } else if not @is_blank {
-    <NoMatch trace={paste_box.trace} on.write_up={editor.open(Draft { trace: paste_box.text })}/>
+    <NoMatch trace={paste_box.trace} text={paste_box.text}/>
   }
 }
 

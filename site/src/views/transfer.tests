@@ -1,0 +1,43 @@
+import test_tabs { BrowserTab, css, open_tab }
+import ../steps
+
+with test_tabs
+
+fn import_text(tab: BrowserTab, text: Str) {
+  tab.add_file("theirs.json", "application/json", text.bytes)
+  tab.type(css("input[type=file]"), "theirs.json")
+}
+
+const by_hand = `[{"title":"Odd 40317729","tool":"Loom","versions":["1"],"why":"","fix":"Wait","snippet":"","trace":"at a.B.c(B.java:1)"}]`
+
+test "an export is masked, and importing it twice adds it once" {
+  tab = open_tab("/")
+  steps.write_up(tab, "No sweep")
+  tab.click("Library")
+  tab.click("Export mine")
+  exported = tab.downloads()[0].text()
+  expect exported.contains("Account •••••••• has") and not exported.contains("7741")
+
+  colleague = open_tab("/?view=library", browser: "colleague")
+  import_text(colleague, exported)
+  expect colleague.is_visible("Added 1 of 1 write-up.") and colleague.is_visible("No sweep")
+  import_text(colleague, exported)
+  expect colleague.is_visible("Added 0 of 1 write-up. You had the rest.")
+  colleague.click(css("nav a", text: "Search"))
+  colleague.click("Something new")
+  expect colleague.texts(css(".match strong")) == ["No sweep"]
+}
+
+test "a file that was written by hand is masked before it's stored" {
+  tab = open_tab("/?view=library")
+  import_text(tab, by_hand)
+  expect (tab.stored(:unsent, "write-ups") else "").contains(`"Odd ••••••••"`)
+}
+
+test "a damaged or incomplete file adds nothing" {
+  tab = open_tab("/?view=library")
+  untitled = by_hand.replace("Odd 40317729", " ")
+  import_text(tab, each("", by_hand[..40], untitled))
+  expect tab.is_visible("That isn't a file of write-ups, so nothing was added.")
+  expect tab.is_disabled("Export mine")
+}

@@ -1,4 +1,5 @@
-import test_tabs { css, open_tab, role }
+import test_tabs { css, open_tab }
+import ./steps
 
 with test_tabs
 
@@ -28,4 +29,33 @@ test "a dropped log is read, and a file that isn't text leaves it in place" {
   tab.drop_files(css(".console"), ["heap.bin"])
   expect tab.is_visible("That file couldn't be read as text.")
   expect tab.texts(css(".causes strong")) == ["OddError"]
+}
+
+test "the first screen counts each tool's write-ups, with one's own" {
+  tab = open_tab("/")
+  steps.write_up(tab, "No sweep")
+  tab.click("Clear")
+  expect tab.texts(css(".shelves h2"))
+    == ["Ledgerline", "Keystone", "Riskgrid", "Tellerkit", "Postbag"]
+  expect tab.texts(css(".shelves p"))[..3]
+    == ["Java · 6 write-ups", "Java · 5 write-ups", "Python · 5 write-ups"]
+}
+
+test "every screen fits a phone" {
+  tab = open_tab("/")
+  tab.resize(360, 740)
+  for button in [".NET render", "Show noise", "Something new", "Library"] {
+    tab.click(button)
+    expect not tab.overflows_horizontally(css("html"))
+  }
+
+  tab.click("New write-up")
+  expect not tab.overflows_horizontally(css("dialog"))
+}
+
+test "random use doesn't break the page" {
+  set_time_limit(120s)
+  tab = open_tab("/")
+  tab.click("Java timeout")
+  tab.run_random_steps(60)
 }

@@ -4,6 +4,7 @@ import ./causes { Causes }
 import ./no_match { NoMatch }
 import ./paste_box { PasteBox }
 import ./results { Results }
+import ./tool_shelves { ToolShelves }
 
 pub view SearchScreen() {
   live is_blank = paste_box.text.is_blank()
@@ -23,9 +24,11 @@ pub view SearchScreen() {
       <Causes trace={paste_box.trace}/>
     }
   </div>
-  if not results.matches.is_empty() {
+  if @is_blank {
+    <ToolShelves/>
+  } else if not results.matches.is_empty() {
     <Results/>
-  } else if not @is_blank {
+  } else {
     <NoMatch trace={paste_box.trace} text={paste_box.text}/>
   }
 }

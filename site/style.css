@@ -19,8 +19,10 @@
 html, body { background: var(--paper) }
 
 h1, h2 { font-family: var(--font-heading) }
+h2 { font-size: 1.45rem; line-height: 1.2 }
 
 .panel {
+  --background: var(--sheet);
   min-width: 0;
   border: 1px solid var(--border);
   border-radius: 14px;

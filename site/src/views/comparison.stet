@@ -31,9 +31,7 @@ pub view Comparison(trace: Trace, found: Match) {
         </li>
       }
     </ol>
-    <small class="muted">
-      "A bar is a call's weight. It's longer for a rarer call, and for one nearer the failure."
-    </small>
+    <Legend/>
   </section>
 }
 
@@ -46,6 +44,7 @@ pub view SingleTrace(trace: Trace, caption: Str) {
     <ol>
       for at, line in @lines key at { <li><TraceLine line={line}/></li> }
     </ol>
+    <Legend/>
   </section>
 }
 
@@ -54,6 +53,12 @@ view Caption(text: Str) {
     <p>{text}</p>
     <label><input type="checkbox" role="switch" checked={edit @shows_noise}/>"Show noise"</label>
   </header>
+}
+
+view Legend() {
+  <small class="muted">
+    "A bar is a call's weight. It's longer for a rarer call, and for one nearer the failure."
+  </small>
 }
 
 fn explain(found: Match) -> Text {

@@ -1,14 +1,13 @@
 // The form for a write-up.
 import icons { Icon }
-import text_search
 import extra/code_view
-import widgets/combobox
 import widgets/dialog
 import widgets/toasts
 import ../rules/notebook
-import ../rules/problems { Problem, problems_with }
+import ../rules/problems { problems_with }
 import ../rules/write_up { Draft }
 import ../write_ups
+import ./form_fields { Field, TextField, ToolField, VersionsField, field_of }
 
 // A new write-up has no number yet.
 data Opened { draft: Draft, number: Int? }
@@ -56,66 +55,28 @@ view Form(first: Draft, number: Int?) {
       </h2>
       <div class="halves">
         <div class="stack">
-          <Field
+          <TextField
             id="title"
             label="Title"
+            text={edit @draft.title}
             problems={@shown}
-            saved_as={changed(@draft.title, @masked.title.text)}
-          >
-            <input id="title" autofocus value={edit @draft.title}/>
-          </Field>
-          <Field
-            id="tool"
-            label="Tool"
+            is_short={true}
+          />
+          <ToolField tool={edit @draft.tool} saved={@masked.tool} problems={@shown}/>
+          <VersionsField
+            versions={edit @draft.versions}
+            tool={@masked.tool.text}
             problems={@shown}
-            saved_as={changed(@draft.tool, @masked.tool.text)}
-          >
-            <ToolPicker tool={edit @draft.tool}/>
-          </Field>
-          <Field
-            id="versions"
-            label="Versions"
-            problems={@shown}
-            saved_as={changed(@draft.versions.join(", "), @masked.draft().versions.join(", "))}
-          >
-            <VersionPicker
-              versions={edit @draft.versions}
-              known={write_ups.all.versions_of(@masked.tool.text)}
-            />
-          </Field>
-          <Field
-            id="why"
-            label="Why it happens (optional)"
-            saved_as={changed(@draft.why, @masked.why.text)}
-          >
-            <textarea id="why" value={edit @draft.why}></textarea>
-          </Field>
-          <Field
-            id="fix"
-            label="The fix"
-            problems={@shown}
-            saved_as={changed(@draft.fix, @masked.fix.text)}
-          >
-            <textarea id="fix" value={edit @draft.fix}></textarea>
-          </Field>
-          <Field
-            id="snippet"
-            label="Command or setting (optional)"
-            saved_as={changed(@draft.snippet, @masked.snippet.text)}
-          >
-            <textarea id="snippet" class="mono" value={edit @draft.snippet}></textarea>
-          </Field>
+          />
+          <TextField id="why" label="Why it happens (optional)" text={edit @draft.why}/>
+          <TextField id="fix" label="The fix" text={edit @draft.fix} problems={@shown}/>
+          <TextField id="snippet" label="Command or setting (optional)" text={edit @draft.snippet}/>
         </div>
         <div class="stack">
           <Field id="known-trace" label="Trace" problems={@shown}>
-            <code_view.CodeField id="known-trace" line_numbers={false} value={edit @draft.trace}/>
+            <code_view.CodeField id="known-trace" aria-label="Trace" value={edit @draft.trace}/>
           </Field>
-          <code_view.Code
-            title="As it will be saved"
-            text={@masked.trace.text}
-            line_numbers={false}
-            wrap={true}
-          />
+          <code_view.Code title="As it will be saved" text={@masked.trace.text}/>
         </div>
       </div>
       <footer>
@@ -128,63 +89,4 @@ view Form(first: Draft, number: Int?) {
       </footer>
     </form>
   </dialog.AlertDialog>
-}
-
-table field_of(problem: Problem) -> Str {
-  :no_title                => "title"
-  :no_tool                 => "tool"
-  :no_version              => "versions"
-  :no_fix                  => "fix"
-  :no_calls or :only_noise => "known-trace"
-}
-
-fn changed(typed: Str, saved: Str) -> Text? {
-  if typed.trim() == saved.trim() { none } else { "{saved}" }
-}
-
-view Field(
-  id: HtmlName,
-  label: Str,
-  problems: [Problem] = [],
-  saved_as: Text? = none,
-  children: view(),
-) {
-  <div class="field">
-    <label for={id}>{label}</label>
-    children()
-    if problems.first_where(problem => field_of(problem) == id) is some(problem) {
-      <small class="danger" role="alert">{problem.advice}</small>
-    }
-    if saved_as is some(text) { <small class="saved-as">"Saved as: {text}"</small> }
-  </div>
-}
-
-view ToolPicker(edit tool: Text) {
-  <combobox.Combobox
-    id="tool"
-    text={@tool}
-    options={write_ups.all.tools().filter(known => text_search.contains(known, @tool))}
-    no_options="That will be a new tool."
-    on.input={@tool = value}
-    on.pick={@tool = value}
-  >
-    view row(known) { {known} }
-  </combobox.Combobox>
-}
-
-view VersionPicker(edit versions: List<Text>, known: [Text]) {
-  var typed = ""
-
-  <combobox.MultiSelect
-    id="versions"
-    allows_custom={true}
-    chosen={@versions.map(as_option)}
-    options={known.filter(version => version.starts_with(@typed)).map(as_option)}
-    on.search={@typed = value}
-    on.change={@versions = value.map(option => copy option.value)}
-  />
-}
-
-fn as_option(version: Text) -> combobox.Option {
-  combobox.Option { value: version, label: version }
 }

@@ -11,7 +11,7 @@ import ./comparison { SingleTrace }
 pub view NoMatch(text: Str, trace: Trace) {
   live telling = telling_steps(lines_of(write_ups.all, trace)).size
 
-  <article class="panel stack reading">
+  <article class="panel stack">
     if trace.language is none {
       <hgroup>
         <h2>"There are no calls in that"</h2>

@@ -41,7 +41,9 @@ small { color: var(--muted-foreground); font-size: 0.72rem; overflow-wrap: anywh
 .mirrored i { border-radius: 0 1rem 1rem 0 }
 
 @media (max-width: 640px) {
-  .line { font-size: 0.72rem }
+  .line { font-size: 0.7rem }
+  .mono { font-family: inherit }
+  .cause :global(svg) { display: none }
   .call, .cause { padding-inline: 0.3rem }
   .weight { width: 10% }
 }

@@ -34,7 +34,12 @@ view CauseHeading(heading: Heading) {
 view Call(step: Step) {
   <div class="call" class.ignored={step.weight == 0}>
     <span class="mono" data-tip={step.call}>
-      <span class="name">{short_call(step.call)}</span>
+      <span class="name">
+        match short_call(step.call).cut('.') {
+          (owner, some(method)) => { "{owner}." <wbr/> {method} }
+          (name, none) => "{name}"
+        }
+      </span>
       if step.times > 1 { <span class="times">"×{step.times.with_commas()}"</span> }
     </span>
     <small>

@@ -1,4 +1,5 @@
 import test_tabs { css, open_tab }
+import ./cases/examples { Example }
 import ./steps
 
 with test_tabs
@@ -58,4 +59,16 @@ test "random use doesn't break the page" {
   tab = open_tab("/")
   tab.click("Java timeout")
   tab.run_random_steps(60)
+}
+
+test "a log of nearly 2 MB is searched, even on one line, and a larger one is refused" {
+  set_time_limit(120s)
+  tab = open_tab("/")
+  log = "02:14:07 [posté] row{each("\n", " ")}".repeat(90_000)
+  tab.add_file("large.log", "text/plain", "{log}\n{Example.java.trace()}".bytes)
+  tab.add_file("larger.log", "text/plain", "x".repeat(2_000_001).bytes)
+  tab.drop_files(css(".console"), ["larger.log"])
+  expect tab.is_visible("That file is over 2 MB. Paste just the trace from it.")
+  tab.drop_files(css(".console"), ["large.log"])
+  expect tab.texts(css(".dial")) == ["93", "54", "45"]
 }

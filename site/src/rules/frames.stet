@@ -30,7 +30,7 @@ pub fn is_error_name(word: Str) -> Bool {
 // The first word, if it's placed as an error's name is: alone, or before ":" or " [CODE]:".
 pub fn heading_name(text: Str) -> Str? {
   (word, after) = text.cut(' ')
-  has_code = after is some(rest) and rest.starts_with("[") and rest.contains("]:")
+  has_code = after is some(rest) and rest.starts_with("[") and rest.cut(' ').0.ends_with("]:")
   if after is none or has_code { word.trim_suffix(":") } else { word.strip_suffix(":") }
 }
 

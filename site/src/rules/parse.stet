@@ -3,10 +3,13 @@ import ./frames { heading_name, is_class_name, is_error_name, read_frame }
 import ./trace { Cause, Frame, Trace }
 import ./values
 
+// A log can have a whole document on one line, but a frame or a heading is near its line's start.
+const longest_line = 2000
+
 // The text is scrubbed first, so a Trace has no timestamps or account numbers in it.
 pub fn parse(text: Str) -> Trace {
   scrubbed = values.scrub(plain_spacing(text))
-  lines = scrubbed.text.lines()
+  lines = scrubbed.text.lines().map(line => line.first_bytes(longest_line))
   for at, line in lines {
     (language, _) = read_frame(line) else continue
     (causes, has_another) = match language {
@@ -90,6 +93,8 @@ fn read_python(body: [Str]) -> (List<Cause>, Bool) {
     } else if repeats_in(line) is some(more) and not calls.is_empty() {
       calls[calls.size - 1].times += more
     } else if line.contains("above exception") {
+      if not calls.is_empty() { causes.push(Cause { frames: calls.reversed() }) }
+      calls.clear()
       has_ended = false
     } else if not calls.is_empty() and python_heading(line, prefix_words) is some(heading) {
       causes.push(Cause { ..heading, frames: calls.reversed() })
@@ -111,7 +116,10 @@ fn repeats_in(line: Str) -> u32? {
 fn python_heading(line: Str, prefix_words: Int) -> Cause? {
   parts = line.words_n(prefix_words + 1)
   heading = try parts.get(prefix_words)
-  if is_class_name(heading.cut(':').0.trim()) { cause_from(heading) } else { none }
+  name = heading.cut(':').0.trim()
+  is_old_style =
+    name is "socket.gaierror" | "socket.timeout" | "re.error" | "struct.error" | "zlib.error"
+  if is_class_name(name) or is_old_style { cause_from(heading) } else { none }
 }
 
 // How far a marker is indented, and what follows it. One space may just end a log's prefix.

@@ -163,3 +163,9 @@ test "any shuffle of traces' lines and scraps can be read" (picks: List<(u8, u8)
 test "a frame is kept when its line number is long enough to be masked" {
   expect outline("Error\n  at load (/app/big.js:10000000:1)") == ["Error:  [big.load]"]
 }
+
+test "Python's causes stay apart when an error's name is in lower case" {
+  (name, kind) = each(("socket.gaierror", "socket.gaierror"), ("odd", ""))
+  causes = parse(python.replace("grid.StaleCurve", name)).causes
+  expect causes.map(cause => "{cause.kind} {cause.frames.size}") == ["{kind} 3", "SystemExit 1"]
+}

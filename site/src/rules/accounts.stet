@@ -34,11 +34,15 @@ pub Masked is Json
 
 // Besides 0 to 9, these are the Arabic, Persian, Devanagari and full-width digits.
 fn is_digit(c: Char) -> Bool {
+  claim if c.is_digit() { result }
+
   c is '0'..='9' | '٠'..='٩' | '۰'..='۹' | '०'..='९' | '０'..='９'
 }
 
 // What people put between an account number's groups, with a word processor's spaces and dashes.
 fn is_separator(c: Char) -> Bool {
+  claim if c is ' ' | '-' | '.' | '/' | '_' { result }
+
   c is ' ' | '\t' | '-' | '.' | '/' | '_' | '\u{a0}' | '\u{2000}'..='\u{2015}' | '\u{202f}'
 }
 
@@ -47,7 +51,7 @@ fn is_in_number(c: Char) -> Bool { is_digit(c) or is_separator(c) }
 // An account number is eight or more digits, with nothing but separators between them.
 spec fn is_account(chars: [Char], from: Int, to: Int) -> Bool {
   0 <= from <= to <= chars.size
-    and (every at in from..to { is_in_number(chars[at]) })
+    and (every at in from..to { is_digit(chars[at]) or is_separator(chars[at]) })
     and chars[from..to].count(is_digit) >= 8
 }
 

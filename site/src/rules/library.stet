@@ -44,8 +44,14 @@ pub fn Library.spelling_of(self, tool: Str) -> Text {
 
 // "Nearly every case" is three in four, of the whole library or of a tool with five cases or more.
 pub spec fn is_in_nearly_every_case(cases: [Case], call: Text) -> Bool {
-  cases.count(case => case.has(call)) * 4 >= cases.size * 3
-    or any case in cases { case.has(call) and is_usual_for(cases, case.tool(), call) }
+  cases.count(case => case.has(call)) * 4 >= cases.size * 3 or any case in cases {
+    case.has(call) and is_in_nearly_all_of(cases, case.tool(), call)
+  }
+}
+
+spec fn is_in_nearly_all_of(cases: [Case], tool: Str, call: Text) -> Bool {
+  total = cases.count(case => case.tool() == tool)
+  total >= 5 and 4 * cases.count(case => case.tool() == tool and case.has(call)) >= 3 * total
 }
 
 fn is_usual_for(cases: [Case], tool: Str, call: Text) -> Bool {

@@ -27,6 +27,7 @@ pub fn Match.score(self) -> Int {
 pub fn search(library: Library, trace: Trace) -> List<Match> {
   // A match always shares a call that isn't in nearly every case.
   claim every found in result { shares_a_rare_call(library, chain_of(trace), found.case) }
+  claim every at in 1..result.size { result[at - 1].score() >= result[at].score() }
 
   rank(library, chain_of(trace))
 }

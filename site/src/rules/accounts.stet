@@ -16,11 +16,7 @@ pub fn Masked.new(text: Str) -> Masked {
   chars = mask_accounts(text.char_list())
   masked = Text.from_chars(chars)
   prove masked.char_list().map(c => Int(u32(c))) == chars.map(c => Int(u32(c)))
-  prove every at, c in chars {
-    utf8_chars(masked)[at] == u32(c) and masked.char_list()[at] == c
-  }
 
-  prove masked.chars.remaining() == chars
   Masked { text: masked }
 }
 

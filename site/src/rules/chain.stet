@@ -100,7 +100,6 @@ proof fn same_cause_folds_alike(deep: Cause, shallow: Cause) {
     if is_deeper_at(long, short, at) { outermost(long) == outermost(short) }
   } by {
     repeats_fold_away(long[..at], long[at..at + added], long[at + added..])
-    prove long == long[..at] + long[at..at + added] + long[at + added..]
   }
 }
 
@@ -111,10 +110,7 @@ proof fn repeats_fold_away(inner: [Text], repeats: [Text], outer: [Text]) {
 
   if inner.size > 0 {
     repeats_fold_away(inner[1..], repeats, outer)
-    prove (inner + repeats + outer)[1..] == inner[1..] + repeats + outer
-    prove (inner + outer)[1..] == inner[1..] + outer
   } else if repeats.size > 0 {
     repeats_fold_away(inner, repeats[1..], outer)
-    prove (inner + repeats + outer)[1..] == inner + repeats[1..] + outer
   }
 }

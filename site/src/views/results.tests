@@ -41,3 +41,13 @@ test "a facet outlasts a new line number, but not a new crash" {
   paste_over(tab, "Stack trace", tab.value("Stack trace").replace("MonthlyFees", "Interest"))
   expect tab.texts(css(".match strong")) == [leak, workers, backfill]
 }
+
+test "a match shows its lowered score, its explanation and a snippet to copy" {
+  tab = open_tab("/")
+  tab.paste("Stack trace", "File \"funds.py\", line 1, in look_through\nMemoryError")
+  expect tab.texts(css(".dial")) == ["57"] and tab.is_visible("likely match")
+  expect tab.attribute(css(".dial"), "style") == "--score: 57%;"
+  expect tab.texts(css(".advice p"))[0].starts_with("Look-through replaces each fund")
+  tab.click(css(".advice button"))
+  expect tab.copied() == "riskgrid run --on-cycle=use-nav"
+}

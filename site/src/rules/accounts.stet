@@ -1,6 +1,8 @@
 // Hides values that look like account numbers. All that the page saves is made of Masked text.
 import json { Json }
 
+part proofs/accounts
+
 // The shortest account numbers in common use have eight digits.
 const account_digits = 8
 
@@ -18,6 +20,55 @@ pub fn Masked.new(text: Str) -> Masked {
   prove masked.char_list().map(c => Int(u32(c))) == chars.map(c => Int(u32(c)))
 
   Masked { text: masked }
+}
+
+// A marker such as <time>, and the characters that it stands for.
+pub data Replacement { from: Size, to: Size, marker: List<Char> }
+  where not marker.is_empty() and marker.all(c => not is_in_number(c))
+
+// The replacements have to be in order. Masking keeps each character's position, so they can come
+// from the text as it was before.
+pub fn Masked.replaced(self, replacements: [Replacement]) -> Masked {
+  claim only_has_digits_of(result, self)
+
+  chars = @text.char_list()
+  var kept = List<Char>(), done = 0
+  for Replacement { from, to, marker } in replacements {
+    invariant 0 <= done <= chars.size
+    invariant has_no_account(kept) and (kept.is_empty() or not is_in_number(kept[kept.size - 1]))
+    invariant is_subsequence(kept.filter(is_digit), chars[..done].filter(is_digit))
+
+    if not (done <= from <= to <= chars.size) { panic("a replacement is out of place") }
+    proof copying_is_safe(kept, chars, done, from)
+    proof marking_is_safe(kept + chars[done..from], chars, from, to, marker)
+    kept.extend(chars[done..from])
+    kept.extend(marker)
+    done = to
+  }
+
+  proof copying_is_safe(kept, chars, done, chars.size)
+  kept.extend(chars[done..])
+  text = Text.from_chars(kept)
+  prove text.char_list().map(c => Int(u32(c))) == kept.map(c => Int(u32(c)))
+  prove text.chars.remaining() == kept
+
+  Masked { text }
+}
+
+// Some of the digits in `whole` may be missing from `shorter`, but it has no others.
+pub spec fn only_has_digits_of(shorter: Masked, whole: Masked) -> Bool {
+  is_subsequence(
+    shorter.text.chars.remaining().filter(is_digit),
+    whole.text.chars.remaining().filter(is_digit),
+  )
+}
+
+spec fn is_subsequence(some_chars: [Char], all_chars: [Char]) -> Bool {
+  wanted = some_chars.last() else return true
+  last = all_chars.last() else return false
+  earlier = all_chars[..all_chars.size - 1]
+  is_subsequence(some_chars, earlier)
+    or (wanted == last and is_subsequence(some_chars[..some_chars.size - 1], earlier))
 }
 
 // Text is masked as it's read too, since a file may have been written by hand.

@@ -1,5 +1,5 @@
 // Finds the values in a trace that change from one crash to the next.
-import ./accounts { Masked }
+import ./accounts { Masked, Replacement, only_has_digits_of }
 
 pub type Value = time | id | address | number | account
 
@@ -16,11 +16,28 @@ const date_shapes = ["2099-99-99", "2099/99/99", "99/99/2099"]
 const clock_shapes = ["99:99:99", "9:99:99"]
 const zone_shapes = ["Z", "+99:99", "-99:99", "+9999", "-9999"]
 
-// Puts a marker such as <time> in place of each timestamp, id and network address, and then masks
-// account numbers. Timestamps go first, since they have enough digits to pass for accounts.
+// Masks account numbers, and puts a marker such as <time> in place of each timestamp, id and
+// network address. The masking sees the whole text, since part of an account number can pass for a
+// date.
 pub fn scrub(text: Str) -> Masked {
-  pieces = split(text, changing_value_at)
-  Masked(pieces.map(piece => piece.value.map(marker) else piece.text).join(""))
+  // No digit that masking hides is left, whatever is taken for a timestamp or an id.
+  claim only_has_digits_of(result, Masked(text))
+
+  Masked(text).replaced(changing_values_in(text))
+}
+
+fn changing_values_in(text: Str) -> List<Replacement> {
+  var replacements = List<Replacement>(), from = 0
+  for piece in split(text, changing_value_at) {
+    to = from + piece.text.char_count()
+    if piece.value is some(value) {
+      replacements.push(Replacement { from, to, marker: marker(value).char_list() })
+    }
+
+    from = to
+  }
+
+  replacements
 }
 
 // Splits a scrubbed message for showing. Durations and long numbers count as values here too.

@@ -39,3 +39,39 @@ test "the pieces of a message spell it out" (message: Text) {
 test "a code of eight digits can't be told from an account" {
   expect shown("HRESULT 0x80070005") == "HRESULT 0x[account]"
 }
+
+test "an account number is masked when part of it passes for a date, an address or an id" {
+  expect scrub("acct 2012/34/56/7890123").text == "acct <time>/•••••••"
+  expect scrub("card 4111-2011-11-11-111").text == "card ••••-<time>-•••"
+  expect scrub("acct 12.34.56.78.901").text == "acct <address>.•••"
+  expect scrub("acct 4031 772906abcdef").text == "acct •••• <id>"
+}
+
+table Group | text: Str {
+  short     | "7"
+  long      | "4111"
+  date      | "2011-11-11"
+  slashed   | "11/11/2011"
+  address   | "10.4.7.1"
+  wide      | "４０"
+}
+
+table Gap   | text: Str {
+  space     | " "
+  dash      | "-"
+  slash     | "/"
+  dot       | "."
+  long_dash | " – "
+}
+
+test "no digit of an account number is left, whatever its groups look like" (
+  before: List<(Group, Gap)>,
+  after: List<(Group, Gap)>,
+) {
+  groups = before + [(each(Group.date, :slashed), Gap.dash)] + after
+  number = groups.map(((group, gap)) => "{group.text}{gap.text}").join("")
+  scrubbed = scrub("né 1, {number}, row 2").text
+  expect scrubbed.char_list().filter(c => c is '0'..='9' | '０'..='９') == ['1', '2']
+  expect scrubbed.starts_with("né 1, ") and scrubbed.ends_with(", row 2")
+  expect scrub(scrubbed).text == scrubbed
+}

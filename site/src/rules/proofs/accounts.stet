@@ -1,0 +1,74 @@
+part of accounts
+
+// Masked text can be copied in after a marker, since no number runs across one.
+proof fn copying_is_safe(kept: [Char], chars: [Char], from: Int, to: Int) {
+  require 0 <= from <= to <= chars.size and has_no_account(chars)
+  require has_no_account(kept) and (kept.is_empty() or not is_in_number(kept[kept.size - 1]))
+  require is_subsequence(kept.filter(is_digit), chars[..from].filter(is_digit))
+  claim has_no_account(kept + chars[from..to])
+  claim is_subsequence((kept + chars[from..to]).filter(is_digit), chars[..to].filter(is_digit))
+
+  (joined, shift) = (kept + chars[from..to], from - kept.size)
+  prove every end in 0..=joined.size {
+    every start in 0..end {
+      if is_account(joined, start, end) {
+        if end <= kept.size {
+          joined[start..end] == kept[start..end] and is_account(kept, start, end)
+        } else {
+          start >= kept.size
+            and joined[start..end] == chars[start + shift..end + shift]
+            and is_account(chars, start + shift, end + shift)
+        }
+      }
+    }
+  }
+
+  both_can_grow(
+    kept.filter(is_digit),
+    chars[..from].filter(is_digit),
+    chars[from..to].filter(is_digit),
+  )
+  prove chars[..to] == chars[..from] + chars[from..to]
+}
+
+proof fn marking_is_safe(kept: [Char], chars: [Char], from: Int, to: Int, marker: [Char]) {
+  require 0 <= from <= to <= chars.size and every c in marker { not is_in_number(c) }
+  require has_no_account(kept)
+  require is_subsequence(kept.filter(is_digit), chars[..from].filter(is_digit))
+  claim has_no_account(kept + marker)
+  claim is_subsequence((kept + marker).filter(is_digit), chars[..to].filter(is_digit))
+
+  joined = kept + marker
+  prove every end in 0..=joined.size {
+    every start in 0..end {
+      if is_account(joined, start, end) {
+        is_in_number(joined[end - 1])
+          and end <= kept.size
+          and joined[start..end] == kept[start..end]
+          and is_account(kept, start, end)
+      }
+    }
+  }
+
+  the_longer_can_grow(
+    kept.filter(is_digit),
+    chars[..from].filter(is_digit),
+    chars[from..to].filter(is_digit),
+  )
+  prove chars[..to] == chars[..from] + chars[from..to]
+  prove marker.filter(is_digit) == []
+}
+
+proof fn both_can_grow(shorter: [Char], longer: [Char], more: [Char]) {
+  require is_subsequence(shorter, longer)
+  claim is_subsequence(shorter + more, longer + more)
+
+  if more.size > 0 { both_can_grow(shorter, longer, more[..more.size - 1]) }
+}
+
+proof fn the_longer_can_grow(shorter: [Char], longer: [Char], more: [Char]) {
+  require is_subsequence(shorter, longer)
+  claim is_subsequence(shorter, longer + more)
+
+  if more.size > 0 { the_longer_can_grow(shorter, longer, more[..more.size - 1]) }
+}

@@ -108,6 +108,12 @@ spec fn has_no_account(chars: [Char]) -> Bool {
   }
 }
 
+spec fn is_in_account(chars: [Char], at: Int) -> Bool {
+  any to in at + 1..=chars.size {
+    any from in 0..=at { is_account(chars, from, to) }
+  }
+}
+
 fn mask_accounts(chars: [Char]) -> List<Char> {
   claim result.size == chars.size
 
@@ -125,9 +131,13 @@ fn mask_accounts(chars: [Char]) -> List<Char> {
   claim if has_no_account(chars) { result == chars }
   claim has_no_account(result)
 
+  // A shorter number is left alone, even in text that has an account number.
+  claim every at, c in chars { result[at] == c or is_in_account(chars, at) }
+
   var masked = chars.list(), start = 0
   while start < chars.size {
     invariant if has_no_account(chars) { masked == chars }
+    invariant every at, c in chars { masked[at] == c or is_in_account(chars, at) }
     invariant start == 0 or start > chars.size or not is_in_number(chars[start - 1])
     invariant every to in 0..start {
       every from in 0..to {

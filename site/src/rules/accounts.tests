@@ -9,6 +9,13 @@ test "an account number is masked however it's grouped" {
   expect Masked("４０３１７７２９").text == "••••••••"
 }
 
+// The claims use the code's own idea of a digit and a separator, so these are written out.
+test "each script's digits and each kind of space or dash are covered" {
+  digits = each("0123456789", "٠١٢٣٤٥٦٧٨٩", "۰۱۲۳۴۵۶۷۸۹", "०१२३४५६७८९", "０１２３４５６７８９")
+  gap = " \t-./_\u{a0}\u{2000}\u{2009}\u{2011}\u{2013}\u{2015}\u{202f}".char_list()[each(0..13)]
+  expect Masked("4031{gap}{digits}").text == "••••{gap}••••••••••"
+}
+
 test "shorter numbers are left alone" {
   text = each("", "1234567", "ORA-00060 in 4.12.0", "Ledger.java:1204, 8443", "1234\n5678")
   expect Masked(text).text == text

@@ -1,6 +1,6 @@
 // A write-up of a known error, as it's typed and as it's kept.
 import json { Json }
-import ./accounts { Masked }
+import ./accounts { Masked, only_has_digits_of }
 import ./chain { Chain, chain_of }
 import ./parse { parse }
 import ./trace { Trace }
@@ -29,6 +29,14 @@ pub data WriteUp is Json {
 }
 
 pub fn Draft.masked(self) -> WriteUp {
+  // Each field is masked whole, so nothing can cut an account number short of eight digits first.
+  claim result.title == Masked(@title.trim()) and result.tool == Masked(@tool.trim())
+  claim result.why == Masked(@why.trim()) and result.fix == Masked(@fix.trim())
+  claim result.snippet == Masked(@snippet.trim_end())
+  claim result.versions.size == @versions.size
+  claim every at, version in @versions { result.versions[at] == Masked(version.trim()) }
+  claim only_has_digits_of(result.trace, Masked(@trace))
+
   WriteUp {
     title: Masked(@title.trim()),
     tool: Masked(@tool.trim()),

@@ -28,6 +28,20 @@ test "an export is masked, and importing it twice adds it once" {
   expect colleague.texts(css(".match strong")) == ["No sweep"]
 }
 
+test "an account number that starts like a date isn't copied, stored or exported" {
+  tab = open_tab("/")
+  tab.paste("Stack trace", "a.OddError: acct 2012/34/56/7890123\n\tat a.Job.run(Job.java:1)")
+  tab.click("Copy it for the tools group")
+  tab.click("Write it up")
+  steps.fill_in(tab, "Odd")
+  tab.click("Save")
+  tab.click("Library")
+  tab.click("Export mine")
+  for text in [tab.copied(), tab.stored(:unsent, "write-ups"), tab.downloads()[0].text()] {
+    expect text is some(kept) and kept.contains("•••••••") and not kept.contains("7890123")
+  }
+}
+
 test "a file that was written by hand is masked before it's stored" {
   tab = open_tab("/?view=library")
   import_text(tab, by_hand)

@@ -45,13 +45,23 @@ fn after_at(line: Str) -> Str? {
   }
 }
 
+// "Job failed at 02.14.07(UTC)" has a call's shape, but no name starts with a number.
+fn is_call_name(name: Str) -> Bool {
+  (owner, some(method)) = name.cut_last('.') else return false
+  not name.has(' ') and not starts_with_number(owner) and not starts_with_number(method)
+}
+
+fn starts_with_number(text: Str) -> Bool {
+  text.get(0) is some('0'..='9') or text.starts_with("•") or text.starts_with("<time>")
+}
+
 // java.base/java.util.ArrayList.forEach(ArrayList.java:1511) ~[na:na]
 fn java_frame(text: Str) -> Frame? {
   (name, some(rest)) = text.cut('(') else return none
   (place, some(_)) = rest.cut(')') else return none
   is_place = place is "Native Method" | "Unknown Source" | "<generated>"
     or (not place.has(' ') and (place.has('.') or place.has(':')))
-  if name.has(' ') or not name.has('.') or not is_place { return none }
+  if not is_call_name(name) or not is_place { return none }
   Frame { call: java_call(name), place }
 }
 
@@ -65,7 +75,7 @@ fn java_call(name: Str) -> Text {
 // Bank.Mailer.Send(String to) in C:\src\Mailer.cs:line 42
 fn dotnet_frame(text: Str) -> Frame? {
   (name, some(rest)) = text.cut('(') else return none
-  if name.has(' ') or not name.has('.') or not rest.has(')') { return none }
+  if not is_call_name(name) or not rest.has(')') { return none }
   path = rest.cut_text(") in ").1 else ""
   Frame { call: dotnet_call(name), place: file_name(path).replace(":line ", ":") }
 }
@@ -90,8 +100,18 @@ fn node_frame(text: Str) -> Frame? {
 
   (path, some(line)) = place.cut_last(':').0.cut_last(':') else return none
   is_number = line.to_int() is not none or line.starts_with("•")  // A very long one is masked.
-  if not is_number or not (path.has('.') or path.starts_with("node:")) { return none }
+  if not is_number or not is_script(path) { return none }
   Frame { call: "{module_name(path)}.{name}", place: "{file_name(path)}:{line}" }
+}
+
+// A time such as 2027.01.08T02:14:07 also ends like a place, and has a dot where a file's name
+// does.
+fn is_script(path: Str) -> Bool {
+  is_file = path.has('.') and (path.starts_with("/") or path.contains("://") or path.contains(`:\`))
+  extension = path.cut('?').0.cut_last('.').1 else ""
+  path.starts_with("node:")
+    or is_file
+    or (not extension.is_empty() and extension.bytes.all(byte => byte is 'a'..='z'))
 }
 
 // File "/app/curves.py", line 88, in build

@@ -169,3 +169,17 @@ test "Python's causes stay apart when an error's name is in lower case" {
   causes = parse(python.replace("grid.StaleCurve", name)).causes
   expect causes.map(cause => "{cause.kind} {cause.frames.size}") == ["{kind} 3", "SystemExit 1"]
 }
+
+test "a Node frame is read wherever its script came from, even if its place looks like a time" {
+  path = each(
+    "run.js",
+    "/opt/v1.2/run-2",
+    "file:///app/run.v2",
+    `C:\app\run.JS`,
+    "src/run.vue?v=1.2",
+    "run.js?v=12",
+  )
+  trace = "Error\n  at start ({path}:12:34)\n  at {path}:12:34"
+  expect parse(trace).causes[0].frames.size == 2
+  expect outline(trace) == outline(trace.replace(":12:34", ":1:2"))
+}

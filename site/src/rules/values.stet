@@ -9,10 +9,11 @@ pub data Piece { text: Text, value: Value? = none }
 const digits = ascii_set("0123456789")
 const hex_digits = ascii_set("0123456789abcdef")
 const word_bytes = ascii_set_where(c => c is 'a'..='z' | 'A'..='Z' | '0'..='9')
+const longest_path = 260
 
 // In a shape, 9 stands for a digit and x for a hex digit.
 const uuid_shape = "xxxxxxxx-xxxx-xxxx-xxxx-xxxxxxxxxxxx"
-const date_shapes = ["2099-99-99", "2099/99/99", "99/99/2099"]
+const date_shapes = ["2099-99-99", "2099/99/99", "2099.99.99", "99/99/2099", "99.99.2099"]
 const clock_shapes = ["99:99:99", "9:99:99"]
 const zone_shapes = ["Z", "+99:99", "-99:99", "+9999", "-9999"]
 
@@ -80,8 +81,19 @@ fn masked_value_at(text: [u8], at: Int) -> (Value, Int)? {
 }
 
 fn time_end(text: [u8], at: Int) -> Int? {
-  date = any_shape_end(text, at, date_shapes) else return clock_end(text, at)
+  date = any_shape_end(text, at, date_shapes) else {
+    end = try clock_end(text, at)
+    return if ends_a_path(text, at) { none } else { end }
+  }
+
   if text.get(date) is some('T' | ' ') { clock_end(text, date + 1) else date } else { date }
+}
+
+// In app.js?v=2:12:34, what looks like a time is the end of a path, a line and a column.
+fn ends_a_path(text: [u8], at: Int) -> Bool {
+  before = text[max(at - longest_path, 0)..at]
+  word = before[(before.find_last_where(byte => byte.is_space()) else 0)..]
+  not word.ends_with(":") and word.any(byte => byte is '/' | '\\' | '?')
 }
 
 fn clock_end(text: [u8], at: Int) -> Int? {

@@ -10,6 +10,8 @@ test "a timestamp is one value, and isn't taken for an account" {
     "2027-01-08 14:03:11,482",
     "2027-01-08T14:03:11+01:00",
     "08/01/2027 9:03:11",
+    "2027.01.08T14:03:11",
+    "08.01.2027 14:03:11",
     "14:03:11",
     "2027-01-08",
   )

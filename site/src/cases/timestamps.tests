@@ -1,0 +1,38 @@
+// Puts timestamps of many forms in and around every trace that comes with the page.
+import ../rules/chain { chain_of }
+import ../rules/parse { parse }
+import ../rules/values { scrub }
+import ./examples { Example }
+import ./shelf
+
+const stamps = [
+  "02:14:07", "2:14", "2:14:07 PM", "02:14:07.311", "02.14.07", "2027-01-08",
+  "2027-01-08T02:14:07", "2027-01-08T02:14:07.3110000Z", "2027-01-08 02:14:07,311",
+  "2027-01-08T02:14:07+01:00", "2027-01-08_02-14-07", "2027.01.08T02:14:07", "27.1.8T02:14:07",
+  "1999.12.31T23:59:59", "08.01.2027 02:14:07", "8.1.27-02:14:07", "1/8/2027 2:14:07 AM",
+  "20270108T021407Z", "08/Jan/2027:02:14:07 +0000", "08.Jan.2027:02:14:07", "Jan  8 02:14:07",
+  "Fri Jan 08 02:14:07 UTC 2027", "Friday, 8 January 2027 02:14", "Jan.8(Fri)", "02.14.07(UTC)",
+  "2027.01.08(02.14)", "E0108 02:14:07.311000", "1799416991482", "1799416991.482", "   12.345678",
+]
+
+const traces: List<Text> = shelf.known_cases().map(case => copy case.write_up.trace.text)
+  + Example.all.map(example => stamped(example.trace(), ""))
+
+// The overflow's first 30 lines are enough.
+fn stamped(trace: Str, prefix: Str) -> Text {
+  trace.lines().first_items(30).map(line => "{prefix}{line}\n").join("")
+}
+
+// A search sees nothing of a trace but its chain. One that's saved is scrubbed before it's read.
+fn reads_as(changed: Str, trace: Str) -> Bool {
+  chain = chain_of(parse(trace))
+  chain_of(parse(changed)) == chain and chain_of(parse(scrub(changed).text)) == chain
+}
+
+test "a log's line that ends in a timestamp isn't taken for a call" {
+  note = "Job failed at {stamps[each(0..stamps.size)]}"
+  for trace in traces {
+    expect reads_as("{note}\n{trace}", trace) and reads_as("{trace}\n{note}", trace)
+    expect reads_as(trace.replace("\n", "\n{note}\n"), trace)
+  }
+}

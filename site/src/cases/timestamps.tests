@@ -16,11 +16,12 @@ const stamps = [
 ]
 
 const traces: List<Text> = shelf.known_cases().map(case => copy case.write_up.trace.text)
-  + Example.all.map(example => stamped(example.trace(), ""))
+  + Example.all.map(example => prefixed(example.trace(), ""))
 
 // The overflow's first 30 lines are enough.
-fn stamped(trace: Str, prefix: Str) -> Text {
-  trace.lines().first_items(30).map(line => "{prefix}{line}\n").join("")
+fn prefixed(trace: Str, prefix: Str, keeps_indent: Bool = true) -> Text {
+  lines = trace.lines().first_items(30)
+  lines.map(line => "{prefix}{if keeps_indent { line } else { line.trim() }}\n").join("")
 }
 
 // A search sees nothing of a trace but its chain. One that's saved is scrubbed before it's read.
@@ -34,5 +35,44 @@ test "a log's line that ends in a timestamp isn't taken for a call" {
   for trace in traces {
     expect reads_as("{note}\n{trace}", trace) and reads_as("{trace}\n{note}", trace)
     expect reads_as(trace.replace("\n", "\n{note}\n"), trace)
+  }
+}
+
+test "a timestamp before each line changes nothing, with or without a space or an indent" {
+  stamp = stamps[each(0..stamps.size)]
+  for prefix in ["{stamp} ", "[{stamp}]", "{stamp}|", "{stamp}:", "INFO ({stamp}) - "] {
+    for trace in traces {
+      expect reads_as(prefixed(trace, prefix, keeps_indent: false), trace)
+      expect reads_as(prefixed(trace, prefix), trace)
+    }
+  }
+}
+
+test "a timestamp may touch the line's first word, or follow a container's name" {
+  prefix = each("02:14:07", "2027-01-08T02:14:07.311", "1799416991482", "web-1 | [02:14:07]")
+  for trace in traces {
+    expect reads_as(prefixed(trace, prefix, keeps_indent: false), trace)
+  }
+}
+
+test "each line may have a timestamp of its own form, or none" (which: u8, forms: List<u8?>) {
+  trace = traces[which % traces.size]
+  var changed = ""
+  for at, line in trace.lines() {
+    if forms.get(at % max(forms.size, 1)) is some(some(form)) {
+      changed.add("[{stamps[form % stamps.size]}]")
+    }
+
+    changed.add("{line}\n")
+  }
+
+  expect reads_as(changed, trace)
+}
+
+test "a timestamp in an error's message changes nothing" {
+  stamp = stamps[each(0..stamps.size)]
+  for trace in traces {
+    changed = trace.replace("Exception: ", "Exception: at {stamp} ")
+    expect reads_as(changed.replace("Error: ", "Error: at {stamp} "), trace)
   }
 }

@@ -1,5 +1,6 @@
 // Finds a trace in pasted text, and separates its causes.
 import ./frames { heading_name, is_class_name, is_error_name, read_frame }
+import ./log_line { without_timestamp }
 import ./trace { Cause, Frame, Trace }
 import ./values
 
@@ -9,7 +10,8 @@ const longest_line = 2000
 // The text is scrubbed first, so a Trace has no timestamps or account numbers in it.
 pub fn parse(text: Str) -> Trace {
   scrubbed = values.scrub(plain_spacing(text))
-  lines = scrubbed.text.lines().map(line => line.first_bytes(longest_line))
+  whole_lines = scrubbed.text.lines().map(without_timestamp)
+  lines = whole_lines.map(line => line.first_bytes(longest_line))
   for at, line in lines {
     (language, _) = read_frame(line) else continue
     (causes, has_another) = match language {

@@ -1,0 +1,61 @@
+// Takes a log's timestamp off a line that's been scrubbed. Logs write times in too many forms to
+// list, so this goes by what a timestamp is made of.
+
+const stamp_bytes = ascii_set(`0123456789 []()<>{}|:;.,+-/`)
+const letters = ascii_set_where(c => c is 'a'..='z' | 'A'..='Z')
+const name_bytes = ascii_set_where(c => c is 'a'..='z' | 'A'..='Z' | '0'..='9' | '_' | '$' | '.')
+
+// "time" is what's inside the marker <time>.
+const time_words = [
+  "time", "am", "pm", "Monday", "Tuesday", "Wednesday", "Thursday", "Friday", "Saturday", "Sunday",
+  "January", "February", "March", "April", "May", "June", "July", "August", "September", "October",
+  "November", "December",
+]
+
+// The line keeps its indent, and the bracket of "[cause]" or "[Previous line repeated".
+pub fn without_timestamp(line: Str) -> Text {
+  stamp = line[..stamp_end(line)].trim_suffix("[").trim_end()
+  spaced(line[stamp.size..])
+}
+
+// .NET's "--->" and "--- End of" are made of a timestamp's characters too.
+fn stamp_end(line: Str) -> Int {
+  var at = 0
+  while at < line.size and not line[at..].starts_with("---") {
+    if stamp_bytes.has(line[at]) {
+      at += 1
+    } else if line[at..].starts_with("•") {
+      at += "•".size
+    } else {
+      end = line.bytes.skip(at, name_bytes)
+      if end == at or not is_stamp_name(line[at..end]) { break }
+      at = end
+    }
+  }
+
+  at
+}
+
+// It's true of T02, UTC and Jan.8, and of no word that a trace's line could start with.
+fn is_stamp_name(name: Str) -> Bool {
+  var rest = name
+  while rest.bytes.find_in(letters) is some(start) {
+    end = rest.bytes.skip(start, letters)
+    word = rest[start..end]
+    is_time_word = time_words.any(known => word == known or word == known.first_bytes(3))
+    if not is_time_word and word.bytes.any(byte => byte is 'a'..='z') { return false }
+    rest = rest[end..]
+  }
+
+  true
+}
+
+// A timestamp that follows a name, as in "web-1 [<time>]at", stays, but becomes a word of its own.
+fn spaced(line: Str) -> Text {
+  for stamp in ["<time>]", "<time>|"] {
+    (before, some(after)) = line.cut_text(stamp) else continue
+    if not after.starts_with(" ") { return "{before}{stamp} {after}" }
+  }
+
+  line
+}

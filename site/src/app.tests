@@ -22,6 +22,15 @@ test "Clear goes back to the first screen, ready for a paste" {
   expect tab.count(css(".causes")) == 0 and tab.is_disabled("Clear")
 }
 
+test "the calls under an overflow's loop are counted as noise, and don't lower its score" {
+  tab = open_tab("/")
+  under =
+    "  at java.util.HashMap.hash(HashMap.java:338)\n  at java.util.HashMap.get(HashMap.java:556)"
+  tab.paste("Stack trace", Example.overflow.trace().replace("Error\n", "Error\n{under}\n"))
+  expect tab.texts(css(".legend li")) == ["1,025 frames", "3 telling", "2 noise", "1,020 repeated"]
+  expect tab.texts(css(".dial")) == ["100"] and tab.texts(css(".times"))[0] == "×341"
+}
+
 test "a dropped log is read, and a file that isn't text leaves it in place" {
   tab = open_tab("/")
   tab.add_file("job.log", "text/plain", "a.OddError: no\n\tat a.Job.run(Job.java:1)".bytes)

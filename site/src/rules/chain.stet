@@ -1,4 +1,5 @@
 // Boils a trace down to what's ranked: the kind of its root error, and one chain of calls.
+import ./overflow { counted_frames, overflow_in }
 import ./trace { Cause, Frame, Trace }
 
 // The calls run from the failure outward, through every cause. Each is there once.
@@ -11,15 +12,11 @@ pub fn chain_of(trace: Trace) -> Chain {
   }
 }
 
-// Java and Node print only the top of an overflowed stack, so the depth decides where in its loop
-// the trace begins and ends. Its order then means nothing, and the calls go by name.
-pub fn is_cut_off(kind: Str, message: Str) -> Bool {
-  kind.ends_with("StackOverflowError") or message.contains("Maximum call stack size exceeded")
-}
-
+// The depth decides where in its loop a cut-off trace begins and ends. Its order then means
+// nothing, and the calls go by name.
 pub fn calls_of(cause: Cause) -> List<Text> {
-  calls = fold_repeats(cause.frames.map(frame => frame.call))
-  if is_cut_off(cause.kind, cause.message) { calls.sorted() } else { calls }
+  calls = fold_repeats(counted_frames(cause).map(frame => frame.call))
+  if overflow_in(cause.kind, cause.message) is some(:cut_off) { calls.sorted() } else { calls }
 }
 
 // Keeps the outermost of each call, which is the same however deep a recursion went.
@@ -57,7 +54,8 @@ spec fn names(frames: [Frame]) -> [Text] { frames.map(frame => frame.call) }
 // Nothing is asked of the places, the counts of repeats, or the values in the messages.
 spec fn is_same_cause(deep: Cause, shallow: Cause) -> Bool {
   deep.kind == shallow.kind
-    and is_cut_off(deep.kind, deep.message) == is_cut_off(shallow.kind, shallow.message)
+    and overflow_in(deep.kind, deep.message) is none
+    and overflow_in(shallow.kind, shallow.message) is none
     and any at in 0..=shallow.frames.size {
       is_deeper_at(names(deep.frames), names(shallow.frames), at)
     }

@@ -1,5 +1,5 @@
 // Lays out a trace as lines, and two traces side by side.
-import ./chain { chain_of }
+import ./chain { calls_of, chain_of }
 import ./library { Library, Standing }
 import ./search { Match }
 import ./trace { Trace }
@@ -46,7 +46,9 @@ type Sighting { cause: Int, place: Text, times: Int }
 fn last_sightings(trace: Trace) -> Map<Text, Sighting> {
   var sightings = Map<Text, Sighting>()
   for at, cause in trace.causes {
+    counted = Set.of(calls_of(cause))
     for frame in cause.frames {
+      if not counted.has(frame.call) { continue }
       before = if sightings.get(frame.call) is some(seen) and seen.cause == at {
         seen.times
       } else {
@@ -62,6 +64,16 @@ fn last_sightings(trace: Trace) -> Map<Text, Sighting> {
   }
 
   sightings
+}
+
+// How many of an overflow's frames have no line, since they aren't part of its loop.
+pub fn frames_left_out(trace: Trace) -> Int {
+  counted = Set.of(chain_of(trace).calls)
+  trace.causes.sum(cause => cause.frames.sum(frame => if counted.has(frame.call) {
+    0
+  } else {
+    frame.times
+  }))
 }
 
 pub fn telling_steps(lines: [Line]) -> List<Step> {

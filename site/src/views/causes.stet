@@ -1,4 +1,4 @@
-import ../rules/outline { lines_of, short_kind, telling_steps }
+import ../rules/outline { frames_left_out, lines_of, short_kind, telling_steps }
 import ../rules/trace { Trace }
 import ../write_ups
 import ./message { Message }
@@ -7,7 +7,7 @@ import ./message { Message }
 pub view Causes(trace: Trace) {
   live lines = lines_of(write_ups.all, trace)
   live frames = trace.causes.sum(cause => cause.frames.sum(frame => frame.times))
-  live calls = @lines.count(line => line is :step(_))
+  live calls = @lines.count(line => line is :step(_)) + frames_left_out(trace)
   live telling = telling_steps(@lines).size
 
   <section class="panel causes" aria-label="Causes">

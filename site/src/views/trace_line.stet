@@ -1,7 +1,7 @@
 import icons { Icon }
-import ../rules/chain { is_cut_off }
 import ../rules/library { Standing, heaviest }
 import ../rules/outline { Heading, Line, Step, short_call, short_kind }
+import ../rules/overflow { overflow_in }
 import ./message { Message }
 
 // A mirrored line has its weight bar first, so that two traces' bars meet in the middle.
@@ -25,8 +25,14 @@ view CauseHeading(heading: Heading) {
       {short_kind(heading.kind)}
     </strong>
     <Message text={heading.message}/>
-    if is_cut_off(heading.kind, heading.message) {
-      <small>"A loop can overflow anywhere, so its calls go by name."</small>
+    match overflow_in(heading.kind, heading.message) {
+      some(:cut_off) => <small>
+        "A loop can overflow anywhere, so only its calls count, by name."
+      </small>
+      some(:whole) => <small>
+        "A loop can overflow anywhere, so the calls under it don't count."
+      </small>
+      none => {}
     }
   </div>
 }

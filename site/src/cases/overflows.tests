@@ -1,0 +1,61 @@
+// The frames here are from real overflows, of one program at several sizes of stack.
+import ../rules/chain { chain_of }
+import ../rules/library { Library }
+import ../rules/parse { parse }
+import ../rules/search { search }
+import ./riskgrid
+import ./shelf
+
+const known = Library(shelf.known_cases())
+
+fn ranking(text: Str) -> List<Text> {
+  search(known, parse(text)).map(found => "{found.case.id} {found.score()}")
+}
+
+fn java_frames(package: Str, calls: Str) -> Text {
+  calls.words().list().map(call => "\tat {package}.{call}(Source.java:7)\n").join("")
+}
+
+test "Java's overflow has one score, whatever its loop was calling" {
+  under = each(
+    "",
+    "util.HashMap.values",
+    "util.HashMap$HashIterator.<init> util.HashMap$ValueIterator.<init> util.HashMap$Values.iterator",
+    """
+      lang.String.coder lang.String.length lang.AbstractStringBuilder.append
+      lang.StringBuilder.append lang.StringBuilder.append util.AbstractCollection.toString
+      lang.String.valueOf lang.StringBuilder.append
+      """,
+  )
+  rollup = "com.marlow.ledgerline.rollup"
+  turn = java_frames(rollup, "Rollup.sumChildren CostCenter.total Rollup.visit")
+
+  // With the smallest stack, the trace is short enough to reach main.
+  turns = each(turn.repeat(340), turn.repeat(267) + java_frames(rollup, "Rollup.main"))
+  trace = "java.lang.StackOverflowError\n{java_frames("java.base/java", under)}{turns}"
+  expect ranking(trace) == ["KE-104 100"]
+}
+
+test "Node's overflow has one chain, though Array.map is both in its loop and under it" {
+  calls = each(
+    "<anonymous> map key resolve map flatten resolve map flatten resolve",
+    "map key resolve map flatten resolve map flatten resolve map",
+    "flatten resolve map flatten resolve map flatten resolve map flatten",
+  )
+  frames = calls.words().list().map(call => "    at {call} (/app/n.js:1:2)\n").join("")
+  trace = parse("RangeError: Maximum call stack size exceeded\n{frames}")
+  expect chain_of(trace).calls == ["n.flatten", "n.map", "n.resolve"]
+}
+
+test "Python's overflow has one score, whatever its loop was calling" {
+  under = each("", "dumps", "dumps encode _iterencode _iterencode_dict _iterencode_dict")
+  frames = under.words().list().map(call => "  File \"json/encoder.py\", line 202, in {call}\n")
+  turn = "  File \"funds.py\", line 4, in look_through\n    return look_through(fund)\n"
+  trace = """
+    {riskgrid.command}
+      File "portfolio.py", line 120, in exposures
+    {turn.repeat(3)}  [Previous line repeated {each(90, 990)} more times]
+    {turn}{frames.join("")}RecursionError: maximum recursion depth exceeded
+    """
+  expect ranking(trace) == ["KE-304 100"]
+}

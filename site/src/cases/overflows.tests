@@ -1,4 +1,4 @@
-// The frames here are from real overflows, of one program at several sizes of stack.
+// The calls here are from real overflows in Java, Node and Python, at several sizes of stack.
 import ../rules/chain { chain_of }
 import ../rules/library { Library }
 import ../rules/parse { parse }
@@ -58,4 +58,19 @@ test "Python's overflow has one score, whatever its loop was calling" {
     {turn}{frames.join("")}RecursionError: maximum recursion depth exceeded
     """
   expect ranking(trace) == ["KE-304 100"]
+}
+
+// This one is written by hand.
+test ".NET's overflow has one chain, whether or not its loop is printed as a count" {
+  under = each("", "   at System.String.Concat(String a)\n   at Pdf.Box.Name()\n")
+  turn = "   at Pdf.Box.Measure()\n   at Pdf.Layout.Arrange(Box box)\n"
+  rule = "-".repeat(32)
+  turns = each(
+    turn.repeat(400),
+    "Repeat 400 times:\n{rule}\n{turn}{rule}\n",
+    "Repeated 400 times:\n{rule}\n{turn}{rule}\n",
+  )
+  trace = parse("Stack overflow.\n{under}{turns}   at Pdf.Program.Main()")
+  expect chain_of(trace).calls == ["Pdf.Box.Measure", "Pdf.Layout.Arrange", "Pdf.Program.Main"]
+  expect trace.causes[0].frames.sum(frame => frame.times) == 801 + under.lines().size
 }

@@ -2,8 +2,9 @@
 // the calls inside the loop's last turn depend on the depth, and mustn't count.
 import ./trace { Cause, Frame }
 
-// Java and Node print only the top of the stack, and Node just ten frames of it. Python prints it
-// whole, so if it has few turns, someone has shortened it and its loop can't be told by counting.
+// Java and Node print only the top of the stack, and Node just ten frames of it. Python and .NET
+// print it whole, so one with few turns was shortened by hand, and its loop can't be told by
+// counting.
 pub table Overflow | fewest_turns: Int {
   cut_off          | 2
   whole            | 10
@@ -14,7 +15,7 @@ pub fn overflow_in(kind: Str, message: Str) -> Overflow? {
     return :cut_off
   }
 
-  if kind == "RecursionError" { :whole } else { none }
+  if kind is "RecursionError" | "System.StackOverflowException" { :whole } else { none }
 }
 
 // A loop is found by its links, since a call such as Array.map may be made both in and under it.

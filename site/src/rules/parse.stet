@@ -64,6 +64,7 @@ fn read_outermost_first(head: [Str], body: [Str]) -> (List<Cause>, Bool) {
 // .NET prints all the headings from the outside in, and then their frames from the inside out.
 fn read_dotnet(head: [Str], body: [Str]) -> (List<Cause>, Bool) {
   var causes = dotnet_headings(head), current = 0, has_ended = false
+  var turns = head.filter_map(turns_in).last(), turn_start = 0
   for line in body {
     if read_frame(line) is some((_, frame)) {
       if has_ended { return (causes, true) }
@@ -71,6 +72,11 @@ fn read_dotnet(head: [Str], body: [Str]) -> (List<Cause>, Bool) {
     } else if line.contains("--- End of inner exception") {
       current += 1
       if current == causes.size { causes.push(Cause {}) }
+      turns = none
+    } else if turns_in(line) is some(count) {
+      (turns, turn_start) = (count, causes[current].frames.size)
+    } else if line.contains("-----") and turns is some(count) {
+      if repeat_turn(edit causes[current].frames, turn_start, count) { turns = none }
     } else if heading_in(line) is not none {
       has_ended = true
     }
@@ -79,7 +85,27 @@ fn read_dotnet(head: [Str], body: [Str]) -> (List<Cause>, Bool) {
   (causes, false)
 }
 
+// An overflow's loop is printed once, between two rules, under "Repeat 8040 times:".
+fn turns_in(line: Str) -> u32? {
+  count = try (try line.strip_suffix(" times:")).cut_last(' ').1
+  if line.contains("Repeat") { u32.of(try count.to_int()) } else { none }
+}
+
+// Adds a second turn, so that the loop closes. It returns false at the opening rule.
+fn repeat_turn(edit frames: List<Frame>, start: Int, turns: u32) -> Bool {
+  turn = frames[start..].list()
+  for edit frame in frames[start..] { frame.times = max(Int(turns) - 1, 1) }
+  frames.extend(turn)
+  not turn.is_empty()
+}
+
 fn dotnet_headings(head: [Str]) -> List<Cause> {
+  // An overflow's heading has no class in it.
+  last = head.last_where(line => line.ends_with("Stack overflow.") or heading_in(line) is not none)
+  if last is some(line) and heading_in(line) is none {
+    return [Cause { kind: "System.StackOverflowException" }]
+  }
+
   text = head.map(line => "{line}\n").join("")
   text.split_text("---> ").map(part => last_heading(part.lines()) else Cause {}).reversed()
 }

@@ -1,11 +1,16 @@
 // Boils a trace down to what's ranked: the kind of its root error, and one chain of calls.
-import ./overflow { counted_frames, overflow_in }
+import ./overflow { Loop, Overflow, calls_in, counted_frames, is_loop_of, names, overflow_in }
 import ./trace { Cause, Frame, Trace }
+
+part proofs/chain
 
 // The calls run from the failure outward, through every cause. Each is there once.
 pub data Chain { failure: Text, calls: List<Text> }
 
 pub fn chain_of(trace: Trace) -> Chain {
+  claim result.calls == outermost(trace.causes.flat_map(calls_of))
+  claim if not trace.causes.is_empty() { result.failure == trace.causes[0].kind }
+
   Chain {
     failure: trace.causes.first()?.kind else "",
     calls: fold_repeats(trace.causes.flat_map(calls_of)),
@@ -15,6 +20,14 @@ pub fn chain_of(trace: Trace) -> Chain {
 // The depth decides where in its loop a cut-off trace begins and ends. Its order then means
 // nothing, and the calls go by name.
 pub fn calls_of(cause: Cause) -> List<Text> {
+  // Folding invents no call, and only an overflow loses any, though never all.
+  claim every call in result { names(cause.frames).has(call) }
+  claim if overflow_in(cause.kind, cause.message) is none {
+    result == outermost(names(cause.frames))
+  }
+
+  claim result.is_empty() == cause.frames.is_empty()
+
   calls = fold_repeats(counted_frames(cause).map(frame => frame.call))
   if overflow_in(cause.kind, cause.message) is some(:cut_off) { calls.sorted() } else { calls }
 }
@@ -36,6 +49,11 @@ fn fold_repeats(calls: [Text]) -> List<Text> {
 }
 
 spec fn outermost(calls: [Text]) -> [Text] {
+  claim every call: Text { result.has(call) == calls.has(call) }
+  claim every later in 0..result.size {
+    every earlier in 0..later { result[earlier] != result[later] }
+  }
+
   call = calls.first() else return []
   if calls[1..].has(call) { outermost(calls[1..]) } else { [call] + outermost(calls[1..]) }
 }
@@ -49,16 +67,40 @@ spec fn is_deeper_at(deep: [Text], shallow: [Text], at: Int) -> Bool {
     and every call in deep[at..end] { deep[end..].has(call) }
 }
 
-spec fn names(frames: [Frame]) -> [Text] { frames.map(frame => frame.call) }
-
-// Nothing is asked of the places, the counts of repeats, or the values in the messages.
+// Nothing is asked of the places, or of the values in the messages.
 spec fn is_same_cause(deep: Cause, shallow: Cause) -> Bool {
-  deep.kind == shallow.kind
-    and overflow_in(deep.kind, deep.message) is none
-    and overflow_in(shallow.kind, shallow.message) is none
-    and any at in 0..=shallow.frames.size {
+  overflow = overflow_in(deep.kind, deep.message)
+  if deep.kind != shallow.kind or overflow != overflow_in(shallow.kind, shallow.message) {
+    return false
+  }
+
+  match overflow {
+    none => any at in 0..=shallow.frames.size {
       is_deeper_at(names(deep.frames), names(shallow.frames), at)
     }
+    some(kind) => differ_in_places(deep.frames, shallow.frames) or any first: Loop {
+      any second: Loop {
+        is_same_loop(deep.frames, first, shallow.frames, second, kind)
+      }
+    }
+  }
+}
+
+spec fn differ_in_places(a: [Frame], b: [Frame]) -> Bool {
+  a.size == b.size
+    and every at, frame in a { frame.call == b[at].call and frame.times == b[at].times }
+}
+
+// Nothing is asked of how often the loops went round, or of the calls under them. A whole trace has
+// to come into its loop the same way.
+spec fn is_same_loop(a: [Frame], first: Loop, b: [Frame], second: Loop, kind: Overflow) -> Bool {
+  if not is_loop_of(first, a, kind) or not is_loop_of(second, b, kind) { return false }
+  match kind {
+    :cut_off => every call: Text {
+      calls_in(first, a).has(call) == calls_in(second, b).has(call)
+    }
+    :whole => names(a)[first.to - first.size..] == names(b)[second.to - second.size..]
+  }
 }
 
 pub spec fn is_same_crash(deep: Trace, shallow: Trace) -> Bool {
@@ -67,48 +109,20 @@ pub spec fn is_same_crash(deep: Trace, shallow: Trace) -> Bool {
 }
 
 pub spec fn fits_in_memory(trace: Trace) -> Bool {
-  every cause in trace.causes { calls_of(cause) returns _ }
+  chain_of(trace) returns _ and every cause in trace.causes { calls_of(cause) returns _ }
 }
 
 pub proof fn same_crash_has_same_chain(deep: Trace, shallow: Trace) {
   require is_same_crash(deep, shallow) and fits_in_memory(deep) and fits_in_memory(shallow)
   claim chain_of(deep) == chain_of(shallow)
 
-  prove every at, cause in deep.causes {
-    outermost(names(cause.frames)) == outermost(names(shallow.causes[at].frames))
-  } by {
-    same_cause_folds_alike(cause, shallow.causes[at])
+  prove every at, cause in deep.causes { calls_of(cause) == calls_of(shallow.causes[at]) } by {
+    same_cause_has_same_calls(cause, shallow.causes[at])
   }
 
-  prove every at, cause in deep.causes { calls_of(cause) == calls_of(shallow.causes[at]) }
   prove every size in 0..=deep.causes.size {
     deep.causes[..size].flat_map(calls_of) == shallow.causes[..size].flat_map(calls_of)
   }
 
   prove deep.causes.flat_map(calls_of) == shallow.causes.flat_map(calls_of)
-}
-
-proof fn same_cause_folds_alike(deep: Cause, shallow: Cause) {
-  require is_same_cause(deep, shallow)
-  claim outermost(names(deep.frames)) == outermost(names(shallow.frames))
-
-  (long, short) = (names(deep.frames), names(shallow.frames))
-  added = long.size - short.size
-  prove every at in 0..=short.size {
-    if is_deeper_at(long, short, at) { outermost(long) == outermost(short) }
-  } by {
-    repeats_fold_away(long[..at], long[at..at + added], long[at + added..])
-  }
-}
-
-proof fn repeats_fold_away(inner: [Text], repeats: [Text], outer: [Text]) {
-  require every call in repeats { outer.has(call) }
-  decreases inner.size + repeats.size
-  claim outermost(inner + repeats + outer) == outermost(inner + outer)
-
-  if inner.size > 0 {
-    repeats_fold_away(inner[1..], repeats, outer)
-  } else if repeats.size > 0 {
-    repeats_fold_away(inner, repeats[1..], outer)
-  }
 }

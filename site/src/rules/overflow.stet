@@ -2,6 +2,8 @@
 // the calls inside the loop's last turn depend on the depth, and mustn't count.
 import ./trace { Cause, Frame }
 
+part proofs/overflow
+
 // Java and Node print only the top of the stack, and Node just ten frames of it. Python and .NET
 // print it whole, so one with few turns was shortened by hand, and its loop can't be told by
 // counting.
@@ -19,37 +21,140 @@ pub fn overflow_in(kind: Str, message: Str) -> Overflow? {
 }
 
 // A loop is found by its links, since a call such as Array.map may be made both in and under it.
-data Link { call: Text, caller: Text? }
+pub data Link { call: Text, caller: Text? }
 
-// The frames that count toward a ranking. Whether a cut-off trace reaches the callers outside its
-// loop depends on the depth too, so it keeps only the loop.
+// The frames that count toward a ranking.
 pub fn counted_frames(cause: Cause) -> [Frame] {
   overflow = overflow_in(cause.kind, cause.message) else return cause.frames
-  links = links_of(cause.frames)
-  (link, turns) = busiest(links, cause.frames) else return cause.frames
-  if turns < overflow.fewest_turns { return cause.frames }
-
-  // The last turn's own calls may have that link too, so the innermost third is passed over.
-  count = links.count(other => other == link)
-  from = position_of(links, link, count / 3)
-  to = if overflow is :cut_off { position_of(links, link, count - 1) + 1 } else { links.size }
+  (from, to) = counted_range(links_of(cause.frames), times_of(cause.frames), overflow)
   cause.frames[from..to]
 }
 
-fn links_of(frames: [Frame]) -> List<Link> {
-  List.filled_by(frames.size, at => Link {
-    call: frames[at].call,
-    caller: frames.get(at + 1)?.call,
-  })
+pub fn links_of(frames: [Frame]) -> List<Link> {
+  claim result == all_links(frames)
+
+  List.filled_by(frames.size, at => link_at(frames, at))
+}
+
+pub fn times_of(frames: [Frame]) -> List<Int> { frames.map(frame => frame.times) }
+
+// The frames from `from` to `to` go round a loop of `size` calls.
+pub data Loop { from: Size, to: Size, size: Size }
+
+// What the claims mean by an overflow's loop. Any calls at all may be under it, in `..from`.
+pub spec fn is_loop_of(cycle: Loop, frames: [Frame], overflow: Overflow) -> Bool {
+  is_loop_among(cycle, all_links(frames), frames.map(frame => frame.times), overflow)
+}
+
+spec fn is_loop_among(cycle: Loop, links: [Link], times: [Int], overflow: Overflow) -> Bool {
+  require links.size == times.size
+
+  (from, to) = (cycle.from, cycle.to)
+  if not goes_round_twice(links, cycle) { return false }
+  turn = links[from..from + cycle.size]
+  fewest_turns = if overflow is :cut_off { 2 } else { 10 }
+
+  // It isn't met again further out, and the calls under it add at most half as much to it again.
+  stands_apart = every link in turn {
+    not links[to..].has(link) and 2 * links[..from].count_of(link) <= links[from..to].count_of(link)
+  }
+
+  // It goes round more often than anything else in the trace.
+  stands_apart and any link in turn {
+    turns_of(links, times, link) >= fewest_turns and every other in links {
+      turn.has(other) or turns_of(links, times, other) < turns_of(links, times, link)
+    }
+  }
+}
+
+spec fn goes_round_twice(links: [Link], cycle: Loop) -> Bool {
+  cycle.size > 0
+    and cycle.from + 2 * cycle.size <= cycle.to <= links.size
+    and every at in cycle.from..cycle.to - cycle.size { links[at] == links[at + cycle.size] }
+}
+
+pub spec fn all_links(frames: [Frame]) -> [Link] {
+  range_list(0, frames.size).map(at => link_at(frames, at))
+}
+
+spec fn turns_of(links: [Link], times: [Int], link: Link) -> Int {
+  require links.size == times.size
+
+  range_list(0, links.size).sum(at => if links[at] == link { times[at] } else { 0 })
+}
+
+fn link_at(frames: [Frame], at: Int) -> Link {
+  require 0 <= at < frames.size
+
+  Link { call: frames[at].call, caller: frames.get(at + 1)?.call }
+}
+
+// Whether a cut-off trace reaches the callers outside its loop depends on the depth too, so it
+// keeps only the loop.
+pub fn counted_range(links: [Link], times: [Int], overflow: Overflow) -> (Int, Int) {
+  require links.size == times.size
+  claim 0 <= result.0 <= result.1 <= links.size
+  claim links.is_empty() or result.0 < result.1
+  claim if overflow is :whole { result.1 == links.size }
+
+  // A whole turn of the loop counts, and nothing that's under it.
+  claim every cycle: Loop {
+    if is_loop_among(cycle, links, times, overflow) {
+      end = if overflow is :cut_off { result.1 } else { cycle.to }
+      cycle.from <= result.0 and result.0 + cycle.size <= end <= cycle.to
+    }
+  }
+
+  (link, turns) = busiest(links, times) else return (0, links.size)
+  if turns < overflow.fewest_turns { return (0, links.size) }
+
+  // The calls under the loop may have that link too, so the innermost third is passed over.
+  count = links.count(other => other == link)
+  prove count == links.count_of(link) and count > 0
+  (first, last) = (position_of(links, link, count / 3), position_of(links, link, count - 1))
+  prove first <= last
+  prove every cycle: Loop {
+    if is_loop_among(cycle, links, times, overflow) {
+      cycle.from <= first and first + cycle.size <= last + 1 <= cycle.to
+    }
+  } by {
+    prove links[cycle.from..cycle.from + cycle.size].has(link)
+    a_whole_turn_is_left(links, cycle, link, first, last)
+  }
+
+  (first, if overflow is :cut_off { last + 1 } else { links.size })
 }
 
 // The link that was followed most often, and how often. Of those that tie, it's the outermost.
-fn busiest(links: [Link], frames: [Frame]) -> (Link, Int)? {
-  var turns = Map<Link, Int>()
-  for at, link in links { turns.get_or_insert(link, 0) += frames[at].times }
+fn busiest(links: [Link], times: [Int]) -> (Link, Int)? {
+  proved require links.size == times.size
+  claim (result is none) == links.is_empty()
+  claim if result is some((link, most)) {
+    links.has(link)
+      and most == turns_of(links, times, link)
+      and every other in links { turns_of(links, times, other) <= most }
+  }
 
+  var turns = Map<Link, Int>()
+  for at, link in links {
+    invariant every other: Link {
+      (turns.get(other) else 0) == turns_before(links, times, other, at)
+    }
+
+    turns.get_or_insert(link, 0) += times[at]
+  }
+
+  prove every other in links { (turns.get(other) else 0) == turns_of(links, times, other) }
   var best: (Link, Int)? = none
-  for link, count in turns {
+  for at, link in links {
+    invariant (best is none) == (at == 0)
+    invariant if best is some((leader, most)) {
+      links.has(leader)
+        and most == turns_of(links, times, leader)
+        and every other in links[..at] { turns_of(links, times, other) <= most }
+    }
+
+    count = turns.get(link) else 0
     if best is not some((_, most)) or count >= most { best = (link, count) }
   }
 
@@ -58,12 +163,58 @@ fn busiest(links: [Link], frames: [Frame]) -> (Link, Int)? {
 
 // Where a link is, after it's been passed `skipped` times.
 fn position_of(links: [Link], link: Link, skipped: Int) -> Int {
+  proved require 0 <= skipped < links.count_of(link)
+  claim 0 <= result < links.size and links[result] == link
+  claim links[..result].count_of(link) == skipped
+  claim never panics
+
   var seen = 0
   for at, other in links {
+    invariant seen == links[..at].count_of(link) and seen <= skipped
+
     if other != link { continue }
     if seen == skipped { return at }
     seen += 1
   }
 
   panic("the link isn't there that often")
+}
+
+pub spec fn names(frames: [Frame]) -> [Text] { frames.map(frame => frame.call) }
+
+pub spec fn calls_in(cycle: Loop, frames: [Frame]) -> [Text] {
+  require cycle.from + cycle.size <= frames.size
+
+  names(frames)[cycle.from..cycle.from + cycle.size]
+}
+
+// Any stretch of a loop that's as long as a turn has just the loop's calls.
+pub proof fn has_the_loops_calls(
+  frames: [Frame],
+  overflow: Overflow,
+  cycle: Loop,
+  from: Int,
+  to: Int,
+) {
+  require is_loop_of(cycle, frames, overflow)
+  require cycle.from <= from and from + cycle.size <= to <= cycle.to
+  claim every call in names(frames)[from..to] { calls_in(cycle, frames).has(call) }
+  claim every call in calls_in(cycle, frames) { names(frames)[from..to].has(call) }
+
+  prove every at in from..to { calls_in(cycle, frames).has(names(frames)[at]) } by {
+    is_in_each_turn(frames, cycle, at, cycle.from)
+  }
+
+  prove every at in cycle.from..cycle.from + cycle.size {
+    names(frames)[from..from + cycle.size].has(names(frames)[at])
+  } by {
+    is_in_each_turn(frames, cycle, at, from)
+  }
+}
+
+// An example, which shows that `is_loop_of` doesn't ask the impossible.
+pub proof fn a_loop_may_have_a_call_under_it(frames: [Frame]) {
+  require names(frames) == ["get", "sum", "visit", "sum", "visit", "sum"]
+  require every frame in frames { frame.times == 1 }
+  claim is_loop_of(Loop { from: 1, to: 5, size: 2 }, frames, :cut_off)
 }

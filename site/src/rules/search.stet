@@ -34,7 +34,9 @@ pub fn search(library: Library, trace: Trace) -> List<Match> {
 
 pub proof fn same_crash_has_same_ranking(library: Library, deep: Trace, shallow: Trace) {
   require is_same_crash(deep, shallow) and fits_in_memory(deep) and fits_in_memory(shallow)
-  claim search(library, deep) == search(library, shallow)
+  claim if search(library, deep) returns first {
+    if search(library, shallow) returns second { first == second }
+  }
 
   chain.same_crash_has_same_chain(deep, shallow)
 }

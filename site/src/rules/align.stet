@@ -20,14 +20,14 @@ pub fn align(left: Weighed, right: Weighed) -> List<Pair> {
     result[at - 1].left < result[at].left and result[at - 1].right < result[at].right
   }
 
-  claim result.sum(pair => pair.weight) == most_from(left, 0, right, 0)
+  claim result.sum(pair => pair.weight) == most_from(side(left), 0, side(right), 0)
 
   best = best_weights(left, right)
   var pairs = List<Pair>(), i = 0, j = 0
   while i < left.calls.size and j < right.calls.size {
     invariant 0 <= i <= left.calls.size and 0 <= j <= right.calls.size
-    invariant pairs.sum(pair => pair.weight) + most_from(left, i, right, j)
-      == most_from(left, 0, right, 0)
+    invariant pairs.sum(pair => pair.weight) + most_from(side(left), i, side(right), j)
+      == most_from(side(left), 0, side(right), 0)
 
     if pair_weight(left, i, right, j) is some(weight)
         and best[i][j] == weight + best[i + 1][j + 1] {
@@ -56,7 +56,7 @@ fn best_weights(left: Weighed, right: Weighed) -> List<List<Int>> {
       invariant is_filled_from(i + 1, best, left, right)
       invariant every row in best { row[right.calls.size] == 0 }
       invariant every done in j..=right.calls.size {
-        best[i][done] == most_from(left, i, right, done)
+        best[i][done] == most_from(side(left), i, side(right), done)
       }
 
       paired = (pair_weight(left, i, right, j) else 0) + best[i + 1][j + 1]
@@ -78,13 +78,19 @@ spec fn is_filled_from(first: Int, best: [List<Int>], left: Weighed, right: Weig
   best.size == left.calls.size + 1
     and (every row in best { row.size == right.calls.size + 1 })
     and every i in first..=left.calls.size {
-      every j in 0..=right.calls.size { best[i][j] == most_from(left, i, right, j) }
+      every j in 0..=right.calls.size { best[i][j] == most_from(side(left), i, side(right), j) }
     }
 }
 
+// A Weighed for claims, whose weights needn't come from code.
+pub spec data Side { calls: [Text], weights: [Int] }
+
+spec fn side(weighed: Weighed) -> Side { Side { calls: weighed.calls, weights: weighed.weights } }
+
 // The most weight that can be paired from two positions on, by trying every way.
-pub spec fn most_from(left: Weighed, i: Int, right: Weighed, j: Int) -> Int {
-  require i >= 0 and j >= 0
+pub spec fn most_from(left: Side, i: Int, right: Side, j: Int) -> Int {
+  require i >= 0 and left.calls.size == left.weights.size
+  require j >= 0 and right.calls.size == right.weights.size
   decreases left.calls.size - i + right.calls.size - j
   claim result >= 0
 
@@ -94,8 +100,9 @@ pub spec fn most_from(left: Weighed, i: Int, right: Weighed, j: Int) -> Int {
   max(unpaired, left.weights[i] + right.weights[j] + most_from(left, i + 1, right, j + 1))
 }
 
-pub proof fn no_pairing_is_heavier(left: Weighed, i: Int, right: Weighed, j: Int, pairs: [Pair]) {
-  require i >= 0 and j >= 0
+pub proof fn no_pairing_is_heavier(left: Side, i: Int, right: Side, j: Int, pairs: [Pair]) {
+  require i >= 0 and left.calls.size == left.weights.size
+  require j >= 0 and right.calls.size == right.weights.size
   require every pair in pairs {
     i <= pair.left < left.calls.size
       and j <= pair.right < right.calls.size

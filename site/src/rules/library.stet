@@ -54,6 +54,24 @@ spec fn is_in_nearly_all_of(cases: [Case], tool: Str, call: Text) -> Bool {
   total >= 5 and 4 * cases.count(case => case.tool() == tool and case.has(call)) >= 3 * total
 }
 
+spec fn is_plumbing(call: Text) -> Bool {
+  any prefix in plumbing { call.starts_with(prefix) }
+}
+
+pub spec fn is_telling(cases: [Case], call: Text) -> Bool {
+  not is_plumbing(call) and not is_in_nearly_every_case(cases, call)
+}
+
+// README.md's formula, with each factor in thousandths.
+pub spec fn weight_at(cases: [Case], calls: [Text], at: Int) -> Int {
+  require 0 <= at < calls.size
+
+  if not is_telling(cases, calls[at]) { return 0 }
+  have_it = max(cases.count(case => case.chain.calls.has(calls[at])), 1)
+  before = calls[..at].count(call => is_telling(cases, call))
+  max(2000 / (have_it + 1), 1) * max(2000 / (before + 2), 1)
+}
+
 fn is_usual_for(cases: [Case], tool: Str, call: Text) -> Bool {
   total = cases.count(case => case.tool() == tool)
   total >= fewest_cases_for_a_tool
@@ -63,6 +81,7 @@ fn is_usual_for(cases: [Case], tool: Str, call: Text) -> Bool {
 fn standing_among(cases: [Case], call: Text) -> Standing {
   claim if is_in_nearly_every_case(cases, call) { result is not :telling(_) }
   claim if result is :common { is_in_nearly_every_case(cases, call) }
+  claim (result is :plumbing) == is_plumbing(call)
   claim if result is :telling(count) { count == cases.count(case => case.has(call)) }
 
   if plumbing.any(prefix => call.starts_with(prefix)) { return :plumbing }
@@ -85,8 +104,14 @@ pub fn Library.weigh(self, calls: [Text]) -> List<Int> {
     if @standing(call) is :telling(_) { result[at] > 0 } else { result[at] == 0 }
   }
 
+  claim every at in 0..calls.size { result[at] == weight_at(@cases, calls, at) }
+
   var weights = List<Int>(), distance: Size = 0
-  for call in calls {
+  for at, call in calls {
+    invariant distance == calls[..at].count(before => is_telling(@cases, before))
+    invariant weights.size == at
+      and every done in 0..at { weights[done] == weight_at(@cases, calls, done) }
+
     if @standing(call) is :telling(cases) {
       weights.push(weight(cases, distance))
       distance += 1

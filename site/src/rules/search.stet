@@ -1,9 +1,11 @@
 // Ranks the known cases against a trace.
-import ./align { Pair, Weighed, align }
+import ./align { Pair, Side, Weighed, align, most_from }
 import ./chain { Chain, chain_of, fits_in_memory, is_same_crash }
-import ./library { Library, is_in_nearly_every_case }
+import ./library { Library, is_in_nearly_every_case, is_telling, weight_at }
 import ./trace { Trace }
 import ./write_up { Case }
+
+part proofs/search
 
 // A case that scores less than this isn't listed.
 const lowest_score = 20
@@ -28,8 +30,46 @@ pub fn search(library: Library, trace: Trace) -> List<Match> {
   // A match always shares a call that isn't in nearly every case.
   claim every found in result { shares_a_rare_call(library, chain_of(trace), found.case) }
   claim every at in 1..result.size { result[at - 1].score() >= result[at].score() }
+  claim lists_the_right_cases(result, library, chain_of(trace))
 
   rank(library, chain_of(trace))
+}
+
+// Each case that scores 20 or more is listed once, with that score, and no other is.
+spec fn lists_the_right_cases(matches: [Match], library: Library, query: Chain) -> Bool {
+  is_permutation(
+    matches.map(found => found.case),
+    library.cases.filter(case => score_of(library.cases, query, case.chain) >= 20),
+  )
+    and every found in matches {
+      found.score() == score_of(library.cases, query, found.case.chain)
+    }
+}
+
+// README.md's score, with none of the code's shortcuts.
+spec fn score_of(cases: [Case], query: Chain, known: Chain) -> Int {
+  (left, right) = (side_of(cases, query), side_of(cases, known))
+  whole = left.weights.sum() + right.weights.sum()
+  if whole <= 0 { return 0 }
+  overlap = 100 * most_from(left, 0, right, 0) / whole
+  is_other_error = query.failure != known.failure and query.failure != "" and known.failure != ""
+  if is_other_error { overlap - overlap / 4 } else { overlap }
+}
+
+spec fn side_of(cases: [Case], chain: Chain) -> Side {
+  calls = chain.calls
+  Side { calls, weights: range_list(0, calls.size).map(at => weight_at(cases, calls, at)) }
+}
+
+// A search for a case's own trace always finds it, unless that's all noise.
+pub proof fn a_case_finds_itself(library: Library, case: Case, trace: Trace) {
+  require library.cases.has(case) and chain_of(trace) returns _ and chain_of(trace) == case.chain
+  require any call in case.chain.calls { is_telling(library.cases, call) }
+  claim if search(library, trace) returns matches {
+    any found in matches { found.case == case and found.score() == 100 }
+  }
+
+  own_chain_scores_100(library.cases, case.chain)
 }
 
 pub proof fn same_crash_has_same_ranking(library: Library, deep: Trace, shallow: Trace) {
@@ -51,9 +91,16 @@ spec fn shares_a_rare_call(library: Library, query: Chain, case: Case) -> Bool {
 fn rank(library: Library, query: Chain) -> List<Match> {
   claim every found in result { shares_a_rare_call(library, query, found.case) }
   claim every at in 1..result.size { result[at - 1].score() >= result[at].score() }
+  claim lists_the_right_cases(result, library, query)
 
   var matches = List<Match>()
-  for case in library.cases {
+  for at, case in library.cases {
+    invariant matches.map(found => found.case)
+      == library.cases[..at].filter(done => score_of(library.cases, query, done.chain) >= 20)
+    invariant every found in matches {
+      found.score() == score_of(library.cases, query, found.case.chain)
+    }
+
     if compare(library, query, case) is some(found) and found.score() >= lowest_score {
       matches.push(found)
     }
@@ -68,14 +115,20 @@ fn compare(library: Library, query: Chain, case: Case) -> Match? {
     found.case == case and shares_a_rare_call(library, query, case)
   }
 
+  claim score_of(library.cases, query, case.chain)
+    == if result is some(found) { found.score() } else { 0 }
+
   if not case.chain.calls.any(
     call => library.standing(call) is :telling(_) and query.calls.has(call)
   ) {
+    proof nothing_pairs(side_of(library.cases, query), 0, side_of(library.cases, case.chain), 0)
     return none
   }
 
   left = Weighed { calls: query.calls, weights: library.weigh(query.calls) }
   right = Weighed { calls: case.chain.calls, weights: library.weigh(case.chain.calls) }
+  prove left.weights == side_of(library.cases, query).weights
+  prove right.weights == side_of(library.cases, case.chain).weights
   pairs = align(left, right)
   overlap = pairs.sum(pair => pair.weight) * 100 / (left.weights.sum() + right.weights.sum())
   Match { case, pairs, overlap, is_same_failure: is_same_failure(query, case.chain) }

@@ -64,6 +64,10 @@ pub fn WriteUp.draft(self) -> Draft {
 pub data Case { key id: Text, write_up: WriteUp, trace: Trace, chain: Chain }
 
 pub fn Case.new(id: Str, write_up: WriteUp) -> Case {
+  // A case is found by its own saved trace, read as a pasted one is.
+  claim result.write_up == write_up and result.trace == parse(write_up.trace.text)
+  claim result.chain == chain_of(result.trace)
+
   trace = parse(write_up.trace.text)
   Case { id, write_up, chain: chain_of(trace), trace }
 }

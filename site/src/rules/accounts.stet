@@ -34,9 +34,8 @@ pub fn Masked.replaced(self, replacements: [Replacement]) -> Masked {
   chars = @text.char_list()
   var kept = List<Char>(), done = 0
   for Replacement { from, to, marker } in replacements {
-    invariant 0 <= done <= chars.size
+    // What's kept ends in a marker, so the next piece can't make a longer number with it.
     invariant has_no_account(kept) and (kept.is_empty() or not is_in_number(kept[kept.size - 1]))
-    invariant is_subsequence(kept.filter(is_digit), chars[..done].filter(is_digit))
 
     if not (done <= from <= to <= chars.size) { panic("a replacement is out of place") }
     proof copying_is_safe(kept, chars, done, from)

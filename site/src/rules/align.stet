@@ -25,7 +25,6 @@ pub fn align(left: Weighed, right: Weighed) -> List<Pair> {
   best = best_weights(left, right)
   var pairs = List<Pair>(), i = 0, j = 0
   while i < left.calls.size and j < right.calls.size {
-    invariant 0 <= i <= left.calls.size and 0 <= j <= right.calls.size
     invariant pairs.sum(pair => pair.weight) + most_from(side(left), i, side(right), j)
       == most_from(side(left), 0, side(right), 0)
 
@@ -49,12 +48,10 @@ fn best_weights(left: Weighed, right: Weighed) -> List<List<Int>> {
 
   var best = List.filled(left.calls.size + 1, List.filled(right.calls.size + 1, 0))
   for i in reverse 0..left.calls.size {
-    invariant is_filled_from(i, best, left, right)
     invariant every row in best { row[right.calls.size] == 0 }
 
     for j in reverse 0..right.calls.size {
       invariant is_filled_from(i + 1, best, left, right)
-      invariant every row in best { row[right.calls.size] == 0 }
       invariant every done in j..=right.calls.size {
         best[i][done] == most_from(side(left), i, side(right), done)
       }

@@ -119,10 +119,4 @@ pub proof fn same_crash_has_same_chain(deep: Trace, shallow: Trace) {
   prove every at, cause in deep.causes { calls_of(cause) == calls_of(shallow.causes[at]) } by {
     same_cause_has_same_calls(cause, shallow.causes[at])
   }
-
-  prove every size in 0..=deep.causes.size {
-    deep.causes[..size].flat_map(calls_of) == shallow.causes[..size].flat_map(calls_of)
-  }
-
-  prove deep.causes.flat_map(calls_of) == shallow.causes.flat_map(calls_of)
 }

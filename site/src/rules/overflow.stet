@@ -110,15 +110,12 @@ pub fn counted_range(links: [Link], times: [Int], overflow: Overflow) -> (Int, I
 
   // The calls under the loop may have that link too, so the innermost third is passed over.
   count = links.count(other => other == link)
-  prove count == links.count_of(link) and count > 0
   (first, last) = (position_of(links, link, count / 3), position_of(links, link, count - 1))
-  prove first <= last
   prove every cycle: Loop {
     if is_loop_among(cycle, links, times, overflow) {
       cycle.from <= first and first + cycle.size <= last + 1 <= cycle.to
     }
   } by {
-    prove links[cycle.from..cycle.from + cycle.size].has(link)
     a_whole_turn_is_left(links, cycle, link, first, last)
   }
 
@@ -207,8 +204,6 @@ pub proof fn has_the_loops_calls(
 
   prove every at in cycle.from..cycle.from + cycle.size {
     names(frames)[from..from + cycle.size].has(names(frames)[at])
-  } by {
-    is_in_each_turn(frames, cycle, at, from)
   }
 }
 

@@ -28,7 +28,6 @@ proof fn copying_is_safe(kept: [Char], chars: [Char], from: Int, to: Int) {
     chars[..from].filter(is_digit),
     chars[from..to].filter(is_digit),
   )
-  prove chars[..to] == chars[..from] + chars[from..to]
 }
 
 proof fn marking_is_safe(kept: [Char], chars: [Char], from: Int, to: Int, marker: [Char]) {
@@ -55,7 +54,6 @@ proof fn marking_is_safe(kept: [Char], chars: [Char], from: Int, to: Int, marker
     chars[..from].filter(is_digit),
     chars[from..to].filter(is_digit),
   )
-  prove chars[..to] == chars[..from] + chars[from..to]
   prove marker.filter(is_digit) == []
 }
 

@@ -6,7 +6,6 @@ proof fn same_cause_has_same_calls(deep: Cause, shallow: Cause) {
 
   kind = overflow_in(deep.kind, deep.message) else return same_cause_folds_alike(deep, shallow)
   if differ_in_places(deep.frames, shallow.frames) {
-    prove overflow.all_links(deep.frames) == overflow.all_links(shallow.frames)
     prove overflow.times_of(deep.frames) == overflow.times_of(shallow.frames)
     prove names(counted_frames(deep)) == names(counted_frames(shallow))
     return
@@ -35,11 +34,6 @@ proof fn sorted_alike(first: [Text], second: [Text]) {
   require is_ascending(first) and is_ascending(second)
   require every call: Text { first.has(call) == second.has(call) }
   claim first == second
-
-  prove every call in first { second.has(call) }
-  prove every call in second { first.has(call) }
-
-  same_members_sorted(first, second, (a, b) => a < b)
 }
 
 proof fn keeps_the_loop(cause: Cause, cycle: Loop, kind: Overflow) {

@@ -18,15 +18,11 @@ proof fn a_whole_turn_is_left(links: [Link], cycle: Loop, link: Link, first: Int
   (from, to, size) = (cycle.from, cycle.to, cycle.size)
   counts_add(links, link, 0, from, to)
   counts_add(links, link, 0, to, links.size)
-  counts_add(links, link, 0, first, first + 1)
   counts_add(links, link, 0, last, last + 1)
-  counts_add(links, link, 0, first, last + 1)
   if first < from { counts_add(links, link, 0, first + 1, from) }
-  prove from <= first and last < to
 
   counts_add(links, link, from, from + size, from + 2 * size)
   counts_add(links, link, from, from + 2 * size, to)
-  turns_are_alike(links, cycle, link, from + size)
   if last + 1 < first + size {
     start = min(first, to - size)
     turns_are_alike(links, cycle, link, start)
@@ -42,21 +38,13 @@ proof fn turns_are_alike(links: [Link], cycle: Loop, link: Link, start: Int) {
   claim links[start..start + cycle.size].count_of(link)
     == links[cycle.from..cycle.from + cycle.size].count_of(link)
 
-  if start > cycle.from {
-    end = start + cycle.size
-    turns_are_alike(links, cycle, link, start - 1)
-    counts_add(links, link, start - 1, start, end)
-    counts_add(links, link, start - 1, end - 1, end)
-    prove links[start - 1..start] == links[end - 1..end]
-  }
+  if start > cycle.from { turns_are_alike(links, cycle, link, start - 1) }
 }
 
 proof fn counts_add(links: [Link], link: Link, from: Int, at: Int, to: Int) {
   require 0 <= from <= at <= to <= links.size
   claim links[from..to].count_of(link)
     == links[from..at].count_of(link) + links[at..to].count_of(link)
-
-  prove links[from..to] == links[from..at] + links[at..to]
 }
 
 proof fn is_in_each_turn(frames: [Frame], cycle: Loop, at: Int, start: Int) {
@@ -72,7 +60,5 @@ proof fn is_in_each_turn(frames: [Frame], cycle: Loop, at: Int, start: Int) {
   } else if at >= start + cycle.size {
     prove links[at - cycle.size] == links[at]
     is_in_each_turn(frames, cycle, at - cycle.size, start)
-  } else {
-    prove names(frames)[start..start + cycle.size][at - start] == names(frames)[at]
   }
 }

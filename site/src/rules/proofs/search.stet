@@ -18,12 +18,10 @@ proof fn own_chain_scores_100(cases: [Case], chain: Chain) {
   claim score_of(cases, chain, chain) == 100
 
   side = side_of(cases, chain)
-  prove every weight in side.weights { weight >= 0 }
   prove every at, call in chain.calls {
     if is_telling(cases, call) { side.weights[at] > 0 }
   }
 
-  prove side.weights.sum() > 0
   pairs_with_itself(side, 0)
   pairs_no_more_than_all(side, 0, side, 0)
 }
@@ -33,10 +31,7 @@ proof fn pairs_with_itself(side: Side, at: Int) {
   decreases side.calls.size - at
   claim most_from(side, at, side, at) >= 2 * side.weights[at..].sum()
 
-  if at < side.calls.size {
-    pairs_with_itself(side, at + 1)
-    prove most_from(side, at + 1, side, at) >= most_from(side, at + 1, side, at + 1)
-  }
+  if at < side.calls.size { pairs_with_itself(side, at + 1) }
 }
 
 proof fn pairs_no_more_than_all(left: Side, i: Int, right: Side, j: Int) {

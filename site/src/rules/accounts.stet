@@ -26,12 +26,11 @@ pub fn Masked.new(text: Str) -> Masked {
 pub data Replacement { from: Size, to: Size, marker: List<Char> }
   where not marker.is_empty() and marker.all(c => not is_in_number(c))
 
-// The replacements have to be in order. Masking keeps each character's position, so they can come
-// from the text as it was before.
-pub fn Masked.replaced(self, replacements: [Replacement]) -> Masked {
-  claim only_has_digits_of(result, self)
+// Masks the whole text, and then makes the replacements, which have to be in order.
+pub fn mask_and_replace(original: Str, replacements: [Replacement]) -> Masked {
+  claim only_has_safe_digits(result, original)
 
-  chars = @text.char_list()
+  chars = mask_accounts(original.char_list())
   var kept = List<Char>(), done = 0
   for Replacement { from, to, marker } in replacements {
     // What's kept ends in a marker, so the next piece can't make a longer number with it.
@@ -54,11 +53,11 @@ pub fn Masked.replaced(self, replacements: [Replacement]) -> Masked {
   Masked { text }
 }
 
-// Some of the digits in `whole` may be missing from `shorter`, but it has no others.
-pub spec fn only_has_digits_of(shorter: Masked, whole: Masked) -> Bool {
+// Its digits are among those that masking leaves in the original, and in their order.
+pub spec fn only_has_safe_digits(masked: Masked, original: Str) -> Bool {
   is_subsequence(
-    shorter.text.chars.remaining().filter(is_digit),
-    whole.text.chars.remaining().filter(is_digit),
+    masked.text.chars.remaining().filter(is_digit),
+    mask_accounts(original.chars.remaining()).filter(is_digit),
   )
 }
 

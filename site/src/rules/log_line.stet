@@ -5,12 +5,15 @@ const stamp_bytes = ascii_set(`0123456789 []()<>{}|:;.,+-/`)
 const letters = ascii_set_where(c => c is 'a'..='z' | 'A'..='Z')
 const name_bytes = ascii_set_where(c => c is 'a'..='z' | 'A'..='Z' | '0'..='9' | '_' | '$' | '.')
 
-// "time" is what's inside the marker <time>.
-const time_words = [
-  "time", "am", "pm", "Monday", "Tuesday", "Wednesday", "Thursday", "Friday", "Saturday", "Sunday",
-  "January", "February", "March", "April", "May", "June", "July", "August", "September", "October",
+const calendar = [
+  "Monday", "Tuesday", "Wednesday", "Thursday", "Friday", "Saturday", "Sunday", "January",
+  "February", "March", "April", "May", "June", "July", "August", "September", "October",
   "November", "December",
 ]
+
+// "time" is what's inside the marker <time>.
+const time_words: Set<Text> =
+  Set.of(calendar.flat_map(name => ["{name}", "{name[..3]}"]) + ["time", "am", "pm"])
 
 // The line keeps its indent, and the bracket of "[cause]" or "[Previous line repeated".
 pub fn without_timestamp(line: Str) -> Text {
@@ -21,7 +24,8 @@ pub fn without_timestamp(line: Str) -> Text {
 // .NET's "--->" and "--- End of" are made of a timestamp's characters too.
 fn stamp_end(line: Str) -> Int {
   var at = 0
-  while at < line.size and not line[at..].starts_with("---") {
+  while at < line.size {
+    if line[at] == '-' and line[at..].starts_with("---") { break }
     if stamp_bytes.has(line[at]) {
       at += 1
     } else if line[at..].starts_with("•") {
@@ -42,8 +46,7 @@ fn is_stamp_name(name: Str) -> Bool {
   while rest.bytes.find_in(letters) is some(start) {
     end = rest.bytes.skip(start, letters)
     word = rest[start..end]
-    is_time_word = time_words.any(known => word == known or word == known.first_bytes(3))
-    if not is_time_word and word.bytes.any(byte => byte is 'a'..='z') { return false }
+    if not time_words.has(word) and word.bytes.any(byte => byte is 'a'..='z') { return false }
     rest = rest[end..]
   }
 
@@ -52,6 +55,7 @@ fn is_stamp_name(name: Str) -> Bool {
 
 // A timestamp that follows a name, as in "web-1 [<time>]at", stays, but becomes a word of its own.
 fn spaced(line: Str) -> Text {
+  if not line.has('<') { return line }
   for stamp in ["<time>]", "<time>|"] {
     (before, some(after)) = line.cut_text(stamp) else continue
     if not after.starts_with(" ") { return "{before}{stamp} {after}" }

@@ -1,5 +1,5 @@
 // Finds the values in a trace that change from one crash to the next.
-import ./accounts { Masked, Replacement, only_has_digits_of }
+import ./accounts { Masked, Replacement, mask_and_replace, only_has_safe_digits }
 
 pub type Value = time | id | address | number | account
 
@@ -8,6 +8,7 @@ pub data Piece { text: Text, value: Value? = none }
 
 const digits = ascii_set("0123456789")
 const hex_digits = ascii_set("0123456789abcdef")
+const value_starts = ascii_set("0123456789abcdefABCDEF")
 const word_bytes = ascii_set_where(c => c is 'a'..='z' | 'A'..='Z' | '0'..='9')
 const longest_path = 260
 
@@ -22,9 +23,9 @@ const zone_shapes = ["Z", "+99:99", "-99:99", "+9999", "-9999"]
 // date.
 pub fn scrub(text: Str) -> Masked {
   // No digit that masking hides is left, whatever is taken for a timestamp or an id.
-  claim only_has_digits_of(result, Masked(text))
+  claim only_has_safe_digits(result, text)
 
-  Masked(text).replaced(changing_values_in(text))
+  mask_and_replace(text, changing_values_in(text))
 }
 
 fn changing_values_in(text: Str) -> List<Replacement> {
@@ -64,7 +65,8 @@ fn split(text: Str, value_at: fn([u8], Int) -> (Value, Int)?) -> List<Piece> {
 }
 
 fn changing_value_at(text: [u8], at: Int) -> (Value, Int)? {
-  if is_word_byte(text, at - 1) or not is_word_byte(text, at) { return none }
+  // Every value starts with a digit, if only a hex one.
+  if not value_starts.has(text[at]) or is_word_byte(text, at - 1) { return none }
   if whole_word(text, time_end(text, at)) is some(end) { return (:time, end) }
   if whole_word(text, id_end(text, at)) is some(end) { return (:id, end) }
   (:address, try whole_word(text, address_end(text, at)))
@@ -81,11 +83,11 @@ fn masked_value_at(text: [u8], at: Int) -> (Value, Int)? {
 }
 
 fn time_end(text: [u8], at: Int) -> Int? {
-  date = any_shape_end(text, at, date_shapes) else {
-    end = try clock_end(text, at)
+  if clock_end(text, at) is some(end) {
     return if ends_a_path(text, at) { none } else { end }
   }
 
+  date = try any_shape_end(text, at, date_shapes)
   if text.get(date) is some('T' | ' ') { clock_end(text, date + 1) else date } else { date }
 }
 

@@ -1,6 +1,6 @@
 // A write-up of a known error, as it's typed and as it's kept.
 import json { Json }
-import ./accounts { Masked, only_has_digits_of }
+import ./accounts { Masked, only_has_safe_digits }
 import ./chain { Chain, chain_of }
 import ./parse { parse }
 import ./trace { Trace }
@@ -35,7 +35,7 @@ pub fn Draft.masked(self) -> WriteUp {
   claim result.snippet == Masked(@snippet.trim_end())
   claim result.versions.size == @versions.size
   claim every at, version in @versions { result.versions[at] == Masked(version.trim()) }
-  claim only_has_digits_of(result.trace, Masked(@trace))
+  claim only_has_safe_digits(result.trace, @trace)
 
   WriteUp {
     title: Masked(@title.trim()),

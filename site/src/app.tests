@@ -31,6 +31,15 @@ test "the calls under an overflow's loop are counted as noise, and don't lower i
   expect tab.texts(css(".dial")) == ["100"] and tab.texts(css(".times"))[0] == "×341"
 }
 
+test "a trace that's only searched for isn't stored, or put in the address" {
+  tab = open_tab("/")
+  tab.paste("Stack trace", Example.java.trace())
+  tab.click("Ledgerline, 2 fixes")
+  expect tab.stored(:unsent, "write-ups") is none and tab.address() == "/"
+  tab.reload()
+  expect tab.value("Stack trace") == ""
+}
+
 test "a dropped log is read, and a file that isn't text leaves it in place" {
   tab = open_tab("/")
   tab.add_file("job.log", "text/plain", "a.OddError: no\n\tat a.Job.run(Job.java:1)".bytes)

@@ -57,6 +57,14 @@ test "line numbers, timestamps and recursion don't change a ranking" (
   expect ranking(changed) == ranking(trace)
 }
 
+test "each write-up is found as before when its line numbers change" {
+  number: u32 = each(0, 7, 12, 2027, 40_317_729)
+  for case in known.cases {
+    trace = case.write_up.trace.text
+    expect ranking(trace.lines().map(line => renumbered(line, number)).join("\n")) == ranking(trace)
+  }
+}
+
 test "an overflow ranks the same wherever in its loop it begins and ends" {
   trace = Example.overflow.trace()
   frames = trace.lines()[each(1..4)..each(20..23)].map(line => "{line}\n").join("")

@@ -13,6 +13,7 @@ const stamps = [
   "20270108T021407Z", "08/Jan/2027:02:14:07 +0000", "08.Jan.2027:02:14:07", "Jan  8 02:14:07",
   "Fri Jan 08 02:14:07 UTC 2027", "Friday, 8 January 2027 02:14", "Jan.8(Fri)", "02.14.07(UTC)",
   "2027.01.08(02.14)", "E0108 02:14:07.311000", "1799416991482", "1799416991.482", "   12.345678",
+  "8.Jan(Fri)", "20270108.Fri(UTC)", "02:14:07.PM(UTC)",
 ]
 
 const traces: List<Text> = shelf.known_cases().map(case => copy case.write_up.trace.text)

@@ -43,6 +43,7 @@ test "Node's ten frames are enough for a loop of up to ten calls, or a short one
     ("xyzxy", "a"),
     ("xyzw", "ab"),
     ("xx", "abc"),
+    ("xxx", "abcd"),
     ("xay", "abc"),
     ("xy", "abcdef"),
   )

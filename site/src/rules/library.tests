@@ -14,7 +14,14 @@ test "a tool's boilerplate is common once the tool has five cases" {
 }
 
 test "a runtime's plumbing is noise even if no case has it" {
-  expect library_of("a b").standing("java.lang.reflect.Method.invoke") == :plumbing
+  call = each(
+    "java.lang.reflect.Method.invoke",
+    "java.util.stream.ReferencePipeline.forEach",
+    "runpy._run_code",
+    "node:internal/main/run.<anonymous>",
+    "System.Threading.Tasks.Task.Wait",
+  )
+  expect library_of("a b").standing(call) == :plumbing
 }
 
 test "weight falls with each case that has a call, and each telling call before it" {

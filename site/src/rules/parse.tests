@@ -147,6 +147,15 @@ test ".NET's headings are paired with their frames" {
   expect parse(text).causes[2].frames[0].place == "Mailer.cs:42"
 }
 
+test "a count of turns that's never closed doesn't reach the next cause" {
+  stray =
+    dotnet.replace("port)\n", "port)\nRepeat 9 times:\n").replace("Next()\n", "Next()\n------\n")
+  expect stray.contains("Repeat")
+    and parse(stray.replace("Next()\n", "Next()\n  at A.B.C()\n")).causes
+        .map(cause => cause.frames.size)
+      == [1, 2, 1]
+}
+
 test "a trace that's pasted twice is read once" {
   text = each(java, python, node, dotnet)
   expect parse("{text}\n{text}") == Trace { ..parse(text), has_another: true }

@@ -18,6 +18,8 @@ test "a timestamp is one value, and isn't taken for an account" {
   expect scrub("at {stamp}, it fell").text == "at <time>, it fell"
 }
 
+expect scrub("[08/Jan/2027:14:03:11 +0000]").text == "[08/Jan/2027:<time> +0000]"
+
 test "ids and network addresses are masked" {
   expect shown("job 3F2B8C1E-9d4a-4e7b-8a10-5c6d7e8f9a0b") == "job [id]"
   expect shown("Session@1b6d3586 at 0x7f3a9c2b1d60") == "Session@[id] at [id]"

@@ -55,3 +55,16 @@ test "a damaged or incomplete file adds nothing" {
   expect tab.is_visible("That isn't a file of write-ups, so nothing was added.")
   expect tab.is_disabled("Export mine")
 }
+
+test "an account number isn't copied or stored, whichever space or dash is between its groups" {
+  tab = open_tab("/")
+  account = each("4031\u{3000}7729", "4031\u{2212}7729", "4031%207729", `4031\xa07729`)
+  tab.paste("Stack trace", "a.OddError: no {account}\n\tat a.Job.run(Job.java:1)")
+  tab.click("Copy it for the tools group")
+  tab.click("Write it up")
+  steps.fill_in(tab, "Odd")
+  tab.click("Save")
+  for text in [tab.copied(), tab.stored(:unsent, "write-ups")] {
+    expect text is some(kept) and kept.contains("no ••••") and not kept.contains("7729")
+  }
+}

@@ -1,5 +1,7 @@
 // Hides values that look like account numbers. All that the page saves is made of Masked text.
 import json { Json }
+import unicode
+import ./escapes { escape_at }
 
 part proofs/accounts
 
@@ -77,18 +79,21 @@ pub Masked is StandIn {
 
 pub Masked is Json
 
-// Besides 0 to 9, these are the Arabic, Persian, Devanagari and full-width digits.
+// A digit of any script.
 fn is_digit(c: Char) -> Bool {
   claim if c.is_digit() { result }
 
-  c is '0'..='9' | '٠'..='٩' | '۰'..='۹' | '०'..='९' | '０'..='９'
+  if c <= '\u{7f}' or c == bullet { c.is_digit() } else { unicode.is_digit(c) }
 }
 
-// What people put between an account number's groups, with a word processor's spaces and dashes.
+// What people put between an account number's groups: any space, dash or invisible mark, and dots,
+// slashes and underscores, which may be full-width.
 fn is_separator(c: Char) -> Bool {
   claim if c is ' ' | '-' | '.' | '/' | '_' { result }
 
-  c is ' ' | '\t' | '-' | '.' | '/' | '_' | '\u{a0}' | '\u{2000}'..='\u{2015}' | '\u{202f}'
+  if c <= '\u{7f}' or c == bullet { return c is ' ' | '\t' | '-' | '.' | '/' | '_' }
+  c is '\u{2212}' | '\u{ff0e}' | '\u{ff0f}' | '\u{ff3f}'
+    or unicode.category(c) is :space_separator | :dash_punctuation | :format
 }
 
 fn is_in_number(c: Char) -> Bool { is_digit(c) or is_separator(c) }
@@ -112,17 +117,59 @@ spec fn is_in_account(chars: [Char], at: Int) -> Bool {
   }
 }
 
+// An account number counts as it's written, and also once its escaped separators have been read.
 fn mask_accounts(chars: [Char]) -> List<Char> {
   claim result.size == chars.size
+  claim hides_each_account(result, chars) and hides_each_account(result, with_plain_gaps(chars))
+  claim has_no_account(result)
 
-  // Not one digit of an account number is left.
-  claim every to in 0..=chars.size {
+  // Only digits are hidden, and a shorter number is left alone.
+  claim every at, c in chars { result[at] == c or (is_digit(c) and result[at] == bullet) }
+  claim every at, c in chars {
+    result[at] == c or is_in_account(chars, at) or is_in_account(with_plain_gaps(chars), at)
+  }
+
+  (masked, plain) = (mask_as_written(chars), with_plain_gaps(chars))
+  if plain == chars { return masked }
+  masked_plain = mask_as_written(plain)
+  both = List.filled_by(chars.size, at => if masked_plain[at] == plain[at] {
+    masked[at]
+  } else {
+    bullet
+  })
+
+  proof no_account_is_left(both, chars)
+  both
+}
+
+// Not one digit of an account number is left.
+spec fn hides_each_account(masked: [Char], chars: [Char]) -> Bool {
+  masked.size == chars.size and every to in 0..=chars.size {
     every from in 0..to {
       if is_account(chars, from, to) {
-        every at in from..to { not is_digit(result[at]) }
+        every at in from..to { not (is_digit(chars[at]) and is_digit(masked[at])) }
       }
     }
   }
+}
+
+// Puts spaces over each separator that's escaped, as in 4031%207729.
+fn with_plain_gaps(chars: [Char]) -> List<Char> {
+  claim result.size == chars.size
+  claim every at, c in chars { result[at] == c or result[at] == ' ' }
+
+  var plain = chars.list()
+  for at in 0..chars.size {
+    if escape_at(chars[at..]) is some((c, size)) and is_separator(c) {
+      for covered in at..at + size { plain[covered] = ' ' }
+    }
+  }
+
+  plain
+}
+
+fn mask_as_written(chars: [Char]) -> List<Char> {
+  claim hides_each_account(result, chars)
 
   // Only digits are hidden, and only in text that has an account number.
   claim every at, c in chars { result[at] == c or (is_digit(c) and result[at] == bullet) }
@@ -160,15 +207,7 @@ fn mask_accounts(chars: [Char]) -> List<Char> {
     start = end + 1
   }
 
-  // An account number in the result would have no bullets, so it was there before.
-  prove every to in 0..=chars.size {
-    every from in 0..to {
-      if is_account(masked, from, to) {
-        masked[from..to] == chars[from..to] and is_account(chars, from, to)
-      }
-    }
-  }
-
+  proof no_account_is_left(masked, chars)
   masked
 }
 

@@ -22,3 +22,10 @@ test "an account number is masked in every field that's stored" {
   expect stored.count("see ••••••••") == 7 and not stored.contains("4031")
   expect json.try_decode<Notebook>(stored) == book
 }
+
+test "a notebook that was stored when less was masked is still read, and is masked now" {
+  var book = Notebook()
+  _ = book.add(titled("see ACCOUNT"))
+  stored = json.encode(book).replace("ACCOUNT", "4031%207729")
+  expect json.try_decode<Notebook>(stored)?.write_ups.get(1) == titled("see ••••%20••••")
+}

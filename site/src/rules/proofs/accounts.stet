@@ -1,5 +1,20 @@
 part of accounts
 
+// An account number in the result would have no bullets, so it was there before.
+proof fn no_account_is_left(masked: [Char], chars: [Char]) {
+  require hides_each_account(masked, chars)
+  require every at, c in chars { masked[at] == c or masked[at] == bullet }
+  claim has_no_account(masked)
+
+  prove every to in 0..=chars.size {
+    every from in 0..to {
+      if is_account(masked, from, to) {
+        masked[from..to] == chars[from..to] and is_account(chars, from, to)
+      }
+    }
+  }
+}
+
 // Masked text can be copied in after a marker, since no number runs across one.
 proof fn copying_is_safe(kept: [Char], chars: [Char], from: Int, to: Int) {
   require 0 <= from <= to <= chars.size and has_no_account(chars)

@@ -49,3 +49,28 @@ test "deleting a write-up from its own page goes to the library" {
   tab.click("Delete")
   expect tab.address() == "/?view=library"
 }
+
+test "two tabs that edit one write-up keep both edits" {
+  (one, other) = (open_tab("/"), open_tab("/"))
+  write_up(one, "First")
+  other.click("Something new")
+  for tab in [one, other] { tab.click("Edit") }
+  paste_over(other, "Title", "Quick")
+  other.click("Save")
+  paste_over(one, "Title", "Slow")
+  one.click("Save")
+  expect other.texts(css(".match strong")) == ["Quick", "Slow"]
+  expect one.is_visible("MY-1 was changed in another tab, so this was saved as MY-2.")
+}
+
+test "Undo doesn't erase an edit that another tab has saved since" {
+  (one, other) = (open_tab("/"), open_tab("/"))
+  write_up(one, "First")
+  other.click("Something new")
+  other.click("Edit")
+  one.click("Delete")
+  paste_over(other, "Title", "Edited")
+  other.click("Save")
+  one.click("Undo")
+  expect one.texts(css(".match strong")) == ["Edited", "First"]
+}

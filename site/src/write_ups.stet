@@ -11,11 +11,10 @@ pub live all = Library(shelf.known_cases() + @stored.value.cases())
 pub live own = @stored.value.write_ups.values()
 pub live has_failed = @stored.has_failed
 
-// With no number, it's a new write-up. Returns the number that it's kept under.
-pub fn save(number: Int?, write_up: WriteUp) -> Int {
-  known = number else return @stored.change(book => book.add(write_up))
-  @stored.change(book => book.put(known, write_up))
-  known
+pub fn add(write_up: WriteUp) -> Int { @stored.change(book => book.add(write_up)) }
+
+pub fn put(number: Int, write_up: WriteUp, seen: WriteUp) -> Int {
+  @stored.change(book => book.put(number, write_up, seen))
 }
 
 pub fn merge(incoming: [WriteUp]) -> Int { @stored.change(book => book.merge(incoming)) }

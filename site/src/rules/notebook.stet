@@ -15,9 +15,9 @@ pub fn Notebook.add(edit self, write_up: WriteUp) -> Int {
   claim @write_ups.get(result) == write_up
   claim every number, other in old @write_ups { @write_ups.get(number) == other }
 
-  number = @last_number + 1
-  @put(number, write_up)
-  number
+  @last_number += 1
+  @write_ups[@last_number] = write_up
+  @last_number
 }
 
 // Adds those that it doesn't have yet, and returns how many that was.
@@ -32,10 +32,23 @@ pub fn Notebook.merge(edit self, incoming: [WriteUp]) -> Int {
   @write_ups.size - size_before
 }
 
-// Replaces a write-up, or puts back one that was removed.
-pub fn Notebook.put(edit self, number: Int, write_up: WriteUp) {
+// Replaces the write-up that the caller has `seen`, or puts back one that was removed. Returns the
+// number that it's kept under.
+pub fn Notebook.put(edit self, number: Int, write_up: WriteUp, seen: WriteUp) -> Int {
+  claim @write_ups.get(result) == write_up
+
+  // Nothing is erased but what the caller meant to replace.
+  claim every other_number, other in old @write_ups {
+    @write_ups.get(other_number) == other or (other_number == number and other == seen)
+  }
+
+  claim if (old @write_ups).get(number) is none or (old @write_ups).get(number) == seen {
+    result == number
+  }
+
   @write_ups[number] = write_up
   @last_number = max(@last_number, number)
+  number
 }
 
 pub fn Notebook.remove(edit self, number: Int) -> WriteUp? { @write_ups.swap_remove(number) }

@@ -12,14 +12,14 @@ action delete(number: Int) {
   removed = write_ups.remove(number) else return
   if router.query("case") is not none { router.replace("?view=library") }
   if await toasts.show_with_button("Deleted {notebook.id_of(number)}.", "Undo") {
-    _ = write_ups.save(number, removed)
+    _ = write_ups.put(number, removed, removed)
   }
 }
 
 // Only one's own write-ups can be changed, and only the others have a link that works for everyone.
 pub view CaseButtons(case: Case) {
   if notebook.number_of(case.id) is some(number) {
-    <button class="ghost small" on.click={editor.open(case.write_up.draft(), number)}>
+    <button class="ghost small" on.click={editor.revise(number, case.write_up)}>
       <Icon name={icons.pencil}/>"Edit"
     </button>
     // The next match takes this one's place, so a double click would delete that too.

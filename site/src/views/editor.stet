@@ -5,22 +5,28 @@ import widgets/dialog
 import widgets/toasts
 import ../rules/notebook
 import ../rules/problems { problems_with }
-import ../rules/write_up { Draft }
+import ../rules/write_up { Draft, WriteUp }
 import ../write_ups
 import ./form_fields { Field, TextField, ToolField, VersionsField, field_of }
 
-// A new write-up has no number yet.
-data Opened { draft: Draft, number: Int? }
+// The write-up that's being edited, as it was when the form opened.
+data Original { number: Int, write_up: WriteUp }
+
+data Opened { draft: Draft, original: Original? = none }
 
 var opened: Opened? = none
 
-pub fn open(draft: Draft, number: Int? = none) { @opened = Opened { draft, number } }
+pub fn open(draft: Draft) { @opened = Opened { draft } }
 
-pub view Editor() {
-  if @opened is some(opened) { <Form first={opened.draft} number={opened.number}/> }
+pub fn revise(number: Int, write_up: WriteUp) {
+  @opened = Opened { draft: write_up.draft(), original: Original { number, write_up } }
 }
 
-view Form(first: Draft, number: Int?) {
+pub view Editor() {
+  if @opened is some(opened) { <Form first={opened.draft} original={opened.original}/> }
+}
+
+view Form(first: Draft, original: Original?) {
   var draft = first
   var was_submitted = false
   live masked = Draft { ..@draft, tool: write_ups.all.spelling_of(@draft.tool) }.masked()
@@ -30,7 +36,11 @@ view Form(first: Draft, number: Int?) {
   fn submit() {
     @was_submitted = true
     if @all_problems.first() is some(problem) { return Window.focus(field_of(problem)) }
-    id = notebook.id_of(write_ups.save(number, @masked))
+    id = notebook.id_of(match original {
+      some(known) => write_ups.put(known.number, @masked, known.write_up)
+      none => write_ups.add(@masked)
+    })
+
     if not write_ups.has_failed { toasts.show("Saved {id} in this browser.", kind: :success) }
     @opened = none
   }
@@ -51,7 +61,7 @@ view Form(first: Draft, number: Int?) {
   <dialog.AlertDialog class="editor" aria-labelledby="editor-title" on.close={cancel()}>
     <form autocomplete="off" on.submit={submit()}>
       <h2 id="editor-title">
-        if number is some(known) { "Edit {notebook.id_of(known)}" } else { "New write-up" }
+        if original is some(known) { "Edit {notebook.id_of(known.number)}" } else { "New write-up" }
       </h2>
       <div class="halves">
         <div class="stack">

@@ -32,8 +32,8 @@ pub fn Notebook.merge(edit self, incoming: [WriteUp]) -> Int {
   @write_ups.size - size_before
 }
 
-// Replaces the write-up that the caller has `seen`, or puts back one that was removed. Returns the
-// number that it's kept under.
+// Replaces the write-up that the caller has `seen`, or puts back one that was removed. If another tab
+// has changed it since, both are kept. Returns the number that this one is kept under.
 pub fn Notebook.put(edit self, number: Int, write_up: WriteUp, seen: WriteUp) -> Int {
   claim @write_ups.get(result) == write_up
 
@@ -44,6 +44,10 @@ pub fn Notebook.put(edit self, number: Int, write_up: WriteUp, seen: WriteUp) ->
 
   claim if (old @write_ups).get(number) is none or (old @write_ups).get(number) == seen {
     result == number
+  }
+
+  if @write_ups.get(number) is some(current) and current != seen and current != write_up {
+    return @add(write_up)
   }
 
   @write_ups[number] = write_up

@@ -22,6 +22,16 @@ pub fn revise(number: Int, write_up: WriteUp) {
   @opened = Opened { draft: write_up.draft(), original: Original { number, write_up } }
 }
 
+fn announce(saved: Int, wanted: Int) {
+  if write_ups.has_failed { return }
+  (id, wanted_id) = (notebook.id_of(saved), notebook.id_of(wanted))
+  if saved == wanted {
+    toasts.show("Saved {id} in this browser.", kind: :success)
+  } else {
+    toasts.show("{wanted_id} was changed in another tab, so this was saved as {id}.")
+  }
+}
+
 pub view Editor() {
   if @opened is some(opened) { <Form first={opened.draft} original={opened.original}/> }
 }
@@ -36,12 +46,12 @@ view Form(first: Draft, original: Original?) {
   fn submit() {
     @was_submitted = true
     if @all_problems.first() is some(problem) { return Window.focus(field_of(problem)) }
-    id = notebook.id_of(match original {
+    number = match original {
       some(known) => write_ups.put(known.number, @masked, known.write_up)
       none => write_ups.add(@masked)
-    })
+    }
 
-    if not write_ups.has_failed { toasts.show("Saved {id} in this browser.", kind: :success) }
+    announce(number, original?.number else number)
     @opened = none
   }
 

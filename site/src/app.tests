@@ -1,4 +1,4 @@
-import test_tabs { css, open_tab }
+import test_tabs { css, open_tab, role }
 import ./cases/examples { Example }
 import ./steps
 
@@ -89,4 +89,13 @@ test "a log of nearly 2 MB is searched, even on one line, and a larger one is re
   expect tab.is_visible("That file is over 2 MB. Paste just the trace from it.")
   tab.drop_files(css(".console"), ["large.log"])
   expect tab.texts(css(".dial")) == ["93", "54", "45"]
+}
+
+test "write-ups that can't be read don't vanish without a word" {
+  tab = open_tab("/")
+  steps.write_up(tab, "No sweep")
+  expect tab.count(role(:alert)) == 0
+  tab.store(:unsent, "write-ups", (tab.stored(:unsent, "write-ups") else "")[..40])
+  tab.reload()
+  expect tab.has_text(role(:alert), "couldn't be read")
 }

@@ -59,3 +59,11 @@ test "a write-up that can't be stored isn't called saved, and isn't lost from th
   expect not tab.is_visible("Saved MY-1 in this browser.") and tab.count(role(:alert)) > 0
   expect tab.texts(css(".match strong")) == ["No sweep"]
 }
+
+test "a reload asks before it throws typing away" {
+  tab = open_tab("/")
+  tab.click("New write-up")
+  fill_in(tab, "Odd")
+  tab.reload()
+  expect tab.browser_messages() == ["Leave site?"]
+}

@@ -99,3 +99,27 @@ test "write-ups that can't be read don't vanish without a word" {
   tab.reload()
   expect tab.has_text(role(:alert), "couldn't be read")
 }
+
+type Work = nothing | searched | form_untouched | typed | discarded | saved | not_stored
+
+test "leaving asks first just when something would be lost, and a link inside the page never does" {
+  work = Work.all[each(0..Work.all.size)]
+  tab = open_tab("/")
+  tab.click("Library")
+  tab.click(css("nav a", text: "Search"))
+  tab.set_storage_full(work is :not_stored)
+  if work is not :nothing { tab.click("Something new") }
+  if work is not :nothing | :searched { tab.click("New write-up") }
+  if work is :typed | :discarded | :saved | :not_stored { steps.fill_in(tab, "Odd") }
+  if work is :saved | :not_stored { tab.click("Save") }
+  if work is :discarded {
+    tab.click("Cancel")
+    tab.click("Discard")
+  }
+
+  tab.back()
+  expect tab.address() == "/?view=library" and tab.browser_messages().is_empty()
+  if work is :typed { expect tab.value("Title") == "Odd" }
+  tab.reload()
+  expect tab.browser_messages().size == if work is :typed | :not_stored { 1 } else { 0 }
+}

@@ -10,6 +10,7 @@ import ./views/paste_box
 import ./views/case_screen { CaseScreen }
 import ./views/library_screen { LibraryScreen }
 import ./views/search_screen { SearchScreen }
+import ./views/warnings { StorageWarnings }
 
 const config = site.Config { base: "./" }
 
@@ -41,6 +42,7 @@ view Page() {
     </button>
   </header>
   <main>
+    <StorageWarnings/>
     match @screen {
       :search => <SearchScreen/>
       :library => <LibraryScreen/>

@@ -10,6 +10,7 @@ live stored = storage.slot("write-ups", Notebook(), area: :unsent)
 pub live all = Library(shelf.known_cases() + @stored.value.cases())
 pub live own = @stored.value.write_ups.values()
 pub live has_failed = @stored.has_failed
+pub live is_unreadable = @stored.is_unreadable
 
 pub fn add(write_up: WriteUp) -> Int { @stored.change(book => book.add(write_up)) }
 

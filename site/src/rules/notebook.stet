@@ -32,8 +32,8 @@ pub fn Notebook.merge(edit self, incoming: [WriteUp]) -> Int {
   @write_ups.size - size_before
 }
 
-// Replaces the write-up that the caller has `seen`, or puts back one that was removed. If another tab
-// has changed it since, both are kept. Returns the number that this one is kept under.
+// Replaces the write-up that the caller has `seen`, or puts back one that was removed. If another
+// tab has changed it since, both are kept. Returns the number that this one is kept under.
 pub fn Notebook.put(edit self, number: Int, write_up: WriteUp, seen: WriteUp) -> Int {
   claim @write_ups.get(result) == write_up
 

@@ -8,6 +8,7 @@ import ../rules/problems { problems_with }
 import ../rules/write_up { Draft, WriteUp }
 import ../write_ups
 import ./form_fields { Field, TextField, ToolField, VersionsField, field_of }
+import ./warnings { AskBeforeLeaving }
 
 // The write-up that's being edited, as it was when the form opened.
 data Original { number: Int, write_up: WriteUp }
@@ -68,6 +69,7 @@ view Form(first: Draft, original: Original?) {
     if is_sure { @opened = none }
   }
 
+  if @draft != first { <AskBeforeLeaving/> }
   <dialog.AlertDialog class="editor" aria-labelledby="editor-title" on.close={cancel()}>
     <form autocomplete="off" on.submit={submit()}>
       <h2 id="editor-title">

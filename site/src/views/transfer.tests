@@ -68,3 +68,14 @@ test "an account number isn't copied or stored, whichever space or dash is betwe
     expect text is some(kept) and kept.contains("no ••••") and not kept.contains("7729")
   }
 }
+
+// A browser counts a bullet as one character, and a file has three bytes for it.
+test "an export of more than 5 MB can be imported" {
+  set_time_limit(120s)
+  tab = open_tab("/?view=library")
+  import_text(tab, by_hand.replace("Wait", "7".repeat(1_700_000)))
+  tab.click("Export mine")
+  colleague = open_tab("/?view=library", browser: "colleague")
+  import_text(colleague, tab.downloads()[0].text())
+  expect colleague.is_visible("Added 1 of 1 write-up.")
+}

@@ -79,3 +79,20 @@ test "an export of more than 5 MB can be imported" {
   import_text(colleague, tab.downloads()[0].text())
   expect colleague.is_visible("Added 1 of 1 write-up.")
 }
+
+test "whatever the page holds comes back from its export, even if it was too large to store" {
+  set_time_limit(120s)
+  (fix, write_ups) =
+    each((`\"é\\ 😀\n<time>`, 3), ("é".repeat(900_000), 3), ("x".repeat(3_000_000), 2))
+  tab = open_tab("/?view=library")
+  for at in 0..write_ups { import_text(tab, by_hand.replace("Wait", "{fix}{at}")) }
+  tab.click("Export mine")
+  exported = tab.downloads()[0].text()
+  expect exported.count(`"title"`) == write_ups
+
+  colleague = open_tab("/?view=library", browser: "colleague")
+  import_text(colleague, exported)
+  expect not colleague.is_disabled("Export mine")
+  colleague.click("Export mine")
+  expect colleague.downloads()[0].text() == exported
+}

@@ -8,9 +8,6 @@ import ../rules/write_up { WriteUp }
 import ../sharing
 import ../write_ups
 
-// A browser stores about this much for a site.
-const largest_file = 5_000_000
-
 // One that's all noise is let through, since it wasn't in the library where it was written.
 fn is_complete(write_up: WriteUp) -> Bool {
   problems_with(write_up, write_ups.all).all(problem => problem == :only_noise)
@@ -19,7 +16,8 @@ fn is_complete(write_up: WriteUp) -> Bool {
 action import_file(file: File) {
   queue if running
 
-  text = if Files.size(file) <= largest_file { await Files.read_text(file) } else { none }
+  // There's no limit on its size, since there's none on an export's.
+  text = await Files.read_text(file)
   if json.try_decode<List<WriteUp>>(text else "") is some(found) and found.all(is_complete) {
     added = write_ups.merge(found)
     if write_ups.has_failed { return }

@@ -24,3 +24,58 @@ const with_asyncio = """
 test "two jobs don't match because they both use asyncio" {
   expect scores(with_asyncio.replace("JOB", "fees"), with_asyncio.replace("JOB", "mail")) == []
 }
+
+// What was between a program's own calls, when it used each runtime's tasks, pools, events and
+// loops.
+const python_calls = """
+  asyncio/runners:run asyncio/base_events:run_until_complete asyncio/tasks:wait_for
+  asyncio/taskgroups:__aexit__ asyncio/threads:to_thread concurrent/futures/thread:run
+  concurrent/futures/process:_process_worker concurrent/futures/_base:result
+  multiprocessing/pool:worker multiprocessing/process:_bootstrap threading:_bootstrap_inner
+  functools:wrapper contextlib:inner unittest/case:_callTestMethod
+  """
+
+const java_calls = """
+  util.ArrayList.forEach lang.Iterable.forEach util.HashMap.forEach util.Optional.map
+  util.ArrayList$ArrayListSpliterator.forEachRemaining util.stream.AbstractPipeline.copyInto
+  util.Collections$UnmodifiableCollection.forEach lang.invoke.MethodHandle.invokeWithArguments
+  security.AccessController.doPrivileged util.TimerThread.mainLoop
+  """
+
+const node_calls = """
+  Server.emit (node:events:519:28)
+  parserOnIncoming (node:_http_server:1186:12)
+  AsyncResource.runInAsyncScope (node:async_hooks:214:14)
+  Domain.run (node:domain:389:15)
+  TracingChannel.traceSync (node:diagnostics_channel:328:14)
+  listOnTimeout (node:internal/timers:585:17)
+  Generator.next (<anonymous>)
+  Map.forEach (<anonymous>)
+  Set.forEach (<anonymous>)
+  """
+
+fn python_frame(folder: Str, call: Str) -> Text {
+  (file, name) = call.cut(':')
+  path = "{folder}/{file}.py"
+  "  File \"{if folder.has('\\') { path.replace("/", `\`) } else { path }}\", line 7, in {name else ""}"
+}
+
+test "a call by which a runtime reaches a program's code is never a match, wherever it's installed" {
+  folder = each("/usr/lib/python3.11", "/opt/conda/lib64/python3.13t", `C:\Python311\Lib`)
+  frames = python_calls.words().list().map(call => python_frame(folder, call))
+    + java_calls.words().list().map(call => "\tat java.base/java.{call}(Source.java:7)")
+    + node_calls.lines().map(call => "    at {call}")
+  for frame in frames {
+    expect parse(frame).language is not none
+    expect (frame, scores(frame, frame)) == (frame, [])
+  }
+}
+
+test "a call that only looks like one of those still counts" {
+  frame = each(
+    python_frame("/usr/lib/python3.11/site-packages/redis", "asyncio/connection:connect"),
+    "\tat com.marlow.Accounts.forEach(Accounts.java:7)",
+    "    at render (/app/Map.js:7:1)",
+  )
+  expect scores(frame, frame) == [100]
+}

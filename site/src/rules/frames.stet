@@ -118,7 +118,23 @@ fn is_script(path: Str) -> Bool {
 fn python_frame(line: Str) -> Frame? {
   (path, some(rest)) = (try line.cut_text(`File "`).1).cut_text(`", line `) else return none
   (number, name) = rest.trim().cut_text(", in ")
-  Frame { call: "{module_name(path)}.{name else "<module>"}", place: "{file_name(path)}:{number}" }
+  Frame {
+    call: "{python_module(path)}.{name else "<module>"}",
+    place: "{file_name(path)}:{number}",
+  }
+}
+
+// Python's own packages have files with names such as pool.py, so they keep their folders.
+fn python_module(path: Str) -> Text {
+  slashed = path.replace(`\`, "/")
+  for package in ["asyncio", "concurrent/futures", "importlib", "multiprocessing", "unittest"] {
+    (folder, some(file)) = slashed.cut_text("/{package}/") else continue
+    if file_name(folder) is "Lib" | "lib" or file_name(folder).starts_with("python") {
+      return "{package}/{file.trim_suffix(".py")}".replace("/", ".")
+    }
+  }
+
+  module_name(path)
 }
 
 // Folders differ from one machine to the next, so one is kept only if the file's name says nothing.

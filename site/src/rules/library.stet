@@ -3,12 +3,19 @@ import ./write_up { Case }
 
 // A runtime's own plumbing says nothing about a failure, however few cases happen to have it.
 const plumbing = [
-  "java.lang.reflect.", "java.lang.Thread.", "java.util.concurrent.", "java.util.stream.",
-  "jdk.internal.reflect.", "jdk.proxy", "sun.reflect.", "com.sun.proxy.", "org.junit.",
-  "org.springframework.aop.", "org.springframework.cglib.", "runpy.", "importlib.", "threading.",
-  "node:internal/", "Promise.", "new Promise", "Array.", "System.Runtime.", "System.Threading.",
-  "System.Reflection.",
+  "java.lang.reflect.", "java.lang.invoke.", "java.lang.Thread.", "java.security.AccessController.",
+  "java.util.concurrent.", "java.util.stream.", "java.util.Optional.map", "java.util.Optional.if",
+  "java.util.TimerThread.", "jdk.internal.reflect.", "jdk.proxy", "sun.reflect.", "com.sun.proxy.",
+  "org.junit.", "org.springframework.aop.", "org.springframework.cglib.", "runpy.", "importlib.",
+  "threading.", "asyncio.", "concurrent.futures.", "multiprocessing.pool.",
+  "multiprocessing.process.", "functools.", "contextlib.", "unittest.", "node:internal/", "node:_",
+  "node:events.", "node:async_hooks.", "node:domain.", "node:diagnostics_channel.", "Promise.",
+  "new Promise", "Array.", "Map.forEach", "Set.forEach", "Generator.next", "System.Runtime.",
+  "System.Threading.", "System.Reflection.",
 ]
+
+// Each of Java's collections has its own forEach and forEachRemaining.
+fn is_java_loop(call: Str) -> Bool { call.starts_with("java.") and call.contains(".forEach") }
 
 // With fewer cases than this, what a tool's cases share is more likely one fault than boilerplate.
 const fewest_cases_for_a_tool = 5
@@ -55,7 +62,7 @@ spec fn is_in_nearly_all_of(cases: [Case], tool: Str, call: Text) -> Bool {
 }
 
 spec fn is_plumbing(call: Text) -> Bool {
-  any prefix in plumbing { call.starts_with(prefix) }
+  is_java_loop(call) or any prefix in plumbing { call.starts_with(prefix) }
 }
 
 pub spec fn is_telling(cases: [Case], call: Text) -> Bool {
@@ -84,7 +91,7 @@ fn standing_among(cases: [Case], call: Text) -> Standing {
   claim (result is :plumbing) == is_plumbing(call)
   claim if result is :telling(count) { count == cases.count(case => case.has(call)) }
 
-  if plumbing.any(prefix => call.starts_with(prefix)) { return :plumbing }
+  if is_java_loop(call) or plumbing.any(prefix => call.starts_with(prefix)) { return :plumbing }
   count = cases.count(case => case.has(call))
   if count * 4 >= cases.size * 3 { return :common }
   if cases.any(case => case.has(call) and is_usual_for(cases, case.tool(), call)) { return :common }

@@ -192,3 +192,25 @@ test "a Node frame is read wherever its script came from, even if its place look
   expect parse(trace).causes[0].frames.size == 2
   expect outline(trace) == outline(trace.replace(":12:34", ":1:2"))
 }
+
+// Node printed this one with FORCE_COLOR=1.
+test "a trace is read through a terminal's colors" {
+  frame = "    at readRate \u{1b}[90m(/app/\u{1b}[39mrates.js:1:27\u{1b}[90m)\u{1b}[39m"
+  expect outline("TypeError: no\n{frame}") == ["TypeError: no [rates.readRate]"]
+}
+
+test "a trace in a JSON log keeps its heading and its last call" {
+  record =
+    `{"stack":"TypeError: no\n    at x (/a.js:1:21)\n    at y (/a.js:2:15)","time":"02:14:07"}`
+  expect outline(record) == ["TypeError: no [a.x a.y]"]
+}
+
+test "an escaped line break in a message doesn't break a Windows path" {
+  heading = `SyntaxError: bad text a\n  b`
+  frame = `    at flatten (C:\app\node_modules\tokens.js:22:15)`
+  expect outline("{heading}\n{frame}") == ["{heading} [tokens.flatten]"]
+}
+
+test "a build's log may start each line with its own word for an error" {
+  expect outline(logged(java, "Error:  ")) == java_outline
+}

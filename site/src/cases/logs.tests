@@ -1,4 +1,5 @@
-// Puts timestamps of many forms in and around every trace that comes with the page.
+// Wraps every trace that comes with the page in what logs add, such as timestamps of many forms.
+import json
 import ../rules/chain { chain_of }
 import ../rules/parse { parse }
 import ../rules/values { scrub }
@@ -75,5 +76,56 @@ test "a timestamp in an error's message changes nothing" {
   for trace in traces {
     changed = trace.replace("Exception: ", "Exception: at {stamp} ")
     expect reads_as(changed.replace("Error: ", "Error: at {stamp} "), trace)
+  }
+}
+
+fn on_windows(trace: Str) -> Text {
+  trace
+    .replace("/app/node_modules/tellerkit/", `C:\runs\node_modules\tellerkit\`)
+    .replace("/opt/venv/site-packages/riskgrid/", `C:\new\riskgrid\`)
+    .replace("/src/", `C:\temp\`)
+    .replace("\n", "\r\n")
+}
+
+fn colored(trace: Str) -> Text {
+  (gray, plain) = ("\u{1b}[38;5;90m", "\u{1b}[0m")
+  marked = trace.replace("(", "{gray}({plain}").replace(": ", "{plain}: ")
+  marked.lines().map(line => "{gray}{line}{plain}\u{1b}[K").join("\n")
+}
+
+// Go's and Gson's JSON spell out these characters, and PHP's spells out slashes.
+fn in_record(trace: Str, escapes_more: Bool) -> Text {
+  var quoted = json.encode("{trace.trim_end()}")
+  if escapes_more { quoted = quoted.replace("<", `\u003c`).replace("/", `\/`) }
+  "\{\"level\":\"error\",\"stack\":{quoted},\"time\":\"2027-01-08T02:14:07Z\"}"
+}
+
+// As Python prints a string.
+fn in_quotes(trace: Str) -> Text {
+  "'{trace.trim_end().replace(`\`, `\\`).replace("'", `\'`).replace("\r", `\r`).replace("\n", `\n`)}'"
+}
+
+test "a trace reads the same however a log has wrapped it" {
+  (is_windows, is_colored, wrapping) = (each(false, true), each(false, true), each(0..5))
+  for trace in traces {
+    var logged = copy trace
+    if is_windows { logged = on_windows(logged) }
+    if is_colored { logged = colored(logged) }
+    logged = match wrapping {
+      1 | 2 => in_record(logged, wrapping == 2)
+      3 => "INFO failed with {in_quotes(logged)}"
+      4 => prefixed(logged, "Error:  ")
+      else => logged
+    }
+
+    expect reads_as("starting\n{logged}\ndone", trace)
+  }
+}
+
+test "escapes in a message, or in another line of the log, leave a trace alone" {
+  escaped = each(`{"a":"b\n  c"}`, `{"trace":"b.OtherError: no\n\tat b.Other.run(Other.java:1)"}`)
+  for trace in traces {
+    changed = on_windows(trace).replace("Exception: ", "Exception: {escaped} ")
+    expect reads_as(`got "a\n  b"` + "\n{changed}", trace)
   }
 }

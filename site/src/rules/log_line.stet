@@ -15,10 +15,22 @@ const calendar = [
 const time_words: Set<Text> =
   Set.of(calendar.flat_map(name => ["{name}", "{name[..3]}"]) + ["time", "am", "pm"])
 
-// The line keeps its indent, and the bracket of "[cause]" or "[Previous line repeated".
 pub fn without_timestamp(line: Str) -> Text {
-  stamp = line[..stamp_end(line)].trim_suffix("[").trim_end()
-  spaced(line[stamp.size..])
+  rest = after_stamp(line)
+
+  // A build's log shows Maven's [ERROR] like this, where an error's heading has one space.
+  spaced(
+    if rest.trim_start().strip_prefix("Error:  ") is some(after) {
+      after_stamp(after)
+    } else {
+      rest
+    }
+  )
+}
+
+// The line keeps its indent, and the bracket of "[cause]" or "[Previous line repeated".
+fn after_stamp(line: Str) -> Str {
+  line[line[..stamp_end(line)].trim_suffix("[").trim_end().size..]
 }
 
 // .NET's "--->" and "--- End of" are made of a timestamp's characters too.

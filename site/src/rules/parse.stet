@@ -1,6 +1,7 @@
 // Finds a trace in pasted text, and separates its causes.
 import ./frames { heading_name, is_class_name, is_error_name, read_frame }
 import ./log_line { without_timestamp }
+import ./log_text { plain_text }
 import ./trace { Cause, Frame, Trace }
 import ./values
 
@@ -9,7 +10,7 @@ const longest_line = 2000
 
 // The text is scrubbed first, so a Trace has no timestamps or account numbers in it.
 pub fn parse(text: Str) -> Trace {
-  scrubbed = values.scrub(plain_spacing(text))
+  scrubbed = values.scrub(plain_text(text))
   whole_lines = scrubbed.text.lines().map(without_timestamp)
   lines = whole_lines.map(line => line.first_bytes(longest_line))
   for at, line in lines {
@@ -24,18 +25,6 @@ pub fn parse(text: Str) -> Trace {
   }
 
   Trace { causes: if last_heading(lines) is some(cause) { [cause] } else { [] } }
-}
-
-// A trace from a JSON log has its line breaks escaped, and one from a chat has no-break spaces.
-fn plain_spacing(text: Str) -> Text {
-  spaced = text.replace("\t", "    ").replace("\u{a0}", " ")
-  if not spaced.contains(`\n\tat `) and not spaced.contains(`\n  `) { return spaced }
-  spaced
-    .replace(`\\`, "/")
-    .replace(`\r`, "")
-    .replace(`\n`, "\n")
-    .replace(`\t`, "    ")
-    .replace(`\"`, `"`)
 }
 
 // Java and Node print an error and then its cause. Each reader also says if another trace follows.

@@ -214,3 +214,9 @@ test "an escaped line break in a message doesn't break a Windows path" {
 test "a build's log may start each line with its own word for an error" {
   expect outline(logged(java, "Error:  ")) == java_outline
 }
+
+test "a timestamp may come after a frame, or after a heading that has no message" {
+  expect outline("Error 02:14:07\n    at load (/a.js:1:2) 02:14:07") == ["Error:  [a.load]"]
+  expect outline("  File \"a.py\", line 1, in load [02:14:07]\nStopIteration [02:14:07]")
+    == ["StopIteration:  [a.load]"]
+}

@@ -50,6 +50,13 @@ test "a timestamp before each line changes nothing, with or without a space or a
   }
 }
 
+test "a timestamp after each line changes nothing" {
+  stamp = stamps[each(0..stamps.size)]
+  for suffix in [" {stamp}", "\t{stamp}", " [{stamp}]", " | {stamp}"] {
+    for trace in traces { expect reads_as(trace.replace("\n", "{suffix}\n"), trace) }
+  }
+}
+
 test "a timestamp may touch the line's first word, or follow a container's name" {
   prefix = each("02:14:07", "2027-01-08T02:14:07.311", "1799416991482", "web-1 | [02:14:07]")
   for trace in traces {

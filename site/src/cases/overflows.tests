@@ -70,7 +70,8 @@ test ".NET's overflow has one chain, whether or not its loop is printed as a cou
     "Repeat 400 times:\n{rule}\n{turn}{rule}\n",
     "Repeated 400 times:\n{rule}\n{turn}{rule}\n",
   )
-  trace = parse("Stack overflow.\n{under}{turns}   at Pdf.Program.Main()")
+  text = "Stack overflow.\n{under}{turns}   at Pdf.Program.Main()"
+  trace = parse(text.replace("\n", each("\n", " 02:14:07\n")))
   expect chain_of(trace).calls == ["Pdf.Box.Measure", "Pdf.Layout.Arrange", "Pdf.Program.Main"]
   expect trace.causes[0].frames.sum(frame => frame.times) == 801 + under.lines().size
 }

@@ -5,6 +5,8 @@ const stamp_bytes = ascii_set(`0123456789 []()<>{}|:;.,+-/`)
 const letters = ascii_set_where(c => c is 'a'..='z' | 'A'..='Z')
 const name_bytes = ascii_set_where(c => c is 'a'..='z' | 'A'..='Z' | '0'..='9' | '_' | '$' | '.')
 
+const before_own_words = [" at", ", line", ":line", ", in"]
+
 const calendar = [
   "Monday", "Tuesday", "Wednesday", "Thursday", "Friday", "Saturday", "Sunday", "January",
   "February", "March", "April", "May", "June", "July", "August", "September", "October",
@@ -31,6 +33,20 @@ pub fn without_timestamp(line: Str) -> Text {
 // The line keeps its indent, and the bracket of "[cause]" or "[Previous line repeated".
 fn after_stamp(line: Str) -> Str {
   line[line[..stamp_end(line)].trim_suffix("[").trim_end().size..]
+}
+
+// Takes off the last words, if they could be a timestamp. Those of a frame may look like one too,
+// as in "line 42", "in GET" and "(Int32 ID)", so they stay.
+pub fn without_last_timestamp(line: Str) -> Str {
+  var kept = line, rest = line.trim_end(), unopened = 0
+  while rest.cut_last(' ') is (before, some(word)) and stamp_end(word) == word.size {
+    rest = before.trim_end()
+    if before_own_words.any(own => rest.ends_with(own)) or rest == "at" { break }
+    unopened += word.count(")") - word.count("(")
+    if unopened <= 0 { kept = rest }
+  }
+
+  kept
 }
 
 // .NET's "--->" and "--- End of" are made of a timestamp's characters too.

@@ -1,6 +1,6 @@
 // Finds a trace in pasted text, and separates its causes.
 import ./frames { heading_name, is_class_name, is_error_name, read_frame }
-import ./log_line { without_timestamp }
+import ./log_line { without_last_timestamp, without_timestamp }
 import ./log_text { plain_text }
 import ./trace { Cause, Frame, Trace }
 import ./values
@@ -12,7 +12,7 @@ const longest_line = 2000
 pub fn parse(text: Str) -> Trace {
   scrubbed = values.scrub(plain_text(text))
   whole_lines = scrubbed.text.lines().map(without_timestamp)
-  lines = whole_lines.map(line => line.first_bytes(longest_line))
+  lines = whole_lines.map(line => trimmed(line.first_bytes(longest_line)))
   for at, line in lines {
     (language, _) = read_frame(line) else continue
     (causes, has_another) = match language {
@@ -25,6 +25,14 @@ pub fn parse(text: Str) -> Trace {
   }
 
   Trace { causes: if last_heading(lines) is some(cause) { [cause] } else { [] } }
+}
+
+// A message keeps a time or a number that it ends in.
+fn trimmed(line: Str) -> Str {
+  shorter = without_last_timestamp(line)
+  if shorter.size == line.size or read_frame(shorter) is not none { return shorter }
+  has_message = find_heading([line], is_class_name) is some(cause) and not cause.message.is_empty()
+  if has_message { line } else { shorter }
 }
 
 // Java and Node print an error and then its cause. Each reader also says if another trace follows.

@@ -220,3 +220,17 @@ test "a timestamp may come after a frame, or after a heading that has no message
   expect outline("  File \"a.py\", line 1, in load [02:14:07]\nStopIteration [02:14:07]")
     == ["StopIteration:  [a.load]"]
 }
+
+test "the end of a frame or a message isn't taken for a timestamp" {
+  frame = each(
+    "at A.B.C()",
+    "at A.B.C(T1 T2, Int32 ID)",
+    "at Mail.Send(String to) in /src/Mail.cs:line 42",
+    "at async Promise.all (index 3)",
+    `File "a.py", line 3`,
+    `File "a.py", line 3, in GET`,
+  )
+  expect parse(frame + each("", " (Jan 8 02:14)")).causes[0].frames.first() == read_frame(frame)?.1
+  heading = each("KeyError: 0", "a.HttpError: 503 GET", "Error [E1]: 7", "a.Timeout: after 30")
+  expect parse(heading).causes[0].message == heading.cut(':').1?.trim()
+}

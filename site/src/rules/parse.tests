@@ -234,3 +234,18 @@ test "the end of a frame or a message isn't taken for a timestamp" {
   heading = each("KeyError: 0", "a.HttpError: 503 GET", "Error [E1]: 7", "a.Timeout: after 30")
   expect parse(heading).causes[0].message == heading.cut(':').1?.trim()
 }
+
+test "an error that an earlier line mentions doesn't name the trace" {
+  log = "WARN retrying after java.net.SocketException: reset\nINFO connected"
+  expect outline("{log}\na.InsufficientFunds: no\n\tat a.Job.debit(Job.java:3)")
+    == ["a.InsufficientFunds: no [a.Job.debit]"]
+}
+
+test "a .NET error may have a code after its name" {
+  expect outline("Data.SqlException (0x80131904): slow\n   at Db.Repo.Load()")
+    == ["Data.SqlException: slow [Db.Repo.Load]"]
+}
+
+test "the arrows in Docker's log aren't causes" {
+  expect outline("Step 3/4\n ---> Using cache\n{dotnet}") == outline(dotnet)
+}

@@ -27,10 +27,13 @@ pub fn is_error_name(word: Str) -> Bool {
   is_class_name(word) and error_endings.any(ending => word.ends_with(ending))
 }
 
-// The first word, if it's placed as an error's name is: alone, or before ":" or " [CODE]:".
+// The first word, if it's placed as an error's name is: alone, or before ":", Node's " [CODE]:" or
+// .NET's " (CODE):".
 pub fn heading_name(text: Str) -> Str? {
   (word, after) = text.cut(' ')
-  has_code = after is some(rest) and rest.starts_with("[") and rest.cut(' ').0.ends_with("]:")
+  code = (after else "").cut(' ').0
+  has_code = (code.starts_with("[") and code.ends_with("]:"))
+    or (code.starts_with("(") and code.ends_with("):"))
   if after is none or has_code { word.trim_suffix(":") } else { word.strip_suffix(":") }
 }
 

@@ -37,7 +37,7 @@ fn trimmed(line: Str) -> Str {
 
 // Java and Node print an error and then its cause. Each reader also says if another trace follows.
 fn read_outermost_first(head: [Str], body: [Str]) -> (List<Cause>, Bool) {
-  var causes: List<Cause> = [last_heading(head) else Cause {}]
+  var causes: List<Cause> = [heading_before_frames(head) else Cause {}]
   var suppressed_indent: Int? = none, has_ended = false
   for line in body {
     if read_frame(line) is some((_, frame)) {
@@ -103,8 +103,17 @@ fn dotnet_headings(head: [Str]) -> List<Cause> {
     return [Cause { kind: "System.StackOverflowException" }]
   }
 
-  text = head.map(line => "{line}\n").join("")
-  text.split_text("---> ").map(part => last_heading(part.lines()) else Cause {}).reversed()
+  var causes = List<Cause>()
+  parts = head.join("\n").split_text("---> ").map(part => "{part.trim_end()}")
+  for part in reverse parts {
+    lines = part.lines()
+    causes.push(heading_before_frames(lines) else Cause {})
+
+    // An inner error's heading follows its arrow, so an arrow before any other belongs to the log.
+    if lines.size > 1 and last_heading(lines[1..]) is not none { break }
+  }
+
+  causes
 }
 
 // Python prints the root cause first, and each error's heading after its frames.
@@ -144,7 +153,11 @@ fn python_heading(line: Str, prefix_words: Int) -> Cause? {
   name = heading.cut(':').0.trim()
   is_old_style =
     name is "socket.gaierror" | "socket.timeout" | "re.error" | "struct.error" | "zlib.error"
-  if is_class_name(name) or is_old_style { cause_from(heading) } else { none }
+  if is_class_name(name.replace("<locals>.", "")) or is_old_style {
+    cause_from(heading)
+  } else {
+    none
+  }
 }
 
 // How far a marker is indented, and what follows it. One space may just end a log's prefix.
@@ -155,6 +168,16 @@ fn after_marker(line: Str, markers: [Str]) -> (Int, Text)? {
   }
 
   none
+}
+
+// The line before the frames names their error, unless it's the rest of a message. That would be
+// indented, or be a sentence that ends in a class's name.
+fn heading_before_frames(lines: [Str]) -> Cause? {
+  line = try lines.last()
+  cause = heading_in(line) else return last_heading(lines)
+  before = line.cut_text(cause.kind).0.trim_end()
+  ends_a_sentence = cause.message.is_empty() and before.bytes.last() is some('a'..='z')
+  if line.starts_with("  ") or ends_a_sentence { last_heading(lines) } else { cause }
 }
 
 fn last_heading(lines: [Str]) -> Cause? {

@@ -75,3 +75,11 @@ test ".NET's overflow has one chain, whether or not its loop is printed as a cou
   expect chain_of(trace).calls == ["Pdf.Box.Measure", "Pdf.Layout.Arrange", "Pdf.Program.Main"]
   expect trace.causes[0].frames.sum(frame => frame.times) == 801 + under.lines().size
 }
+
+// An overflow's frames have their parameters' types, but not their names.
+test ".NET's overflow isn't read as Java when its first call has one parameter" {
+  turns = "   at Pdf.Layout.Arrange(Pdf.Box)\n".repeat(400)
+  trace =
+    parse("Stack overflow.\n   at Pdf.Box.Name(System.String)\n{turns}   at Pdf.Program.Main()")
+  expect chain_of(trace).calls == ["Pdf.Layout.Arrange", "Pdf.Program.Main"]
+}

@@ -249,3 +249,33 @@ test "a .NET error may have a code after its name" {
 test "the arrows in Docker's log aren't causes" {
   expect outline("Step 3/4\n ---> Using cache\n{dotnet}") == outline(dotnet)
 }
+
+test "a line of Python's source doesn't end its trace" {
+  source = each("Amount: int = parse(1)", "load()  # See the above exception.")
+  expect outline(python.replace("except KeyError:", source)) == outline(python)
+}
+
+test "a Node frame with no name may have brackets in its path" {
+  frame = each(`at C:\Program Files (x86)\app\page.js:1:2`, "at /app/.next/(auth)/page.js:1:2")
+  expect outline("Error\n    {frame}") == ["Error:  [page.<anonymous>]"]
+}
+
+// Node leaves these out only if four or more match, so it can depend on a recursion's depth.
+test "the frames that Node leaves out of a wrapper are put back" {
+  trace = """
+    Error: wrapped
+        at w (/c.js:2:45)
+        at a (/c.js:3:16)
+        ... 2 lines matching cause stack trace ...
+        at d (/c.js:3:81) \{
+      [cause]: TypeError: bad
+          at x (/c.js:1:21)
+          at w (/c.js:2:21)
+          at a (/c.js:3:16)
+          at b (/c.js:3:37)
+          at c (/c.js:3:59)
+          at d (/c.js:3:81)
+    }
+    """
+  expect outline(trace)[1] == "Error: wrapped [c.w c.a c.b c.c c.d]"
+}

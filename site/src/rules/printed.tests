@@ -13,7 +13,9 @@ fn print(language: Language, causes: [Printed]) -> Text {
   match language {
     :java => "Exception in thread \"main\" "
       + inward.map(it => "{it.heading}\n{indented(it.frames, "\t")}").join("Caused by: ")
-    :node => inward.map(it => "{it.heading}\n{indented(it.frames, "    ")}").join("  [cause]: ")
+    :node => List
+      .filled_by(inward.size, at => node_cause(inward[at], inward.get(at + 1)))
+      .join("  [cause]: ")
     :dotnet => "Unhandled exception. {inward.map(it => "{it.heading}\n").join(" ---> ")}"
       + causes.map(it => indented(it.frames, "   ")).join(dotnet_joint)
     :python => causes.map(python_cause).join(python_joint)
@@ -22,6 +24,24 @@ fn print(language: Language, causes: [Printed]) -> Text {
 
 const dotnet_joint = "   --- End of inner exception stack trace ---\n"
 const python_joint = "\nThe above exception was the direct cause of the following exception:\n\n"
+
+// Node leaves out the middle of the first run of four frames or more that's in the cause too.
+fn node_cause(error: Printed, cause: Printed?) -> Text {
+  var frames = copy error.frames
+  theirs = cause?.frames else []
+  for at, frame in error.frames {
+    from = theirs.find(frame) else continue
+    var size = 1
+    while frames.get(at + size) is some(next) and theirs.get(from + size) == next { size += 1 }
+
+    if size < 4 { continue }
+    frames.remove_range(at + 1, at + size - 1)
+    frames.insert(at + 1, "... {size - 2} lines matching cause stack trace ...")
+    break
+  }
+
+  "{error.heading}\n{indented(frames, "    ")}"
+}
 
 fn python_cause(cause: Printed) -> Text {
   "Traceback (most recent call last):\n{indented(cause.frames.reversed(), "  ")}{cause.heading}\n"
@@ -78,3 +98,48 @@ test "a message of several lines doesn't rename its error" {
   expect parse("a.JobException: no\n{more}\n\t{frame_of(:java, "run")}").causes[0].kind
     == "a.JobException"
 }
+
+// The ways that each runtime prints a call of `method`.
+fn forms_of(language: Language, method: Str) -> List<Text> {
+  python = "{frame_of(:python, method)}\n    "
+  match language {
+    :java => ["Job.java:7", "Job.kt", "SourceFile:7", "Native Method", "<generated>"].map(
+      place => "at a.Job.{method}({place})"
+    )
+    :dotnet => ["", "Int32", "System.String", "System.String[]", "A.Box, A.Box", "Box box"].map(
+      parameters => "at a.Job.{method}({parameters})"
+    )
+    :node => ["/app/", "/app/.next/(auth)/", `C:\Program Files (x86)\`].flat_map(folder => [
+      "at {folder}{method}.js:7:1",
+      "at async run ({folder}{method}.js:7:1)",
+    ])
+    :python => ["run()", "Rate", "Rate: int = 1", "except KeyError:", "f() # above exception"].map(
+      source => "{python}{source}"
+    )
+  }
+}
+
+type Method = load | post | send
+
+// Each cause has its own calls, and then those that were active when it was wrapped.
+test "each cause gets its own calls, in order, however they're printed" (
+  language: Language,
+  own: List<List<(Method, u8)>>,
+  outer: List<(Method, u8)>,
+) {
+  stacks = (own + [[]]).map(calls => calls + outer + [(Method.load, u8(0))])
+  causes = stacks.map(calls => Printed {
+    heading: "a.JobError: no",
+    frames: calls.map(((method, pick)) => {
+      forms = forms_of(language, method.name)
+      forms[pick % forms.size].replace(".js:7", ".js:{pick % forms.size}")
+    }),
+  })
+
+  trace = parse(print(language, causes))
+  expect trace.language == language and not trace.has_another
+  expect trace.causes.map(cause => cause.frames.map(frame => method_in(frame.call)))
+    == stacks.map(calls => calls.map(((method, _)) => some(method)))
+}
+
+fn method_in(call: Str) -> Method? { Method.all.first_where(method => call.contains(method.name)) }

@@ -63,9 +63,15 @@ fn java_frame(text: Str) -> Frame? {
   (name, some(rest)) = text.cut('(') else return none
   (place, some(_)) = rest.cut(')') else return none
   is_place = place is "Native Method" | "Unknown Source" | "<generated>"
-    or (not place.has(' ') and (place.has('.') or place.has(':')))
+    or (not place.has(' ') and (has_extension(place) or place.has(':')))
   if not is_call_name(name) or not is_place { return none }
   Frame { call: java_call(name), place }
+}
+
+// It's true of Job.java, and false of a .NET parameter's type, such as System.String.
+fn has_extension(file: Str) -> Bool {
+  extension = file.cut_last('.').1 else ""
+  not extension.is_empty() and extension.bytes.all(byte => byte is 'a'..='z')
 }
 
 // Leaves out the module in front of a call, and what a proxy or a lambda adds to its class's name.
@@ -78,7 +84,7 @@ fn java_call(name: Str) -> Text {
 // Bank.Mailer.Send(String to) in C:\src\Mailer.cs:line 42
 fn dotnet_frame(text: Str) -> Frame? {
   (name, some(rest)) = text.cut('(') else return none
-  if not is_call_name(name) or not rest.has(')') { return none }
+  if not is_call_name(name) or name.has('/') or not rest.has(')') { return none }
   path = rest.cut_text(") in ").1 else ""
   Frame { call: dotnet_call(name), place: file_name(path).replace(":line ", ":") }
 }
@@ -93,8 +99,9 @@ fn dotnet_call(name: Str) -> Text {
 fn node_frame(text: Str) -> Frame? {
   call = text.trim_suffix(" \{").trim_prefix("async ")
   (name, place) = match call.cut_text(" (") {
-    (before, some(after)) => (before.cut_text(" [as ").0, try after.strip_suffix(")"))
-    (_, none) => ("<anonymous>", call)
+    (before, some(after)) if after.ends_with(")") =>
+      (before.cut_text(" [as ").0, after[..after.size - 1])
+    else => ("<anonymous>", call)
   }
 
   if place is "<anonymous>" | "native" or place.starts_with("index ") {
@@ -111,10 +118,7 @@ fn node_frame(text: Str) -> Frame? {
 // does.
 fn is_script(path: Str) -> Bool {
   is_file = path.has('.') and (path.starts_with("/") or path.contains("://") or path.contains(`:\`))
-  extension = path.cut('?').0.cut_last('.').1 else ""
-  path.starts_with("node:")
-    or is_file
-    or (not extension.is_empty() and extension.bytes.all(byte => byte is 'a'..='z'))
+  path.starts_with("node:") or is_file or has_extension(path.cut('?').0)
 }
 
 // File "/app/curves.py", line 88, in build

@@ -49,11 +49,12 @@ pub fn without_last_timestamp(line: Str) -> Str {
   kept
 }
 
-// .NET's "--->" and "--- End of" are made of a timestamp's characters too.
+// .NET's "--->" and "--- End of", and Node's "... 4 lines", are made of a timestamp's characters
+// too.
 fn stamp_end(line: Str) -> Int {
   var at = 0
   while at < line.size {
-    if line[at] == '-' and line[at..].starts_with("---") { break }
+    if line[at] is '-' | '.' and line[at..].first_bytes(3) is "---" | "..." { break }
     if stamp_bytes.has(line[at]) {
       at += 1
     } else if line[at..].starts_with("•") {

@@ -41,8 +41,10 @@ fn read_outermost_first(head: [Str], body: [Str]) -> (List<Cause>, Bool) {
   var suppressed_indent: Int? = none, has_ended = false
   for line in body {
     if read_frame(line) is some((_, frame)) {
-      if has_ended { return (causes.reversed(), true) }
+      if has_ended { return (with_gaps_filled(causes.reversed()), true) }
       if suppressed_indent is none { causes[causes.size - 1].frames.push(frame) }
+    } else if gap_in(line) is some(gap) and not has_ended {
+      causes[causes.size - 1].frames.push(gap)
     } else if after_marker(line, ["Caused by: ", "[cause]: "]) is some((indent, heading)) {
       // A suppressed error's own causes are indented as far as it is.
       if has_ended or (suppressed_indent is some(depth) and 0 < depth <= indent) { continue }
@@ -55,7 +57,43 @@ fn read_outermost_first(head: [Str], body: [Str]) -> (List<Cause>, Bool) {
     }
   }
 
-  (causes.reversed(), false)
+  (with_gaps_filled(causes.reversed()), false)
+}
+
+// Node prints a count in place of frames that the error's cause has too. Until they're put back, a
+// frame with no call stands for them.
+fn gap_in(line: Str) -> Frame? {
+  (before, some(_)) = line.cut_text(" lines matching cause") else return none
+  Frame { call: "", times: try u16.of(try (try before.cut_last(' ').1).to_int()) }
+}
+
+fn with_gaps_filled(causes: [Cause]) -> List<Cause> {
+  var filled = List<Cause>()
+  for cause in causes {
+    var frames = List<Frame>()
+    for at, frame in cause.frames {
+      if not frame.call.is_empty() {
+        frames.push(frame)
+      } else if filled.last() is some(inner) {
+        frames.extend(between(inner.frames, frames.last(), frame.times, cause.frames.get(at + 1)))
+      }
+    }
+
+    filled.push(Cause { ..cause, frames })
+  }
+
+  filled
+}
+
+// The first `size` frames in a row that come between those two.
+fn between(frames: [Frame], before: Frame?, size: Int, after: Frame?) -> [Frame] {
+  for at, frame in frames {
+    if before == frame and after is not none and frames.get(at + size + 1) == after {
+      return frames[at + 1..at + size + 1]
+    }
+  }
+
+  []
 }
 
 // .NET prints all the headings from the outside in, and then their frames from the inside out.
@@ -116,21 +154,23 @@ fn dotnet_headings(head: [Str]) -> List<Cause> {
   causes
 }
 
+const python_joints = ["above exception was the direct cause", "above exception, another exception"]
+
 // Python prints the root cause first, and each error's heading after its frames.
 fn read_python(body: [Str]) -> (List<Cause>, Bool) {
-  var causes = List<Cause>(), calls = List<Frame>(), prefix_words = 0, has_ended = false
+  var causes = List<Cause>(), calls = List<Frame>(), before_frame = "", has_ended = false
   for line in body {
     if read_frame(line) is some((:python, frame)) {
       if has_ended { return (causes, true) }
       calls.push(frame)
-      prefix_words = line.cut_text(`File "`).0.words().list().size
+      before_frame = line.cut_text(`File "`).0
     } else if repeats_in(line) is some(more) and not calls.is_empty() {
       calls[calls.size - 1].times += more
-    } else if line.contains("above exception") {
+    } else if python_joints.any(joint => line.contains(joint)) {
       if not calls.is_empty() { causes.push(Cause { frames: calls.reversed() }) }
       calls.clear()
       has_ended = false
-    } else if not calls.is_empty() and python_heading(line, prefix_words) is some(heading) {
+    } else if not calls.is_empty() and python_heading(line, before_frame) is some(heading) {
       causes.push(Cause { ..heading, frames: calls.reversed() })
       calls.clear()
       has_ended = true
@@ -146,10 +186,13 @@ fn repeats_in(line: Str) -> u32? {
   u32.of(try count.cut(' ').0.to_int())
 }
 
-// The name has to come first, since the lines of source between frames can name errors too.
-fn python_heading(line: Str, prefix_words: Int) -> Cause? {
+// The lines of source between frames can name errors too. So the name has to come first, after as
+// many of the log's words as a frame has, and be indented no further.
+fn python_heading(line: Str, before_frame: Str) -> Cause? {
+  prefix_words = before_frame.words().list().size
   parts = line.words_n(prefix_words + 1)
   heading = try parts.get(prefix_words)
+  if indent_of(line.cut_text(heading).0) > indent_of(before_frame) { return none }
   name = heading.cut(':').0.trim()
   is_old_style =
     name is "socket.gaierror" | "socket.timeout" | "re.error" | "struct.error" | "zlib.error"
@@ -160,11 +203,14 @@ fn python_heading(line: Str, prefix_words: Int) -> Cause? {
   }
 }
 
-// How far a marker is indented, and what follows it. One space may just end a log's prefix.
+// How far the text after `before` is indented. One space may just end a log's prefix.
+fn indent_of(before: Str) -> Int { (before.size - before.trim_end().size) / 2 }
+
+// How far a marker is indented, and what follows it.
 fn after_marker(line: Str, markers: [Str]) -> (Int, Text)? {
   for marker in markers {
     (before, some(after)) = line.cut_text(marker) else continue
-    return ((before.size - before.trim_end().size) / 2, after)
+    return (indent_of(before), after)
   }
 
   none

@@ -279,3 +279,35 @@ test "the frames that Node leaves out of a wrapper are put back" {
     """
   expect outline(trace)[1] == "Error: wrapped [c.w c.a c.b c.c c.d]"
 }
+
+// Python 3.11 printed this one, which is shortened.
+const group = """
+    + Exception Group Traceback (most recent call last):
+    |   File "/app/group.py", line 8, in main
+    |     async with asyncio.TaskGroup() as g:
+    | ExceptionGroup: unhandled errors in a TaskGroup (2 sub-exceptions)
+    +-+---------------- 1 ----------------
+      | Traceback (most recent call last):
+      |   File "/app/group.py", line 2, in look
+      | KeyError: '2W'
+      +---------------- 2 ----------------
+      | Traceback (most recent call last):
+      |   File "/app/group.py", line 6, in other
+      | OSError: x
+      +------------------------------------
+  """
+
+test "the root of a group of errors is its first one, and the others are said to be there" {
+  expect parse(group).causes.map(cause => copy cause.kind) == ["KeyError", "ExceptionGroup"]
+  expect parse(group).has_another
+}
+
+test "a Python cause that was never raised is still the root" {
+  expect outline(
+    "KeyError: 0\n\nThe above exception was the direct cause of the following exception:\n\n{python}"
+  ) == ["KeyError: 0 []"] + outline(python)
+}
+
+test "a Python trace after a Java one isn't read as part of it" {
+  expect parse("{java}\n{python}") == Trace { ..parse(java), has_another: true }
+}

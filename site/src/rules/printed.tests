@@ -1,6 +1,6 @@
 // Prints made-up crashes as each runtime does, and checks that they're read back as they were.
 import ./parse { parse }
-import ./trace { Language }
+import ./trace { Language, Trace }
 
 // `heading` and `frames` are as they're printed, from the call that failed.
 data Printed { heading: Text, frames: List<Text> }
@@ -44,6 +44,7 @@ fn node_cause(error: Printed, cause: Printed?) -> Text {
 }
 
 fn python_cause(cause: Printed) -> Text {
+  if cause.frames.is_empty() { return "{cause.heading}\n" }
   "Traceback (most recent call last):\n{indented(cause.frames.reversed(), "  ")}{cause.heading}\n"
 }
 
@@ -143,3 +144,56 @@ test "each cause gets its own calls, in order, however they're printed" (
 }
 
 fn method_in(call: Str) -> Method? { Method.all.first_where(method => call.contains(method.name)) }
+
+fn crash(language: Language, method: Str) -> Printed {
+  Printed { heading: "a.{method.upper_ascii()}_JobError: no", frames: [frame_of(language, method)] }
+}
+
+test "a second trace is never read, and is always reported, whatever their languages" (
+  first: Language,
+  second: Language,
+  is_wrapped: Bool,
+) {
+  causes: List<Printed> = [crash(first, "load"), crash(first, "post")]
+  text = print(first, causes[..if is_wrapped { 2 } else { 1 }])
+  expect not parse(text).has_another
+  expect parse(text + print(second, [crash(second, "send")]))
+    == Trace { ..parse(text), has_another: true }
+}
+
+test "a cause with no frames keeps its place" (language: Language, has_frames: List<Bool>) {
+  causes = (has_frames + [true]).map(it => if it {
+    crash(language, "load")
+  } else {
+    Printed { ..crash(language, "post"), frames: [] }
+  })
+
+  expect parse(print(language, causes)).causes
+      .map(cause => (cause.kind.contains("LOAD"), cause.frames.size))
+    == causes.map(cause => (cause.heading.contains("LOAD"), cause.frames.size))
+}
+
+// An error that has several others in it, as Python and Node print one.
+fn print_group(language: Language, members: [Text]) -> Text {
+  group = print(language, [crash(language, "send")])
+  if language is :node {
+    return "{group.trim_end()} \{\n  [errors]: [\n{members.join("")}  ]\n}"
+  }
+
+  var text = indented(group.lines().map(line => "{line}"), "  | ")
+  for at, member in members {
+    text.add("{if at == 0 { "  +-" } else { "    " }}+---------------- {at + 1} ----------------\n")
+    text.add(indented(member.lines().map(line => "{line}"), "    | "))
+  }
+
+  "{text}    +------------------------------------\n"
+}
+
+test "a group reads as if its first error were its cause" {
+  language = each(Language.python, :node)
+  first: List<Printed> = [crash(language, "load"), crash(language, "post")][..each(1, 2)].list()
+  others = List.filled(each(0, 1, 2), print(language, [crash(language, "send")]))
+  plain = parse(print(language, first + [crash(language, "send")]))
+  expect parse(print_group(language, [print(language, first)] + others))
+    == Trace { ..plain, has_another: not others.is_empty() }
+}

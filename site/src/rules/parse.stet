@@ -18,7 +18,7 @@ pub fn parse(text: Str) -> Trace {
     (causes, has_another) = match language {
       :java | :node => read_outermost_first(lines[..at], lines[at..])
       :dotnet => read_dotnet(lines[..at], lines[at..])
-      :python => read_python(lines[at..])
+      :python => read_python(lines)
     }
 
     return Trace { language, causes, has_another }
@@ -39,7 +39,7 @@ fn trimmed(line: Str) -> Str {
 fn read_outermost_first(head: [Str], body: [Str]) -> (List<Cause>, Bool) {
   var causes: List<Cause> = [heading_before_frames(head) else Cause {}]
   var suppressed_indent: Int? = none, has_ended = false
-  for line in body {
+  for at, line in body {
     if read_frame(line) is some((_, frame)) {
       if has_ended { return (with_gaps_filled(causes.reversed()), true) }
       if suppressed_indent is none { causes[causes.size - 1].frames.push(frame) }
@@ -52,7 +52,9 @@ fn read_outermost_first(head: [Str], body: [Str]) -> (List<Cause>, Bool) {
       causes.push(cause_from(heading))
     } else if after_marker(line, ["Suppressed: "]) is some((indent, _)) {
       suppressed_indent = suppressed_indent else indent
-    } else if not causes[causes.size - 1].frames.is_empty() and heading_in(line) is not none {
+    } else if body[at - 1].contains("[errors]:") and heading_in(line) is some(first_of_group) {
+      if not has_ended { causes.push(first_of_group) }
+    } else if not causes[causes.size - 1].frames.is_empty() and starts_a_trace(line) {
       has_ended = true
     }
   }
@@ -96,15 +98,18 @@ fn between(frames: [Frame], before: Frame?, size: Int, after: Frame?) -> [Frame]
   []
 }
 
+const end_of_inner = "--- End of inner exception"
+
 // .NET prints all the headings from the outside in, and then their frames from the inside out.
 fn read_dotnet(head: [Str], body: [Str]) -> (List<Cause>, Bool) {
-  var causes = dotnet_headings(head), current = 0, has_ended = false
+  var causes = dotnet_headings(head), has_ended = false
+  var current = min(head.count(line => line.contains(end_of_inner)), causes.size - 1)
   var turns = head.filter_map(turns_in).last(), turn_start = 0
   for line in body {
     if read_frame(line) is some((_, frame)) {
       if has_ended { return (causes, true) }
       causes[current].frames.push(frame)
-    } else if line.contains("--- End of inner exception") {
+    } else if line.contains(end_of_inner) {
       current += 1
       if current == causes.size { causes.push(Cause {}) }
       turns = none
@@ -112,7 +117,7 @@ fn read_dotnet(head: [Str], body: [Str]) -> (List<Cause>, Bool) {
       (turns, turn_start) = (count, causes[current].frames.size)
     } else if line.contains("-----") and turns is some(count) {
       if repeat_turn(edit causes[current].frames, turn_start, count) { turns = none }
-    } else if heading_in(line) is not none {
+    } else if starts_a_trace(line) {
       has_ended = true
     }
   }
@@ -156,29 +161,39 @@ fn dotnet_headings(head: [Str]) -> List<Cause> {
 
 const python_joints = ["above exception was the direct cause", "above exception, another exception"]
 
-// Python prints the root cause first, and each error's heading after its frames.
-fn read_python(body: [Str]) -> (List<Cause>, Bool) {
-  var causes = List<Cause>(), calls = List<Frame>(), before_frame = "", has_ended = false
-  for line in body {
-    if read_frame(line) is some((:python, frame)) {
-      if has_ended { return (causes, true) }
+// Python prints the root cause first, and each error's heading after its frames. A group is the
+// exception, since it comes before its errors, each of which is under a numbered rule.
+fn read_python(lines: [Str]) -> (List<Cause>, Bool) {
+  var causes = List<Cause>(), groups = List<Cause>(), calls = List<Frame>()
+  var before_frame = "", start = 0, has_ended = false
+  for at, line in lines {
+    if read_frame(line) is some((language, frame)) {
+      if has_ended { return (causes + groups, true) }
+      if language is not :python { continue }
       calls.push(frame)
       before_frame = line.cut_text(`File "`).0
     } else if repeats_in(line) is some(more) and not calls.is_empty() {
       calls[calls.size - 1].times += more
     } else if python_joints.any(joint => line.contains(joint)) {
-      if not calls.is_empty() { causes.push(Cause { frames: calls.reversed() }) }
-      calls.clear()
-      has_ended = false
+      if not calls.is_empty() {
+        causes.push(Cause { frames: calls.reversed() })
+      } else if not has_ended and last_heading(lines[start..at]) is some(never_raised) {
+        causes.push(never_raised)
+      }
+
+      (calls, start, has_ended) = ([], at, false)
+    } else if has_ended and line.contains("--- 1 ---") {
+      (groups, causes, start, has_ended) = (causes + groups, [], at, false)
+    } else if not groups.is_empty() and line.contains("-----") {
+      (causes, groups, has_ended) = (causes + groups, [], true)
     } else if not calls.is_empty() and python_heading(line, before_frame) is some(heading) {
       causes.push(Cause { ..heading, frames: calls.reversed() })
-      calls.clear()
-      has_ended = true
+      (calls, has_ended) = ([], true)
     }
   }
 
   if not calls.is_empty() { causes.push(Cause { frames: calls.reversed() }) }
-  (causes, false)
+  (causes + groups, false)
 }
 
 fn repeats_in(line: Str) -> u32? {
@@ -231,6 +246,10 @@ fn last_heading(lines: [Str]) -> Cause? {
 }
 
 fn heading_in(line: Str) -> Cause? { last_heading([line]) }
+
+fn starts_a_trace(line: Str) -> Bool {
+  heading_in(line) is not none or line.contains("Traceback (most recent call last)")
+}
 
 fn is_qualified_class(word: Str) -> Bool { word.has('.') and is_class_name(word) }
 

@@ -197,3 +197,9 @@ test "a group reads as if its first error were its cause" {
   expect parse(print_group(language, [print(language, first)] + others))
     == Trace { ..plain, has_another: not others.is_empty() }
 }
+
+test "a Python group that was wrapped in turn comes between its error and its wrapper" {
+  (first, group, wrapper) = (crash(:python, "load"), crash(:python, "send"), crash(:python, "post"))
+  text = print_group(:python, [python_cause(first)]) + python_joint + python_cause(wrapper)
+  expect parse(text) == parse(print(:python, [first, group, wrapper]))
+}

@@ -74,3 +74,14 @@ test "Undo doesn't erase an edit that another tab has saved since" {
   one.click("Undo")
   expect one.texts(css(".match strong")) == ["Edited", "First"]
 }
+
+test "a new tool's capitals can be corrected" {
+  tab = open_tab("/")
+  write_up(tab, "First")
+  for tool in ["loom", "Loom"] {
+    tab.click("Edit")
+    paste_over(tab, "Tool", tool)
+    tab.click("Save")
+    expect tab.texts(css(".facets b")) == [tool]
+  }
+}

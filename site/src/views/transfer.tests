@@ -96,3 +96,20 @@ test "whatever the page holds comes back from its export, even if it was too lar
   colleague.click("Export mine")
   expect colleague.downloads()[0].text() == exported
 }
+
+test "an imported write-up joins its tool's facet, however the tool is spelled" {
+  tab = open_tab("/?view=library")
+  theirs = by_hand.replace("Loom", "ledgerline ")
+  import_text(tab, theirs.replace("a.B.c", "com.zaxxer.hikari.pool.HikariPool.getConnection"))
+  tab.visit("/")
+  tab.click("Java timeout")
+  expect tab.texts(css(".facets b")) == ["Ledgerline", "Keystone"]
+  tab.click("Ledgerline, 3 fixes")
+
+  // Editing it isn't taken for a clash with another tab.
+  tab.click(css(".match strong", text: "Odd ••••••••"))
+  tab.click("Edit")
+  steps.paste_over(tab, "Title", "Even")
+  tab.click("Save")
+  expect tab.is_visible("Saved MY-1 in this browser.")
+}

@@ -1,5 +1,9 @@
+import json
 import test_tabs { css, open_tab, role }
 import ./cases/examples { Example }
+import ./rules/accounts { Masked }
+import ./rules/notebook { Notebook }
+import ./rules/write_up { Draft, WriteUp }
 import ./steps
 
 with test_tabs
@@ -122,4 +126,21 @@ test "leaving asks first just when something would be lost, and a link inside th
   if work is :typed { expect tab.value("Title") == "Odd" }
   tab.reload()
   expect tab.browser_messages().size == if work is :typed | :not_stored { 1 } else { 0 }
+}
+
+test "a tool is listed once, whatever put its write-ups in storage" {
+  spellings = [" keystone", "KEYSTONE", "Métier", "MÉTIER ", "Me\u{301}tier"]
+  var book = Notebook()
+  first = each(0..spellings.size)
+  for at in 0..spellings.size {
+    _ = book.add(WriteUp {
+      ..Draft {}.masked(),
+      tool: Masked(spellings[(first + at) % spellings.size]),
+    })
+  }
+
+  tab = open_tab("/")
+  tab.store(:unsent, "write-ups", json.encode(book))
+  expect tab.texts(css(".shelves p"))[1] == "Java · 7 write-ups"
+  expect tab.texts(css(".shelves p"))[5..] == ["3 write-ups"]
 }

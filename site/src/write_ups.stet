@@ -1,16 +1,19 @@
 // The library that the page searches, and the only module that stores anything.
 import storage
 import ./cases/shelf
-import ./rules/library { Library }
+import ./rules/library { Library, with_one_spelling }
 import ./rules/notebook { Notebook }
 import ./rules/write_up { WriteUp }
 
 live stored = storage.slot("write-ups", Notebook(), area: :unsent)
 
-pub live all = Library(shelf.known_cases() + @stored.value.cases())
+pub live all = Library(with_one_spelling(shelf.known_cases() + @stored.value.cases()))
 pub live own = @stored.value.write_ups.values()
 pub live has_failed = @stored.has_failed
 pub live is_unreadable = @stored.is_unreadable
+
+// This is as it's stored. The library may spell its tool another way.
+pub fn get(number: Int) -> WriteUp? { @stored.value.write_ups.get(number) }
 
 pub fn add(write_up: WriteUp) -> Int { @stored.change(book => book.add(write_up)) }
 

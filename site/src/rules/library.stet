@@ -1,4 +1,6 @@
 // The known cases, and what they say about how much each call is worth.
+import unicode
+import ./accounts { Masked }
 import ./write_up { Case }
 
 // A runtime's own plumbing says nothing about a failure, however few cases happen to have it.
@@ -44,9 +46,21 @@ pub fn Library.versions_of(self, tool: Str) -> List<Text> {
   Set.of(@cases.flat_map(case => if case.tool() == tool { case.versions() } else { [] })).keys()
 }
 
-// A tool's name as the library already has it, so that one tool doesn't get two facets.
-pub fn Library.spelling_of(self, tool: Str) -> Text {
-  @cases.first_where(case => case.tool().equals_no_case_ascii(tool.trim()))?.tool() else tool
+// A tool's name as the other cases already have it.
+pub fn Library.spelling_of(self, tool: Str, except_id: Str?) -> Text {
+  key = unicode.name_key(tool)
+  same = @cases.first_where(case => except_id != case.id and unicode.name_key(case.tool()) == key)
+  same?.tool() else tool
+}
+
+// Gives each tool the first spelling that it has, so that one tool doesn't get two facets.
+pub fn with_one_spelling(take cases: List<Case>) -> List<Case> {
+  var spellings = Map<Text, Masked>()
+  for edit case in cases {
+    case.write_up.tool = spellings.get_or_insert(unicode.name_key(case.tool()), case.write_up.tool)
+  }
+
+  cases
 }
 
 // "Nearly every case" is three in four, of the whole library or of a tool with five cases or more.

@@ -19,7 +19,7 @@ action delete(number: Int) {
 // Only one's own write-ups can be changed, and only the others have a link that works for everyone.
 pub view CaseButtons(case: Case) {
   if notebook.number_of(case.id) is some(number) {
-    <button class="ghost small" on.click={editor.revise(number, case.write_up)}>
+    <button class="ghost small" on.click={editor.revise(number)}>
       <Icon name={icons.pencil}/>"Edit"
     </button>
     // The next match takes this one's place, so a double click would delete that too.

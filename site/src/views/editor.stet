@@ -19,7 +19,8 @@ var opened: Opened? = none
 
 pub fn open(draft: Draft) { @opened = Opened { draft } }
 
-pub fn revise(number: Int, write_up: WriteUp) {
+pub fn revise(number: Int) {
+  write_up = write_ups.get(number) else return
   @opened = Opened { draft: write_up.draft(), original: Original { number, write_up } }
 }
 
@@ -40,7 +41,8 @@ pub view Editor() {
 view Form(first: Draft, original: Original?) {
   var draft = first
   var was_submitted = false
-  live masked = Draft { ..@draft, tool: write_ups.all.spelling_of(@draft.tool) }.masked()
+  live own_id = original.map(known => notebook.id_of(known.number))
+  live masked = Draft { ..@draft, tool: write_ups.all.spelling_of(@draft.tool, @own_id) }.masked()
   live all_problems = problems_with(@masked, write_ups.all)
   live shown = @all_problems.filter(_ => @was_submitted)
 
@@ -73,7 +75,7 @@ view Form(first: Draft, original: Original?) {
   <dialog.AlertDialog class="editor" aria-labelledby="editor-title" on.close={cancel()}>
     <form autocomplete="off" on.submit={submit()}>
       <h2 id="editor-title">
-        if original is some(known) { "Edit {notebook.id_of(known.number)}" } else { "New write-up" }
+        if @own_id is some(id) { "Edit {id}" } else { "New write-up" }
       </h2>
       <div class="halves">
         <div class="stack">

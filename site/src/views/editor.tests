@@ -67,3 +67,15 @@ test "a reload asks before it throws typing away" {
   tab.reload()
   expect tab.browser_messages() == ["Leave site?"]
 }
+
+test "typing isn't slowed by a large log in the form" {
+  set_time_limit(60s)
+  tab = open_tab("/")
+  log = "02:14:07 posted a row to 4031-7729-0611 {"x".repeat(900)}\n".repeat(2000)
+  tab.add_file("job.log", "text/plain", "{log}a.OddError: no\n\tat a.Job.run(Job.java:1)".bytes)
+  tab.drop_files(css(".console"), ["job.log"])
+  tab.click("Write it up")
+  tab.click("Save")
+  tab.type("The fix", "Wait. ".repeat(50))
+  expect tab.value("The fix") == "Wait. ".repeat(50)
+}

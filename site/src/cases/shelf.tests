@@ -14,7 +14,6 @@ test "each write-up is the only perfect match for its own trace" {
 }
 
 test "a library of 5,000 write-ups is built and searched in seconds" {
-  set_time_limit(20s)
   cases = List.filled_by(5000, at => {
     own = List.filled_by(10, depth => "com.marlow.Job{at}.step{depth}")
     shared = List.filled_by(20, depth => "org.frame.Filter{(at + depth) % 60}.run")

@@ -27,17 +27,49 @@ pub type Standing = plumbing | common | telling(cases: Size)
 
 // `standings` remembers the answer for each call that the cases have.
 pub type Library { pub readonly cases: List<Case>, standings: Map<Text, Standing> }
-  claim every call, standing in @standings { standing == standing_among(@cases, call) }
+  claim every call, standing in @standings { is_standing_of(standing, @cases, call) }
+  claim every call: Text { @standings.has(call) or tools_with(@cases, call).is_empty() }
 
 pub fn Library.new(take cases: List<Case>) -> Library {
   claim result.cases == old cases
 
+  holders = tools_by_call(cases)
   var standings = Map<Text, Standing>()
-  for call in cases.flat_map(case => copy case.chain.calls) {
-    if not standings.has(call) { standings[call] = standing_among(cases, call) }
+  for call, tools in holders {
+    invariant every done, _ in holders { _rest.has(done) or standings.has(done) }
+
+    standings[call] = standing_among(cases, call, tools)
   }
 
   Library { cases, standings }
+}
+
+// The tool of each case that has a call.
+spec fn tools_with(cases: [Case], call: Text) -> [Text] {
+  cases.filter(case => case.has(call)).map(case => case.write_up.tool.text)
+}
+
+fn tools_by_call(cases: [Case]) -> Map<Text, List<Text>> {
+  claim every call: Text { (result.get(call) else []) == tools_with(cases, call) }
+
+  var holders = Map<Text, List<Text>>()
+  for at, case in cases {
+    invariant every call: Text { (holders.get(call) else []) == tools_with(cases[..at], call) }
+
+    calls = Set.of(case.chain.calls)
+    for call in calls {
+      invariant every other: Text {
+        (holders.get(other) else []) == tools_with(
+          cases[..if calls.has(other) and not _rest.has(other) { at + 1 } else { at }],
+          other,
+        )
+      }
+
+      holders.get_or_insert(call, []).push(case.write_up.tool.text)
+    }
+  }
+
+  holders
 }
 
 pub fn Library.tools(self) -> List<Text> { Set.of(@cases.map(case => "{case.tool()}")).keys() }
@@ -49,8 +81,11 @@ pub fn Library.versions_of(self, tool: Str) -> List<Text> {
 // A tool's name as the other cases already have it.
 pub fn Library.spelling_of(self, tool: Str, except_id: Str?) -> Text {
   key = unicode.name_key(tool)
-  same = @cases.first_where(case => except_id != case.id and unicode.name_key(case.tool()) == key)
-  same?.tool() else tool
+  for case in @cases {
+    if except_id != case.id and unicode.name_key(case.tool()) == key { return case.tool() }
+  }
+
+  tool
 }
 
 // Gives each tool the first spelling that it has, so that one tool doesn't get two facets.
@@ -93,29 +128,46 @@ pub spec fn weight_at(cases: [Case], calls: [Text], at: Int) -> Int {
   max(2000 / (have_it + 1), 1) * max(2000 / (before + 2), 1)
 }
 
-fn is_usual_for(cases: [Case], tool: Str, call: Text) -> Bool {
-  total = cases.count(case => case.tool() == tool)
-  total >= fewest_cases_for_a_tool
-    and cases.count(case => case.tool() == tool and case.has(call)) * 4 >= total * 3
+spec fn is_standing_of(standing: Standing, cases: [Case], call: Text) -> Bool {
+  match standing {
+    :plumbing => is_plumbing(call)
+    :common => not is_plumbing(call) and is_in_nearly_every_case(cases, call)
+    :telling(count) => is_telling(cases, call) and count == cases.count(case => case.has(call))
+  }
 }
 
-fn standing_among(cases: [Case], call: Text) -> Standing {
-  claim if is_in_nearly_every_case(cases, call) { result is not :telling(_) }
-  claim if result is :common { is_in_nearly_every_case(cases, call) }
-  claim (result is :plumbing) == is_plumbing(call)
-  claim if result is :telling(count) { count == cases.count(case => case.has(call)) }
+// `have_it` is how many of the tool's cases have a call. Most calls are too rare to need the total.
+fn is_usual_for(cases: [Case], tool: Text, have_it: Int) -> Bool {
+  if have_it * 4 < fewest_cases_for_a_tool * 3 { return false }
+  total = cases.count(case => case.tool() == tool)
+  total >= fewest_cases_for_a_tool and have_it * 4 >= total * 3
+}
+
+fn standing_among(cases: [Case], call: Text, tools: [Text]) -> Standing {
+  proved require tools == tools_with(cases, call)
+  claim is_standing_of(result, cases, call)
 
   if is_java_loop(call) or plumbing.any(prefix => call.starts_with(prefix)) { return :plumbing }
-  count = cases.count(case => case.has(call))
-  if count * 4 >= cases.size * 3 { return :common }
-  if cases.any(case => case.has(call) and is_usual_for(cases, case.tool(), call)) { return :common }
-  :telling(count)
+  if tools.size * 4 >= cases.size * 3 { return :common }
+  distinct = Set.of(tools)
+  for tool in distinct {
+    invariant every done in tools {
+      _rest.has(done) or not is_in_nearly_all_of(cases, done, call)
+    }
+
+    have_it = tools.count(other => other == tool)
+    prove have_it == cases.count(case => case.tool() == tool and case.has(call))
+    if is_usual_for(cases, tool, have_it) { return :common }
+  }
+
+  prove every case in cases { not case.has(call) or tools.has(case.write_up.tool.text) }
+  :telling(tools.size)
 }
 
 pub fn Library.standing(self, call: Text) -> Standing {
-  claim result == standing_among(@cases, call)
+  claim is_standing_of(result, @cases, call)
 
-  @standings.get(call) else standing_among(@cases, call)
+  @standings.get(call) else standing_among(@cases, call, [])
 }
 
 // The weight of each call in a chain. Noise doesn't count toward the distance from the failure.

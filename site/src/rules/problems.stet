@@ -1,6 +1,9 @@
 // What stops a write-up from being saved.
+import ./accounts { Masked }
+import ./chain { chain_of }
 import ./library { Library }
-import ./write_up { Case, WriteUp }
+import ./parse { parse }
+import ./write_up { WriteUp }
 
 pub table Problem | advice: Str {
   no_title        | "Give it a title."
@@ -12,13 +15,21 @@ pub table Problem | advice: Str {
 }
 
 pub fn problems_with(write_up: WriteUp, library: Library) -> List<Problem> {
-  calls = Case("", write_up).chain.calls
+  field_problems(write_up) + trace_problems(write_up.trace, library)
+}
+
+pub fn field_problems(write_up: WriteUp) -> List<Problem> {
   Problem.all.filter(problem => match problem {
     :no_title => write_up.title.text.is_blank()
     :no_tool => write_up.tool.text.is_blank()
     :no_version => write_up.versions.is_empty() or write_up.versions.any(it => it.text.is_blank())
     :no_fix => write_up.fix.text.is_blank()
-    :no_calls => calls.is_empty()
-    :only_noise => not calls.is_empty() and library.weigh(calls).sum() == 0
+    :no_calls | :only_noise => false
   })
+}
+
+pub fn trace_problems(trace: Masked, library: Library) -> List<Problem> {
+  calls = chain_of(parse(trace.text)).calls
+  if calls.is_empty() { return [:no_calls] }
+  if library.weigh(calls).sum() == 0 { [:only_noise] } else { [] }
 }

@@ -4,7 +4,8 @@ import extra/code_view
 import widgets/dialog
 import widgets/toasts
 import ../rules/notebook
-import ../rules/problems { problems_with }
+import ../rules/problems { field_problems, trace_problems }
+import ../rules/values
 import ../rules/write_up { Draft, WriteUp }
 import ../write_ups
 import ./form_fields { Field, TextField, ToolField, VersionsField, field_of }
@@ -42,16 +43,23 @@ view Form(first: Draft, original: Original?) {
   var draft = first
   var was_submitted = false
   live own_id = original.map(known => notebook.id_of(known.number))
-  live masked = Draft { ..@draft, tool: write_ups.all.spelling_of(@draft.tool, @own_id) }.masked()
-  live all_problems = problems_with(@masked, write_ups.all)
+  live tool = write_ups.all.spelling_of(@draft.tool, @own_id)
+  live fields = Draft { ..@draft, tool: @tool, trace: "" }.masked()
+
+  // The trace may be a whole log, so it's only read again when it changes.
+  live typed_trace = copy @draft.trace
+  live masked_trace = values.scrub(@typed_trace)
+  live in_trace = trace_problems(@masked_trace, write_ups.all)
+  live all_problems = field_problems(@fields) + @in_trace
   live shown = @all_problems.filter(_ => @was_submitted)
 
   fn submit() {
     @was_submitted = true
     if @all_problems.first() is some(problem) { return Window.focus(field_of(problem)) }
+    write_up = Draft { ..@draft, tool: @tool }.masked()
     number = match original {
-      some(known) => write_ups.put(known.number, @masked, known.write_up)
-      none => write_ups.add(@masked)
+      some(known) => write_ups.put(known.number, write_up, known.write_up)
+      none => write_ups.add(write_up)
     }
 
     announce(number, original?.number else number)
@@ -86,10 +94,10 @@ view Form(first: Draft, original: Original?) {
             problems={@shown}
             is_short={true}
           />
-          <ToolField tool={edit @draft.tool} saved={@masked.tool} problems={@shown}/>
+          <ToolField tool={edit @draft.tool} saved={@fields.tool} problems={@shown}/>
           <VersionsField
             versions={edit @draft.versions}
-            tool={@masked.tool.text}
+            tool={@fields.tool.text}
             problems={@shown}
           />
           <TextField id="why" label="Why it happens (optional)" text={edit @draft.why}/>
@@ -100,7 +108,7 @@ view Form(first: Draft, original: Original?) {
           <Field id="known-trace" label="Trace" problems={@shown}>
             <code_view.CodeField id="known-trace" aria-label="Trace" value={edit @draft.trace}/>
           </Field>
-          <code_view.Code title="As it will be saved" text={@masked.trace.text}/>
+          <code_view.Code title="As it will be saved" text={@masked_trace.text}/>
         </div>
       </div>
       <footer>

@@ -1,4 +1,4 @@
-import test_tabs { css, open_tab }
+import test_tabs { css, open_tab, wait }
 import ../cases/ledgerline
 
 with test_tabs
@@ -63,4 +63,12 @@ test "a trace is copied without its account number" {
   tab.click("Something new")
   tab.click("Copy it for the tools group")
   expect (tab.copied() else "").starts_with("java.lang.NullPointerException: Account •••••••• has")
+}
+
+test "a call's full name can be seen with the keyboard" {
+  tab = open_tab("/?case=KE-103")
+  tab.focus("Show noise")
+  tab.press("tab")
+  wait(1s)
+  expect tab.is_visible("oracle.jdbc.driver.OraclePreparedStatement.executeUpdate")
 }

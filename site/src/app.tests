@@ -144,3 +144,11 @@ test "a tool is listed once, whatever put its write-ups in storage" {
   expect tab.texts(css(".shelves p"))[1] == "Java · 7 write-ups"
   expect tab.texts(css(".shelves p"))[5..] == ["3 write-ups"]
 }
+
+test "everything that has a tooltip can take the focus, on every screen" {
+  tab = open_tab("/")
+  for button in ["Java timeout", "Permalink", "Show noise", "Library", "New write-up"] {
+    tab.click(button)
+    expect tab.count(css("[data-tip]:not(button, a, input, [tabindex='0'])")) == 0
+  }
+}

@@ -39,7 +39,7 @@ view CauseHeading(heading: Heading) {
 
 view Call(step: Step) {
   <div class="call" class.ignored={step.weight == 0}>
-    <span class="mono" data-tip={step.call}>
+    <span class="mono" tabindex="0" data-tip={step.call}>
       <span class="name">
         match short_call(step.call).cut('.') {
           (owner, some(method)) => { "{owner}." <wbr/> {method} }

@@ -165,11 +165,13 @@ const python_joints = ["above exception was the direct cause", "above exception,
 // exception, since it comes before its errors, each of which is under a numbered rule.
 fn read_python(lines: [Str]) -> (List<Cause>, Bool) {
   var causes = List<Cause>(), groups = List<Cause>(), calls = List<Frame>()
-  var before_frame = "", start = 0, has_ended = false
+  var before_frame = "", start = 0, has_ended = false, has_another = false
   for at, line in lines {
     if read_frame(line) is some((language, frame)) {
-      if has_ended { return (causes + groups, true) }
+      // Another runtime's frames may be part of a message, which a later joint would show.
+      has_another = has_ended
       if language is not :python { continue }
+      if has_ended { break }
       calls.push(frame)
       before_frame = line.cut_text(`File "`).0
     } else if repeats_in(line) is some(more) and not calls.is_empty() {
@@ -181,7 +183,7 @@ fn read_python(lines: [Str]) -> (List<Cause>, Bool) {
         causes.push(never_raised)
       }
 
-      (calls, start, has_ended) = ([], at, false)
+      (calls, start, has_ended, has_another) = ([], at, false, false)
     } else if has_ended and line.contains("--- 1 ---") {
       (groups, causes, start, has_ended) = (causes + groups, [], at, false)
     } else if not groups.is_empty() and line.contains("-----") {
@@ -193,7 +195,7 @@ fn read_python(lines: [Str]) -> (List<Cause>, Bool) {
   }
 
   if not calls.is_empty() { causes.push(Cause { frames: calls.reversed() }) }
-  (causes + groups, false)
+  (causes + groups, has_another)
 }
 
 fn repeats_in(line: Str) -> u32? {

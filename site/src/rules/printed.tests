@@ -203,3 +203,11 @@ test "a Python group that was wrapped in turn comes between its error and its wr
   text = print_group(:python, [python_cause(first)]) + python_joint + python_cause(wrapper)
   expect parse(text) == parse(print(:python, [first, group, wrapper]))
 }
+
+test "another runtime's trace in a Python error's message doesn't cut off its wrappers" {
+  other = each(Language.java, :node, :dotnet)
+  root = crash(:python, "load")
+  quoting = Printed { ..root, heading: "{root.heading}\n{print(other, [crash(other, "send")])}" }
+  wrapper = crash(:python, "post")
+  expect parse(print(:python, [quoting, wrapper])) == parse(print(:python, [root, wrapper]))
+}

@@ -1,10 +1,11 @@
-// Takes a log's timestamp off a line that's been scrubbed. Logs write times in too many forms to
+// Takes a log's timestamps off a line that's been scrubbed. Logs write times in too many forms to
 // list, so this goes by what a timestamp is made of.
 
 const stamp_bytes = ascii_set(`0123456789 []()<>{}|:;.,+-/`)
 const letters = ascii_set_where(c => c is 'a'..='z' | 'A'..='Z')
 const name_bytes = ascii_set_where(c => c is 'a'..='z' | 'A'..='Z' | '0'..='9' | '_' | '$' | '.')
 
+// What follows one of these is part of a frame.
 const before_own_words = [" at", ", line", ":line", ", in"]
 
 const calendar = [
@@ -21,18 +22,14 @@ pub fn without_timestamp(line: Str) -> Text {
   rest = after_stamp(line)
 
   // A build's log shows Maven's [ERROR] like this, where an error's heading has one space.
-  spaced(
-    if rest.trim_start().strip_prefix("Error:  ") is some(after) {
-      after_stamp(after)
-    } else {
-      rest
-    }
-  )
+  after_level = rest.trim_start().strip_prefix("Error:  ") else return spaced(rest)
+  spaced(after_stamp(after_level))
 }
 
 // The line keeps its indent, and the bracket of "[cause]" or "[Previous line repeated".
 fn after_stamp(line: Str) -> Str {
-  line[line[..stamp_end(line)].trim_suffix("[").trim_end().size..]
+  stamp = line[..stamp_end(line)].trim_suffix("[").trim_end()
+  line[stamp.size..]
 }
 
 // Takes off the last words, if they could be a timestamp. Those of a frame may look like one too,

@@ -1,7 +1,11 @@
 // Finds a trace in pasted text, and separates its causes.
-import ./frames { heading_name, is_class_name, is_error_name, read_frame }
+import ./frames { is_class_name, read_frame }
+import ./headings {
+  cause_from, has_message, heading_before_frames, heading_in, last_heading, starts_a_trace,
+}
 import ./log_line { without_last_timestamp, without_timestamp }
 import ./log_text { plain_text }
+import ./shared_frames { gap_in, with_gaps_filled }
 import ./trace { Cause, Frame, Trace }
 import ./values
 
@@ -12,7 +16,7 @@ const longest_line = 2000
 pub fn parse(text: Str) -> Trace {
   scrubbed = values.scrub(plain_text(text))
   whole_lines = scrubbed.text.lines().map(without_timestamp)
-  lines = whole_lines.map(line => trimmed(line.first_bytes(longest_line)))
+  lines = whole_lines.map(line => without_end_stamp(line.first_bytes(longest_line)))
   for at, line in lines {
     (language, _) = read_frame(line) else continue
     (causes, has_another) = match language {
@@ -28,11 +32,10 @@ pub fn parse(text: Str) -> Trace {
 }
 
 // A message keeps a time or a number that it ends in.
-fn trimmed(line: Str) -> Str {
+fn without_end_stamp(line: Str) -> Str {
   shorter = without_last_timestamp(line)
   if shorter.size == line.size or read_frame(shorter) is not none { return shorter }
-  has_message = find_heading([line], is_class_name) is some(cause) and not cause.message.is_empty()
-  if has_message { line } else { shorter }
+  if has_message(line) { line } else { shorter }
 }
 
 // Java and Node print an error and then its cause. Each reader also says if another trace follows.
@@ -60,42 +63,6 @@ fn read_outermost_first(head: [Str], body: [Str]) -> (List<Cause>, Bool) {
   }
 
   (with_gaps_filled(causes.reversed()), false)
-}
-
-// Node prints a count in place of frames that the error's cause has too. Until they're put back, a
-// frame with no call stands for them.
-fn gap_in(line: Str) -> Frame? {
-  (before, some(_)) = line.cut_text(" lines matching cause") else return none
-  Frame { call: "", times: try u16.of(try (try before.cut_last(' ').1).to_int()) }
-}
-
-fn with_gaps_filled(causes: [Cause]) -> List<Cause> {
-  var filled = List<Cause>()
-  for cause in causes {
-    var frames = List<Frame>()
-    for at, frame in cause.frames {
-      if not frame.call.is_empty() {
-        frames.push(frame)
-      } else if filled.last() is some(inner) {
-        frames.extend(between(inner.frames, frames.last(), frame.times, cause.frames.get(at + 1)))
-      }
-    }
-
-    filled.push(Cause { ..cause, frames })
-  }
-
-  filled
-}
-
-// The first `size` frames in a row that come between those two.
-fn between(frames: [Frame], before: Frame?, size: Int, after: Frame?) -> [Frame] {
-  for at, frame in frames {
-    if before == frame and after is not none and frames.get(at + size + 1) == after {
-      return frames[at + 1..at + size + 1]
-    }
-  }
-
-  []
 }
 
 const end_of_inner = "--- End of inner exception"
@@ -231,43 +198,4 @@ fn after_marker(line: Str, markers: [Str]) -> (Int, Text)? {
   }
 
   none
-}
-
-// The line before the frames names their error, unless it's the rest of a message. That would be
-// indented, or be a sentence that ends in a class's name.
-fn heading_before_frames(lines: [Str]) -> Cause? {
-  line = try lines.last()
-  cause = heading_in(line) else return last_heading(lines)
-  before = line.cut_text(cause.kind).0.trim_end()
-  ends_a_sentence = cause.message.is_empty() and before.bytes.last() is some('a'..='z')
-  if line.starts_with("  ") or ends_a_sentence { last_heading(lines) } else { cause }
-}
-
-fn last_heading(lines: [Str]) -> Cause? {
-  find_heading(lines, is_error_name) else find_heading(lines, is_qualified_class)
-}
-
-fn heading_in(line: Str) -> Cause? { last_heading([line]) }
-
-fn starts_a_trace(line: Str) -> Bool {
-  heading_in(line) is not none or line.contains("Traceback (most recent call last)")
-}
-
-fn is_qualified_class(word: Str) -> Bool { word.has('.') and is_class_name(word) }
-
-fn find_heading(lines: [Str], is_name: fn(Str) -> Bool) -> Cause? {
-  for line in reverse lines {
-    var rest = line.trim()
-    while not rest.is_empty() {
-      if heading_name(rest) is some(name) and is_name(name) { return cause_from(rest) }
-      rest = rest.cut(' ').1 else ""
-    }
-  }
-
-  none
-}
-
-fn cause_from(heading: Str) -> Cause {
-  (kind, message) = heading.cut(':')
-  Cause { kind: kind.trim().cut(' ').0, message: (message else "").trim() }
 }

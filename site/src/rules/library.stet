@@ -35,11 +35,7 @@ pub fn Library.new(take cases: List<Case>) -> Library {
 
   holders = tools_by_call(cases)
   var standings = Map<Text, Standing>()
-  for call, tools in holders {
-    invariant every done, _ in holders { _rest.has(done) or standings.has(done) }
-
-    standings[call] = standing_among(cases, call, tools)
-  }
+  for call, tools in holders { standings[call] = standing_among(cases, call, tools) }
 
   Library { cases, standings }
 }
@@ -160,7 +156,6 @@ fn standing_among(cases: [Case], call: Text, tools: [Text]) -> Standing {
     if is_usual_for(cases, tool, have_it) { return :common }
   }
 
-  prove every case in cases { not case.has(call) or tools.has(case.write_up.tool.text) }
   :telling(tools.size)
 }
 

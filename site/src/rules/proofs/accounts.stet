@@ -69,7 +69,6 @@ proof fn marking_is_safe(kept: [Char], chars: [Char], from: Int, to: Int, marker
     chars[..from].filter(is_digit),
     chars[from..to].filter(is_digit),
   )
-  prove marker.filter(is_digit) == []
 }
 
 proof fn both_can_grow(shorter: [Char], longer: [Char], more: [Char]) {

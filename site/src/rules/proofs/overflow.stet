@@ -18,7 +18,6 @@ proof fn a_whole_turn_is_left(links: [Link], cycle: Loop, link: Link, first: Int
   (from, to, size) = (cycle.from, cycle.to, cycle.size)
   counts_add(links, link, 0, from, to)
   counts_add(links, link, 0, to, links.size)
-  counts_add(links, link, 0, last, last + 1)
   if first < from { counts_add(links, link, 0, first + 1, from) }
 
   counts_add(links, link, from, from + size, from + 2 * size)

@@ -2,6 +2,7 @@
 import ../rules/library { Library }
 import ../rules/parse { parse }
 import ../rules/search { search }
+import ../rules/trace { Language }
 import ../rules/write_up { Case, Draft }
 import ./ledgerline
 import ./shelf
@@ -57,4 +58,129 @@ test "a deadlock finds its own fix, and not another error in Oracle's driver" {
 test "Hikari's pool still counts" {
   expect ranking(library_with([]), ledgerline.drafts[0].trace)
     == ["KE-101 100", "KE-102 58", "KE-205 48"]
+}
+
+fn python_frame(path: Str, name: Str) -> Text { "  File \"{path}.py\", line 7, in {name}" }
+fn node_frame(path: Str, name: Str) -> Text { "    at {name} ({path}.js:7:1)" }
+fn dotnet_frame(call: Str) -> Text { "   at {call}(HttpContext context)" }
+
+const more_java = """
+  org.springframework.security.web.FilterChainProxy.doFilter
+  org.springframework.transaction.interceptor.TransactionInterceptor.invoke
+  javax.servlet.http.HttpServlet.service org.apache.jasper.servlet.JspServlet.service
+  oracle.net.ns.NSProtocol.connect oracle.sql.CLOB.getChars
+  com.zaxxer.hikari.pool.ProxyPreparedStatement.executeUpdate
+  com.zaxxer.hikari.pool.ProxyConnection.commit com.zaxxer.hikari.pool.HikariProxyResultSet.next
+  """
+
+const python_files = """
+  flask/app flask/json/__init__ werkzeug/serving werkzeug/debug/__init__
+  django/core/handlers/base django/db/models/query django/contrib/auth/decorators
+  """
+
+const node_files = "express/lib/router/layer express/lib/router/index router/lib/route router/index"
+
+const dotnet_calls = """
+  Microsoft.AspNetCore.Routing.EndpointMiddleware.Invoke
+  Microsoft.AspNetCore.Mvc.Infrastructure.ResourceInvoker.<InvokeAsync>g__Awaited|17_0
+  Microsoft.Extensions.Internal.ObjectMethodExecutor.Execute
+  """
+
+const python_folders = [
+  "venv/site-packages/",
+  "/usr/lib/python3/dist-packages/",
+  `C:\flask\Lib\site-packages\`,
+  "/srv/django/site-packages/Django-1.11.egg/",
+  "",
+]
+
+const node_folders = [
+  "/app/node_modules/",
+  "file:///app/node_modules/.pnpm/express@4.18.2/node_modules/",
+  `C:\app\node_modules\`,
+  "node_modules/",
+]
+
+fn paths_of(folders: [Str], files: Str) -> List<Text> {
+  folders.flat_map(
+    folder => files.words()
+      .list()
+      .map(file => folder + if folder.has('\\') { file.replace("/", `\`) } else { "{file}" })
+  )
+}
+
+fn framework_frames(language: Language) -> List<Text> {
+  match language {
+    :java => "{web} {driver} {more_java}".words().list().map(java_frames)
+    :python => paths_of(python_folders, python_files).map(path => python_frame(path, "run"))
+    :node => paths_of(node_folders, node_files).map(path => node_frame(path, "run"))
+    :dotnet => dotnet_calls.words().list().map(dotnet_frame)
+  }
+}
+
+fn own_frame(language: Language, name: Str) -> Text {
+  match language {
+    :java => java_frames("com.marlow.Job.{name}")
+    :python => python_frame("/srv/app", name)
+    :node => node_frame("/srv/index", name)
+    :dotnet => dotnet_frame("Marlow.Job.{name}")
+  }
+}
+
+test "each framework's calls are noise, wherever it's installed" {
+  for frame in Language.all.flat_map(framework_frames) {
+    expect parse(frame).language is not none
+    expect (frame, ranking(library_with([frame]), frame)) == (frame, [])
+  }
+}
+
+type Method = load | post | send
+
+// One of a program's own calls, with any of the framework's before it.
+data Stretch { framework: List<u8>, own: Method }
+type Stack = List<Stretch> where it.size <= 4
+type Stacks = List<Stack> where it.size <= 4
+
+fn printed(language: Language, stack: Stack, has_framework: Bool) -> Text {
+  frames = if has_framework { framework_frames(language) } else { [""] }
+  lines = stack.flat_map(
+    it => it.framework.map(pick => copy frames[pick % frames.size])
+      + [own_frame(language, it.own.name)]
+  )
+  lines.join("\n")
+}
+
+test "a ranking is what it would be with no framework in any trace" (
+  language: Language,
+  written_up: Stacks,
+  pasted: Stack,
+) {
+  rankings = [true, false].map(
+    has_framework => ranking(
+      library_with(written_up.map(stack => printed(language, stack, has_framework))),
+      printed(language, pasted, has_framework),
+    )
+  )
+  expect rankings[0] == rankings[1]
+}
+
+test "a call still counts if only a name in it is a framework's" {
+  frame = each(
+    python_frame("/srv/loans/flask", "run"),
+    python_frame("/srv/django/loans/views", "run"),
+    python_frame("/srv/loans/flask/__init__", "run"),
+    python_frame("venv/site-packages/flask_login/utils", "run"),
+    python_frame("venv/site-packages/loans/django/views", "run"),
+    node_frame("/app/express", "run"),
+    node_frame("/app/router/index", "run"),
+    node_frame("router/index", "run"),
+    node_frame("/app/node_modules/express-session/index", "run"),
+    node_frame("/app/node_modules/express/node_modules/qs/parse", "run"),
+    java_frames("org.springframework.jdbc.core.JdbcTemplate.execute"),
+    java_frames("org.apache.jsp.quote_jsp._jspService"),
+    java_frames("com.zaxxer.hikari.pool.PoolBase.newConnection"),
+    java_frames("com.zaxxer.hikari.pool.ProxyLeakTask.run"),
+    dotnet_frame("Marlow.AspNetCore.Auth.Invoke"),
+  )
+  expect ranking(library_with([frame]), frame) == ["MY-1 100"]
 }

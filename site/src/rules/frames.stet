@@ -1,4 +1,5 @@
 // Reads one line of a trace as a frame. A log may have put anything in front of it.
+import ./frameworks { node_framework, python_framework }
 import ./trace { Frame, Language }
 
 const name_bytes = ascii_set_where(c => c is 'a'..='z' | 'A'..='Z' | '0'..='9' | '_' | '$' | '.')
@@ -111,7 +112,12 @@ fn node_frame(text: Str) -> Frame? {
   (path, some(line)) = place.cut_last(':').0.cut_last(':') else return none
   is_number = line.to_int() is not none or line.starts_with("•")  // A very long one is masked.
   if not is_number or not is_script(path) { return none }
-  Frame { call: "{module_name(path)}.{name}", place: "{file_name(path)}:{line}" }
+  Frame { call: "{node_module(path)}.{name}", place: "{file_name(path)}:{line}" }
+}
+
+fn node_module(path: Str) -> Text {
+  if node_framework(path) is some(package) { return "{package}/{module_name(path)}" }
+  module_name(path)
 }
 
 // A time such as 2027.01.08T02:14:07 also ends like a place, and has a dot where a file's name
@@ -133,6 +139,7 @@ fn python_frame(line: Str) -> Frame? {
 
 // Python's own packages have files with names such as pool.py, so they keep their folders.
 fn python_module(path: Str) -> Text {
+  if python_framework(path) is some(package) { return "{package}/{module_name(path)}" }
   slashed = path.replace(`\`, "/")
   for package in ["asyncio", "concurrent/futures", "importlib", "multiprocessing", "unittest"] {
     (folder, some(file)) = slashed.cut_text("/{package}/") else continue

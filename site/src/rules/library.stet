@@ -1,6 +1,7 @@
 // The known cases, and what they say about how much each call is worth.
 import unicode
 import ./accounts { Masked }
+import ./frameworks { is_framework }
 import ./write_up { Case }
 
 // A runtime's own plumbing says nothing about a failure, however few cases happen to have it.
@@ -23,7 +24,7 @@ fn is_java_loop(call: Str) -> Bool { call.starts_with("java.") and call.contains
 const fewest_cases_for_a_tool = 5
 
 // Only a telling call has any weight. `cases` is how many have it, which may be none.
-pub type Standing = plumbing | common | telling(cases: Size)
+pub type Standing = plumbing | framework | common | telling(cases: Size)
 
 // `standings` remembers the answer for each call that the cases have.
 pub type Library { pub readonly cases: List<Case>, standings: Map<Text, Standing> }
@@ -111,7 +112,7 @@ spec fn is_plumbing(call: Text) -> Bool {
 }
 
 pub spec fn is_telling(cases: [Case], call: Text) -> Bool {
-  not is_plumbing(call) and not is_in_nearly_every_case(cases, call)
+  not is_plumbing(call) and not is_framework(call) and not is_in_nearly_every_case(cases, call)
 }
 
 // README.md's formula, with each factor in thousandths.
@@ -127,7 +128,8 @@ pub spec fn weight_at(cases: [Case], calls: [Text], at: Int) -> Int {
 spec fn is_standing_of(standing: Standing, cases: [Case], call: Text) -> Bool {
   match standing {
     :plumbing => is_plumbing(call)
-    :common => not is_plumbing(call) and is_in_nearly_every_case(cases, call)
+    :framework => not is_plumbing(call) and is_framework(call)
+    :common => not is_plumbing(call) and not is_framework(call) and is_in_nearly_every_case(cases, call)
     :telling(count) => is_telling(cases, call) and count == cases.count(case => case.has(call))
   }
 }
@@ -144,6 +146,7 @@ fn standing_among(cases: [Case], call: Text, tools: [Text]) -> Standing {
   claim is_standing_of(result, cases, call)
 
   if is_java_loop(call) or plumbing.any(prefix => call.starts_with(prefix)) { return :plumbing }
+  if is_framework(call) { return :framework }
   if tools.size * 4 >= cases.size * 3 { return :common }
   distinct = Set.of(tools)
   for tool in distinct {

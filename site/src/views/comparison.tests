@@ -70,5 +70,5 @@ test "a call's full name can be seen with the keyboard" {
   tab.focus("Show noise")
   tab.press("tab")
   wait(1s)
-  expect tab.is_visible("oracle.jdbc.driver.OraclePreparedStatement.executeUpdate")
+  expect tab.is_visible("com.marlow.ledgerline.lock.BalanceLock.take")
 }

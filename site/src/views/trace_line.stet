@@ -61,6 +61,7 @@ view Call(step: Step) {
 fn describe(standing: Standing) -> Text {
   match standing {
     :plumbing => "runtime plumbing"
+    :framework => "framework code"
     :common => "too common to count"
     :telling(0) => "in no case"
     :telling(cases) => "in {cases.with_noun("case", "cases")}"

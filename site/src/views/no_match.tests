@@ -27,3 +27,15 @@ test "Flask's app.py is noise, and a program's own counts" {
   paste_over(tab, "Stack trace", under_flask.replace("loans", "cards").replace("quote", "limit"))
   expect tab.is_visible("Nobody has written this one up")
 }
+
+test "the job runner is still noise after a write-up without it" {
+  tab = open_tab("/")
+  write_up(tab, "java.io.IOException\n\tat com.marlow.ledgerline.export.CsvWriter.flush(C.java:1)")
+  runner = """
+    java.lang.NullPointerException
+      at com.marlow.ledgerline.core.StepExecutor.execute(StepExecutor.java:141)
+      at com.marlow.ledgerline.core.JobRunner.run(JobRunner.java:77)
+    """
+  paste_over(tab, "Stack trace", runner)
+  expect tab.is_visible("That trace is all noise")
+}

@@ -184,3 +184,19 @@ test "a call still counts if only a name in it is a framework's" {
   )
   expect ranking(library_with([frame]), frame) == ["MY-1 100"]
 }
+
+test "what's noise with only the page's write-ups is noise whatever is added" (
+  added: List<(u8, Bool)>,
+) {
+  known = Library(shelf.known_cases())
+  own = added.map(((pick, has_trace)) => {
+    like = known.cases[pick % known.cases.size]
+    trace = if has_trace { like.write_up.trace.text } else { java_frames("a.Job.run") }
+    Case("MY-1", Draft { tool: like.tool(), trace }.masked())
+  })
+
+  grown = Library(shelf.known_cases() + own)
+  for call in known.cases.flat_map(case => copy case.chain.calls) {
+    expect known.standing(call) is :telling(_) or grown.standing(call) == known.standing(call)
+  }
+}

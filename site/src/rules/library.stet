@@ -111,6 +111,14 @@ spec fn is_plumbing(call: Text) -> Bool {
   is_java_loop(call) or any prefix in plumbing { call.starts_with(prefix) }
 }
 
+// No write-up that's added can make one of these calls count.
+pub spec fn is_always_noise(cases: [Case], call: Text) -> Bool {
+  built_in = cases.filter(case => case.is_built_in)
+  is_plumbing(call)
+    or is_framework(call)
+    or (not built_in.is_empty() and is_in_nearly_every_case(built_in, call))
+}
+
 pub spec fn is_telling(cases: [Case], call: Text) -> Bool {
   not is_plumbing(call) and not is_framework(call) and not is_in_nearly_every_case(cases, call)
 }

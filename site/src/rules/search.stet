@@ -1,7 +1,7 @@
 // Ranks the known cases against a trace.
 import ./align { Pair, Side, Weighed, align, most_from }
 import ./chain { Chain, chain_of, fits_in_memory, is_same_crash }
-import ./library { Library, is_in_nearly_every_case, is_telling, weight_at }
+import ./library { Library, is_always_noise, is_in_nearly_every_case, is_telling, weight_at }
 import ./trace { Trace }
 import ./write_up { Case }
 
@@ -27,7 +27,7 @@ pub fn Match.score(self) -> Int {
 }
 
 pub fn search(library: Library, trace: Trace) -> List<Match> {
-  // A match always shares a call that isn't in nearly every case.
+  // A match always shares a call that isn't always noise, and isn't in nearly every case.
   claim every found in result { shares_a_rare_call(library, chain_of(trace), found.case) }
   claim every at in 1..result.size { result[at - 1].score() >= result[at].score() }
   claim lists_the_right_cases(result, library, chain_of(trace))
@@ -83,7 +83,7 @@ pub proof fn same_crash_has_same_ranking(library: Library, deep: Trace, shallow:
 
 spec fn shares_a_rare_call(library: Library, query: Chain, case: Case) -> Bool {
   any call in query.calls {
-    case.has(call) and not is_in_nearly_every_case(library.cases, call)
+    case.has(call) and not is_always_noise(library.cases, call) and not is_in_nearly_every_case(library.cases, call)
   }
 }
 

@@ -16,5 +16,8 @@ pub fn known_cases() -> List<Case> {
 }
 
 fn numbered(first: Int, drafts: [Draft]) -> List<Case> {
-  List.filled_by(drafts.size, at => Case { ..Case("KE-{first + at}", drafts[at].masked()), is_built_in: true })
+  List.filled_by(drafts.size, at => Case {
+    ..Case("KE-{first + at}", drafts[at].masked()),
+    is_built_in: true,
+  })
 }

@@ -35,8 +35,13 @@ pub fn Library.new(take cases: List<Case>) -> Library {
   claim result.cases == old cases
 
   holders = tools_by_call(cases)
+  built_in = cases.filter(case => case.is_built_in)
+  built_in_holders = tools_by_call(built_in)
   var standings = Map<Text, Standing>()
-  for call, tools in holders { standings[call] = standing_among(cases, call, tools) }
+  for call, tools in holders {
+    was_common = not built_in.is_empty() and is_common(built_in, call, built_in_holders.get(call) else [])
+    standings[call] = standing_among(cases, call, tools, was_common)
+  }
 
   Library { cases, standings }
 }
@@ -113,14 +118,17 @@ spec fn is_plumbing(call: Text) -> Bool {
 
 // No write-up that's added can make one of these calls count.
 pub spec fn is_always_noise(cases: [Case], call: Text) -> Bool {
+  is_plumbing(call) or is_framework(call) or is_common_at_first(cases, call)
+}
+
+// It's in nearly every case while the library has only those that came with the page.
+spec fn is_common_at_first(cases: [Case], call: Text) -> Bool {
   built_in = cases.filter(case => case.is_built_in)
-  is_plumbing(call)
-    or is_framework(call)
-    or (not built_in.is_empty() and is_in_nearly_every_case(built_in, call))
+  not built_in.is_empty() and is_in_nearly_every_case(built_in, call)
 }
 
 pub spec fn is_telling(cases: [Case], call: Text) -> Bool {
-  not is_plumbing(call) and not is_framework(call) and not is_in_nearly_every_case(cases, call)
+  not is_always_noise(cases, call) and not is_in_nearly_every_case(cases, call)
 }
 
 // README.md's formula, with each factor in thousandths.
@@ -137,7 +145,7 @@ spec fn is_standing_of(standing: Standing, cases: [Case], call: Text) -> Bool {
   match standing {
     :plumbing => is_plumbing(call)
     :framework => not is_plumbing(call) and is_framework(call)
-    :common => not is_plumbing(call) and not is_framework(call) and is_in_nearly_every_case(cases, call)
+    :common => not is_plumbing(call) and not is_framework(call) and not is_telling(cases, call)
     :telling(count) => is_telling(cases, call) and count == cases.count(case => case.has(call))
   }
 }
@@ -149,13 +157,21 @@ fn is_usual_for(cases: [Case], tool: Text, have_it: Int) -> Bool {
   total >= fewest_cases_for_a_tool and have_it * 4 >= total * 3
 }
 
-fn standing_among(cases: [Case], call: Text, tools: [Text]) -> Standing {
+fn standing_among(cases: [Case], call: Text, tools: [Text], was_common: Bool) -> Standing {
   proved require tools == tools_with(cases, call)
+  proved require was_common == is_common_at_first(cases, call)
   claim is_standing_of(result, cases, call)
 
   if is_java_loop(call) or plumbing.any(prefix => call.starts_with(prefix)) { return :plumbing }
   if is_framework(call) { return :framework }
-  if tools.size * 4 >= cases.size * 3 { return :common }
+  if was_common or is_common(cases, call, tools) { :common } else { :telling(tools.size) }
+}
+
+fn is_common(cases: [Case], call: Text, tools: [Text]) -> Bool {
+  proved require tools == tools_with(cases, call)
+  claim result == is_in_nearly_every_case(cases, call)
+
+  if tools.size * 4 >= cases.size * 3 { return true }
   distinct = Set.of(tools)
   for tool in distinct {
     invariant every done in tools {
@@ -164,16 +180,16 @@ fn standing_among(cases: [Case], call: Text, tools: [Text]) -> Standing {
 
     have_it = tools.count(other => other == tool)
     prove have_it == cases.count(case => case.tool() == tool and case.has(call))
-    if is_usual_for(cases, tool, have_it) { return :common }
+    if is_usual_for(cases, tool, have_it) { return true }
   }
 
-  :telling(tools.size)
+  false
 }
 
 pub fn Library.standing(self, call: Text) -> Standing {
   claim is_standing_of(result, @cases, call)
 
-  @standings.get(call) else standing_among(@cases, call, [])
+  @standings.get(call) else standing_among(@cases, call, [], false)
 }
 
 // The weight of each call in a chain. Noise doesn't count toward the distance from the failure.

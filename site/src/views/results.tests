@@ -51,3 +51,22 @@ test "a match shows its lowered score, its explanation and a snippet to copy" {
   tab.click(css(".advice button"))
   expect tab.copied() == "riskgrid run --on-cycle=use-nav"
 }
+
+test "a trace that Logback printed from its root cause is one trace" {
+  tab = open_tab("/")
+  trace = """
+    java.sql.SQLTransactionRollbackException: ORA-00060: deadlock
+        at com.marlow.ledgerline.lock.BalanceLock.take(BalanceLock.java:48)
+        at com.marlow.ledgerline.lock.LockSet.takeAll(LockSet.java:22)
+        ... 2 common frames omitted
+    Wrapped by: com.marlow.ledgerline.StepFailedException: failed
+        at com.marlow.ledgerline.post.JournalWriter.append(JournalWriter.java:104)
+        at com.marlow.ledgerline.post.PostingStep.run(PostingStep.java:52)
+    """
+  tab.paste("Stack trace", trace)
+  expect tab.texts(css(".causes strong"))
+    == ["SQLTransactionRollbackException", "StepFailedException"]
+  expect tab.count(css(".causes .warning")) == 0
+  expect tab.texts(css(".match strong")) == ["Two jobs deadlock on the suspense account"]
+  expect tab.texts(css(".dial")) == ["100"]
+}

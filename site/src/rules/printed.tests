@@ -211,3 +211,49 @@ test "another runtime's trace in a Python error's message doesn't cut off its wr
   wrapper = crash(:python, "post")
   expect parse(print(:python, [quoting, wrapper])) == parse(print(:python, [root, wrapper]))
 }
+
+// Logback leaves out the frames that a cause shares with its wrapper, which may be all of them.
+data Logged { frames: List<Method>, omits_some: Bool, message: u8, has_suppressed: Bool }
+
+const messages = ["", ": no", ": no\nsee the report", ": was Caused by: it", ": was Wrapped by: it"]
+
+fn logback(errors: [Logged], is_root_first: Bool) -> Text {
+  marker = if is_root_first { "Wrapped by: " } else { "Caused by: " }
+  var blocks = List<Text>()
+  for at, error in errors {
+    var lines = error.frames.map(method => frame_of(:java, method.name))
+    if error.omits_some { lines.push("... 2 common frames omitted") }
+    if error.has_suppressed and not error.frames.is_empty() {
+      close = "\t{frame_of(:java, "close")}"
+      lines.extend(["Suppressed: a.CloseError", close, "{marker}a.LeakError", close])
+    }
+
+    blocks.push("a.Job{at}Error{messages[error.message % messages.size]}\n{indented(lines, "\t")}")
+  }
+
+  (if is_root_first { blocks } else { blocks.reversed() }).join(marker)
+}
+
+test "Java's causes are the same from the root as from the outside" (
+  inner: List<Logged>,
+  outer: List<Logged>,
+  wants_another: Bool,
+) {
+  errors = inner
+    + [Logged { frames: [:load], omits_some: false, message: 1, has_suppressed: false }]
+    + outer
+  prefix = each("", "02:14:07 [pool-1] ERROR ")
+
+  // After an error with nothing under it, a second trace's heading would be more of its message.
+  ends = [errors[0], errors[errors.size - 1]]
+  has_another = wants_another and ends.all(error => error.omits_some or not error.frames.is_empty())
+  second = if has_another { logback(errors, each(true, false)) } else { "" }
+  traces = [true, false].map(is_root_first => {
+    log = "INFO connected\n{logback(errors, is_root_first)}{second}"
+    parse(indented(log.lines().map(line => "{line}"), prefix))
+  })
+
+  expect traces[0] == traces[1] and traces[0].has_another == has_another
+  expect traces[0].causes.map(cause => (copy cause.kind, cause.frames.size))
+    == List.filled_by(errors.size, at => ("a.Job{at}Error", errors[at].frames.size))
+}

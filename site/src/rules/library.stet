@@ -39,7 +39,8 @@ pub fn Library.new(take cases: List<Case>) -> Library {
   built_in_holders = tools_by_call(built_in)
   var standings = Map<Text, Standing>()
   for call, tools in holders {
-    was_common = not built_in.is_empty() and is_common(built_in, call, built_in_holders.get(call) else [])
+    was_common =
+      not built_in.is_empty() and is_common(built_in, call, built_in_holders.get(call) else [])
     standings[call] = standing_among(cases, call, tools, was_common)
   }
 

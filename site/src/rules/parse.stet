@@ -5,6 +5,7 @@ import ./headings {
 }
 import ./log_line { without_last_timestamp, without_timestamp }
 import ./log_text { plain_text }
+import ./markers { counts_omitted_frames, indent_of, is_linked, marker_in }
 import ./shared_frames { gap_in, with_gaps_filled }
 import ./trace { Cause, Frame, Trace }
 import ./values
@@ -20,7 +21,7 @@ pub fn parse(text: Str) -> Trace {
   for at, line in lines {
     (language, _) = read_frame(line) else continue
     (causes, has_another) = match language {
-      :java | :node => read_outermost_first(lines[..at], lines[at..])
+      :java | :node => read_java_or_node(lines, at)
       :dotnet => read_dotnet(lines[..at], lines[at..])
       :python => read_python(lines)
     }
@@ -28,7 +29,7 @@ pub fn parse(text: Str) -> Trace {
     return Trace { language, causes, has_another }
   }
 
-  Trace { causes: if last_heading(lines) is some(cause) { [cause] } else { [] } }
+  Trace { causes: if last_heading(lines) is some(named) { [named.cause] } else { [] } }
 }
 
 // A message keeps a time or a number that it ends in.
@@ -38,31 +39,56 @@ fn without_end_stamp(line: Str) -> Str {
   if has_message(line) { line } else { shorter }
 }
 
-// Java and Node print an error and then its cause. Each reader also says if another trace follows.
-fn read_outermost_first(head: [Str], body: [Str]) -> (List<Cause>, Bool) {
-  var causes: List<Cause> = [heading_before_frames(head) else Cause {}]
-  var suppressed_indent: Int? = none, has_ended = false
-  for at, line in body {
+// Java and Node print an error and then its cause, but Logback may start at the root and print each
+// wrapper in turn. Each reader also says if another trace follows.
+fn read_java_or_node(lines: [Str], first_frame: Int) -> (List<Cause>, Bool) {
+  body = end_of_first_heading(lines[..first_frame])
+  var causes: List<Cause> = [heading_before_frames(lines[..body])?.cause else Cause {}], current = 0
+  var suppressed_indent: Int? = none, is_in_message = true, has_ended = false
+  for at in body..lines.size {
+    line = lines[at]
     if read_frame(line) is some((_, frame)) {
       if has_ended { return (with_gaps_filled(causes.reversed()), true) }
-      if suppressed_indent is none { causes[causes.size - 1].frames.push(frame) }
-    } else if gap_in(line) is some(gap) and not has_ended {
-      causes[causes.size - 1].frames.push(gap)
-    } else if after_marker(line, ["Caused by: ", "[cause]: "]) is some((indent, heading)) {
+      if suppressed_indent is none { causes[current].frames.push(frame) }
+      is_in_message = false
+    } else if has_ended {
+      continue
+    } else if gap_in(line) is some(gap) {
+      causes[current].frames.push(gap)
+    } else if marker_in(line) is some((marker, indent, heading)) {
+      if marker is :suppressed {
+        suppressed_indent = suppressed_indent else indent
+        continue
+      }
+
       // A suppressed error's own causes are indented as far as it is.
-      if has_ended or (suppressed_indent is some(depth) and 0 < depth <= indent) { continue }
-      suppressed_indent = none
-      causes.push(cause_from(heading))
-    } else if after_marker(line, ["Suppressed: "]) is some((indent, _)) {
-      suppressed_indent = suppressed_indent else indent
-    } else if body[at - 1].contains("[errors]:") and heading_in(line) is some(first_of_group) {
-      if not has_ended { causes.push(first_of_group) }
-    } else if not causes[causes.size - 1].frames.is_empty() and starts_a_trace(line) {
+      if suppressed_indent is some(depth) and 0 < depth <= indent { continue }
+      current = if marker is :wrapped_by { 0 } else { causes.size }
+      causes.insert(current, cause_from(heading))
+      (suppressed_indent, is_in_message) = (none, true)
+    } else if counts_omitted_frames(line) {
+      is_in_message = false
+    } else if lines[at - 1].contains("[errors]:") and heading_in(line) is some(first_of_group) {
+      (current, is_in_message) = (causes.size, true)
+      causes.push(first_of_group)
+    } else if not is_in_message and starts_a_trace(line) {
       has_ended = true
     }
   }
 
   (with_gaps_filled(causes.reversed()), false)
+}
+
+// If the first error has no frames, its heading ends at the next one's marker.
+fn end_of_first_heading(head: [Str]) -> Int {
+  var end = head.size
+  while heading_before_frames(head[..end]) is some(named) {
+    offset = head[named.at..end].find_where(is_linked) else break
+    if heading_before_frames(head[..named.at + offset]) is none { break }
+    end = named.at + offset
+  }
+
+  end
 }
 
 const end_of_inner = "--- End of inner exception"
@@ -117,7 +143,7 @@ fn dotnet_headings(head: [Str]) -> List<Cause> {
   parts = head.join("\n").split_text("---> ").map(part => "{part.trim_end()}")
   for part in reverse parts {
     lines = part.lines()
-    causes.push(heading_before_frames(lines) else Cause {})
+    causes.push(heading_before_frames(lines)?.cause else Cause {})
 
     // An inner error's heading follows its arrow, so an arrow before any other belongs to the log.
     if lines.size > 1 and last_heading(lines[1..]) is not none { break }
@@ -147,7 +173,7 @@ fn read_python(lines: [Str]) -> (List<Cause>, Bool) {
       if not calls.is_empty() {
         causes.push(Cause { frames: calls.reversed() })
       } else if not has_ended and last_heading(lines[start..at]) is some(never_raised) {
-        causes.push(never_raised)
+        causes.push(never_raised.cause)
       }
 
       (calls, start, has_ended, has_another) = ([], at, false, false)
@@ -185,17 +211,4 @@ fn python_heading(line: Str, before_frame: Str) -> Cause? {
   } else {
     none
   }
-}
-
-// How far the text after `before` is indented. One space may just end a log's prefix.
-fn indent_of(before: Str) -> Int { (before.size - before.trim_end().size) / 2 }
-
-// How far a marker is indented, and what follows it.
-fn after_marker(line: Str, markers: [Str]) -> (Int, Text)? {
-  for marker in markers {
-    (before, some(after)) = line.cut_text(marker) else continue
-    return (indent_of(before), after)
-  }
-
-  none
 }

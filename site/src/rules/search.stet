@@ -83,7 +83,9 @@ pub proof fn same_crash_has_same_ranking(library: Library, deep: Trace, shallow:
 
 spec fn shares_a_rare_call(library: Library, query: Chain, case: Case) -> Bool {
   any call in query.calls {
-    case.has(call) and not is_always_noise(library.cases, call) and not is_in_nearly_every_case(library.cases, call)
+    case.has(call)
+      and not is_always_noise(library.cases, call)
+      and not is_in_nearly_every_case(library.cases, call)
   }
 }
 

@@ -61,7 +61,13 @@ pub fn WriteUp.draft(self) -> Draft {
 }
 
 // A write-up whose trace has been read, ready to be searched. A built-in one came with the page.
-pub data Case { key id: Text, write_up: WriteUp, trace: Trace, chain: Chain, is_built_in: Bool = false }
+pub data Case {
+  key id: Text,
+  write_up: WriteUp,
+  trace: Trace,
+  chain: Chain,
+  is_built_in: Bool = false,
+}
 
 pub fn Case.new(id: Str, write_up: WriteUp) -> Case {
   // A case is found by its own saved trace, read as a pasted one is.

@@ -1,0 +1,32 @@
+// The words that Java and Node put between one error and the next.
+import ./headings { names_an_error }
+
+pub table Marker | text: Str {
+  caused_by      | "Caused by: "
+  node_cause     | "[cause]: "
+  wrapped_by     | "Wrapped by: "
+  suppressed     | "Suppressed: "
+}
+
+// A line's marker, how far it's indented, and what follows it. One in a message doesn't count.
+pub fn marker_in(line: Str) -> (Marker, Int, Text)? {
+  markers = Marker.all.filter(marker => line.contains(marker.text))
+  marker = try markers.min_by(marker => line.cut_text(marker.text).0.size)
+  (before, after) = line.cut_text(marker.text)
+  if names_an_error(before) { none } else { (marker, indent_of(before), try after) }
+}
+
+// Whether a line goes on to the cause or the wrapper of the error before it.
+pub fn is_linked(line: Str) -> Bool {
+  marker_in(line) is some((marker, _, _)) and marker != :suppressed
+}
+
+// Java's "... 6 more", or Logback's "... 6 common frames omitted".
+pub fn counts_omitted_frames(line: Str) -> Bool {
+  (count, some(words)) = (line.cut_text("... ").1 else "").cut(' ') else return false
+  count.to_int() is not none
+    and words.trim() is "more" | "common frames omitted" | "frames truncated"
+}
+
+// How far the text after `before` is indented. One space may just end a log's prefix.
+pub fn indent_of(before: Str) -> Int { (before.size - before.trim_end().size) / 2 }

@@ -48,6 +48,14 @@ test "a file that was written by hand is masked before it's stored" {
   expect (tab.stored(:unsent, "write-ups") else "").contains(`"Odd ••••••••"`)
 }
 
+test "a write-up that's all noise is imported, listed and exported" {
+  tab = open_tab("/?view=library")
+  import_text(tab, by_hand.replace("a.B.c", "oracle.jdbc.driver.T4C8Oall.doOALL"))
+  tab.reload()
+  tab.click("Export mine")
+  expect tab.is_visible("Odd ••••••••") and tab.downloads()[0].text().contains("doOALL")
+}
+
 test "a damaged or incomplete file adds nothing" {
   tab = open_tab("/?view=library")
   untitled = by_hand.replace("Odd 40317729", " ")

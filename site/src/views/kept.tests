@@ -1,0 +1,79 @@
+// What's saved, exported and copied of a log.
+import json
+import test_tabs { BrowserTab, css, open_tab }
+import ../cases/examples { Example }
+import ../cases/ledgerline
+import ../rules/notebook { Notebook }
+import ../rules/write_up { WriteUp }
+import ../steps { fill_in, paste_over }
+
+with test_tabs
+
+const sweep = """
+  java.lang.IllegalStateException: No sweep for 4031-7729-06
+      at com.marlow.savings.SweepRule.target(SweepRule.java:27)
+      at com.marlow.savings.NightlySweep.move(NightlySweep.java:90)
+  """
+
+const masked_sweep = sweep.replace("4031-7729-06", "••••-••••-••")
+
+const log =
+  "INFO login user=a.okafor password=hunter2\n{sweep}\nINFO mailed a.okafor@marlow.example"
+
+const notice = "Some of the log was left out. Only its first trace is saved."
+
+fn stored_traces(tab: BrowserTab) -> List<Text> {
+  book = json.try_decode<Notebook>(tab.stored(:unsent, "write-ups") else "") else return []
+  book.write_ups.values().map(write_up => copy write_up.trace.text)
+}
+
+fn exported_traces(tab: BrowserTab) -> List<Text> {
+  tab.click("Library")
+  tab.click("Export mine")
+  write_ups = json.try_decode<List<WriteUp>>(tab.downloads()[0].text()) else return []
+  write_ups.map(write_up => copy write_up.trace.text)
+}
+
+test "only the trace of a log or a JSON record is copied, shown, saved and exported" {
+  tab = open_tab("/")
+  tab.paste("Stack trace", each(log, "\{\"user\":\"a.okafor\",\"stack\":{json.encode("{sweep}")}}"))
+  tab.click("Copy it for the tools group")
+  expect tab.copied() == masked_sweep
+  tab.click("Write it up")
+  expect tab.is_visible(notice)
+  expect tab.has_text(css(".kept"), "••••-••••-••") and not tab.has_text(css(".kept"), "okafor")
+  fill_in(tab, "No sweep")
+  tab.click("Save")
+  expect stored_traces(tab) == [masked_sweep] and tab.texts(css(".dial")) == ["100"]
+  expect exported_traces(tab) == [masked_sweep]
+}
+
+test "a log that's pasted into the form loses its other lines and its second trace" {
+  tab = open_tab("/")
+  tab.click("New write-up")
+  fill_in(tab, "No tenor")
+  python = Example.python.trace()
+  tab.paste("Trace", "\n{python}\n\n")
+  expect not tab.is_visible(notice)
+  paste_over(tab, "Trace", "INFO started\n{python}\nINFO retrying\n{ledgerline.drafts[2].trace}")
+  expect tab.is_visible(notice)
+  tab.click("Save")
+  expect stored_traces(tab) == [python.replace("2027-01-07", "<time>")]
+  tab.visit("/?case=MY-1")
+  expect tab.texts(css(".cause strong")) == ["KeyError", "CurveError"]
+}
+
+test "a log that was imported or stored is only cut once it's edited and saved" {
+  whole = log.replace(sweep, masked_sweep)
+  file = `[{"title":"Odd","tool":"Loom","versions":["1"],"why":"","fix":"Wait","snippet":"","trace":LOG}]`
+  tab = open_tab("/?view=library")
+  tab.add_file("theirs.json", "application/json", file.replace("LOG", json.encode(whole)).bytes)
+  tab.type(css("input[type=file]"), "theirs.json")
+  tab.reload()
+  expect exported_traces(tab) == [whole]
+  tab.click("Odd")
+  tab.click("Edit")
+  expect tab.is_visible(notice) and stored_traces(tab) == [whole]
+  tab.click("Save")
+  expect stored_traces(tab) == [masked_sweep]
+}

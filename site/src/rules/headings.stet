@@ -25,9 +25,9 @@ pub fn heading_in(line: Str) -> Cause? { last_heading([line])?.cause }
 // Whatever follows this text on its line is an error's message.
 pub fn names_an_error(text: Str) -> Bool { find_heading([text], is_error_name) is not none }
 
-pub fn starts_a_trace(line: Str) -> Bool {
-  heading_in(line) is not none or line.contains("Traceback (most recent call last)")
-}
+pub fn starts_a_trace(line: Str) -> Bool { heading_in(line) is not none or is_traceback(line) }
+
+pub fn is_traceback(line: Str) -> Bool { line.contains("Traceback (most recent call last)") }
 
 pub fn has_message(line: Str) -> Bool {
   find_heading([line], is_class_name) is some(named) and not named.cause.message.is_empty()

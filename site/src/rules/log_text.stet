@@ -9,7 +9,9 @@ pub fn plain_text(log: Str) -> Text {
   var text = ""
   for at, line in lines {
     is_escaped = has_escaped_frames(line) and not follows_a_heading(lines.get(at + 1) else "")
-    text.add(if is_escaped { plain(escaped_traces_in(line)) } else { plain(line) })
+    text.add(
+      if is_escaped { without_colors(escaped_traces_in(line)) } else { without_colors(line) }
+    )
     text.push('\n')
   }
 
@@ -82,8 +84,12 @@ fn char_in_hex(escape: Str, size: Int) -> Char? {
   Char.of(u32(try whole[2..].parse_digits(16)))
 }
 
-// Takes out a terminal's colors, and makes tabs and a chat's no-break spaces into spaces.
-fn plain(text: Str) -> Text {
+fn plain(text: Str) -> Text { with_plain_spaces(without_colors(text)) }
+
+// A chat may have put no-break spaces in.
+pub fn with_plain_spaces(text: Str) -> Text { text.replace("\t", "    ").replace("\u{a0}", " ") }
+
+fn without_colors(text: Str) -> Text {
   var kept = "", rest = text
   while rest.cut_text("\u{1b}[") is (before, some(code)) {
     kept.add(before)
@@ -91,5 +97,5 @@ fn plain(text: Str) -> Text {
     rest = command.strip_prefix("m") else command.trim_prefix("K")
   }
 
-  "{kept}{rest}".replace("\t", "    ").replace("\u{a0}", " ")
+  kept + rest
 }

@@ -1,5 +1,6 @@
-// The words that Java and Node put between one error and the next.
+// The words that Java and Node put between one error and the next, and after the last.
 import ./headings { names_an_error }
+import ./log_line { without_timestamp }
 
 pub table Marker | text: Str {
   caused_by      | "Caused by: "
@@ -27,6 +28,20 @@ pub fn counts_omitted_frames(line: Str) -> Bool {
   count.to_int() is not none
     and words.trim() is "more" | "common frames omitted" | "frames truncated"
 }
+
+// Whether a line, with its timestamp still on, has only a "}" or a "]" after the frame's prefix.
+pub fn closes_a_bracket(printed: Str, frame: Str) -> Bool {
+  printed.trim_end().bytes.last() is some('}' | ']')
+    and has_same_prefix(without_timestamp(printed), "}", frame)
+}
+
+// Whether a line has what a frame has before "at", and then `start`. A log's own lines have more.
+// Numbers and signs may differ, so only the letters count.
+pub fn has_same_prefix(line: Str, start: Str, frame: Str) -> Bool {
+  letters_of(line.cut_text(start).0) == letters_of(" {frame}".cut_text(" at ").0)
+}
+
+fn letters_of(text: Str) -> List<u8> { text.bytes.filter(byte => byte is 'a'..='z' | 'A'..='Z') }
 
 // How far the text after `before` is indented. One space may just end a log's prefix.
 pub fn indent_of(before: Str) -> Int { (before.size - before.trim_end().size) / 2 }

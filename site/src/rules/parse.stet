@@ -1,35 +1,46 @@
 // Finds a trace in pasted text, and separates its causes.
+import ./accounts { Masked }
 import ./frames { is_class_name, read_frame }
 import ./headings {
-  cause_from, has_message, heading_before_frames, heading_in, last_heading, starts_a_trace,
+  cause_from, has_message, heading_before_frames, heading_in, is_traceback, last_heading,
+  starts_a_trace,
 }
 import ./log_line { without_last_timestamp, without_timestamp }
-import ./log_text { plain_text }
-import ./markers { counts_omitted_frames, indent_of, is_linked, marker_in }
+import ./log_text { plain_text, with_plain_spaces }
+import ./markers {
+  closes_a_bracket, counts_omitted_frames, has_same_prefix, indent_of, is_linked, marker_in,
+}
 import ./shared_frames { gap_in, with_gaps_filled }
-import ./trace { Cause, Frame, Trace }
+import ./trace { Cause, Frame, Language, Trace }
 import ./values
 
 // A log can have a whole document on one line, but a frame or a heading is near its line's start.
 const longest_line = 2000
 
+// A trace, which was read from the lines `from..to` of a log. Those lines alone have the same
+// causes.
+pub data Reading { trace: Trace, from: Int, to: Int }
+
 // The text is scrubbed first, so a Trace has no timestamps or account numbers in it.
-pub fn parse(text: Str) -> Trace {
-  scrubbed = values.scrub(plain_text(text))
-  whole_lines = scrubbed.text.lines().map(without_timestamp)
+pub fn parse(text: Str) -> Trace { read(values.scrub(plain_text(text))).trace }
+
+pub fn read(log: Masked) -> Reading {
+  spaced = with_plain_spaces(log.text)
+  printed = spaced.lines()
+  whole_lines = printed.map(without_timestamp)
   lines = whole_lines.map(line => without_end_stamp(line.first_bytes(longest_line)))
   for at, line in lines {
     (language, _) = read_frame(line) else continue
-    (causes, has_another) = match language {
-      :java | :node => read_java_or_node(lines, at)
-      :dotnet => read_dotnet(lines[..at], lines[at..])
-      :python => read_python(lines)
+    return match language {
+      :java => read_java_or_node(lines, at, language)
+      :node => with_closing_brackets(read_java_or_node(lines, at, language), printed, line)
+      :dotnet => read_dotnet(lines, at)
+      :python => read_python(lines, at)
     }
-
-    return Trace { language, causes, has_another }
   }
 
-  Trace { causes: if last_heading(lines) is some(named) { [named.cause] } else { [] } }
+  named = last_heading(lines) else return Reading { trace: Trace {}, from: 0, to: 0 }
+  Reading { trace: Trace { causes: [named.cause] }, from: named.at, to: named.at + 1 }
 }
 
 // A message keeps a time or a number that it ends in.
@@ -40,43 +51,59 @@ fn without_end_stamp(line: Str) -> Str {
 }
 
 // Java and Node print an error and then its cause, but Logback may start at the root and print each
-// wrapper in turn. Each reader also says if another trace follows.
-fn read_java_or_node(lines: [Str], first_frame: Int) -> (List<Cause>, Bool) {
+// wrapper in turn.
+fn read_java_or_node(lines: [Str], first_frame: Int, language: Language) -> Reading {
   body = end_of_first_heading(lines[..first_frame])
-  var causes: List<Cause> = [heading_before_frames(lines[..body])?.cause else Cause {}], current = 0
-  var suppressed_indent: Int? = none, is_in_message = true, has_ended = false
+  first = heading_before_frames(lines[..body])
+  var causes: List<Cause> = [first?.cause else Cause {}], current = 0, to = body
+  var suppressed_indent: Int? = none, is_in_message = true, has_ended = false, has_another = false
   for at in body..lines.size {
     line = lines[at]
     if read_frame(line) is some((_, frame)) {
-      if has_ended { return (with_gaps_filled(causes.reversed()), true) }
+      has_another = has_ended
+      if has_ended { break }
       if suppressed_indent is none { causes[current].frames.push(frame) }
-      is_in_message = false
+      (is_in_message, to) = (false, at + 1)
     } else if has_ended {
       continue
     } else if gap_in(line) is some(gap) {
       causes[current].frames.push(gap)
+      to = at + 1
     } else if marker_in(line) is some((marker, indent, heading)) {
-      if marker is :suppressed {
-        suppressed_indent = suppressed_indent else indent
-        continue
-      }
-
       // A suppressed error's own causes are indented as far as it is.
-      if suppressed_indent is some(depth) and 0 < depth <= indent { continue }
-      current = if marker is :wrapped_by { 0 } else { causes.size }
-      causes.insert(current, cause_from(heading))
-      (suppressed_indent, is_in_message) = (none, true)
+      if marker is :suppressed or (suppressed_indent is some(depth) and 0 < depth <= indent) {
+        suppressed_indent = suppressed_indent else indent
+        if has_same_prefix(line, marker.text, lines[first_frame]) { to = at + 1 }
+      } else {
+        current = if marker is :wrapped_by { 0 } else { causes.size }
+        causes.insert(current, cause_from(heading))
+        (suppressed_indent, is_in_message, to) = (none, true, at + 1)
+      }
     } else if counts_omitted_frames(line) {
       is_in_message = false
+      if has_same_prefix(line, "... ", lines[first_frame]) { to = at + 1 }
     } else if lines[at - 1].contains("[errors]:") and heading_in(line) is some(first_of_group) {
-      (current, is_in_message) = (causes.size, true)
+      (current, is_in_message, to) = (causes.size, true, at + 1)
       causes.push(first_of_group)
     } else if not is_in_message and starts_a_trace(line) {
       has_ended = true
     }
   }
 
-  (with_gaps_filled(causes.reversed()), false)
+  trace = Trace { language, causes: with_gaps_filled(causes.reversed()), has_another }
+  Reading { trace, from: first?.at else first_frame, to }
+}
+
+// Node prints an error's cause in braces. Its other fields are there too, but aren't its trace, so
+// only the brackets that come straight after the trace belong to it.
+fn with_closing_brackets(take reading: Reading, printed: [Str], frame: Str) -> Reading {
+  var open = printed[reading.from..reading.to].sum(line => line.count("\{") - line.count("}"))
+  while open > 0 and printed.get(reading.to) is some(line) and closes_a_bracket(line, frame) {
+    open -= line.count("}")
+    reading.to += 1
+  }
+
+  reading
 }
 
 // If the first error has no frames, its heading ends at the next one's marker.
@@ -94,28 +121,42 @@ fn end_of_first_heading(head: [Str]) -> Int {
 const end_of_inner = "--- End of inner exception"
 
 // .NET prints all the headings from the outside in, and then their frames from the inside out.
-fn read_dotnet(head: [Str], body: [Str]) -> (List<Cause>, Bool) {
-  var causes = dotnet_headings(head), has_ended = false
+fn read_dotnet(lines: [Str], first_frame: Int) -> Reading {
+  (headings, first_heading) = dotnet_headings(lines[..first_frame])
+  from = first_heading
+    else lines[..first_frame].find_last_where(line => turns_in(line) is not none)
+    else first_frame
+  head = lines[from..first_frame]
+  var causes = headings, to = first_frame, has_ended = false, has_another = false
   var current = min(head.count(line => line.contains(end_of_inner)), causes.size - 1)
   var turns = head.filter_map(turns_in).last(), turn_start = 0
-  for line in body {
+  for at in first_frame..lines.size {
+    line = lines[at]
     if read_frame(line) is some((_, frame)) {
-      if has_ended { return (causes, true) }
+      has_another = has_ended
+      if has_ended { break }
       causes[current].frames.push(frame)
+      to = at + 1
+    } else if has_ended {
+      continue
     } else if line.contains(end_of_inner) {
       current += 1
       if current == causes.size { causes.push(Cause {}) }
-      turns = none
+      (turns, to) = (none, at + 1)
+    } else if line.contains("--- End of stack trace") {
+      to = at + 1
     } else if turns_in(line) is some(count) {
       (turns, turn_start) = (count, causes[current].frames.size)
     } else if line.contains("-----") and turns is some(count) {
-      if repeat_turn(edit causes[current].frames, turn_start, count) { turns = none }
+      if repeat_turn(edit causes[current].frames, turn_start, count) {
+        (turns, to) = (none, at + 1)
+      }
     } else if starts_a_trace(line) {
       has_ended = true
     }
   }
 
-  (causes, false)
+  Reading { trace: Trace { language: Language.dotnet, causes, has_another }, from, to }
 }
 
 // An overflow's loop is printed once, between two rules, under "Repeat 8040 times:".
@@ -132,33 +173,41 @@ fn repeat_turn(edit frames: List<Frame>, start: Int, turns: u32) -> Bool {
   not turn.is_empty()
 }
 
-fn dotnet_headings(head: [Str]) -> List<Cause> {
+// The errors from the inside out, and the line that they start on.
+fn dotnet_headings(head: [Str]) -> (List<Cause>, Int?) {
   // An overflow's heading has no class in it.
-  last = head.last_where(line => line.ends_with("Stack overflow.") or heading_in(line) is not none)
-  if last is some(line) and heading_in(line) is none {
-    return [Cause { kind: "System.StackOverflowException" }]
+  last =
+    head.find_last_where(line => line.ends_with("Stack overflow.") or heading_in(line) is not none)
+  if last is some(at) and heading_in(head[at]) is none {
+    return ([Cause { kind: "System.StackOverflowException" }], at)
   }
 
-  var causes = List<Cause>()
-  parts = head.join("\n").split_text("---> ").map(part => "{part.trim_end()}")
+  var causes = List<Cause>(), from: Int? = none, part_start = head.size - 1
+  parts = head.join("\n").split_text("---> ").map(part => "{part}")
   for part in reverse parts {
-    lines = part.lines()
-    causes.push(heading_before_frames(lines)?.cause else Cause {})
+    // An error starts at its arrow, even if it has no name.
+    if not causes.is_empty() { from = part_start }
+    part_start -= part.count("\n")
+    lines = part.trim_end().lines()
+    named = heading_before_frames(lines)
+    causes.push(named?.cause else Cause {})
+    if named is some(heading) { from = part_start + heading.at }
 
     // An inner error's heading follows its arrow, so an arrow before any other belongs to the log.
     if lines.size > 1 and last_heading(lines[1..]) is not none { break }
   }
 
-  causes
+  (causes, from)
 }
 
 const python_joints = ["above exception was the direct cause", "above exception, another exception"]
 
 // Python prints the root cause first, and each error's heading after its frames. A group is the
 // exception, since it comes before its errors, each of which is under a numbered rule.
-fn read_python(lines: [Str]) -> (List<Cause>, Bool) {
+fn read_python(lines: [Str], first_frame: Int) -> Reading {
   var causes = List<Cause>(), groups = List<Cause>(), calls = List<Frame>()
   var before_frame = "", start = 0, has_ended = false, has_another = false
+  var from = lines[..first_frame].find_last_where(is_traceback) else first_frame, to = first_frame
   for at, line in lines {
     if read_frame(line) is some((language, frame)) {
       // Another runtime's frames may be part of a message, which a later joint would show.
@@ -166,29 +215,37 @@ fn read_python(lines: [Str]) -> (List<Cause>, Bool) {
       if language is not :python { continue }
       if has_ended { break }
       calls.push(frame)
-      before_frame = line.cut_text(`File "`).0
+      (before_frame, to) = (line.cut_text(`File "`).0, at + 1)
     } else if repeats_in(line) is some(more) and not calls.is_empty() {
       calls[calls.size - 1].times += more
+      to = at + 1
     } else if python_joints.any(joint => line.contains(joint)) {
       if not calls.is_empty() {
         causes.push(Cause { frames: calls.reversed() })
       } else if not has_ended and last_heading(lines[start..at]) is some(never_raised) {
         causes.push(never_raised.cause)
+        (from, to) = (min(from, start + never_raised.at), at + 1)
       }
 
       (calls, start, has_ended, has_another) = ([], at, false, false)
     } else if has_ended and line.contains("--- 1 ---") {
       (groups, causes, start, has_ended) = (causes + groups, [], at, false)
     } else if not groups.is_empty() and line.contains("-----") {
-      (causes, groups, has_ended) = (causes + groups, [], true)
+      if not calls.is_empty() { causes.push(Cause { frames: calls.reversed() }) }
+      (causes, groups, calls, has_ended) = (causes + groups, [], [], true)
+      if not line.contains("--- 2 ---") { to = at + 1 }
     } else if not calls.is_empty() and python_heading(line, before_frame) is some(heading) {
       causes.push(Cause { ..heading, frames: calls.reversed() })
-      (calls, has_ended) = ([], true)
+      (calls, has_ended, to) = ([], true, at + 1)
     }
   }
 
   if not calls.is_empty() { causes.push(Cause { frames: calls.reversed() }) }
-  (causes + groups, has_another)
+  Reading {
+    trace: Trace { language: Language.python, causes: causes + groups, has_another },
+    from,
+    to,
+  }
 }
 
 fn repeats_in(line: Str) -> u32? {

@@ -311,3 +311,19 @@ test "a Python cause that was never raised is still the root" {
 test "a Python trace after a Java one isn't read as part of it" {
   expect parse("{java}\n{python}") == Trace { ..parse(java), has_another: true }
 }
+
+test "a reading says which lines its trace is on" {
+  trace = each(java, python, node, dotnet)
+  reading = read(values.scrub("INFO started\n\n{trace}\nINFO retrying\n{each("", trace)}"))
+  expect (reading.from, reading.to) == (2, 2 + trace.lines().size)
+}
+
+test "a Node error's fields aren't part of its trace, nor a group's later errors" {
+  expect read(values.scrub("Error\n    at f (/a.js:1:2) \{\n  user: 'a.okafor'\n}")).to == 2
+  expect read(values.scrub(group)).to == 8
+}
+
+test "a group's first error is its root, even if it has no name that can be read" {
+  causes = parse(group.replace("KeyError", "odd")).causes
+  expect causes.map(cause => copy cause.kind) == ["", "ExceptionGroup"]
+}

@@ -10,6 +10,7 @@ import ./shelf
 // These start and end in ways that the page's own traces don't.
 const odd_shapes: List<Text> = [
   "\tat a.Job.run(Job.java:1)\n\tat a.Job.main(Job.java:2)",
+  "Error: no\n    at run (/a.js:1:2)",
   "a.JobError: no\nsee the report\n\tat a.Job.run(Job.java:1)\nCaused by: a.Leak: its\nend\n\t... 1 more",
   "a.JobError: no\n\tat a.Job.run(Job.java:1)\nCaused by: a.LeakError: no frames",
   "a.JobError: no\n\tat a.Job.run(Job.java:1)\n\tSuppressed: a.Shut\n\t\tat a.Pool.close(P.java:9)\n\t\t... 1 more",
@@ -43,10 +44,14 @@ const odd_shapes: List<Text> = [
     """,
 ]
 
-// The overflow's first 30 lines are enough.
+// The Java example's first line is the log's own, and the overflow's first 30 lines are enough.
+fn trace_in(example: Example) -> Text {
+  example.trace().lines()[if example is :java { 1 } else { 0 }..].first_items(30).join("\n")
+}
+
 const traces: List<Text> = odd_shapes
   + shelf.known_cases().map(case => copy case.write_up.trace.text)
-  + Example.all.map(example => example.trace().lines().first_items(30).join("\n"))
+  + Example.all.map(trace_in)
 
 const other_lines = [
   "INFO login user=a.okafor password=hunter2",
@@ -127,4 +132,14 @@ test "no digit of an account number is kept, wherever the cut falls beside it" {
   log = "{account}\n{account} a.JobError: {long}\n\tat a.Job.run(Job.java:1) {account}\n{account}"
   saved = kept(wrapped(log, wrapping))
   expect saved.count("•") >= 11 * 8 and not saved.has('7')
+}
+
+test "a record's other fields are left out even if its trace is one frame" {
+  frame = "   at A.Job.Run() in /src/Job.cs:line 4"
+  expect kept("\{\"user\":\"a.okafor\",\"stack\":\"{frame}\",\"host\":\"web-1\"}") == frame
+}
+
+test "a field that only names a record's caller isn't taken for its trace" {
+  log = `{"caller":"at a.Log.write(Log.java:1)"}` + "\n{odd_shapes[1]}"
+  expect kept(log) == odd_shapes[1]
 }

@@ -55,6 +55,14 @@ pub fn mask_and_replace(original: Str, replacements: [Replacement]) -> Masked {
   Masked { text }
 }
 
+// The characters `from..to`.
+pub fn Masked.part(self, from: Int, to: Int) -> Masked {
+  require 0 <= from <= to <= @text.char_count()
+  claim result.text.chars.remaining() == @text.chars.remaining()[from..to]
+
+  Masked { text: Text.from_chars(@text.char_list()[from..to]) }
+}
+
 // Its digits are among those that masking leaves in the original, and in their order.
 pub spec fn only_has_safe_digits(masked: Masked, original: Str) -> Bool {
   is_subsequence(

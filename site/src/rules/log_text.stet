@@ -4,24 +4,36 @@ import ./log_line { without_timestamp }
 
 const color_parameters = ascii_set("0123456789;")
 
-pub fn plain_text(log: Str) -> Text {
+// A log with no colors, in which each escaped trace is on lines of its own. `has_lost_fields` says
+// that a trace was taken out of its quotes, and the rest of that line dropped.
+pub data Unwrapped { text: Text = "", has_lost_fields: Bool = false }
+
+pub fn unwrap(log: Str) -> Unwrapped {
   lines = log.lines()
-  var text = ""
+  var whole = Unwrapped {}
   for at, line in lines {
-    is_escaped = has_escaped_frames(line) and not follows_a_heading(lines.get(at + 1) else "")
-    text.add(
-      if is_escaped { without_colors(escaped_traces_in(line)) } else { without_colors(line) }
-    )
-    text.push('\n')
+    if is_wrapped(line) and not follows_a_heading(lines.get(at + 1) else "") {
+      quoted = quoted_traces_in(line)
+      whole.text.add(without_colors(unescaped(quoted else line)))
+      if quoted is not none { whole.has_lost_fields = true }
+    } else {
+      whole.text.add(without_colors(line))
+    }
+
+    whole.text.push('\n')
   }
 
-  text
+  whole
 }
 
 // An error's message may quote another service's trace, and that isn't the one to read.
 fn follows_a_heading(line: Str) -> Bool {
   without_timestamp(plain(line)).trim_start().starts_with("---> ")
-    or (read_frame(plain(line)) is not none and not has_escaped_frames(line))
+    or (read_frame(plain(line)) is not none and not is_wrapped(line))
+}
+
+fn is_wrapped(line: Str) -> Bool {
+  has_escaped_frames(line) or quoted_traces_in(line) is not none
 }
 
 // A Windows path may have \n in it too, but no frame after that.
@@ -31,13 +43,24 @@ fn has_escaped_frames(text: Str) -> Bool {
 }
 
 // If a trace is in quotes, what's outside them belongs to the log.
-fn escaped_traces_in(line: Str) -> Text {
+fn quoted_traces_in(line: Str) -> Text? {
+  is_record = line.contains(`":`)
+  if not is_record and not line.contains(`\n`) { return none }
   for quote in `"'`.bytes {
     traces = strings_in(line, quote).filter(string => has_escaped_frames(string))
-    if not traces.is_empty() { return traces.map(trace => unescaped(trace)).join("\n") }
+    if not traces.is_empty() { return traces.join("\n") }
   }
 
-  unescaped(line)
+  // A record's trace may have just one frame, and nothing before it.
+  if not is_record { return none }
+  frames = strings_in(line, '"').filter(string => starts_with_frame(string, line))
+  if frames.is_empty() { none } else { frames.join("\n") }
+}
+
+// A short field such as "caller" isn't a trace, unless its whole line would be read as a frame.
+fn starts_with_frame(string: Str, line: Str) -> Bool {
+  read_frame(plain(unescaped(string)).cut('\n').0) is not none
+    and (string.contains(`\n`) or read_frame(plain(line)) is not none)
 }
 
 fn strings_in(line: Str, quote: u8) -> List<Text> {

@@ -14,9 +14,10 @@ test "a removed write-up keeps its number, and comes back in its place" {
 
 test "an account number is masked in every field that's stored" {
   it = "see 40317729"
+  trace = "a.JobError: {it}"
   var book = Notebook()
   _ = book.add(
-    Draft { title: it, tool: it, versions: [it], why: it, fix: it, snippet: it, trace: it }.masked()
+    Draft { title: it, tool: it, versions: [it], why: it, fix: it, snippet: it, trace }.masked()
   )
   stored = json.encode(book)
   expect stored.count("see ••••••••") == 7 and not stored.contains("4031")

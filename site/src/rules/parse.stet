@@ -6,7 +6,7 @@ import ./headings {
   starts_a_trace,
 }
 import ./log_line { without_last_timestamp, without_timestamp }
-import ./log_text { plain_text, with_plain_spaces }
+import ./log_text { unwrap, with_plain_spaces }
 import ./markers {
   closes_a_bracket, counts_omitted_frames, has_same_prefix, indent_of, is_linked, marker_in,
 }
@@ -22,7 +22,7 @@ const longest_line = 2000
 pub data Reading { trace: Trace, from: Int, to: Int }
 
 // The text is scrubbed first, so a Trace has no timestamps or account numbers in it.
-pub fn parse(text: Str) -> Trace { read(values.scrub(plain_text(text))).trace }
+pub fn parse(text: Str) -> Trace { read(values.scrub(unwrap(text).text)).trace }
 
 pub fn read(log: Masked) -> Reading {
   spaced = with_plain_spaces(log.text)

@@ -2,9 +2,10 @@
 import json { Json }
 import ./accounts { Masked, only_has_safe_digits }
 import ./chain { Chain, chain_of }
+import ./excerpt { excerpt_of }
+import ./log_text { unwrap }
 import ./parse { parse }
 import ./trace { Trace }
-import ./values
 
 // What someone has typed. It may have account numbers in it, so it has no format to be saved in.
 // `snippet` is a command or a setting that goes with the fix.
@@ -35,7 +36,7 @@ pub fn Draft.masked(self) -> WriteUp {
   claim result.snippet == Masked(@snippet.trim_end())
   claim result.versions.size == @versions.size
   claim every at, version in @versions { result.versions[at] == Masked(version.trim()) }
-  claim only_has_safe_digits(result.trace, @trace)
+  claim only_has_safe_digits(result.trace, unwrap(@trace).text)
 
   WriteUp {
     title: Masked(@title.trim()),
@@ -44,7 +45,7 @@ pub fn Draft.masked(self) -> WriteUp {
     why: Masked(@why.trim()),
     fix: Masked(@fix.trim()),
     snippet: Masked(@snippet.trim_end()),
-    trace: values.scrub(@trace),
+    trace: excerpt_of(@trace).trace,
   }
 }
 

@@ -3,9 +3,9 @@ import icons { Icon }
 import extra/code_view
 import widgets/dialog
 import widgets/toasts
+import ../rules/excerpt { excerpt_of }
 import ../rules/notebook
 import ../rules/problems { field_problems, trace_problems }
-import ../rules/values
 import ../rules/write_up { Draft, WriteUp }
 import ../write_ups
 import ./form_fields { Field, TextField, ToolField, VersionsField, field_of }
@@ -48,8 +48,8 @@ view Form(first: Draft, original: Original?) {
 
   // The trace may be a whole log, so it's only read again when it changes.
   live typed_trace = copy @draft.trace
-  live masked_trace = values.scrub(@typed_trace)
-  live in_trace = trace_problems(@masked_trace, write_ups.all)
+  live excerpt = excerpt_of(@typed_trace)
+  live in_trace = trace_problems(@excerpt.trace, write_ups.all)
   live all_problems = field_problems(@fields) + @in_trace
   live shown = @all_problems.filter(_ => @was_submitted)
 
@@ -108,7 +108,14 @@ view Form(first: Draft, original: Original?) {
           <Field id="known-trace" label="Trace" problems={@shown}>
             <code_view.CodeField id="known-trace" aria-label="Trace" value={edit @draft.trace}/>
           </Field>
-          <code_view.Code title="As it will be saved" text={@masked_trace.text}/>
+          <div class="kept">
+            <code_view.Code title="As it will be saved" text={@excerpt.trace.text}/>
+            <small role="status">
+              if @excerpt.leaves_some_out {
+                "Some of the log was left out. Only its first trace is saved."
+              }
+            </small>
+          </div>
         </div>
       </div>
       <footer>

@@ -1,7 +1,7 @@
 // What's shown when a paste finds nothing.
+import ../rules/excerpt { excerpt_of }
 import ../rules/outline { lines_of, telling_steps }
 import ../rules/trace { Trace }
-import ../rules/values
 import ../rules/write_up { Draft }
 import ../sharing
 import ../write_ups
@@ -30,7 +30,7 @@ pub view NoMatch(text: Str, trace: Trace) {
       </hgroup>
       <div class="row">
         <button class="primary" on.click={editor.open(Draft { trace: text })}>"Write it up"</button>
-        <button on.click={sharing.copy_trace(values.scrub(text))}>
+        <button on.click={sharing.copy_trace(excerpt_of(text).trace)}>
           "Copy it for the tools group"
         </button>
       </div>

@@ -112,9 +112,12 @@ test "a second trace is left out, with the lines before it" (second: u8, between
   }
 }
 
+const quoted = `500 {"trace":"b.OtherError: no\n\tat b.Other.run(Other.java:1)"}`
+
 const scraps: List<Text> = odd_shapes.flat_map(trace => trace.lines().map(line => "{line}"))
   + other_lines.map(line => "{line}")
   + ["WARN retrying after java.net.SocketException: reset", " ---> Using cache", "a.Runner: failed"]
+  + ["HttpError: {quoted}", "INFO got {quoted}"]
 
 test "any shuffle of traces' lines reads the same once it's cut, and is cut no further" (
   picks: List<u16>,
@@ -142,4 +145,19 @@ test "a record's other fields are left out even if its trace is one frame" {
 test "a field that only names a record's caller isn't taken for its trace" {
   log = `{"caller":"at a.Log.write(Log.java:1)"}` + "\n{odd_shapes[1]}"
   expect kept(log) == odd_shapes[1]
+}
+
+test "a message that quotes another service's trace stays whole" {
+  trace = each(
+    "a.JobError: {quoted}\n\tat a.Job.run(Job.java:1)",
+    "a.JobError: no\n\tat a.Job.run(Job.java:1)\nCaused by: a.HttpError: {quoted}\n\t... 1 more",
+    "Traceback (most recent call last):\n  File \"a.py\", line 3, in load\nHttpError: {quoted}",
+  )
+  log = "INFO started\n{wrapped(trace, Wrapping.all[each(0..Wrapping.all.size)])}\nINFO done"
+  expect kept(log) == trace and reads_the_same(log)
+}
+
+test "a record that was cut off in its trace still loses its other fields" {
+  record = `{"user": "a.okafor", "stack": "a.JobError: no\n\tat a.Job.run(Job.java:1)\n\tat a.Jo`
+  expect kept(record) == "a.JobError: no\n\tat a.Job.run(Job.java:1)"
 }

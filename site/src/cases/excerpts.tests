@@ -161,3 +161,13 @@ test "a record that was cut off in its trace still loses its other fields" {
   record = `{"user": "a.okafor", "stack": "a.JobError: no\n\tat a.Job.run(Job.java:1)\n\tat a.Jo`
   expect kept(record) == "a.JobError: no\n\tat a.Job.run(Job.java:1)"
 }
+
+// Longer runs of the shuffle found these.
+test "a few odd logs read the same once they're cut" {
+  log = each(
+    "HttpError: {quoted}\n ---> Using cache",
+    "a.JobError\nCaused by: a.Leak\n\t... 1 more\nTraceback (most recent call last):\n{odd_shapes[0]}",
+    "  File \"a.py\", line 3\nExceptionGroup: no\n{odd_shapes[0]}\n+-+--- 1 -----\n+----------",
+  )
+  expect reads_the_same(log) and parse(kept(log)).language is not none
+}

@@ -1,5 +1,6 @@
 // Undoes what a log, a terminal or a chat has done to a trace's text.
 import ./frames { read_frame }
+import ./headings { names_an_error }
 import ./log_line { without_timestamp }
 
 const color_parameters = ascii_set("0123456789;")
@@ -10,27 +11,36 @@ pub data Unwrapped { text: Text = "", has_lost_fields: Bool = false }
 
 pub fn unwrap(log: Str) -> Unwrapped {
   lines = log.lines()
+  first_frame = if lines.any(is_wrapped) { lines.find_where(is_bare_frame) } else { none }
   var whole = Unwrapped {}
   for at, line in lines {
-    if is_wrapped(line) and not follows_a_heading(lines.get(at + 1) else "") {
-      quoted = quoted_traces_in(line)
-      whole.text.add(without_colors(unescaped(quoted else line)))
-      if quoted is not none { whole.has_lost_fields = true }
-    } else {
-      whole.text.add(without_colors(line))
+    if not is_wrapped(line) or (first_frame is some(first) and is_heading(lines, at, first)) {
+      whole.text.add("{without_colors(line)}\n")
+      continue
     }
 
-    whole.text.push('\n')
+    // A saved trace is unwrapped again when it's read, so that has to change nothing.
+    quoted = quoted_traces_in(line)
+    inner = unwrap(unescaped(quoted else line))
+    whole.text.add(inner.text)
+    if quoted is not none or inner.has_lost_fields { whole.has_lost_fields = true }
   }
 
   whole
 }
 
 // An error's message may quote another service's trace, and that isn't the one to read.
-fn follows_a_heading(line: Str) -> Bool {
-  without_timestamp(plain(line)).trim_start().starts_with("---> ")
-    or (read_frame(plain(line)) is not none and not is_wrapped(line))
+fn is_heading(lines: [Str], at: Int, first_frame: Int) -> Bool {
+  (line, next) = (lines[at], lines.get(at + 1) else "")
+  before_quote = line.cut('"').0.cut('\'').0
+  is_bare_frame(next)
+    or without_timestamp(plain(next)).trim_start().starts_with("---> ")
+    or (first_frame < at
+      and quoted_traces_in(line) is not none
+      and names_an_error(plain(before_quote)))
 }
+
+fn is_bare_frame(line: Str) -> Bool { read_frame(plain(line)) is not none and not is_wrapped(line) }
 
 fn is_wrapped(line: Str) -> Bool {
   has_escaped_frames(line) or quoted_traces_in(line) is not none
@@ -72,6 +82,11 @@ fn strings_in(line: Str, quote: u8) -> List<Text> {
     }
 
     at += if line[at] == '\\' { 2 } else { 1 }
+  }
+
+  // A log may cut a long record off in the middle of a field.
+  if start is some(from) and line[..from - 1].trim_end().ends_with(`":`) {
+    strings.push(line[from..])
   }
 
   strings

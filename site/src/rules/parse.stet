@@ -85,7 +85,7 @@ fn read_java_or_node(lines: [Str], first_frame: Int, language: Language) -> Read
     } else if lines[at - 1].contains("[errors]:") and heading_in(line) is some(first_of_group) {
       (current, is_in_message, to) = (causes.size, true, at + 1)
       causes.push(first_of_group)
-    } else if not is_in_message and starts_a_trace(line) {
+    } else if at > first_frame and not is_in_message and starts_a_trace(line) {
       has_ended = true
     }
   }
@@ -210,7 +210,7 @@ fn read_python(lines: [Str], first_frame: Int) -> Reading {
   var from = lines[..first_frame].find_last_where(is_traceback) else first_frame, to = first_frame
   for at, line in lines {
     if read_frame(line) is some((language, frame)) {
-      // Another runtime's frames may be part of a message, which a later joint would show.
+      // Another runtime's frames may be part of a message, which a later joint or rule would show.
       has_another = has_ended
       if language is not :python { continue }
       if has_ended { break }
@@ -229,10 +229,10 @@ fn read_python(lines: [Str], first_frame: Int) -> Reading {
 
       (calls, start, has_ended, has_another) = ([], at, false, false)
     } else if has_ended and line.contains("--- 1 ---") {
-      (groups, causes, start, has_ended) = (causes + groups, [], at, false)
+      (groups, causes, start, has_ended, has_another) = (causes + groups, [], at, false, false)
     } else if not groups.is_empty() and line.contains("-----") {
       if not calls.is_empty() { causes.push(Cause { frames: calls.reversed() }) }
-      (causes, groups, calls, has_ended) = (causes + groups, [], [], true)
+      (causes, groups, calls, has_ended, has_another) = (causes + groups, [], [], true, false)
       if not line.contains("--- 2 ---") { to = at + 1 }
     } else if not calls.is_empty() and python_heading(line, before_frame) is some(heading) {
       causes.push(Cause { ..heading, frames: calls.reversed() })

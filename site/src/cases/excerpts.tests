@@ -171,3 +171,7 @@ test "a few odd logs read the same once they're cut" {
   )
   expect reads_the_same(log) and parse(kept(log)).language is not none
 }
+
+test "a color code that was cut short doesn't take part of an account number with it" {
+  expect kept("a.JobError: \u{1b}[4031-7729-06") == "a.JobError: ••••-••••-••"
+}

@@ -132,7 +132,10 @@ fn without_colors(text: Str) -> Text {
   while rest.cut_text("\u{1b}[") is (before, some(code)) {
     kept.add(before)
     command = code.trim_start_chars(color_parameters)
-    rest = command.strip_prefix("m") else command.trim_prefix("K")
+
+    // A code ends in a letter. If it was cut short, these digits may start an account number.
+    is_whole = command.get(0) is some('a'..='z' | 'A'..='Z')
+    rest = if is_whole { command.strip_prefix("m") else command.trim_prefix("K") } else { code }
   }
 
   kept + rest

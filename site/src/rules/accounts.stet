@@ -59,8 +59,23 @@ pub fn mask_and_replace(original: Str, replacements: [Replacement]) -> Masked {
 pub fn Masked.part(self, from: Int, to: Int) -> Masked {
   require 0 <= from <= to <= @text.char_count()
   claim result.text.chars.remaining() == @text.chars.remaining()[from..to]
+  claim every original: Text {
+    if only_has_safe_digits(self, original) { only_has_safe_digits(result, original) }
+  }
 
-  Masked { text: Text.from_chars(@text.char_list()[from..to]) }
+  chars = @text.char_list()
+  kept = chars[from..to]
+  text = Text.from_chars(kept)
+  prove text.char_list().map(c => Int(u32(c))) == kept.map(c => Int(u32(c)))
+  prove text.chars.remaining() == kept
+  proof a_part_has_no_account(chars, from, to)
+  prove every all: List<Char> {
+    if is_subsequence(chars.filter(is_digit), all) { is_subsequence(kept.filter(is_digit), all) }
+  } by {
+    a_part_is_safe(chars, from, to, all)
+  }
+
+  Masked { text }
 }
 
 // Its digits are among those that masking leaves in the original, and in their order.

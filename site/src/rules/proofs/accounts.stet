@@ -84,3 +84,44 @@ proof fn the_longer_can_grow(shorter: [Char], longer: [Char], more: [Char]) {
 
   if more.size > 0 { the_longer_can_grow(shorter, longer, more[..more.size - 1]) }
 }
+
+proof fn a_part_has_no_account(chars: [Char], from: Int, to: Int) {
+  require 0 <= from <= to <= chars.size and has_no_account(chars)
+  claim has_no_account(chars[from..to])
+
+  kept = chars[from..to]
+  prove every end in 0..=kept.size {
+    every start in 0..end {
+      if is_account(kept, start, end) {
+        kept[start..end] == chars[start + from..end + from]
+          and is_account(chars, start + from, end + from)
+      }
+    }
+  }
+}
+
+proof fn a_part_is_safe(chars: [Char], from: Int, to: Int, safe: [Char]) {
+  require 0 <= from <= to <= chars.size and is_subsequence(chars.filter(is_digit), safe)
+  claim is_subsequence(chars[from..to].filter(is_digit), safe)
+
+  (before, kept) = (chars[..from].filter(is_digit), chars[from..to].filter(is_digit))
+  digits = chars.filter(is_digit)
+  prove digits == before + kept + chars[to..].filter(is_digit)
+  prove kept == digits[before.size..before.size + kept.size]
+  the_shorter_can_shrink(digits, safe, before.size, before.size + kept.size)
+}
+
+proof fn the_shorter_can_shrink(shorter: [Char], longer: [Char], from: Int, to: Int) {
+  require 0 <= from <= to <= shorter.size and is_subsequence(shorter, longer)
+  decreases longer.size
+  claim is_subsequence(shorter[from..to], longer)
+
+  if from < to and longer.size > 0 {
+    earlier = longer[..longer.size - 1]
+    if is_subsequence(shorter, earlier) {
+      the_shorter_can_shrink(shorter, earlier, from, to)
+    } else {
+      the_shorter_can_shrink(shorter[..shorter.size - 1], earlier, from, min(to, shorter.size - 1))
+    }
+  }
+}

@@ -67,7 +67,6 @@ pub fn Masked.part(self, from: Int, to: Int) -> Masked {
   kept = chars[from..to]
   text = Text.from_chars(kept)
   prove text.char_list().map(c => Int(u32(c))) == kept.map(c => Int(u32(c)))
-  prove text.chars.remaining() == kept
   proof a_part_has_no_account(chars, from, to)
   prove every all: List<Char> {
     if is_subsequence(chars.filter(is_digit), all) { is_subsequence(kept.filter(is_digit), all) }

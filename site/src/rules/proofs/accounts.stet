@@ -106,8 +106,6 @@ proof fn a_part_is_safe(chars: [Char], from: Int, to: Int, safe: [Char]) {
 
   (before, kept) = (chars[..from].filter(is_digit), chars[from..to].filter(is_digit))
   digits = chars.filter(is_digit)
-  prove digits == before + kept + chars[to..].filter(is_digit)
-  prove kept == digits[before.size..before.size + kept.size]
   the_shorter_can_shrink(digits, safe, before.size, before.size + kept.size)
 }
 

@@ -8,7 +8,7 @@ import ./examples { Example }
 import ./shelf
 
 // These start and end in ways that the page's own traces don't.
-const odd_shapes: List<Text> = [
+pub const odd_shapes: List<Text> = [
   "\tat a.Job.run(Job.java:1)\n\tat a.Job.main(Job.java:2)",
   "Error: no\n    at run (/a.js:1:2)",
   "a.JobError: no\nsee the report\n\tat a.Job.run(Job.java:1)\nCaused by: a.Leak: its\nend\n\t... 1 more",
@@ -49,7 +49,7 @@ fn trace_in(example: Example) -> Text {
   example.trace().lines()[if example is :java { 1 } else { 0 }..].first_items(30).join("\n")
 }
 
-const traces: List<Text> = odd_shapes
+pub const traces: List<Text> = odd_shapes
   + shelf.known_cases().map(case => copy case.write_up.trace.text)
   + Example.all.map(trace_in)
 
@@ -62,20 +62,20 @@ const other_lines = [
   `{"user":"a.okafor","note":"a\n  b"}`,
 ]
 
-fn some_lines(picks: [u8]) -> Text {
+pub fn some_lines(picks: [u8]) -> Text {
   picks.map(pick => "{other_lines[pick % other_lines.size]}\n").join("")
 }
 
-fn kept(log: Str) -> Text { Draft { trace: log }.masked().trace.text }
+pub fn kept(log: Str) -> Text { Draft { trace: log }.masked().trace.text }
 
 // A ranking depends on nothing but the causes.
 fn reads_the_same(log: Str) -> Bool {
   parse(kept(log)) == Trace { ..parse(log), has_another: false }
 }
 
-type Wrapping = bare | windows | colored | record | spread_record
+pub type Wrapping = bare | windows | colored | record | spread_record
 
-fn wrapped(text: Str, wrapping: Wrapping) -> Text {
+pub fn wrapped(text: Str, wrapping: Wrapping) -> Text {
   stack = json.encode("{text}")
   match wrapping {
     :bare => text
@@ -112,9 +112,9 @@ test "a second trace is left out, with the lines before it" (second: u8, between
   }
 }
 
-const quoted = `500 {"trace":"b.OtherError: no\n\tat b.Other.run(Other.java:1)"}`
+pub const quoted = `500 {"trace":"b.OtherError: no\n\tat b.Other.run(Other.java:1)"}`
 
-const scraps: List<Text> = odd_shapes.flat_map(trace => trace.lines().map(line => "{line}"))
+pub const scraps: List<Text> = odd_shapes.flat_map(trace => trace.lines().map(line => "{line}"))
   + other_lines.map(line => "{line}")
   + ["WARN retrying after java.net.SocketException: reset", " ---> Using cache", "a.Runner: failed"]
   + ["HttpError: {quoted}", "INFO got {quoted}"]

@@ -1,7 +1,7 @@
 // The part of a pasted log that may be saved or copied: the trace that was read, and no more.
 import ./accounts { Masked, only_has_safe_digits }
 import ./log_text { unwrap }
-import ./parse { read }
+import ./parse { Reading, read }
 import ./values
 
 // Blank lines don't count as being left out.
@@ -16,12 +16,22 @@ pub fn excerpt_of(log: Str) -> Excerpt {
   reading = read(masked)
   lines = masked.text.split('\n').list()
   (before, after) = (lines[..reading.from], lines[reading.to..])
-  start = before.sum(line => line.char_count() + 1)
-  size = lines[reading.from..reading.to].join("\n").char_count()
   Excerpt {
-    trace: masked.part(start, start + size),
+    trace: cut_out(masked, reading),
     leaves_some_out: unwrapped.has_lost_fields
       or before.any(line => not line.is_blank())
       or after.any(line => not line.is_blank()),
   }
+}
+
+// The lines that a trace was read from.
+pub fn cut_out(log: Masked, reading: Reading) -> Masked {
+  claim every original: Text {
+    if only_has_safe_digits(log, original) { only_has_safe_digits(result, original) }
+  }
+
+  lines = log.text.split('\n').list()
+  start = lines[..reading.from].sum(line => line.char_count() + 1)
+  size = lines[reading.from..reading.to].join("\n").char_count()
+  log.part(start, start + size)
 }

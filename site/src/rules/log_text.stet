@@ -6,8 +6,9 @@ import ./log_line { without_timestamp }
 const color_parameters = ascii_set("0123456789;")
 
 // A log with no colors, in which each escaped trace is on lines of its own. `has_lost_fields` says
-// that a trace was taken out of its quotes, and the rest of that line dropped.
-pub data Unwrapped { text: Text = "", has_lost_fields: Bool = false }
+// that a trace was taken out of its quotes, and the rest of that line dropped. `origins` has the
+// line of the log that each line came from.
+pub data Unwrapped { text: Text = "", has_lost_fields: Bool = false, origins: List<Int> = [] }
 
 pub fn unwrap(log: Str) -> Unwrapped {
   lines = log.lines()
@@ -16,6 +17,7 @@ pub fn unwrap(log: Str) -> Unwrapped {
   for at, line in lines {
     if not is_wrapped(line) or (first_frame is some(first) and is_heading(lines, at, first)) {
       whole.text.add("{without_colors(line)}\n")
+      whole.origins.push(at)
       continue
     }
 
@@ -23,6 +25,7 @@ pub fn unwrap(log: Str) -> Unwrapped {
     quoted = quoted_traces_in(line)
     inner = unwrap(unescaped(quoted else line))
     whole.text.add(inner.text)
+    whole.origins.grow_by(inner.origins.size, at)
     if quoted is not none or inner.has_lost_fields { whole.has_lost_fields = true }
   }
 

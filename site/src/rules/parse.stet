@@ -1,4 +1,4 @@
-// Finds a trace in pasted text, and separates its causes.
+// Finds the traces in pasted text, and separates their causes.
 import ./accounts { Masked }
 import ./frames { is_class_name, read_frame }
 import ./headings {
@@ -21,14 +21,35 @@ const longest_line = 2000
 // causes.
 pub data Reading { trace: Trace, from: Int, to: Int }
 
-// The text is scrubbed first, so a Trace has no timestamps or account numbers in it.
+// The text's first trace. It's scrubbed first, so a Trace has no timestamps or account numbers.
 pub fn parse(text: Str) -> Trace { read(values.scrub(unwrap(text).text)).trace }
 
 pub fn read(log: Masked) -> Reading {
+  read_traces(log, most: 1).first() else Reading { trace: Trace {}, from: 0, to: 0 }
+}
+
+// Each trace is read as if the log began where the one before it ended. If there's none, the last
+// error that the log names is the only reading.
+pub fn read_traces(log: Masked, most: Int = Int.max_value()) -> List<Reading> {
   spaced = with_plain_spaces(log.text)
   printed = spaced.lines()
   whole_lines = printed.map(without_timestamp)
   lines = whole_lines.map(line => without_end_stamp(line.first_bytes(longest_line)))
+  var readings = List<Reading>(), start = 0
+  while readings.size < most and read_first(lines[start..], printed[start..]) is some(next) {
+    readings.push(Reading { ..next, from: start + next.from, to: start + next.to })
+    start += next.to
+  }
+
+  if readings.is_empty() and last_heading(lines) is some(named) {
+    return [Reading { trace: Trace { causes: [named.cause] }, from: named.at, to: named.at + 1 }]
+  }
+
+  readings
+}
+
+// `printed` has the same lines, with their timestamps still on.
+fn read_first(lines: [Str], printed: [Str]) -> Reading? {
   for at, line in lines {
     (language, _) = read_frame(line) else continue
     return match language {
@@ -39,8 +60,7 @@ pub fn read(log: Masked) -> Reading {
     }
   }
 
-  named = last_heading(lines) else return Reading { trace: Trace {}, from: 0, to: 0 }
-  Reading { trace: Trace { causes: [named.cause] }, from: named.at, to: named.at + 1 }
+  none
 }
 
 // A message keeps a time or a number that it ends in.

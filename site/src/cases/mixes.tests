@@ -7,7 +7,7 @@ import ./excerpts { Wrapping, kept, some_lines, traces, wrapped }
 data Logged { pick: u8, wrapping: Wrapping, before: List<u8> }
 
 // The log has just these traces, on these lines.
-fn has_just(text: Str, wanted: [(Text, Int)]) -> Bool {
+pub fn has_just(text: Str, wanted: [(Text, Int)]) -> Bool {
   log = Log(text)
   log.entries.map(entry => (copy entry.reading.trace.causes, entry.line))
       == wanted.map(((trace, line)) => (parse(trace).causes, line))

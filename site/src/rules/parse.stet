@@ -1,6 +1,7 @@
 // Finds the traces in pasted text, and separates their causes.
 import ./accounts { Masked }
 import ./frames { is_class_name, read_frame }
+import ./groups { after_later_errors }
 import ./headings {
   cause_from, has_message, heading_before_frames, heading_in, is_traceback, last_heading,
   starts_a_trace,
@@ -36,9 +37,18 @@ pub fn read_traces(log: Masked, most: Int = Int.max_value()) -> List<Reading> {
   whole_lines = printed.map(without_timestamp)
   lines = whole_lines.map(line => without_end_stamp(line.first_bytes(longest_line)))
   var readings = List<Reading>(), start = 0
-  while readings.size < most and read_first(lines[start..], printed[start..]) is some(next) {
-    readings.push(Reading { ..next, from: start + next.from, to: start + next.to })
-    start += next.to
+  while readings.size < most {
+    (rest, printed_rest) = (lines[start..], printed[start..])
+    next = read_first(rest, printed_rest) else break
+
+    // Python prints what wraps a group after its later errors, where the reading stopped.
+    is_wrapper = readings.last()?.trace.language == Language.python
+      and rest.first_items(2).any(is_python_joint)
+    if not is_wrapper {
+      readings.push(Reading { ..next, from: start + next.from, to: start + next.to })
+    }
+
+    start += after_later_errors(next.trace.language, rest, printed_rest, next.to)
   }
 
   if readings.is_empty() and last_heading(lines) is some(named) {
@@ -222,6 +232,8 @@ fn dotnet_headings(head: [Str]) -> (List<Cause>, Int?) {
 
 const python_joints = ["above exception was the direct cause", "above exception, another exception"]
 
+fn is_python_joint(line: Str) -> Bool { python_joints.any(joint => line.contains(joint)) }
+
 // Python prints the root cause first, and each error's heading after its frames. A group is the
 // exception, since it comes before its errors, each of which is under a numbered rule.
 fn read_python(lines: [Str], first_frame: Int) -> Reading {
@@ -239,7 +251,7 @@ fn read_python(lines: [Str], first_frame: Int) -> Reading {
     } else if repeats_in(line) is some(more) and not calls.is_empty() {
       calls[calls.size - 1].times += more
       to = at + 1
-    } else if python_joints.any(joint => line.contains(joint)) {
+    } else if is_python_joint(line) {
       if not calls.is_empty() {
         causes.push(Cause { frames: calls.reversed() })
       } else if not has_ended and last_heading(lines[start..at]) is some(never_raised) {

@@ -41,3 +41,43 @@ test "an error's line with no frames isn't a trace" {
     (whole_traces[0], 3 + whole_traces[trace].lines().size),
   ])
 }
+
+const java = "a.JobError: no\n\tat a.Job.run(Job.java:1)"
+const traceback = "Traceback (most recent call last):\n  File \"a.py\", line 3, in load"
+
+test "a trace that starts oddly isn't read as more of the one before it" {
+  first = whole_traces[each(0..whole_traces.size)]
+  second: Text = each(
+    "Stack overflow.\nRepeat 400 times:\n--------\n   at Pdf.Box.Measure()\n--------",
+    "  File \"a.py\", line 3\n    x =\n       ^\nSyntaxError: invalid syntax",
+    "KeyError: 0\n\nThe above exception was the direct cause:\n\n{traceback}\na.Stale: no",
+  )
+  expect has_just("{first}\n{second}", [(first, 1), (second, 1 + first.lines().size)])
+}
+
+test "a trace that ends oddly doesn't take in the one after it" {
+  (first, second) = each(
+    ("{java}\nCaused by: java.lang.NullPointerException", "{java}"),
+    ("{java}\nCaused by: java.lang.NullPointerException: null", "{traceback}"),
+    ("Error: x\n    at run (/a.js:5:13) \{\n  [cause]: undefined\n}", "{java}"),
+    ("{traceback}", "{traceback}\nKeyError: 0"),
+    ("{traceback}\nftplib.error_perm: 530", "{traceback}\nKeyError: 0"),
+  )
+  expect has_just("{first}\n{second}", [(first, 1), (second, 1 + first.lines().size)])
+}
+
+test "the later lines of a cause's message don't start a trace" {
+  text = each(
+    "{java}\nCaused by: a.RemoteError: it said\nb.OtherError: no\n\tat b.Other.run(Other.java:1)",
+    "{java}\nCaused by: a.RemoteError: \nb.OtherError: no\n\tat b.Other.run(Other.java:1)",
+    "{traceback}\na.Refused: no\nHint: wait\n\nThe above exception was the direct cause:\n\n{traceback}",
+    "{traceback}\na.Refused: no\n{java}\n\nThe above exception was the direct cause:\n\n{traceback}",
+  )
+  expect Log(text).entries.map(entry => entry.reading.trace.causes.size) == [2]
+}
+
+test "a line of Python's source doesn't start a trace" {
+  source = `    if "Traceback (most recent call last):" in report:`
+  text = "{traceback}\n{source}\n  File \"a.py\", line 9, in check\nKeyError: 0"
+  expect Log(text).entries.map(entry => entry.reading.trace.causes[0].frames.size) == [2]
+}

@@ -25,7 +25,25 @@ pub fn heading_in(line: Str) -> Cause? { last_heading([line])?.cause }
 // Whatever follows this text on its line is an error's message.
 pub fn names_an_error(text: Str) -> Bool { find_heading([text], is_error_name) is not none }
 
-pub fn starts_a_trace(line: Str) -> Bool { heading_in(line) is not none or is_traceback(line) }
+pub fn starts_a_trace(line: Str) -> Bool {
+  heading_in(line) is not none or is_traceback(line) or is_dotnet_overflow(line)
+}
+
+// This heading has no class in it.
+pub fn is_dotnet_overflow(line: Str) -> Bool { line.ends_with("Stack overflow.") }
+
+// Python prints no heading above a script's syntax error, and its one frame has no function.
+pub fn is_syntax_error(frame: Str) -> Bool {
+  frame.contains(`File "`) and not frame.contains(", in ")
+}
+
+// Whether the lines under a heading may be more of its message. Logback prints "null" for none.
+pub fn may_go_on(heading: Str) -> Bool {
+  heading_name(heading.trim()) is some(name)
+    and is_class_name(name)
+    and heading.cut(':').1 is some(message)
+    and message.trim() != "null"
+}
 
 pub fn is_traceback(line: Str) -> Bool { line.contains("Traceback (most recent call last)") }
 

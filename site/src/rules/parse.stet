@@ -3,8 +3,8 @@ import ./accounts { Masked }
 import ./frames { is_class_name, read_frame }
 import ./groups { after_later_errors }
 import ./headings {
-  cause_from, has_message, heading_before_frames, heading_in, is_traceback, last_heading,
-  starts_a_trace,
+  cause_from, has_message, heading_before_frames, heading_in, is_dotnet_overflow, is_syntax_error,
+  is_traceback, last_heading, may_go_on, starts_a_trace,
 }
 import ./log_line { without_last_timestamp, without_timestamp }
 import ./log_text { unwrap, with_plain_spaces }
@@ -90,8 +90,8 @@ fn read_java_or_node(lines: [Str], first_frame: Int, language: Language) -> Read
   for at in body..lines.size {
     line = lines[at]
     if read_frame(line) is some((_, frame)) {
-      has_another = has_ended
-      if has_ended { break }
+      has_another = has_ended or (not is_in_message and is_syntax_error(line))
+      if has_another { break }
       if suppressed_indent is none { causes[current].frames.push(frame) }
       (is_in_message, to) = (false, at + 1)
     } else if has_ended {
@@ -107,7 +107,7 @@ fn read_java_or_node(lines: [Str], first_frame: Int, language: Language) -> Read
       } else {
         current = if marker is :wrapped_by { 0 } else { causes.size }
         causes.insert(current, cause_from(heading))
-        (suppressed_indent, is_in_message, to) = (none, true, at + 1)
+        (suppressed_indent, is_in_message, to) = (none, may_go_on(heading), at + 1)
       }
     } else if counts_omitted_frames(line) {
       is_in_message = false
@@ -163,8 +163,8 @@ fn read_dotnet(lines: [Str], first_frame: Int) -> Reading {
   for at in first_frame..lines.size {
     line = lines[at]
     if read_frame(line) is some((_, frame)) {
-      has_another = has_ended
-      if has_ended { break }
+      has_another = has_ended or is_syntax_error(line)
+      if has_another { break }
       causes[current].frames.push(frame)
       to = at + 1
     } else if has_ended {
@@ -205,9 +205,7 @@ fn repeat_turn(edit frames: List<Frame>, start: Int, turns: u32) -> Bool {
 
 // The errors from the inside out, and the line that they start on.
 fn dotnet_headings(head: [Str]) -> (List<Cause>, Int?) {
-  // An overflow's heading has no class in it.
-  last =
-    head.find_last_where(line => line.ends_with("Stack overflow.") or heading_in(line) is not none)
+  last = head.find_last_where(line => is_dotnet_overflow(line) or heading_in(line) is not none)
   if last is some(at) and heading_in(head[at]) is none {
     return ([Cause { kind: "System.StackOverflowException" }], at)
   }
@@ -240,8 +238,11 @@ fn read_python(lines: [Str], first_frame: Int) -> Reading {
   var causes = List<Cause>(), groups = List<Cause>(), calls = List<Frame>()
   var before_frame = "", start = 0, has_ended = false, has_another = false
   var from = lines[..first_frame].find_last_where(is_traceback) else first_frame, to = first_frame
+  var later_heading: Int? = none
   for at, line in lines {
     if read_frame(line) is some((language, frame)) {
+      later_heading = none
+
       // Another runtime's frames may be part of a message, which a later joint or rule would show.
       has_another = has_ended
       if language is not :python { continue }
@@ -252,6 +253,12 @@ fn read_python(lines: [Str], first_frame: Int) -> Reading {
       calls[calls.size - 1].times += more
       to = at + 1
     } else if is_python_joint(line) {
+      // The next trace starts with a cause that was never raised.
+      if later_heading is some(heading) and at - heading <= 2 {
+        has_another = true
+        break
+      }
+
       if not calls.is_empty() {
         causes.push(Cause { frames: calls.reversed() })
       } else if not has_ended and last_heading(lines[start..at]) is some(never_raised) {
@@ -269,6 +276,11 @@ fn read_python(lines: [Str], first_frame: Int) -> Reading {
     } else if not calls.is_empty() and python_heading(line, before_frame) is some(heading) {
       causes.push(Cause { ..heading, frames: calls.reversed() })
       (calls, has_ended, to) = ([], true, at + 1)
+    } else if not calls.is_empty() and is_traceback(line) and line.ends_with("last):") {
+      causes.push(Cause { frames: calls.reversed() })
+      (calls, has_ended) = ([], true)
+    } else if has_ended and python_heading(line, before_frame) is not none {
+      if heading_in(line) is not none { later_heading = at }
     }
   }
 

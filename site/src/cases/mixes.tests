@@ -1,7 +1,8 @@
 // Puts traces of every shape in one log, and checks that each is read as it is alone.
+import json
 import ../rules/log { Log }
 import ../rules/parse { parse }
-import ./excerpts { Wrapping, kept, some_lines, traces, wrapped }
+import ./excerpts { Wrapping, kept, odd_shapes, quoted, some_lines, traces, wrapped }
 
 // A trace, and how the log prints it.
 data Logged { pick: u8, wrapping: Wrapping, before: List<u8> }
@@ -15,7 +16,7 @@ pub fn has_just(text: Str, wanted: [(Text, Int)]) -> Bool {
       == wanted.map(((trace, _)) => kept(trace))
 }
 
-const whole_traces: List<Text> = traces[excerpts.odd_shapes.size..].list()
+const whole_traces: List<Text> = traces[odd_shapes.size..].list()
 
 test "any mix of traces is read, each as it is alone and at its own line" (
   logged: List<Logged>,
@@ -80,4 +81,42 @@ test "a line of Python's source doesn't start a trace" {
   source = `    if "Traceback (most recent call last):" in report:`
   text = "{traceback}\n{source}\n  File \"a.py\", line 9, in check\nKeyError: 0"
   expect Log(text).entries.map(entry => entry.reading.trace.causes[0].frames.size) == [2]
+}
+
+test "each record has a trace of its own, however it starts or ends" {
+  (first, second) = (odd_shapes[each(0..odd_shapes.size)], odd_shapes[each(0..odd_shapes.size)])
+  text = "{wrapped(first, :record)}\n{wrapped(second, :record)}"
+  expect has_just(text, [(wrapped(first, :record), 1), (wrapped(second, :record), 2)])
+  expect kept(text) == kept(first)
+}
+
+test "a log that has a record for each line is still one trace" {
+  frames = odd_shapes[0].lines().map(line => "\{\"log\":{json.encode("{line}\n")}}")
+  expect has_just(frames.join("\n"), [(odd_shapes[0], 1)])
+}
+
+test "a trace that's quoted in a message isn't read, wherever in the log it is" {
+  quoting: Text = each(
+    "a.HttpError: {quoted}\n\tat a.Job.run(Job.java:1)",
+    "a.HttpError: {quoted}\nsee the report\n\tat a.Job.run(Job.java:1)",
+    "{java}\nCaused by: a.HttpError: {quoted}\n\t... 1 more",
+    "{traceback}\nHttpError: {quoted}",
+  )
+  size = quoting.lines().size
+  expect has_just("{quoting}\n{quoting}", [(quoting, 1), (quoting, size + 1)])
+  expect has_just("HttpError: {quoted}\n{java}\nHttpError: {quoted}", [(java, 2)])
+}
+
+test "in any shuffle of traces' lines, each trace reads the same once it's cut out" (
+  picks: List<u16>,
+  wrapping: Wrapping,
+) {
+  scraps = excerpts.scraps
+  log = Log(wrapped(picks.map(pick => copy scraps[pick % scraps.size]).join("\n"), wrapping))
+  for at, entry in log.entries {
+    excerpt = log.excerpt(at).text
+    expect Log(excerpt).entries.map(alone => copy alone.reading.trace.causes)
+      == [entry.reading.trace.causes]
+    expect kept(excerpt) == excerpt
+  }
 }

@@ -13,7 +13,7 @@ pub fn excerpt_of(log: Str) -> Excerpt {
 
   unwrapped = unwrap(log)
   masked = values.scrub(unwrapped.text)
-  reading = read(masked)
+  reading = read(masked, unwrapped.records)
   lines = masked.text.split('\n').list()
   (before, after) = (lines[..reading.from], lines[reading.to..])
   Excerpt {

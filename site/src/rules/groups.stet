@@ -6,12 +6,12 @@ import ./markers { indent_of }
 import ./trace { Language }
 
 // Where the next trace may start, after the log's first was read up to the line `to`.
-pub fn after_later_errors(language: Language?, lines: [Str], printed: [Str], to: Int) -> Int {
+pub fn after_later_errors(language: Language, lines: [Str], printed: [Str], to: Int) -> Int {
   match language {
-    some(:python) => after_python_errors(lines, printed, to)
-    some(:node) => after_node_errors(lines, printed, to)
-    some(:dotnet) => after_dotnet_errors(lines, to)
-    else => to
+    :python => after_python_errors(lines, printed, to)
+    :node => after_node_errors(lines, printed, to)
+    :dotnet => after_dotnet_errors(lines, to)
+    :java => to
   }
 }
 

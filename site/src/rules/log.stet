@@ -15,8 +15,8 @@ pub fn Log.new(text: Str) -> Log {
 
   unwrapped = unwrap(text)
   masked = values.scrub(unwrapped.text)
-  entries =
-    read_traces(masked).map(reading => Entry { reading, line: unwrapped.origins[reading.from] + 1 })
+  entries = read_traces(masked, unwrapped.records)
+    .map(reading => Entry { reading, line: unwrapped.origins[reading.from] + 1 })
   Log { entries, masked }
 }
 

@@ -8,14 +8,22 @@ const color_parameters = ascii_set("0123456789;")
 // A log with no colors, in which each escaped trace is on lines of its own. `has_lost_fields` says
 // that a trace was taken out of its quotes, and the rest of that line dropped. `origins` has the
 // line of the log that each line came from.
-pub data Unwrapped { text: Text = "", has_lost_fields: Bool = false, origins: List<Int> = [] }
+pub data Unwrapped {
+  text: Text = "",
+  has_lost_fields: Bool = false,
+  origins: List<Int> = [],
+  records: List<Record> = [],
+}
+
+// The lines `from..to` came from one record, which holds a trace and not just a line of one.
+pub data Record { from: Int, to: Int }
 
 pub fn unwrap(log: Str) -> Unwrapped {
   lines = log.lines()
-  first_frame = if lines.any(is_wrapped) { lines.find_where(is_bare_frame) } else { none }
+  has_bare_frames = lines.any(is_wrapped) and lines.any(is_bare_frame)
   var whole = Unwrapped {}
   for at, line in lines {
-    if not is_wrapped(line) or (first_frame is some(first) and is_heading(lines, at, first)) {
+    if not is_wrapped(line) or (has_bare_frames and is_heading(lines, at)) {
       whole.text.add("{without_colors(line)}\n")
       whole.origins.push(at)
       continue
@@ -25,7 +33,9 @@ pub fn unwrap(log: Str) -> Unwrapped {
     quoted = quoted_traces_in(line)
     inner = unwrap(unescaped(quoted else line))
     whole.text.add(inner.text)
+    from = whole.origins.size
     whole.origins.grow_by(inner.origins.size, at)
+    if is_whole_trace(inner.text) { whole.records.push(Record { from, to: whole.origins.size }) }
     if quoted is not none or inner.has_lost_fields { whole.has_lost_fields = true }
   }
 
@@ -33,14 +43,12 @@ pub fn unwrap(log: Str) -> Unwrapped {
 }
 
 // An error's message may quote another service's trace, and that isn't the one to read.
-fn is_heading(lines: [Str], at: Int, first_frame: Int) -> Bool {
+fn is_heading(lines: [Str], at: Int) -> Bool {
   (line, next) = (lines[at], lines.get(at + 1) else "")
   before_quote = line.cut('"').0.cut('\'').0
   is_bare_frame(next)
     or without_timestamp(plain(next)).trim_start().starts_with("---> ")
-    or (first_frame < at
-      and quoted_traces_in(line) is not none
-      and names_an_error(plain(before_quote)))
+    or (quoted_traces_in(line) is not none and names_an_error(plain(before_quote)))
 }
 
 fn is_bare_frame(line: Str) -> Bool { read_frame(plain(line)) is not none and not is_wrapped(line) }
@@ -53,6 +61,11 @@ fn is_wrapped(line: Str) -> Bool {
 fn has_escaped_frames(text: Str) -> Bool {
   text.contains(`\n`)
     and plain(unescaped(text)).lines()[1..].any(line => read_frame(line) is not none)
+}
+
+// Some logs have a record for each frame, with its line of source.
+fn is_whole_trace(text: Str) -> Bool {
+  plain(text).lines()[1..].any(line => read_frame(line) is not none or names_an_error(line))
 }
 
 // If a trace is in quotes, what's outside them belongs to the log.

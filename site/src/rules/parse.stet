@@ -7,7 +7,7 @@ import ./headings {
   is_traceback, last_heading, may_go_on, starts_a_trace,
 }
 import ./log_line { without_last_timestamp, without_timestamp }
-import ./log_text { unwrap, with_plain_spaces }
+import ./log_text { Record, unwrap, with_plain_spaces }
 import ./markers {
   closes_a_bracket, counts_omitted_frames, has_same_prefix, indent_of, is_linked, marker_in,
 }
@@ -23,23 +23,28 @@ const longest_line = 2000
 pub data Reading { trace: Trace, from: Int, to: Int }
 
 // The text's first trace. It's scrubbed first, so a Trace has no timestamps or account numbers.
-pub fn parse(text: Str) -> Trace { read(values.scrub(unwrap(text).text)).trace }
+pub fn parse(text: Str) -> Trace {
+  unwrapped = unwrap(text)
+  read(values.scrub(unwrapped.text), unwrapped.records).trace
+}
 
-pub fn read(log: Masked) -> Reading {
-  read_traces(log, most: 1).first() else Reading { trace: Trace {}, from: 0, to: 0 }
+pub fn read(log: Masked, records: [Record] = []) -> Reading {
+  read_traces(log, records, most: 1).first() else Reading { trace: Trace {}, from: 0, to: 0 }
 }
 
 // Each trace is read as if the log began where the one before it ended. If there's none, the last
 // error that the log names is the only reading.
-pub fn read_traces(log: Masked, most: Int = Int.max_value()) -> List<Reading> {
+pub fn read_traces(log: Masked, records: [Record], most: Int = Int.max_value()) -> List<Reading> {
   spaced = with_plain_spaces(log.text)
   printed = spaced.lines()
   whole_lines = printed.map(without_timestamp)
   lines = whole_lines.map(line => without_end_stamp(line.first_bytes(longest_line)))
   var readings = List<Reading>(), start = 0
   while readings.size < most {
-    (rest, printed_rest) = (lines[start..], printed[start..])
-    next = read_first(rest, printed_rest) else break
+    (offset, language) = first_frame_in(lines[start..]) else break
+    end = next_record(records, start + offset) else lines.size
+    (rest, printed_rest) = (lines[start..end], printed[start..end])
+    next = read_first(rest, printed_rest, offset, language)
 
     // Python prints what wraps a group after its later errors, where the reading stopped.
     is_wrapper = readings.last()?.trace.language == Language.python
@@ -48,7 +53,7 @@ pub fn read_traces(log: Masked, most: Int = Int.max_value()) -> List<Reading> {
       readings.push(Reading { ..next, from: start + next.from, to: start + next.to })
     }
 
-    start += after_later_errors(next.trace.language, rest, printed_rest, next.to)
+    start += after_later_errors(language, rest, printed_rest, next.to)
   }
 
   if readings.is_empty() and last_heading(lines) is some(named) {
@@ -58,19 +63,32 @@ pub fn read_traces(log: Masked, most: Int = Int.max_value()) -> List<Reading> {
   readings
 }
 
-// `printed` has the same lines, with their timestamps still on.
-fn read_first(lines: [Str], printed: [Str]) -> Reading? {
+fn first_frame_in(lines: [Str]) -> (Int, Language)? {
   for at, line in lines {
-    (language, _) = read_frame(line) else continue
-    return match language {
-      :java => read_java_or_node(lines, at, language)
-      :node => with_closing_brackets(read_java_or_node(lines, at, language), printed, line)
-      :dotnet => read_dotnet(lines, at)
-      :python => read_python(lines, at)
-    }
+    if read_frame(line) is some((language, _)) { return (at, language) }
   }
 
   none
+}
+
+// A trace that starts in one record doesn't go on into the next, even if that names no error.
+fn next_record(records: [Record], frame: Int) -> Int? {
+  next = records.partition_point(record => record.from <= frame)
+  if frame < (try records.get(next - 1)).to { records.get(next)?.from } else { none }
+}
+
+// `printed` has the same lines, with their timestamps still on.
+fn read_first(lines: [Str], printed: [Str], first_frame: Int, language: Language) -> Reading {
+  match language {
+    :java => read_java_or_node(lines, first_frame, language)
+    :node => with_closing_brackets(
+      read_java_or_node(lines, first_frame, language),
+      printed,
+      lines[first_frame],
+    )
+    :dotnet => read_dotnet(lines, first_frame)
+    :python => read_python(lines, first_frame)
+  }
 }
 
 // A message keeps a time or a number that it ends in.

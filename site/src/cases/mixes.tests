@@ -120,3 +120,9 @@ test "in any shuffle of traces' lines, each trace reads the same once it's cut o
     expect kept(excerpt) == excerpt
   }
 }
+
+// A longer run of the shuffle found this one.
+test "an error on an earlier line doesn't change a trace that it isn't part of" {
+  trace = "a.Stale: no\nCaused by: a.Leak: its\na.Stale: no\n  code: 1\n\tat a.Job.run(Job.java:1)"
+  expect parse("a.LeakError: no\n{trace}") == parse(trace)
+}

@@ -3,7 +3,7 @@ import ./accounts { Masked }
 import ./frames { is_class_name, read_frame }
 import ./groups { after_later_errors }
 import ./headings {
-  cause_from, has_message, heading_before_frames, heading_in, is_dotnet_overflow, is_syntax_error,
+  Named, cause_from, has_message, heading_before_frames, heading_in, is_dotnet_overflow, is_syntax_error,
   is_traceback, last_heading, may_go_on, starts_a_trace,
 }
 import ./log_line { without_last_timestamp, without_timestamp }
@@ -101,8 +101,7 @@ fn without_end_stamp(line: Str) -> Str {
 // Java and Node print an error and then its cause, but Logback may start at the root and print each
 // wrapper in turn.
 fn read_java_or_node(lines: [Str], first_frame: Int, language: Language) -> Reading {
-  body = end_of_first_heading(lines[..first_frame])
-  first = heading_before_frames(lines[..body])
+  (first, body) = first_heading(lines[..first_frame])
   var causes: List<Cause> = [first?.cause else Cause {}], current = 0, to = body
   var suppressed_indent: Int? = none, is_in_message = true, has_ended = false, has_another = false
   for at in body..lines.size {
@@ -154,6 +153,18 @@ fn with_closing_brackets(take reading: Reading, printed: [Str], frame: Str) -> R
   reading
 }
 
+// The first error, and where its heading ends. The log's earlier lines can sway that, so it's
+// looked for again without them.
+fn first_heading(head: [Str]) -> (Named?, Int) {
+  var from = 0
+  loop {
+    end = from + end_of_first_heading(head[from..])
+    named = heading_before_frames(head[from..end]) else return (none, end)
+    if named.at == 0 { return (Named { ..named, at: from }, end) }
+    from += named.at
+  }
+}
+
 // If the first error has no frames, its heading ends at the next one's marker.
 fn end_of_first_heading(head: [Str]) -> Int {
   var end = head.size
@@ -170,8 +181,8 @@ const end_of_inner = "--- End of inner exception"
 
 // .NET prints all the headings from the outside in, and then their frames from the inside out.
 fn read_dotnet(lines: [Str], first_frame: Int) -> Reading {
-  (headings, first_heading) = dotnet_headings(lines[..first_frame])
-  from = first_heading
+  (headings, first_named) = dotnet_headings(lines[..first_frame])
+  from = first_named
     else lines[..first_frame].find_last_where(line => turns_in(line) is not none)
     else first_frame
   head = lines[from..first_frame]

@@ -18,7 +18,7 @@ test "each example finds the write-up that it was written for" {
 }
 
 // Puts `number` in place of each line number, column and part of a time.
-fn renumbered(line: Str, number: u32) -> Text {
+pub fn renumbered(line: Str, number: u32) -> Text {
   digits = ascii_set("0123456789")
   var text: Text = line
   for mark in [":", "line "] {

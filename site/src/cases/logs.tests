@@ -6,7 +6,7 @@ import ../rules/values { scrub }
 import ./examples { Example }
 import ./shelf
 
-const stamps = [
+pub const stamps = [
   "02:14:07", "2:14", "2:14:07 PM", "02:14:07.311", "02.14.07", "2027-01-08",
   "2027-01-08T02:14:07", "2027-01-08T02:14:07.3110000Z", "2027-01-08 02:14:07,311",
   "2027-01-08T02:14:07+01:00", "2027-01-08_02-14-07", "2027.01.08T02:14:07", "27.1.8T02:14:07",

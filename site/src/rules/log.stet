@@ -1,5 +1,6 @@
 // Every trace in a pasted log.
 import ./accounts { Masked, only_has_safe_digits }
+import ./chain { Chain, chain_of }
 import ./excerpt { cut_out }
 import ./log_text { unwrap }
 import ./parse { Reading, read_traces }
@@ -19,6 +20,8 @@ pub fn Log.new(text: Str) -> Log {
     .map(reading => Entry { reading, line: unwrapped.origins[reading.from] + 1 })
   Log { entries, masked }
 }
+
+pub fn Log.chains(self) -> List<Chain> { @entries.map(entry => chain_of(entry.reading.trace)) }
 
 // What may be saved or copied of one trace.
 pub fn Log.excerpt(self, at: Int) -> Masked {

@@ -47,7 +47,7 @@ spec fn lists_the_right_cases(matches: [Match], library: Library, query: Chain) 
 }
 
 // README.md's score, with none of the code's shortcuts.
-spec fn score_of(cases: [Case], query: Chain, known: Chain) -> Int {
+pub spec fn score_of(cases: [Case], query: Chain, known: Chain) -> Int {
   (left, right) = (side_of(cases, query), side_of(cases, known))
   whole = left.weights.sum() + right.weights.sum()
   if whole <= 0 { return 0 }
@@ -90,7 +90,7 @@ spec fn shares_a_rare_call(library: Library, query: Chain, case: Case) -> Bool {
 }
 
 // Cases that tie stay in the library's order.
-fn rank(library: Library, query: Chain) -> List<Match> {
+pub fn rank(library: Library, query: Chain) -> List<Match> {
   claim every found in result { shares_a_rare_call(library, query, found.case) }
   claim every at in 1..result.size { result[at - 1].score() >= result[at].score() }
   claim lists_the_right_cases(result, library, query)

@@ -1,0 +1,137 @@
+// Lists the crashes in whole logs, with the page's own write-ups.
+import json
+import ../rules/crashes { crashes_in }
+import ../rules/library { Library }
+import ../rules/log { Log }
+import ../rules/outline { short_kind }
+import ./examples { Example }
+import ./excerpts
+import ./logs
+import ./samples { lock, push, short_log }
+import ./shelf
+
+const known = Library(shelf.known_cases())
+
+fn listed(text: Str) -> List<Text> {
+  log = Log(text)
+  crashes_in(known, log.chains()).map(crash => {
+    outcome = match crash.outcome {
+      :fix(id, _, score) => "{id} {score}"
+      :no_write_up => "new"
+      :all_noise => "noise"
+    }
+
+    line = log.entries[crash.first()].line
+    "{short_kind(crash.telling.failure)} ×{crash.traces.size} at {line}: {outcome}"
+  })
+}
+
+test "a known crash comes first, and then the one that ended later" {
+  expect listed(short_log) == [
+    "SQLTransactionRollbackException ×1 at 5: KE-103 100",
+    "IllegalStateException ×1 at 14: new",
+    "SocketTimeoutException ×2 at 2: new",
+  ]
+}
+
+const six_examples: List<Text> =
+  [Example.java, :python, :node, :dotnet, :overflow, :unknown].map(example => example.trace())
+
+fn six_rows(lines: [Int]) -> List<Text> {
+  [
+    "StackOverflowError ×1 at {lines[0]}: KE-104 100",
+    "SQLTransientConnectionException ×1 at {lines[1]}: KE-101 93",
+    "TypeError ×1 at {lines[2]}: KE-401 91",
+    "KeyError ×1 at {lines[3]}: KE-301 91",
+    "FileNotFoundException ×1 at {lines[4]}: KE-501 89",
+    "NullPointerException ×1 at {lines[5]}: new",
+  ]
+}
+
+test "six examples are six crashes, one after another or each in a record" {
+  starts = [4, 0, 2, 1, 3, 5].map(at => 1 + six_examples[..at].sum(text => text.count("\n") + 1))
+
+  // The Java example's first line is the log's own.
+  expect listed(six_examples.join("\n")) == six_rows([starts[0], 2] + starts[2..].list())
+  expect listed(six_examples.map(trace => "\{\"stack\":{json.encode(trace)}}").join("\n"))
+    == six_rows([5, 1, 3, 2, 4, 6])
+}
+
+const runner = """
+      at com.marlow.ledgerline.core.StepExecutor.execute(StepExecutor.java:141)
+      at com.marlow.ledgerline.core.JobRunner.run(JobRunner.java:77)
+  """
+
+test "noise and recursion don't part a crash, but another error or call does" {
+  take_all = "{lock.lines()[2]}\n"
+  driver = "    at oracle.jdbc.driver.T4C8Oall.doOALL(T4C8Oall.java:531)"
+  traces: List<Text> = [
+    "java.lang.NullPointerException\n{runner}",
+    lock.replace("SQLTransactionRollbackException", "SQLException"),
+    lock,
+    "{lock.replace("deadlock\n", "deadlock\n{driver}\n")}\n{runner}",
+    lock.replace(take_all, take_all.repeat(3)),
+    lock.replace(take_all, ""),
+    push,
+  ]
+  expect listed(traces.join("\n")) == [
+    "SQLTransactionRollbackException ×3 at 9: KE-103 100",
+    "SQLTransactionRollbackException ×1 at 29: KE-103 81",
+    "SQLException ×1 at 4: KE-103 75",
+    "SocketTimeoutException ×1 at 33: new",
+    "NullPointerException ×1 at 1: noise",
+  ]
+}
+
+test "a suppressed error, a group's later error and an error with no frames aren't counted" {
+  log = """
+    {lock}
+        Suppressed: java.io.IOException
+            at com.marlow.ledgerline.Pool.close(Pool.java:9)
+      + Exception Group Traceback (most recent call last):
+      |   File "/app/group.py", line 8, in main
+      | ExceptionGroup: unhandled errors in a TaskGroup (2 sub-exceptions)
+      +-+---------------- 1 ----------------
+        | Traceback (most recent call last):
+        |   File "/app/group.py", line 2, in look
+        | KeyError: '2W'
+        +---------------- 2 ----------------
+        | Traceback (most recent call last):
+        |   File "/app/group.py", line 6, in other
+        | ValueError: x
+        +------------------------------------
+    java.lang.OutOfMemoryError: Java heap space
+    """
+  expect listed(log)
+    == ["SQLTransactionRollbackException ×1 at 1: KE-103 100", "KeyError ×1 at 8: new"]
+}
+
+// Which trace it is, the number to put in its frames, and which frame to repeat how often.
+data Run { pick: u8, number: u32, frame: u8, turns: u8 }
+
+fn printed(run: Run, is_changed: Bool) -> Text {
+  trace = excerpts.traces[excerpts.odd_shapes.size..][run.pick % 31]
+  if not is_changed { return "{trace}\n" }
+  var text = ""
+  for at, line in trace.lines() {
+    stamp = logs.stamps[(at + run.turns) % logs.stamps.size]
+    is_frame = line.starts_with("  at ") or line.starts_with("  File ")
+    recurses = is_frame and at == run.frame % 8 and not trace.contains("Overflow")
+    changed = "[{stamp}] {examples.renumbered(line, run.number)}\n"
+    text.add(changed.repeat(if recurses { 1 + run.turns % 8 } else { 1 }))
+  }
+
+  text
+}
+
+test "line numbers, timestamps and recursion don't change the crashes, or their order" (
+  runs: List<Run>,
+) {
+  both = [false, true].map(is_changed => {
+    log = Log(runs.first_items(8).map(run => printed(run, is_changed)).join(""))
+    crashes_in(known, log.chains())
+  })
+
+  expect both[0] == both[1]
+  expect both[0].sum(crash => crash.traces.size) == min(runs.size, 8)
+}

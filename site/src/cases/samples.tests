@@ -1,0 +1,34 @@
+// Three short traces that several tests put in logs.
+
+pub const push = """
+  java.net.SocketTimeoutException: Read timed out
+      at com.marlow.metrics.Push.send(Push.java:31)
+      at com.marlow.metrics.Reporter.tick(Reporter.java:12)
+  """
+
+pub const lock = """
+  java.sql.SQLTransactionRollbackException: ORA-00060: deadlock
+      at com.marlow.ledgerline.lock.BalanceLock.take(BalanceLock.java:48)
+      at com.marlow.ledgerline.lock.LockSet.takeAll(LockSet.java:22)
+      at com.marlow.ledgerline.post.JournalWriter.append(JournalWriter.java:104)
+      at com.marlow.ledgerline.post.PostingStep.run(PostingStep.java:52)
+  """
+
+pub const sweep = """
+  java.lang.IllegalStateException: No sweep for 4031-7729-06
+      at com.marlow.savings.SweepRule.target(SweepRule.java:27)
+      at com.marlow.savings.NightlySweep.move(NightlySweep.java:90)
+  """
+
+pub const second_push: Text =
+  push.replace("Read", "Connect").replace(":31", ":35").replace(":12", ":14")
+
+// Its traces start on lines 2, 5, 11 and 14.
+pub const short_log: Text =
+  "INFO started\n{push}\n{lock}\nINFO user=a.okafor\n{second_push}\n{sweep}"
+
+pub fn sweeps(count: Int) -> Text {
+  List.filled_by(count, at => "{sweep.replace("SweepRule", "Rule{at + 1}")}\n").join("")
+}
+
+pub fn long_log() -> Text { "{push}\n".repeat(10_000) + "{lock}\n" + sweeps(1000) }

@@ -6,7 +6,7 @@ import widgets/toasts
 import widgets/tooltips
 import ./rules/write_up { Draft }
 import ./views/editor { Editor }
-import ./views/paste_box
+import ./views/open_trace
 import ./views/case_screen { CaseScreen }
 import ./views/library_screen { LibraryScreen }
 import ./views/search_screen { SearchScreen }
@@ -36,7 +36,9 @@ view Page() {
     </nav>
     <button
       class="ghost"
-      on.click={editor.open(Draft { trace: if @screen is :search { paste_box.text } else { "" } })}
+      on.click={editor.open(Draft {
+        trace: if @screen is :search { open_trace.text_for_form() } else { "" },
+      })}
     >
       <Icon name={icons.plus}/>"New write-up"
     </button>

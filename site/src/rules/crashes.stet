@@ -55,3 +55,11 @@ fn merit(outcome: Outcome) -> Int {
     :all_noise => -1
   }
 }
+
+pub const rows_at_first = 10
+
+// The first ten crashes, and the one with the open trace, wherever that's moved to.
+pub fn first_rows(crashes: [Crash], open: Int) -> List<Crash> {
+  count = min(rows_at_first, crashes.size)
+  crashes[..count].list() + crashes[count..].filter(crash => crash.traces.has(open))
+}

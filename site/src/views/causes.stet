@@ -3,8 +3,8 @@ import ../rules/trace { Trace }
 import ../write_ups
 import ./message { Message }
 
-// What the page made of the pasted trace.
-pub view Causes(trace: Trace) {
+// What the page made of the open trace.
+pub view Causes(trace: Trace, is_listed: Bool) {
   live lines = lines_of(write_ups.all, trace)
   live frames = trace.causes.sum(cause => cause.frames.sum(frame => frame.times))
   live calls = @lines.count(line => line is :step(_)) + frames_left_out(trace)
@@ -26,7 +26,7 @@ pub view Causes(trace: Trace) {
         </li>
       }
     </ol>
-    if trace.has_another {
+    if trace.has_another and not is_listed {
       <p class="warning">"There's another trace after this one. Only the first was read."</p>
     }
     if @frames > 0 {

@@ -3,17 +3,13 @@ import json
 import test_tabs { BrowserTab, css, open_tab }
 import ../cases/examples { Example }
 import ../cases/ledgerline
+import ../cases/samples { short_log, sweep }
 import ../rules/notebook { Notebook }
 import ../rules/write_up { WriteUp }
 import ../steps { fill_in, paste_over }
+import ./crash_list { choose }
 
 with test_tabs
-
-const sweep = """
-  java.lang.IllegalStateException: No sweep for 4031-7729-06
-      at com.marlow.savings.SweepRule.target(SweepRule.java:27)
-      at com.marlow.savings.NightlySweep.move(NightlySweep.java:90)
-  """
 
 const masked_sweep = sweep.replace("4031-7729-06", "••••-••••-••")
 
@@ -76,4 +72,17 @@ test "a log that was imported or stored is only cut once it's edited and saved" 
   expect tab.is_visible(notice) and stored_traces(tab) == [whole]
   tab.click("Save")
   expect stored_traces(tab) == [masked_sweep]
+}
+
+test "only the open trace of a log is copied, put in the form, saved and exported" {
+  tab = open_tab("/")
+  tab.paste("Stack trace", each(short_log, "{short_log}\n{samples.push}"))
+  choose(tab, "SweepRule.target")
+  tab.click("Copy it for the tools group")
+  expect tab.copied() == masked_sweep
+  tab.click(each("Write it up", "New write-up"))
+  expect tab.value("Trace") == masked_sweep
+  fill_in(tab, "No sweep")
+  tab.click("Save")
+  expect stored_traces(tab) == [masked_sweep] and exported_traces(tab) == [masked_sweep]
 }

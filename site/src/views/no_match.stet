@@ -1,5 +1,4 @@
 // What's shown when a paste finds nothing.
-import ../rules/excerpt { excerpt_of }
 import ../rules/outline { lines_of, telling_steps }
 import ../rules/trace { Trace }
 import ../rules/write_up { Draft }
@@ -7,8 +6,9 @@ import ../sharing
 import ../write_ups
 import ./editor
 import ./comparison { SingleTrace }
+import ./open_trace
 
-pub view NoMatch(text: Str, trace: Trace) {
+pub view NoMatch(trace: Trace) {
   live telling = telling_steps(lines_of(write_ups.all, trace)).size
 
   <article class="panel stack">
@@ -29,8 +29,10 @@ pub view NoMatch(text: Str, trace: Trace) {
         <p>"No write-up shares enough of its telling calls. Shared noise doesn't count."</p>
       </hgroup>
       <div class="row">
-        <button class="primary" on.click={editor.open(Draft { trace: text })}>"Write it up"</button>
-        <button on.click={sharing.copy_trace(excerpt_of(text).trace)}>
+        <button class="primary" on.click={editor.open(Draft { trace: open_trace.text_for_form() })}>
+          "Write it up"
+        </button>
+        <button on.click={sharing.copy_trace(open_trace.excerpt())}>
           "Copy it for the tools group"
         </button>
       </div>

@@ -3,12 +3,10 @@ import icons { Icon }
 import uploads
 import extra/code_view
 import ../cases/examples { Example }
-import ../rules/parse { parse }
 
 const largest_log = 2_000_000
 
 pub var text = ""
-pub live trace = parse(@text)
 
 var refusal: Text? = none
 

@@ -1,5 +1,4 @@
-// The matches for the pasted trace, and the one that's open.
-import ../rules/chain { chain_of }
+// The matches for the open trace, and the one that's chosen.
 import ../rules/facets { Facet }
 import ../rules/search { Match, strength }
 import ../write_ups
@@ -7,9 +6,9 @@ import ./case_buttons { CaseButtons }
 import ./comparison { Comparison }
 import ./facet_list { FacetList }
 import ./fix { Fix, byline }
-import ./paste_box
+import ./open_trace
 
-pub live matches = search.search(write_ups.all, paste_box.trace)
+pub live matches = search.search(write_ups.all, open_trace.trace)
 
 var chosen_facet = Facet.all
 var chosen_id = ""
@@ -18,14 +17,8 @@ var chosen_id = ""
 live facet = if @chosen_facet.count(@matches) > 0 { @chosen_facet } else { Facet.all }
 live shown = @facet.narrow(@matches)
 live opened: Match? = @shown.first_where(found => found.case.id == @chosen_id) else @shown.first()
-live crash = chain_of(paste_box.trace)
 
-// Choices that were made for one crash would hide the best match for the next.
-task forget_choices {
-  restart on @crash
-
-  (@chosen_facet, @chosen_id) = (:all, "")
-}
+pub fn forget_choices() { (@chosen_facet, @chosen_id) = (:all, "") }
 
 pub view Results() {
   <div class="results">
@@ -47,7 +40,7 @@ pub view Results() {
     if @opened is some(found) {
       <article class="panel">
         <Fix case={found.case}><CaseButtons case={found.case}/></Fix>
-        <Comparison trace={paste_box.trace} found={found}/>
+        <Comparison trace={open_trace.trace} found={found}/>
       </article>
     }
   </div>

@@ -4,6 +4,9 @@ hgroup p { margin-top: 0.5rem; font-size: 1.05rem }
 
 .intake { display: grid; grid-template-columns: minmax(0, 3fr) minmax(0, 2fr); gap: 1.25rem }
 
+.listed { align-items: start }
+.listed > :global(:first-child) { grid-column: 1 / -1 }
+
 .how { display: grid; align-content: space-evenly; gap: 0.9rem; margin: 0; list-style: none }
 .how li { display: flex; align-items: center; gap: 1rem; margin: 0 }
 .how b { display: block; color: var(--foreground) }

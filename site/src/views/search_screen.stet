@@ -1,7 +1,9 @@
 import icons { Icon }
 import ../write_ups
 import ./causes { Causes }
+import ./crash_list { CrashList }
 import ./no_match { NoMatch }
+import ./open_trace
 import ./paste_box { PasteBox }
 import ./results { Results }
 import ./tool_shelves { ToolShelves }
@@ -16,12 +18,13 @@ pub view SearchScreen() {
       "Paste a Java, Python, Node or .NET stack trace to search {write_ups.all.cases.size} write-ups. It never leaves your browser."
     </p>
   </hgroup>
-  <div class="intake">
+  <div class="intake" class.listed={open_trace.has_several}>
     <PasteBox/>
-    if paste_box.trace.causes.is_empty() {
+    if open_trace.has_several { <CrashList/> }
+    if open_trace.trace.causes.is_empty() {
       <HowItWorks/>
     } else {
-      <Causes trace={paste_box.trace}/>
+      <Causes trace={open_trace.trace} is_listed={open_trace.has_several}/>
     }
   </div>
   if @is_blank {
@@ -29,7 +32,7 @@ pub view SearchScreen() {
   } else if not results.matches.is_empty() {
     <Results/>
   } else {
-    <NoMatch trace={paste_box.trace} text={paste_box.text}/>
+    <NoMatch trace={open_trace.trace}/>
   }
 }
 

@@ -1,0 +1,96 @@
+import json
+import test_tabs { BrowserTab, css, open_tab }
+import ../cases/examples { Example }
+import ../cases/ledgerline
+import ../cases/samples { lock, push, short_log }
+import ../steps { paste_over }
+
+with test_tabs
+
+pub fn search_for(text: Str) -> BrowserTab {
+  tab = open_tab("/")
+  tab.paste("Stack trace", text)
+  tab
+}
+
+// Each row's count, line and best fix.
+pub fn rows(tab: BrowserTab) -> List<Text> {
+  (times, lines) = (tab.texts(css(".crashes .times")), tab.texts(css(".crashes .start")))
+  outcomes = tab.texts(css(".crashes .outcome"))
+  List.filled_by(times.size, at => "×{times[at]} at {lines[at]}: {outcomes[at]}")
+}
+
+pub fn open_row(tab: BrowserTab) -> Text {
+  tab.texts(css(".crashes [aria-current] .call")).join(", ")
+}
+
+pub fn choose(tab: BrowserTab, call: Str) { tab.click(css(".crashes .row-link", showing: call)) }
+
+test "a log's crashes are listed in place of the warning, and the first is open" {
+  lines = short_log.lines()
+  stamped = List.filled_by(lines.size, at => "2027-01-08 02:14:{10 + at} {lines[at]}")
+  tab = search_for(each(short_log, stamped.join("\n")))
+  expect tab.is_visible("3 crashes in 4 traces") and tab.count(css(".causes .warning")) == 0
+  expect rows(tab) == ["×1 at 5: KE-103 at 100", "×1 at 14: No write-up", "×2 at 2: No write-up"]
+  expect tab.texts(css(".crashes .kind"))
+    == ["SQLTransactionRollbackException", "IllegalStateException", "SocketTimeoutException"]
+  expect tab.texts(css(".crashes .call")) == ["BalanceLock.take", "SweepRule.target", "Push.send"]
+  expect tab.texts(css(".crashes .said"))
+    == ["ORA-00060: deadlock", "No sweep for ••••-••••-••", "Read timed out"]
+  expect open_row(tab) == "BalanceLock.take" and tab.texts(css(".dial")) == ["100"]
+  expect tab.texts(css(".causes strong")) == ["SQLTransactionRollbackException"]
+}
+
+test "one crash is listed if it has two traces, and an all-noise one names no call" {
+  tab = search_for("{push}\n{push}")
+  expect tab.is_visible("1 crash in 2 traces")
+  paste_over(tab, "Stack trace", "java.lang.NullPointerException\n{ledgerline.runner}\n{push}")
+  expect rows(tab) == ["×1 at 8: No write-up", "×1 at 1: All noise"]
+  expect tab.texts(css(".crashes .call")) == ["Push.send"]
+}
+
+test "one trace has no list, and a group alone still says that it has more" {
+  tab = search_for(ledgerline.drafts[0].trace)
+  expect tab.count(css(".crashes")) == 0 and tab.texts(css(".dial")) == ["100", "58", "48"]
+  group = "AggregateError\n  at f (/a.js:1:2) \{\n[errors]: [\n"
+    + "Error: a\n  at g (/a.js:3:4),\nError: b\n  at h (/a.js:5:6)\n]\n}"
+  paste_over(tab, "Stack trace", group)
+  expect tab.count(css(".crashes")) == 0 and tab.count(css(".causes .warning")) == 1
+}
+
+test "a facet narrows the open trace's fixes and not the list, until another crash is opened" {
+  examples = [Example.java, :python, :node, :dotnet, :overflow, :unknown]
+  tab = search_for(examples.map(it => "\{\"stack\":{json.encode(it.trace())}}").join("\n"))
+  before = rows(tab)
+  choose(tab, "HikariPool.getConnection")
+  tab.click("Keystone, 1 fix")
+  expect tab.texts(css(".dial")) == ["45"] and tab.has_text(css(".match"), "KE-205")
+  expect rows(tab) == before and before[1] == "×1 at 1: KE-101 at 93"
+  choose(tab, "HikariPool.getConnection")
+  expect tab.texts(css(".dial")) == ["45"]
+  choose(tab, "base.get_loc")
+  expect tab.texts(css(".match small")).map(byline => "{byline.cut(' ').0}") == ["KE-301", "KE-302"]
+  choose(tab, "HikariPool.getConnection")
+  expect tab.texts(css(".dial")) == ["93", "54", "45"]
+}
+
+test "ten rows show, and a button shows the rest until the text changes" {
+  log = "{push}\n{samples.sweeps(11)}{lock}"
+  tab = search_for(log)
+  expect rows(tab).size == 10 and rows(tab)[9] == "×1 at 10: No write-up"
+  tab.click("Show 3 more")
+  expect rows(tab).size == 13 and rows(tab)[12] == "×1 at 1: No write-up"
+  choose(tab, "Push.send")
+  tab.click("Show only the first 10")
+  expect rows(tab).size == 11 and open_row(tab) == "Push.send" and tab.is_visible("Show 2 more")
+  tab.click("Show 2 more")
+  paste_over(tab, "Stack trace", "{log}\nINFO done")
+  expect rows(tab).size == 10 and open_row(tab) == "BalanceLock.take"
+}
+
+test "a shorter text can take the place of a log whose last trace is open" {
+  tab = search_for(short_log)
+  choose(tab, "SweepRule.target")
+  paste_over(tab, "Stack trace", lock)
+  expect tab.count(css(".crashes")) == 0 and tab.texts(css(".dial")) == ["100"]
+}

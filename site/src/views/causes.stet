@@ -2,6 +2,7 @@ import ../rules/outline { frames_left_out, lines_of, short_kind, telling_steps }
 import ../rules/trace { Trace }
 import ../write_ups
 import ./message { Message }
+import ./stepper { Stepper }
 
 // What the page made of the open trace.
 pub view Causes(trace: Trace, is_listed: Bool) {
@@ -11,6 +12,7 @@ pub view Causes(trace: Trace, is_listed: Bool) {
   live telling = telling_steps(@lines).size
 
   <section class="panel causes" aria-label="Causes">
+    if is_listed { <Stepper/> }
     <header>
       <h2 class="eyebrow">{trace.causes.size.with_noun("cause", "causes")}</h2>
       if trace.language is some(language) { <span class="badge">{language.label}</span> }

@@ -35,6 +35,9 @@ pub fn open(crash: Crash) {
   if is_another { start_afresh() }
 }
 
+// The facet and the fix stay as they are, since a crash's traces have the same fixes.
+pub fn step_to(next: Int) { @place = next }
+
 // Choices that were made for one crash would hide the best match for the next.
 fn start_afresh() {
   @opened_chain = chain_of(@trace)

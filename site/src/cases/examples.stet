@@ -11,6 +11,7 @@ pub table Example | label: Str {
   dotnet          | ".NET render"
   overflow        | "Deep recursion"
   unknown         | "Something new"
+  night           | "A night's log"
 }
 
 pub fn Example.trace(self) -> Text {
@@ -21,6 +22,7 @@ pub fn Example.trace(self) -> Text {
     :dotnet => dotnet
     :overflow => "java.lang.StackOverflowError\n" + "{overflow_loop}\n".repeat(341)
     :unknown => unknown
+    :night => night
   }
 }
 
@@ -103,3 +105,36 @@ const unknown = """
     at com.marlow.savings.sweep.NightlySweep.move(NightlySweep.java:90)
   {ledgerline.runner}
   """
+
+// The metrics' retries are harmless. The deadlock has a write-up, and the last crash has none.
+const night = """
+  2027-01-08 01:00:02 INFO  [main] Starting the night's jobs
+  {failed_push("01:05:31", "Read")}
+  {failed_push("01:20:31", "Connect")}
+  2027-01-08 01:31:09 INFO  [posting-1] Posted 48,211 entries
+  {failed_push("01:35:32", "Read")}
+  2027-01-08 02:14:07 ERROR [posting-2] Card settlement stopped
+  java.sql.SQLTransactionRollbackException: ORA-00060: deadlock on account 5512-0098-41
+    at oracle.jdbc.driver.OraclePreparedStatement.executeUpdate(OraclePreparedStatement.java:3868)
+    at com.marlow.ledgerline.lock.BalanceLock.take(BalanceLock.java:51)
+    at com.marlow.ledgerline.lock.LockSet.takeAll(LockSet.java:24)
+    at com.marlow.ledgerline.post.JournalWriter.append(JournalWriter.java:118)
+    at com.marlow.cards.settle.Settlement.post(Settlement.java:66)
+    at com.marlow.ledgerline.post.PostingStep.run(PostingStep.java:55)
+  {ledgerline.runner}
+  2027-01-08 02:30:00 INFO  [main] Starting the interest run
+  2027-01-08 02:41:55 ERROR [interest-1] The interest run stopped
+  java.lang.ArithmeticException: Rounding necessary for account 77410358
+    at com.marlow.savings.interest.Accrual.toPence(Accrual.java:38)
+    at com.marlow.savings.interest.DailyInterest.accrue(DailyInterest.java:72)
+  {ledgerline.runner}
+  """
+
+fn failed_push(time: Str, step: Str) -> Text {
+  """
+    2027-01-08 {time} WARN  [metrics] Couldn't push metrics, and will retry
+    java.net.SocketTimeoutException: {step} timed out
+      at com.marlow.metrics.Push.send(Push.java:31)
+      at com.marlow.metrics.Reporter.tick(Reporter.java:12)
+    """
+}

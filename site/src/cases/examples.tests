@@ -14,7 +14,9 @@ fn best_id(text: Str) -> Text { search(known, parse(text)).first()?.case.id else
 
 test "each example finds the write-up that it was written for" {
   best = Example.all.map(example => best_id(example.trace()))
-  expect best == ["KE-101", "KE-301", "KE-401", "KE-501", "KE-104", "none"]
+
+  // The night's first trace is a harmless retry.
+  expect best == ["KE-101", "KE-301", "KE-401", "KE-501", "KE-104", "none", "none"]
 }
 
 // Puts `number` in place of each line number, column and part of a time.

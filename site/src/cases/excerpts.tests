@@ -51,7 +51,7 @@ fn trace_in(example: Example) -> Text {
 
 pub const traces: List<Text> = odd_shapes
   + shelf.known_cases().map(case => copy case.write_up.trace.text)
-  + Example.all.map(trace_in)
+  + Example.all.filter(example => example is not :night).map(trace_in)
 
 const other_lines = [
   "INFO login user=a.okafor password=hunter2",

@@ -94,3 +94,10 @@ test "a shorter text can take the place of a log whose last trace is open" {
   paste_over(tab, "Stack trace", lock)
   expect tab.count(css(".crashes")) == 0 and tab.texts(css(".dial")) == ["100"]
 }
+
+test "a night's log has a known crash, a new one and a harmless error that repeats" {
+  tab = open_tab("/")
+  tab.click("A night's log")
+  expect tab.is_visible("3 crashes in 5 traces")
+  expect rows(tab) == ["×1 at 16: KE-103 at 91", "×1 at 31: No write-up", "×3 at 3: No write-up"]
+}

@@ -108,7 +108,17 @@ pub fn side_by_side(library: Library, trace: Trace, found: Match, shows_noise: B
     (left_done, right_done) = (i + 1, j + 1)
   }
 
-  rows + unpaired(left[left_done..], right[right_done..])
+  rows + last_rows(left[left_done..], right[right_done..])
+}
+
+// Noise that ends both traces shares the last row.
+fn last_rows(left: [Line], right: [Line]) -> List<Row> {
+  if (left.last(), right.last()) is not (some(:noise(_)), some(:noise(_))) {
+    return unpaired(left, right)
+  }
+
+  unpaired(left[..left.size - 1], right[..right.size - 1])
+    + [Row { left: left.last(), right: right.last() }]
 }
 
 fn line_at(lines: [Line], position: Int) -> Int {

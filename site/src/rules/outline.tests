@@ -44,6 +44,12 @@ test "headings face each other" {
   expect rows("ax b", "a yb", false) == "root|root a=a x| wrapper|wrapper |y b=b"
 }
 
+test "noise that ends both traces shares a row, and other noise doesn't move" {
+  expect rows("axmn", "am", false) == "root|root a=a x| 2|1"
+  expect rows("am", "a ymn", false) == "root|root a=a |wrapper |y 1|2"
+  expect rows("axm", "amy", false) == "root|root a=a x|1 1|y"
+}
+
 type Call = a | b | c | m
 
 test "the lines have every call of the chain, in order" (causes: List<(Bool, List<Call>)>) {

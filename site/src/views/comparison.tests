@@ -72,3 +72,11 @@ test "a call's full name can be seen with the keyboard" {
   wait(1s)
   expect tab.is_visible("com.marlow.ledgerline.lock.BalanceLock.take")
 }
+
+test "the noise that ends both traces is on one row, below a call that has a row to itself" {
+  tab = open_tab("/")
+  tab.click("Python KeyError")
+  expect tab.texts(css("li.pair:nth-last-child(2) .name")) == ["overnight.value_book"]
+  expect tab.count(css("li.pair:nth-last-child(2) > :last-child .gap")) == 1
+  expect tab.texts(css("li.pair:last-child .folded")) == ["4 noise calls", "4 noise calls"]
+}

@@ -14,12 +14,12 @@ import ./views/warnings { StorageWarnings }
 
 const config = site.Config { base: "./" }
 
-type Screen = search | library | case(id: Text)
+type Screen = search | library(tool: Text?) | case(id: Text)
 
 // The screen is in the query and not the path, so that any host can serve a link to it.
 live screen: Screen = match (router.query("case"), router.query("view")) {
   (some(id), _) => :case(id)
-  (none, some("library")) => :library
+  (none, some("library")) => :library(router.query("tool"))
   else => :search
 }
 
@@ -30,7 +30,7 @@ view Page() {
       <a href="?view=search" aria-current={if @screen is :search { "page" }}>
         "Search"
       </a>
-      <a href="?view=library" aria-current={if @screen is :library { "page" }}>
+      <a href="?view=library" aria-current={if @screen is :library(_) { "page" }}>
         "Library"
       </a>
     </nav>
@@ -47,7 +47,7 @@ view Page() {
     <StorageWarnings/>
     match @screen {
       :search => <SearchScreen/>
-      :library => <LibraryScreen/>
+      :library(tool) => <LibraryScreen key={tool else ""} tool={tool}/>
       :case(id) => <CaseScreen id={id}/>
     }
   </main>

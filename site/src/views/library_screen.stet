@@ -1,5 +1,5 @@
 import fields
-import extra/data_table { DataTable }
+import extra/data_table { DataTable, Query }
 import ../rules/notebook
 import ../rules/outline { short_kind }
 import ../rules/write_up { Case }
@@ -24,7 +24,9 @@ fn listing(case: Case) -> Listing {
   }
 }
 
-pub view LibraryScreen() {
+// If it's given a tool, it starts with just that tool's write-ups.
+pub view LibraryScreen(tool: Text?) {
+  var query = if tool is some(name) { Query {}.with_filter("tool", name, true) } else { Query {} }
   live own_first = write_ups.all.cases.sorted_by(case => notebook.number_of(case.id) is none)
   live columns = [
     data_table.column("title", "Write-up", cell_class: "wrap"),
@@ -33,7 +35,13 @@ pub view LibraryScreen() {
     data_table.column("versions", "Versions", sortable: false),
     data_table.column("id", "Id"),
   ]
-  live table = data_table.table(@own_first.map(listing), row => row.id, @columns)
+  live table = data_table.table(
+    @own_first.map(listing),
+    row => row.id,
+    @columns,
+    @query,
+    on.query: @query = value,
+  )
 
   <title>"Library · Known Error Search"</title>
   <header class="row">

@@ -1,4 +1,7 @@
+import json
 import test_tabs { css, open_tab }
+import ../rules/notebook { Notebook }
+import ../rules/write_up { Draft }
 
 with test_tabs
 
@@ -35,4 +38,23 @@ test "a search is still there after a look at the library" {
   tab.click("Library")
   tab.back()
   expect tab.is_visible("1 of 3 known fixes")
+}
+
+test "a tool's card leads to all of its write-ups, and the Library's link to everyone's" {
+  tab = open_tab("/")
+  tab.click("See all 5 for Ledgerline")
+  expect tab.texts(css("tbody td:last-child")) == ["KE-101", "KE-102", "KE-103", "KE-104", "KE-105"]
+  tab.click("Library")
+  expect tab.count(css(".row-link")) == 25
+}
+
+test "a card leads to its write-ups whatever its tool is called" {
+  tool = "C# & R+D, 50%: a|b;c=d"
+  var book = Notebook()
+  for at in 0..4 { _ = book.add(Draft { title: "T{at}", tool }.masked()) }
+
+  tab = open_tab("/")
+  tab.store(:unsent, "write-ups", json.encode(book))
+  tab.click("See all 4 for {tool}")
+  expect tab.texts(css(".row-link")) == ["T0", "T1", "T2", "T3"]
 }

@@ -7,3 +7,4 @@ li { margin: 0; border-top: 1px solid var(--border) }
 
 a { display: block; padding-block: 0.45rem; color: var(--primary-text); text-decoration: none }
 a:hover { text-decoration: underline }
+.all { font-weight: 600 }

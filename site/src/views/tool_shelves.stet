@@ -17,6 +17,13 @@ pub view ToolShelves() {
           for case in cases.first_items(shown_for_a_tool) {
             <li><a href="?case={case.id}">{case.title()}</a></li>
           }
+          if cases.size > shown_for_a_tool {
+            <li>
+              <a class="all" href="?view=library&tool={tool}" aria-label="See all {cases.size.with_commas()} for {tool}">
+                "See all {cases.size.with_commas()}"
+              </a>
+            </li>
+          }
         </ul>
       </section>
     }

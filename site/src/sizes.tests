@@ -1,8 +1,10 @@
-// Uses every screen with as many write-ups as a browser can store.
+// Uses the page with as many write-ups as a browser can store, and with the longest logs.
 import json
-import test_tabs { css, open_tab }
+import test_tabs { BrowserTab, css, open_tab }
+import ./cases/samples
 import ./rules/write_up { Draft }
 import ./steps
+import ./views/crash_list { open_row, rows }
 
 with test_tabs
 
@@ -28,4 +30,31 @@ test "2,500 write-ups are imported, searched, edited, deleted and loaded again" 
   tab.click("Delete")
   tab.click("Undo")
   expect tab.texts(css(".match strong")) == ["Seventh"]
+}
+
+fn open_log(log: Str) -> BrowserTab {
+  tab = open_tab("/")
+  tab.add_file("night.log", "text/plain", log.bytes)
+  tab.drop_files(css(".console"), ["night.log"])
+  tab
+}
+
+test "none of 11,001 traces is skipped" {
+  set_time_limit(180s)
+  tab = open_log(samples.long_log())
+  expect tab.texts(css(".crashes h2")) == ["1,002 crashes in 11,001 traces"]
+  expect rows(tab).size == 10 and rows(tab)[0] == "×1 at 30,001: KE-103 at 100"
+  expect tab.texts(css(".crashes .call"))[1] == "Rule1000.target"
+  tab.click("Show 992 more")
+  expect rows(tab).size == 1002 and rows(tab)[1001] == "×10,000 at 1: No write-up"
+}
+
+test "the last of more crashes than are drawn at once can be scrolled to and opened" {
+  set_time_limit(180s)
+  tab = open_log(samples.sweeps(2100))
+  tab.click("Show 2,090 more")
+  for _ in 0..3 { tab.scroll_by(css(".crashes .rows"), 0.0, 1_000_000.0) }
+
+  tab.click(css(".crashes .row-link", showing: "Rule1.target"))
+  expect open_row(tab) == "Rule1.target" and tab.texts(css("#place")) == ["1 of 1, at line 1"]
 }

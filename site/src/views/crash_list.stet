@@ -22,9 +22,9 @@ pub view CrashList() {
   live listings = List.filled_by(@shown.size, row => Listing { id: "{@shown[row].first()}", row })
   live columns = [
     data_table.column("crash", "Root error", cell_class: "wrap", has_data: false),
-    data_table.column("traces", "Traces", numeric: true, has_data: false),
-    data_table.column("line", "Line", numeric: true, has_data: false),
-    data_table.column("fix", "Best fix", cell_class: "wrap", has_data: false),
+    data_table.column("traces", "Traces", width: 76, numeric: true, has_data: false),
+    data_table.column("line", "Line", width: 116, numeric: true, has_data: false),
+    data_table.column("fix", "Best fix", width: 180, cell_class: "wrap", has_data: false),
   ]
   live table = data_table.table(
     @listings,
@@ -76,7 +76,7 @@ view Cell(crash: Crash, field: Str) {
     "line" => <span class="start">{entry.line.with_commas()}</span>
     else => match crash.outcome {
       :fix(id, title, score) => <span class="best">
-        <b class="outcome">"{id} at {score}"</b><small>{title}</small>
+        <b class="outcome">"{id} at {score}"</b><small class="wide-only">{title}</small>
       </span>
       :no_write_up => <span class="outcome">"No write-up"</span>
       :all_noise => <span class="outcome muted">"All noise"</span>

@@ -23,6 +23,10 @@ hgroup p { margin-top: 0.5rem; font-size: 1.05rem }
   color: var(--shared);
 }
 
+@media (max-width: 1150px) {
+  .intake.listed { grid-template-columns: minmax(0, 1fr) }
+}
+
 @media (max-width: 900px) {
   .intake { grid-template-columns: minmax(0, 1fr) }
 }

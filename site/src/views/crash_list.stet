@@ -34,11 +34,25 @@ pub view CrashList() {
     is_paged: @shown.size <= most_drawn,
   )
 
+  // The whole list scrolls, so the open row could be moved out of view.
+  task follow_open_row {
+    restart on open_trace.all_crashes
+
+    if open_trace.shows_all and open_trace.crash is some(crash) {
+      await next_draw()
+      if @shown.size <= most_drawn {
+        Window.scroll_into_view("crash-{crash.first()}")
+      } else {
+        Window.reveal_row("crash-rows", "{crash.first()}")
+      }
+    }
+  }
+
   <section class="panel crashes" class.long={open_trace.shows_all} aria-labelledby="crashes">
     <h2 id="crashes" aria-live="polite">
       "{@total.with_noun("crash", "crashes")} in {open_trace.pasted.entries.size.with_commas()} traces"
     </h2>
-    <data_table.Table table={@table} label="Crashes" class="rows">
+    <data_table.Table table={@table} label="Crashes" id="crash-rows" class="rows">
       view cell(listing, field) {
         if @shown.get(listing.row) is some(crash) { <Cell crash={crash} field={field}/> }
       }
@@ -60,6 +74,7 @@ view Cell(crash: Crash, field: Str) {
 
   match field {
     "crash" => <button
+      id="crash-{crash.first()}"
       class="plain row-link"
       aria-current={if crash.traces.has(open_trace.place) { "true" }}
       on.click={open_trace.open(crash)}

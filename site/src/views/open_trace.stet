@@ -16,6 +16,7 @@ pub live all_crashes = if @has_several { crashes_in(write_ups.all, @chains) } el
 // A trace keeps its place in the log, while a new write-up can move, merge or part the crashes.
 pub var place = 0
 pub live trace = @pasted.entries.get(@place)?.reading.trace else Trace {}
+pub live crash = @all_crashes.first_where(listed => listed.traces.has(@place))
 
 pub var shows_all = false
 
@@ -29,9 +30,9 @@ task open_first_row {
   if chain_of(@trace) != @opened_chain { start_afresh() }
 }
 
-pub fn open(crash: Crash) {
-  is_another = not crash.traces.has(@place)
-  @place = crash.first()
+pub fn open(chosen: Crash) {
+  is_another = not chosen.traces.has(@place)
+  @place = chosen.first()
   if is_another { start_afresh() }
 }
 

@@ -3,9 +3,7 @@ import icons { Icon }
 import ./open_trace
 
 pub view Stepper() {
-  live crash = open_trace.all_crashes.first_where(crash => crash.traces.has(open_trace.place))
-
-  traces = @crash?.traces else return
+  traces = open_trace.crash?.traces else return
   at = traces.find(open_trace.place) else return
 
   <div class="stepper" role="group" aria-label="This crash's traces">

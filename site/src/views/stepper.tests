@@ -83,6 +83,15 @@ test "the trace that started open stays so, and shown, when ten others pass it" 
   expect open_row(tab) == "Push.send" and tab.is_visible("Show 1 more")
 }
 
+test "the open row is in view when it has moved far down the whole list" {
+  tab = search_for("{samples.sweeps(each(40, 2100))}{push}")
+  tab.click(css(".crashes > button"))
+  import_write_ups(tab, [sweep.replace("SweepRule", "Rule1")])
+  (list, row) =
+    (tab.bounding_box(css(".crashes .rows")), tab.bounding_box(css("tr [aria-current]")))
+  expect open_row(tab) == "Push.send" and list.y < row.y < list.y + list.height
+}
+
 test "the same trace stays open when two crashes merge, and when another tab parts them" {
   tick = push.lines()[2]
   tab = search_for("{push.replace("\n{tick}", "")}\n{lock}\n{push}")

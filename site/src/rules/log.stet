@@ -1,6 +1,6 @@
 // Every trace in a pasted log.
 import ./accounts { Masked, only_has_safe_digits }
-import ./chain { Chain, chain_of }
+import ./chain { Chain, chain_of, fits_in_memory, is_same_crash }
 import ./excerpt { cut_out }
 import ./log_text { unwrap }
 import ./parse { Reading, read_traces }
@@ -22,6 +22,25 @@ pub fn Log.new(text: Str) -> Log {
 }
 
 pub fn Log.chains(self) -> List<Chain> { @entries.map(entry => chain_of(entry.reading.trace)) }
+
+// The crashes are made from the chains alone, so these two logs have the same ones.
+pub proof fn same_crashes_have_same_chains(deep: Log, shallow: Log) {
+  require deep.entries.size == shallow.entries.size
+  require every at, entry in deep.entries {
+    (mine, theirs) = (entry.reading.trace, shallow.entries[at].reading.trace)
+    is_same_crash(mine, theirs) and fits_in_memory(mine) and fits_in_memory(theirs)
+  }
+
+  claim if deep.chains() returns first {
+    if shallow.chains() returns second { first == second }
+  }
+
+  prove every at, entry in deep.entries {
+    chain_of(entry.reading.trace) == chain_of(shallow.entries[at].reading.trace)
+  } by {
+    chain.same_crash_has_same_chain(entry.reading.trace, shallow.entries[at].reading.trace)
+  }
+}
 
 // What may be saved or copied of one trace.
 pub fn Log.excerpt(self, at: Int) -> Masked {

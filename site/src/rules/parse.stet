@@ -3,8 +3,8 @@ import ./accounts { Masked }
 import ./frames { is_class_name, read_frame }
 import ./groups { after_later_errors }
 import ./headings {
-  Named, cause_from, has_message, heading_before_frames, heading_in, is_dotnet_overflow, is_syntax_error,
-  is_traceback, last_heading, may_go_on, starts_a_trace,
+  Named, cause_from, has_message, heading_before_frames, heading_in, is_dotnet_overflow,
+  is_syntax_error, is_traceback, last_heading, may_go_on, starts_a_trace,
 }
 import ./log_line { without_last_timestamp, without_timestamp }
 import ./log_text { Record, unwrap, with_plain_spaces }

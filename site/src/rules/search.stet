@@ -81,6 +81,16 @@ pub proof fn same_crash_has_same_ranking(library: Library, deep: Trace, shallow:
   chain.same_crash_has_same_chain(deep, shallow)
 }
 
+// So all the traces of one crash have the same fixes, with the same scores.
+pub proof fn noise_changes_no_score(cases: [Case], query: Chain, telling: Chain, known: Chain) {
+  require telling.failure == query.failure
+  require telling.calls == query.calls.filter(call => is_telling(cases, call))
+  claim score_of(cases, query, known) == score_of(cases, telling, known)
+
+  noise_weighs_nothing(cases, query, telling, 0)
+  noise_pairs_nothing(cases, query, telling, 0, known, 0)
+}
+
 spec fn shares_a_rare_call(library: Library, query: Chain, case: Case) -> Bool {
   any call in query.calls {
     case.has(call)

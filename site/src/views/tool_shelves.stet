@@ -19,7 +19,11 @@ pub view ToolShelves() {
           }
           if cases.size > shown_for_a_tool {
             <li>
-              <a class="all" href="?view=library&tool={tool}" aria-label="See all {cases.size.with_commas()} for {tool}">
+              <a
+                class="all"
+                href="?view=library&tool={tool}"
+                aria-label="See all {cases.size.with_commas()} for {tool}"
+              >
                 "See all {cases.size.with_commas()}"
               </a>
             </li>

@@ -75,7 +75,6 @@ proof fn a_call_keeps_its_weight(cases: [Case], query: Chain, telling: Chain, at
   before = query.calls[..at].filter(call => is_telling(cases, call))
   after = query.calls[at + 1..].filter(call => is_telling(cases, call))
   if is_telling(cases, query.calls[at]) {
-    prove query.calls == query.calls[..at] + [query.calls[at]] + query.calls[at + 1..]
     prove telling.calls == before + [query.calls[at]] + after
     prove before.size == place and telling.calls[..place] == before
     prove telling.calls[..place].count(call => is_telling(cases, call)) == place

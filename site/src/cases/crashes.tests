@@ -6,6 +6,7 @@ import ../rules/log { Log }
 import ../rules/outline { short_kind }
 import ./examples { Example }
 import ./excerpts
+import ./groups
 import ./logs
 import ./samples { lock, push, short_log }
 import ./shelf
@@ -134,4 +135,53 @@ test "line numbers, timestamps and recursion don't change the crashes, or their 
 
   expect both[0] == both[1]
   expect both[0].sum(crash => crash.traces.size) == min(runs.size, 8)
+}
+
+const odd_log: Text = groups.groups.join("\n") + """
+
+  {lock}
+  Caused by: java.lang.NullPointerException
+  {lock}
+  Caused by: java.lang.NullPointerException: null
+  {lock}
+  Caused by: java.io.IOException: no frames of its own
+      ... 4 more
+  Error: wrapped
+      at w (/c.js:2:45)
+      ... 2 lines matching cause stack trace ...
+      at d (/c.js:3:81) \{
+    [cause]: TypeError: bad
+        at w (/c.js:2:45)
+        at b (/c.js:3:37)
+        at c (/c.js:3:59)
+        at d (/c.js:3:81)
+  }
+  {push}
+  Stack overflow.
+     at Pdf.Box.Measure()
+    File "a.py", line 3
+  SyntaxError: invalid syntax
+  KeyError: 0
+
+  The above exception was the direct cause of the following exception:
+
+  Traceback (most recent call last):
+    File "a.py", line 3, in load
+  Traceback (most recent call last):
+    File "a.py", line 3, in post
+  a.Stale: no
+  """
+
+test "no timestamp changes where an odd trace starts or ends" {
+  stamp = logs.stamps[each(0..logs.stamps.size)]
+  (before, after) = each(
+    ("{stamp} ", ""),
+    ("[{stamp}]", ""),
+    ("{stamp}|", ""),
+    ("", " {stamp}"),
+    ("", " [{stamp}]"),
+  )
+  stamped = odd_log.lines().map(line => "{before}{line}{after}").join("\n")
+  expect Log(odd_log).entries.size == 12 and listed(stamped) == listed(odd_log)
+  expect Log(stamped).chains() == Log(odd_log).chains()
 }

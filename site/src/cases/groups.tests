@@ -76,7 +76,7 @@ const dotnet = """
      at A.Program.Main()
   """
 
-const groups: List<Text> = [python, node, dotnet]
+pub const groups: List<Text> = [python, node, dotnet]
 
 const followers: List<Text> = groups + [
   "a.JobError: no\n\tat a.Job.run(Job.java:1)",

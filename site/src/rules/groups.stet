@@ -15,13 +15,18 @@ pub fn after_later_errors(language: Language, lines: [Str], printed: [Str], to: 
   }
 }
 
+// A rule's number is masked if it makes a long one with a timestamp, as after 2027-01-08.
+pub fn is_first_rule(printed: Str) -> Bool {
+  printed.contains("--- 1 ---") or printed.contains("+-+---")
+}
+
 // Each error is under a numbered rule, and the last has a plain rule after it. Their lines have a
 // bar in the margin, which tells them from what follows a group that was cut off.
 fn after_python_errors(lines: [Str], printed: [Str], to: Int) -> Int {
   var end = to, logs_own_bars: Int? = none
   for at in to..lines.size {
     (line, bars) = (lines[at], printed[at].count("|"))
-    if printed[at].contains("+---------------- ") and not line.contains("--- 1 ---") {
+    if printed[at].contains("+---------------- ") and not is_first_rule(printed[at]) {
       (end, logs_own_bars) = (at + 1, bars)
     } else if logs_own_bars is not none and printed[at].contains("+-----------------") {
       (end, logs_own_bars) = (at + 1, none)

@@ -1,5 +1,6 @@
 // Finds the line that names an error, among a log's other lines.
 import ./frames { heading_name, is_class_name, is_error_name }
+import ./log_line { without_last_timestamp }
 import ./trace { Cause }
 
 // An error, and which of the lines names it.
@@ -42,7 +43,7 @@ pub fn may_go_on(heading: Str) -> Bool {
   heading_name(heading.trim()) is some(name)
     and is_class_name(name)
     and heading.cut(':').1 is some(message)
-    and message.trim() != "null"
+    and without_last_timestamp(message).trim() != "null"
 }
 
 pub fn is_traceback(line: Str) -> Bool { line.contains("Traceback (most recent call last)") }

@@ -1,7 +1,7 @@
 // Finds the traces in pasted text, and separates their causes.
 import ./accounts { Masked }
 import ./frames { is_class_name, read_frame }
-import ./groups { after_later_errors }
+import ./groups { after_later_errors, is_first_rule }
 import ./headings {
   Named, cause_from, has_message, heading_before_frames, heading_in, is_dotnet_overflow,
   is_syntax_error, is_traceback, last_heading, may_go_on, starts_a_trace,
@@ -87,7 +87,7 @@ fn read_first(lines: [Str], printed: [Str], first_frame: Int, language: Language
       lines[first_frame],
     )
     :dotnet => read_dotnet(lines, first_frame)
-    :python => read_python(lines, first_frame)
+    :python => read_python(lines, printed, first_frame)
   }
 }
 
@@ -263,7 +263,7 @@ fn is_python_joint(line: Str) -> Bool { python_joints.any(joint => line.contains
 
 // Python prints the root cause first, and each error's heading after its frames. A group is the
 // exception, since it comes before its errors, each of which is under a numbered rule.
-fn read_python(lines: [Str], first_frame: Int) -> Reading {
+fn read_python(lines: [Str], printed: [Str], first_frame: Int) -> Reading {
   var causes = List<Cause>(), groups = List<Cause>(), calls = List<Frame>()
   var before_frame = "", start = 0, has_ended = false, has_another = false
   var from = lines[..first_frame].find_last_where(is_traceback) else first_frame, to = first_frame
@@ -296,12 +296,12 @@ fn read_python(lines: [Str], first_frame: Int) -> Reading {
       }
 
       (calls, start, has_ended, has_another) = ([], at, false, false)
-    } else if has_ended and line.contains("--- 1 ---") {
+    } else if has_ended and is_first_rule(printed[at]) {
       (groups, causes, start, has_ended, has_another) = (causes + groups, [], at, false, false)
     } else if not groups.is_empty() and line.contains("-----") {
       if not calls.is_empty() { causes.push(Cause { frames: calls.reversed() }) }
       (causes, groups, calls, has_ended, has_another) = (causes + groups, [], [], true, false)
-      if not line.contains("--- 2 ---") { to = at + 1 }
+      if not line.contains("--- 2 ---") and not line.contains("--- • ---") { to = at + 1 }
     } else if not calls.is_empty() and python_heading(line, before_frame) is some(heading) {
       causes.push(Cause { ..heading, frames: calls.reversed() })
       (calls, has_ended, to) = ([], true, at + 1)

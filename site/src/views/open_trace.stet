@@ -20,29 +20,27 @@ pub live crash = @all_crashes.first_where(listed => listed.traces.has(@place))
 
 pub var shows_all = false
 
-// The chain that the facet and the fix were chosen for.
-var opened_chain = chain_of(Trace {})
+// This outlasts a change of the text, to tell whether that's brought another crash.
+var open_chain = chain_of(Trace {})
 
+// Choices that were made for one crash would hide the best match for the next.
 task open_first_row {
   restart on paste_box.text
 
-  (@place, @shows_all) = (@all_crashes.first()?.first() else 0, false)
-  if chain_of(@trace) != @opened_chain { start_afresh() }
+  before = copy @open_chain
+  go_to(@all_crashes.first()?.first() else 0)
+  @shows_all = false
+  if @open_chain != before { results.forget_choices() }
 }
 
 pub fn open(chosen: Crash) {
-  is_another = not chosen.traces.has(@place)
-  @place = chosen.first()
-  if is_another { start_afresh() }
+  if not chosen.traces.has(@place) { results.forget_choices() }
+  go_to(chosen.first())
 }
 
-// The facet and the fix stay as they are, since a crash's traces have the same fixes.
-pub fn step_to(next: Int) { @place = next }
-
-// Choices that were made for one crash would hide the best match for the next.
-fn start_afresh() {
-  @opened_chain = chain_of(@trace)
-  results.forget_choices()
+pub fn go_to(next: Int) {
+  @place = next
+  @open_chain = chain_of(@trace)
 }
 
 pub fn toggle_all() { @shows_all = not @shows_all }

@@ -21,7 +21,7 @@ pub view Stepper() {
 }
 
 fn step(traces: [Int], to: Int) {
-  open_trace.step_to(traces.get(to) else return)
+  open_trace.go_to(traces.get(to) else return)
 
   // The button that was pressed is about to be disabled, and would lose the focus.
   if to == 0 or to == traces.size - 1 { Window.focus("place") }

@@ -57,6 +57,18 @@ test "stepping keeps the facet and the chosen fix, even to a trace with other no
   expect tab.has_text(css("article hgroup"), "KE-102")
 }
 
+test "a change of text clears the facet if it opens another crash" {
+  log = "{Example.java.trace()}\n{Example.java.trace().replace("MonthlyFees", "Interest")}"
+  tab = search_for(log)
+  tab.click("Keystone, 1 fix")
+  paste_over(tab, "Stack trace", "{log}\nINFO done")
+  expect tab.texts(css(".dial")) == ["45"]
+  tab.click(css("tbody tr:nth-child(2) .row-link"))
+  tab.click("Keystone, 1 fix")
+  paste_over(tab, "Stack trace", log)
+  expect place(tab) == "1 of 1, at line 23" and tab.texts(css(".dial")) == ["93", "54", "45"]
+}
+
 test "a write-up moves its crash up the list and back, and the same trace stays open" {
   tab = search_for(short_log)
   choose(tab, "SweepRule.target")
@@ -126,4 +138,11 @@ test "the list fits a phone, even with long names" {
   expect place(tab) == "1 of 1, at line 14"
   expect not tab.overflows_horizontally(css("html"))
     and not tab.overflows_horizontally(css(".crashes .rows"))
+}
+
+test "random use of a log doesn't break the page" {
+  set_time_limit(120s)
+  tab = open_tab("/")
+  tab.click("A night's log")
+  tab.run_random_steps(40)
 }

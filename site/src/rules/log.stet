@@ -21,7 +21,12 @@ pub fn Log.new(text: Str) -> Log {
   Log { entries, masked }
 }
 
-pub fn Log.chains(self) -> List<Chain> { @entries.map(entry => chain_of(entry.reading.trace)) }
+pub fn Log.chains(self) -> List<Chain> {
+  claim result.size == @entries.size
+  claim every at, entry in @entries { result[at] == chain_of(entry.reading.trace) }
+
+  @entries.map(entry => chain_of(entry.reading.trace))
+}
 
 // The crashes are made from the chains alone, so these two logs have the same ones.
 pub proof fn same_crashes_have_same_chains(deep: Log, shallow: Log) {

@@ -22,8 +22,8 @@ pub fn is_linked(line: Str) -> Bool {
   marker_in(line) is some((marker, _, _)) and marker != :suppressed
 }
 
-// Java's "... 6 more", or Logback's "... 6 common frames omitted". The count is masked if it makes a
-// long number with a timestamp.
+// Java's "... 6 more", or Logback's "... 6 common frames omitted". The count is masked if it makes
+// a long number with a timestamp.
 pub fn counts_omitted_frames(line: Str) -> Bool {
   (count, some(words)) = (line.cut_text("... ").1 else "").cut(' ') else return false
   (count.to_int() is not none or count.starts_with("•"))

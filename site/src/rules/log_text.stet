@@ -143,7 +143,7 @@ fn plain(text: Str) -> Text { with_plain_spaces(without_colors(text)) }
 // A chat may have put no-break spaces in.
 pub fn with_plain_spaces(text: Str) -> Text { text.replace("\t", "    ").replace("\u{a0}", " ") }
 
-fn without_colors(text: Str) -> Text {
+pub fn without_colors(text: Str) -> Text {
   var kept = "", rest = text
   while rest.cut_text("\u{1b}[") is (before, some(code)) {
     kept.add(before)

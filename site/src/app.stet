@@ -10,6 +10,7 @@ import ./views/open_trace
 import ./views/case_screen { CaseScreen }
 import ./views/library_screen { LibraryScreen }
 import ./views/search_screen { SearchScreen }
+import ./views/unfinished_bar { UnfinishedBar }
 import ./views/warnings { StorageWarnings }
 
 const config = site.Config { base: "./" }
@@ -45,6 +46,7 @@ view Page() {
   </header>
   <main>
     <StorageWarnings/>
+    <UnfinishedBar/>
     match @screen {
       :search => <SearchScreen/>
       :library(tool) => <LibraryScreen key={tool else ""} tool={tool}/>

@@ -29,6 +29,16 @@ pub data WriteUp is Json {
   trace: Masked,
 }
 
+pub fn Draft.is_blank(self) -> Bool {
+  @title.is_blank()
+    and @tool.is_blank()
+    and @versions.is_empty()
+    and @why.is_blank()
+    and @fix.is_blank()
+    and @snippet.is_blank()
+    and @trace.is_blank()
+}
+
 pub fn Draft.masked(self) -> WriteUp {
   // Each field is masked whole, so nothing can cut an account number short of eight digits first.
   claim result.title == Masked(@title.trim()) and result.tool == Masked(@tool.trim())

@@ -6,15 +6,14 @@ import widgets/toasts
 import ../rules/excerpt { excerpt_of }
 import ../rules/notebook
 import ../rules/problems { field_problems, trace_problems }
-import ../rules/write_up { Draft, WriteUp }
+import ../rules/unfinished { Original, Unfinished, is_note }
+import ../rules/write_up { Draft }
 import ../write_ups
 import ./form_fields { Field, TextField, ToolField, VersionsField, field_of }
 import ./warnings { AskBeforeLeaving }
 
-// The write-up that's being edited, as it was when the form opened.
-data Original { number: Int, write_up: WriteUp }
-
-data Opened { draft: Draft, original: Original? = none }
+// `continued` is the unfinished write-up that the form was opened from.
+data Opened { draft: Draft, original: Original? = none, continued: Unfinished? = none }
 
 var opened: Opened? = none
 
@@ -23,6 +22,10 @@ pub fn open(draft: Draft) { @opened = Opened { draft } }
 pub fn revise(number: Int) {
   write_up = write_ups.get(number) else return
   @opened = Opened { draft: write_up.draft(), original: Original { number, write_up } }
+}
+
+pub fn resume(kept: Unfinished) {
+  @opened = Opened { draft: kept.contents.draft(), original: kept.original, continued: kept }
 }
 
 fn announce(saved: Int, wanted: Int) {
@@ -36,12 +39,15 @@ fn announce(saved: Int, wanted: Int) {
 }
 
 pub view Editor() {
-  if @opened is some(opened) { <Form first={opened.draft} original={opened.original}/> }
+  if @opened is some(opened) {
+    <Form first={opened.draft} original={opened.original} continued={opened.continued}/>
+  }
 }
 
-view Form(first: Draft, original: Original?) {
+view Form(first: Draft, original: Original?, continued: Unfinished?) {
   var draft = first
   var was_submitted = false
+  var was_refused = false
   live own_id = original.map(known => notebook.id_of(known.number))
   live tool = write_ups.all.spelling_of(@draft.tool, @own_id)
   live fields = Draft { ..@draft, tool: @tool, trace: "" }.masked()
@@ -49,6 +55,8 @@ view Form(first: Draft, original: Original?) {
   // The trace may be a whole log, so it's only read again when it changes.
   live typed_trace = copy @draft.trace
   live excerpt = excerpt_of(@typed_trace)
+  live searched = if original is none and continued is none { first.trace } else { "" }
+  live has_note = is_note(@typed_trace, @excerpt.trace, @searched)
   live in_trace = trace_problems(@excerpt.trace, write_ups.all)
   live all_problems = field_problems(@fields) + @in_trace
   live shown = @all_problems.filter(_ => @was_submitted)
@@ -62,8 +70,40 @@ view Form(first: Draft, original: Original?) {
       none => write_ups.add(write_up)
     }
 
+    if continued is not none and not write_ups.has_failed {
+      _ = write_ups.replace_unfinished(continued, none)
+    }
+
     announce(number, original?.number else number)
     @opened = none
+  }
+
+  action finish_later() {
+    skip if running
+
+    next: Unfinished? = Unfinished(@draft, original, @searched)
+    var seen = continued
+
+    // Another tab may keep a different one while the question is open.
+    loop {
+      match write_ups.replace_unfinished(seen, next) {
+        :done => @opened = none
+        :refused => @was_refused = true
+        :found_another => {
+          seen = write_ups.unfinished
+          is_sure = await dialog.confirm(
+            "Replace the unfinished write-up?",
+            detail: "Only one can be kept, so “{seen?.title() else ""}” would be discarded.",
+            accept: "Replace",
+            decline: "Keep editing",
+            is_destructive: true,
+          )
+          if is_sure { continue }
+        }
+      }
+
+      return
+    }
   }
 
   action cancel() {
@@ -111,19 +151,29 @@ view Form(first: Draft, original: Original?) {
           <div class="kept">
             <code_view.Code title="As it will be saved" text={@excerpt.trace.text}/>
             <small role="status">
-              if @excerpt.leaves_some_out {
+              if @has_note {
+                "There's no trace in this. “Finish later” keeps all of it, with its numbers masked."
+              } else if @excerpt.leaves_some_out {
                 "Some of the log was left out. Only its first trace is saved."
               }
             </small>
           </div>
         </div>
       </div>
+      if @was_refused {
+        <p class="danger" role="alert">
+          "This browser wouldn't store it, so it hasn't been kept. Its storage may be full or turned off."
+        </p>
+      }
       <footer>
         <small>
           <Icon name={icons.shield_check}/>
           "Any number of eight digits or more is masked, in every field."
         </small>
         <button type="button" on.click={cancel()}>"Cancel"</button>
+        <button type="button" disabled={@draft.is_blank()} on.click={finish_later()}>
+          "Finish later"
+        </button>
         <button class="primary">"Save"</button>
       </footer>
     </form>

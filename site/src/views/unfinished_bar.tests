@@ -1,0 +1,194 @@
+import json
+import test_tabs { BrowserTab, css, open_tab, role }
+import ../cases/samples { push, short_log }
+import ../rules/write_up { WriteUp }
+import ../steps { fill_in, paste_over }
+
+with test_tabs
+
+const metrics = "Unfinished: Metrics push times out"
+const question = "Replace the unfinished write-up?"
+const two_lines = "Raise the timeout.\nThen restart."
+
+const labels = [
+  "Title",
+  "Tool",
+  "Why it happens (optional)",
+  "The fix",
+  "Command or setting (optional)",
+  "Trace",
+]
+
+pub fn bar(tab: BrowserTab) -> List<Text> { tab.texts(css(".unfinished p")) }
+
+fn fields(tab: BrowserTab) -> List<Text> { labels.map(label => tab.value(label)) }
+
+fn has_no_dialog(tab: BrowserTab) -> Bool { tab.count(css("dialog")) == 0 }
+
+// Each write-up's title and fix.
+pub fn exported(tab: BrowserTab) -> List<Text> {
+  tab.click("Library")
+  tab.click("Export mine")
+  file = tab.downloads().last() else panic("nothing was exported")
+  write_ups = json.try_decode<List<WriteUp>>(file.text()) else return []
+  write_ups.map(it => "{it.title.text}: {it.fix.text}")
+}
+
+pub fn keep_push() -> BrowserTab {
+  tab = open_tab("/")
+  tab.paste("Stack trace", push)
+  tab.click("Write it up")
+  tab.type("Title", "Metrics push times out")
+  tab.click("Finish later")
+  tab
+}
+
+pub fn add_the_rest(tab: BrowserTab) {
+  tab.paste("Tool", "Beacon")
+  tab.type("Versions", "2.1,2.2")
+  tab.paste("The fix", two_lines)
+}
+
+pub fn save_push() -> BrowserTab {
+  tab = keep_push()
+  tab.click("Continue")
+  add_the_rest(tab)
+  tab.click("Save")
+  tab
+}
+
+test "an unfinished write-up is on every screen, changes none, and outlasts a reload" {
+  tab = keep_push()
+  expect has_no_dialog(tab) and bar(tab) == [metrics]
+  expect tab.is_visible("Nobody has written this one up")
+  tab.click("Library")
+  expect bar(tab) == [metrics] and tab.count(css("tbody .row-link")) == 25
+  expect tab.is_disabled("Export mine") and tab.stored(:unsent, "write-ups") is none
+  tab.visit("/?case=KE-103")
+  expect bar(tab) == [metrics]
+  tab.reload()
+  expect tab.browser_messages().is_empty()
+  tab.click("Continue")
+  expect fields(tab) == ["Metrics push times out", "", "", "", "", push]
+}
+
+test "it's continued, kept again without a question, and saved" {
+  tab = keep_push()
+  tab.click("Continue")
+  add_the_rest(tab)
+  tab.click("Finish later")
+  expect has_no_dialog(tab)
+  tab.reload()
+  tab.click("Continue")
+  expect fields(tab) == ["Metrics push times out", "Beacon", "", two_lines, "", push]
+  expect tab.is_visible("2.1") and tab.is_visible("2.2")
+  tab.click("Save")
+  expect bar(tab).is_empty()
+  tab.reload()
+  tab.paste("Stack trace", push)
+  expect tab.texts(css("article hgroup > *"))
+    == ["Metrics push times out", "MY-1 · Beacon 2.1, 2.2"]
+  expect tab.texts(css(".dial")) == ["100"] and bar(tab).is_empty()
+}
+
+test "another form asks before it takes its place" {
+  tab = keep_push()
+  tab.click("Continue")
+  tab.click("Cancel")
+  tab.click("Library")
+  tab.click("New write-up")
+  expect tab.is_disabled("Finish later")
+  tab.type("The fix", "Wait")
+  tab.click("Finish later")
+  expect tab.is_visible(question)
+  tab.click("Keep editing")
+  expect tab.value("The fix") == "Wait" and bar(tab) == [metrics]
+  tab.click("Finish later")
+  tab.click("Replace")
+  expect has_no_dialog(tab) and bar(tab) == ["Unfinished: Untitled"]
+  tab.click("Continue")
+  expect fields(tab) == ["", "", "", "Wait", "", ""]
+}
+
+test "any one field is enough to keep, and spaces aren't" {
+  label = labels[each(0..labels.size)]
+  tab = open_tab("/")
+  tab.click("New write-up")
+  tab.paste(label, " ")
+  expect tab.is_disabled("Finish later")
+  paste_over(tab, label, " Ask Ann ")
+  tab.click("Finish later")
+  tab.reload()
+  tab.click("Continue")
+  expect fields(tab) == labels.map(other => copy if other == label { " Ask Ann " } else { "" })
+}
+
+test "saving another form leaves it alone, and it takes the next number" {
+  tab = keep_push()
+  tab.click("Continue")
+  tab.click("Cancel")
+  steps.write_up(tab, "No sweep")
+  expect tab.is_visible("Saved MY-1 in this browser.") and bar(tab) == [metrics]
+  expect exported(tab) == ["No sweep: Set a target."]
+  tab.click("Continue")
+  add_the_rest(tab)
+  tab.click("Save")
+  expect tab.is_visible("Saved MY-2 in this browser.") and bar(tab).is_empty()
+}
+
+test "an unfinished edit changes its write-up only when it's saved" {
+  tab = save_push()
+  tab.click("Edit")
+  paste_over(tab, "The fix", "Retry.")
+  tab.click("Finish later")
+  expect tab.has_text(css(".advice"), "Then restart.")
+  expect exported(tab) == ["Metrics push times out: {two_lines}"]
+  tab.reload()
+  tab.click("Continue")
+  expect tab.texts(css("#editor-title")) == ["Edit MY-1"]
+  tab.click("Save")
+  expect tab.is_visible("Saved MY-1 in this browser.") and bar(tab).is_empty()
+  expect exported(tab) == ["Metrics push times out: Retry."]
+}
+
+test "what's kept is masked, and has nothing of a log but one trace" {
+  (log, trace) = each(
+    ("INFO user=a.okafor\n{push}", push),
+    (short_log, samples.lock),
+    ("INFO user=a.okafor", ""),
+  )
+  tab = open_tab("/")
+  tab.paste("Stack trace", log)
+  tab.click("New write-up")
+  fill_in(tab, "For 7741-0358")
+  tab.click("Finish later")
+  stored = tab.stored(:unsent, "unfinished") else ""
+  expect stored.contains("For ••••-••••")
+    and not stored.contains("7741")
+    and not stored.contains("okafor")
+  tab.click("Continue")
+  expect bar(tab) == ["Unfinished: For ••••-••••"] and tab.value("Trace") == trace
+}
+
+test "the form says when it would keep all of the trace's field" {
+  notice = "There's no trace in this. “Finish later” keeps all of it, with its numbers masked."
+  tab = open_tab("/")
+  tab.paste("Stack trace", "INFO started")
+  tab.click("New write-up")
+  expect not tab.is_visible(notice)
+  paste_over(tab, "Trace", "Ask Ann")
+  expect tab.is_visible(notice)
+}
+
+test "if the browser won't store it, the form stays open, and so does what was kept before" {
+  tab = keep_push()
+  tab.click("Continue")
+  paste_over(tab, "Title", "Other")
+  tab.set_storage_full(true)
+  tab.click("Finish later")
+  expect tab.has_text(css("form [role=alert]"), "wouldn't store it")
+  expect tab.value("Title") == "Other" and bar(tab) == [metrics]
+  tab.set_storage_full(false)
+  tab.click("Finish later")
+  expect has_no_dialog(tab) and bar(tab) == ["Unfinished: Other"] and tab.count(role(:alert)) == 0
+}

@@ -1,6 +1,27 @@
 // The bar that every screen has while a write-up is unfinished.
+import widgets/dialog
+import widgets/toasts
+import ../rules/unfinished { Unfinished }
 import ../write_ups
 import ./editor
+
+action discard(kept: Unfinished) {
+  skip if running
+
+  is_sure = await dialog.confirm(
+    "Discard the unfinished write-up?",
+    detail: "“{kept.title()}” can't be brought back.",
+    accept: "Discard",
+    decline: "Keep it",
+    is_destructive: true,
+  )
+  if not is_sure { return }
+  match write_ups.replace_unfinished(copy kept, none) {
+    :done => {}
+    :refused => toasts.show("This browser wouldn't discard it.", kind: :error)
+    :found_another => toasts.show("It was changed in another tab, so it wasn't discarded.")
+  }
+}
 
 pub view UnfinishedBar() {
   if write_ups.unfinished is some(kept) {
@@ -8,6 +29,7 @@ pub view UnfinishedBar() {
       <p>"Unfinished: {kept.title()}"</p>
       <div class="row">
         <button on.click={editor.resume(kept)}>"Continue"</button>
+        <button class="ghost" on.click={discard(kept)}>"Discard"</button>
       </div>
     </section>
   }

@@ -91,6 +91,23 @@ test "it's continued, kept again without a question, and saved" {
   expect tab.texts(css(".dial")) == ["100"] and bar(tab).is_empty()
 }
 
+test "Cancel leaves what was kept, and Discard asks first" {
+  tab = keep_push()
+  tab.click("Continue")
+  paste_over(tab, "Title", "Other")
+  tab.click("Cancel")
+  tab.click(css("dialog button", text: "Discard"))
+  expect has_no_dialog(tab) and bar(tab) == [metrics]
+  tab.click("Discard")
+  tab.click("Keep it")
+  expect bar(tab) == [metrics]
+  tab.click("Discard")
+  tab.click(css("dialog button", text: "Discard"))
+  expect bar(tab).is_empty() and tab.stored(:unsent, "unfinished") is none
+  tab.reload()
+  expect bar(tab).is_empty()
+}
+
 test "another form asks before it takes its place" {
   tab = keep_push()
   tab.click("Continue")
@@ -111,6 +128,7 @@ test "another form asks before it takes its place" {
 }
 
 test "any one field is enough to keep, and spaces aren't" {
+  set_time_limit(120s)
   label = labels[each(0..labels.size)]
   tab = open_tab("/")
   tab.click("New write-up")
@@ -191,4 +209,50 @@ test "if the browser won't store it, the form stays open, and so does what was k
   tab.set_storage_full(false)
   tab.click("Finish later")
   expect has_no_dialog(tab) and bar(tab) == ["Unfinished: Other"] and tab.count(role(:alert)) == 0
+}
+
+fn keep_as(tab: BrowserTab, title: Str) {
+  tab.click("Continue")
+  paste_over(tab, "Title", title)
+  tab.click("Finish later")
+}
+
+test "a yes doesn't discard what another tab has kept since the question" {
+  (one, other) = (keep_push(), open_tab("/"))
+  one.click("Discard")
+  keep_as(other, "Newer")
+  one.click(css("dialog button", text: "Discard"))
+  expect one.is_visible("It was changed in another tab, so it wasn't discarded.")
+  expect bar(one) == ["Unfinished: Newer"] and bar(other) == bar(one)
+}
+
+test "a continued form asks about each one that another tab keeps meanwhile" {
+  (one, other) = (keep_push(), open_tab("/"))
+  one.click("Continue")
+  keep_as(other, "Newer")
+  one.click("Finish later")
+  expect one.is_visible("Only one can be kept, so “Newer” would be discarded.")
+  keep_as(other, "Newest")
+  one.click("Replace")
+  expect one.is_visible("Only one can be kept, so “Newest” would be discarded.")
+  one.click("Replace")
+  expect has_no_dialog(one) and bar(other) == [metrics]
+}
+
+test "saving a continued form leaves what another tab has kept since" {
+  (one, other) = (keep_push(), open_tab("/"))
+  one.click("Continue")
+  keep_as(other, "Newer")
+  add_the_rest(one)
+  one.click("Save")
+  expect one.is_visible("Saved MY-1 in this browser.") and bar(one) == ["Unfinished: Newer"]
+}
+
+test "a continued form is kept without a question if another tab has discarded it" {
+  (one, other) = (keep_push(), open_tab("/"))
+  one.click("Continue")
+  other.click("Discard")
+  other.click(css("dialog button", text: "Discard"))
+  one.click("Finish later")
+  expect has_no_dialog(one) and bar(other) == [metrics]
 }

@@ -43,3 +43,22 @@ pub fn replace_unfinished(seen: Unfinished?, next: Unfinished?) -> Replacing {
   @kept.read_again()
   if is_stored { :done } else { :refused }
 }
+
+// The unfinished write-up that was last saved, and the number that it took.
+var finished: (Unfinished, Int)? = none
+
+// It's none unless the write-up that the unfinished one became has yet to be stored.
+pub live finished_as: Int? = match @finished {
+  some((was, number)) if @unfinished == was and @stored.value.write_ups.has(number) => number
+  else => none
+}
+
+pub fn finish(was: Unfinished, number: Int) { @finished = (was, number) }
+
+// Until the browser has stored the write-up, the unfinished one is all that would outlast a reload.
+task drop_finished {
+  run while @finished_as is not none and not @has_failed
+
+  _ = replace_unfinished(@finished?.0, none)
+  @finished = none
+}

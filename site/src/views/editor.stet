@@ -19,20 +19,24 @@ var opened: Opened? = none
 
 pub fn open(draft: Draft) { @opened = Opened { draft } }
 
-pub fn revise(number: Int) {
+pub fn revise(number: Int, continued: Unfinished? = none) {
   write_up = write_ups.get(number) else return
-  @opened = Opened { draft: write_up.draft(), original: Original { number, write_up } }
+  @opened = Opened { draft: write_up.draft(), original: Original { number, write_up }, continued }
 }
 
 pub fn resume(kept: Unfinished) {
+  // Saving it a second time mustn't add it twice.
+  if write_ups.finished_as is some(number) { return revise(number, continued: copy kept) }
   @opened = Opened { draft: kept.contents.draft(), original: kept.original, continued: kept }
 }
 
-fn announce(saved: Int, wanted: Int) {
+fn announce(saved: Int, wanted: Int, was_continued: Bool) {
   if write_ups.has_failed { return }
   (id, wanted_id) = (notebook.id_of(saved), notebook.id_of(wanted))
   if saved == wanted {
     toasts.show("Saved {id} in this browser.", kind: :success)
+  } else if was_continued {
+    toasts.show("{wanted_id} was changed after this edit began, so this was saved as {id}.")
   } else {
     toasts.show("{wanted_id} was changed in another tab, so this was saved as {id}.")
   }
@@ -70,11 +74,8 @@ view Form(first: Draft, original: Original?, continued: Unfinished?) {
       none => write_ups.add(write_up)
     }
 
-    if continued is not none and not write_ups.has_failed {
-      _ = write_ups.replace_unfinished(continued, none)
-    }
-
-    announce(number, original?.number else number)
+    if continued is some(kept) { write_ups.finish(kept, number) }
+    announce(number, original?.number else number, continued is not none)
     @opened = none
   }
 

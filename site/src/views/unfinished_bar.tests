@@ -155,10 +155,7 @@ test "saving another form leaves it alone, and it takes the next number" {
 }
 
 test "an unfinished edit changes its write-up only when it's saved" {
-  tab = save_push()
-  tab.click("Edit")
-  paste_over(tab, "The fix", "Retry.")
-  tab.click("Finish later")
+  tab = keep_edit()
   expect tab.has_text(css(".advice"), "Then restart.")
   expect exported(tab) == ["Metrics push times out: {two_lines}"]
   tab.reload()
@@ -255,4 +252,66 @@ test "a continued form is kept without a question if another tab has discarded i
   other.click(css("dialog button", text: "Discard"))
   one.click("Finish later")
   expect has_no_dialog(one) and bar(other) == [metrics]
+}
+
+test "it stays until the browser has stored the write-up, which is only added once" {
+  then = each("reload", "save it again", "save another")
+  tab = keep_push()
+  tab.click("Continue")
+  add_the_rest(tab)
+  tab.set_storage_full(true)
+  tab.click("Save")
+  expect bar(tab) == [metrics] and not tab.is_visible("Saved MY-1 in this browser.")
+  tab.set_storage_full(false)
+  saved = "Metrics push times out: {two_lines}"
+  match then {
+    "reload" => {
+      tab.reload()
+      expect bar(tab) == [metrics]
+    }
+    "save it again" => {
+      tab.click("Continue")
+      tab.click("Save")
+      tab.reload()
+      expect bar(tab).is_empty() and exported(tab) == [saved]
+    }
+    else => {
+      steps.write_up(tab, "No sweep")
+      tab.reload()
+      expect bar(tab).is_empty() and exported(tab) == [saved, "No sweep: Set a target."]
+    }
+  }
+}
+
+fn keep_edit() -> BrowserTab {
+  tab = save_push()
+  tab.click("Edit")
+  paste_over(tab, "The fix", "Retry.")
+  tab.click("Finish later")
+  tab
+}
+
+test "an unfinished edit doesn't erase one that was saved since" {
+  tab = keep_edit()
+  tab.click("Edit")
+  paste_over(tab, "The fix", "Wait.")
+  tab.click("Finish later")
+  expect tab.is_visible(question)
+  tab.click("Keep editing")
+  tab.click("Save")
+  tab.reload()
+  tab.click("Continue")
+  tab.click("Save")
+  expect tab.is_visible("MY-1 was changed after this edit began, so this was saved as MY-2.")
+  expect exported(tab) == ["Metrics push times out: Wait.", "Metrics push times out: Retry."]
+}
+
+test "an unfinished edit outlasts its write-up, and brings it back" {
+  tab = keep_edit()
+  tab.click("Delete")
+  tab.reload()
+  tab.click("Continue")
+  tab.click("Save")
+  expect tab.is_visible("Saved MY-1 in this browser.")
+  expect exported(tab) == ["Metrics push times out: Retry."]
 }

@@ -40,6 +40,8 @@ h2 { font-size: 1.45rem; line-height: 1.2 }
   text-transform: uppercase;
 }
 
+dialog p { overflow-wrap: anywhere }
+
 .mono { font-family: var(--mono); overflow-wrap: anywhere }
 
 @media (max-width: 640px) {

@@ -1,6 +1,8 @@
-.bar, main { max-width: 86rem; margin-inline: auto; padding-inline: clamp(0.75rem, 2.5vw, 2rem) }
+.bar, .reminder, main { max-width: 86rem; margin-inline: auto; padding-inline: clamp(0.75rem, 2.5vw, 2rem) }
 
 .bar { display: flex; flex-wrap: wrap; align-items: center; gap: 0.5rem 1.5rem; padding-block: 0.85rem }
+
+.reminder { outline: none }
 
 .name {
   display: flex;

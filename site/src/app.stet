@@ -44,9 +44,11 @@ view Page() {
       <Icon name={icons.plus}/>"New write-up"
     </button>
   </header>
+
+  // This takes the focus when the bar goes.
+  <div class="reminder" tabindex="-1"><UnfinishedBar/></div>
   <main>
     <StorageWarnings/>
-    <UnfinishedBar/>
     match @screen {
       :search => <SearchScreen/>
       :library(tool) => <LibraryScreen key={tool else ""} tool={tool}/>

@@ -42,6 +42,14 @@ fn announce(saved: Int, wanted: Int, was_continued: Bool) {
   }
 }
 
+// A code field indents on Tab, unless Escape comes first. Here Escape cancels the form, so the
+// keyboard would never get past the trace to the buttons.
+fn leave_on_tab(key: KeyEvent) {
+  if key.key != "Tab" { return }
+  key.prevent_default()
+  if key.shift { Window.focus("snippet") } else { Window.focus("as-saved") }
+}
+
 pub view Editor() {
   if @opened is some(opened) {
     <Form first={opened.draft} original={opened.original} continued={opened.continued}/>
@@ -50,6 +58,7 @@ pub view Editor() {
 
 view Form(first: Draft, original: Original?, continued: Unfinished?) {
   var draft = first
+  var next_version = ""
   var was_submitted = false
   var was_refused = false
   live own_id = original.map(known => notebook.id_of(known.number))
@@ -138,6 +147,7 @@ view Form(first: Draft, original: Original?, continued: Unfinished?) {
           <ToolField tool={edit @draft.tool} saved={@fields.tool} problems={@shown}/>
           <VersionsField
             versions={edit @draft.versions}
+            query={edit @next_version}
             tool={@fields.tool.text}
             problems={@shown}
           />
@@ -147,9 +157,14 @@ view Form(first: Draft, original: Original?, continued: Unfinished?) {
         </div>
         <div class="stack">
           <Field id="known-trace" label="Trace" problems={@shown}>
-            <code_view.CodeField id="known-trace" aria-label="Trace" value={edit @draft.trace}/>
+            <code_view.CodeField
+              id="known-trace"
+              aria-label="Trace"
+              value={edit @draft.trace}
+              on.keydown={leave_on_tab(event)}
+            />
           </Field>
-          <div class="kept">
+          <div class="kept" id="as-saved" tabindex="-1">
             <code_view.Code title="As it will be saved" text={@excerpt.trace.text}/>
             <small role="status">
               if @has_note {
@@ -172,7 +187,11 @@ view Form(first: Draft, original: Original?, continued: Unfinished?) {
           "Any number of eight digits or more is masked, in every field."
         </small>
         <button type="button" on.click={cancel()}>"Cancel"</button>
-        <button type="button" disabled={@draft.is_blank()} on.click={finish_later()}>
+        <button
+          type="button"
+          disabled={@draft.is_blank() and @next_version.is_blank()}
+          on.click={finish_later()}
+        >
           "Finish later"
         </button>
         <button class="primary">"Save"</button>

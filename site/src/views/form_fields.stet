@@ -64,8 +64,13 @@ pub view ToolField(edit tool: Text, saved: Masked, problems: [Problem]) {
   </Field>
 }
 
-pub view VersionsField(edit versions: List<Text>, tool: Str, problems: [Problem]) {
-  var query = ""
+// `query` is a version that's still being typed. Leaving the field adds it to the others.
+pub view VersionsField(
+  edit versions: List<Text>,
+  edit query: Text,
+  tool: Str,
+  problems: [Problem],
+) {
   live offered = write_ups.all.versions_of(tool).filter(version => version.starts_with(@query))
   live typed = @versions.join(", ")
 

@@ -315,3 +315,84 @@ test "an unfinished edit outlasts its write-up, and brings it back" {
   expect tab.is_visible("Saved MY-1 in this browser.")
   expect exported(tab) == ["Metrics push times out: Retry."]
 }
+
+test "a version that's still being typed is enough to keep" {
+  tab = open_tab("/")
+  tab.click("New write-up")
+  tab.type("Versions", "2.0")
+  tab.press("enter")
+  tab.click("Remove: 2.0")
+  expect tab.is_disabled("Finish later")
+  tab.type("Versions", "2.1")
+  tab.click("Finish later")
+  tab.click("Continue")
+  expect tab.is_visible("2.1")
+}
+
+// Presses Tab until the button has the focus, and then Enter.
+fn choose_by_keys(tab: BrowserTab, label: Str) {
+  for _ in 0..30 {
+    if tab.texts(css("button:focus")) == [label] { return tab.press("enter") }
+    tab.press("tab")
+  }
+
+  panic("Tab never reached {label}")
+}
+
+test "it's kept, continued, and saved or discarded by keyboard, and the focus isn't lost" {
+  tab = open_tab("/?view=library")
+  choose_by_keys(tab, "New write-up")
+  tab.paste("Trace", push)
+  tab.press("shift+tab")
+  expect tab.is_focused("Command or setting (optional)")
+  fill_in(tab, "Odd")
+  choose_by_keys(tab, "Finish later")
+  expect bar(tab) == ["Unfinished: Odd"] and tab.is_focused("New write-up")
+  choose_by_keys(tab, "Continue")
+  expect tab.is_focused("Title") and tab.value("Trace") == push
+  if each(true, false) {
+    tab.press("enter")
+    expect tab.is_visible("Saved MY-1 in this browser.")
+  } else {
+    tab.press("escape")
+    expect tab.is_focused("Continue")
+    choose_by_keys(tab, "Discard")
+    choose_by_keys(tab, "Discard")
+  }
+
+  expect bar(tab).is_empty() and tab.is_focused(css(".reminder"))
+}
+
+test "a long title leaves every button in reach on a phone" {
+  title = each("timeout ".repeat(20).trim(), "timeout".repeat(20))
+  tab = open_tab("/")
+  tab.resize(390, 800)
+  tab.click("New write-up")
+  tab.paste("Title", title)
+  for (label, others) in [
+    ("Finish later", ["Cancel", "Save"]),
+    ("Discard", ["Continue", "Library"]),
+  ] {
+    for other in others[..] + [label] {
+      tab.focus(other)
+      box = tab.bounding_box(other)
+      expect 0.0 <= box.x
+        and box.x + box.width <= 390.0
+        and 0.0 <= box.y
+        and box.y + box.height <= 800.0
+    }
+
+    expect not tab.overflows_horizontally(css("html"))
+    tab.click(label)
+  }
+
+  expect bar(tab) == ["Unfinished: {title}"] and not tab.overflows_horizontally(css("dialog"))
+}
+
+test "the keyboard gets to the bar from the search box, which starts with the focus" {
+  tab = keep_push()
+  tab.reload()
+  expect tab.is_focused("Stack trace")
+  for key in ["escape", "shift+tab", "shift+tab", "shift+tab"] { tab.press(key) }
+  expect tab.is_focused("Continue")
+}

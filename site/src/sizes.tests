@@ -58,3 +58,16 @@ test "the last of more crashes than are drawn at once can be scrolled to and ope
   tab.click(css(".crashes .row-link", showing: "Rule1.target"))
   expect open_row(tab) == "Rule1.target" and tab.texts(css("#place")) == ["1 of 1, at line 1"]
 }
+
+test "a trace or a note of nearly 2 MB is kept for later, and comes back whole" {
+  set_time_limit(180s)
+  line = each("\tat a.Job.run(Job.java:1) {"x".repeat(900)}", "note {"x".repeat(900)}")
+  text = "{line}\n".repeat(2000) + line
+  tab = open_tab("/?view=library")
+  tab.click("New write-up")
+  tab.paste("Trace", text)
+  tab.click("Finish later")
+  tab.reload()
+  tab.click("Continue")
+  expect tab.value("Trace") == text
+}

@@ -3,6 +3,7 @@ import test_tabs { BrowserTab, css, open_tab, role }
 import ../cases/samples { push, short_log }
 import ../rules/write_up { WriteUp }
 import ../steps { fill_in, paste_over }
+import ./crash_list
 
 with test_tabs
 
@@ -70,6 +71,19 @@ test "an unfinished write-up is on every screen, changes none, and outlasts a re
   expect tab.browser_messages().is_empty()
   tab.click("Continue")
   expect fields(tab) == ["Metrics push times out", "", "", "", "", push]
+}
+
+test "an unfinished write-up is no crash's fix, even if it's complete" {
+  tab = keep_push()
+  paste_over(tab, "Stack trace", short_log)
+  before = crash_list.rows(tab)
+  tab.click("Continue")
+  add_the_rest(tab)
+  tab.click("Finish later")
+  expect crash_list.rows(tab) == before and before.has("×2 at 2: No write-up")
+  tab.click("Continue")
+  tab.click("Save")
+  expect crash_list.rows(tab).has("×2 at 2: MY-1 at 100")
 }
 
 test "it's continued, kept again without a question, and saved" {

@@ -12,8 +12,11 @@ import ./views/library_screen { LibraryScreen }
 import ./views/search_screen { SearchScreen }
 import ./views/unfinished_bar { UnfinishedBar }
 import ./views/warnings { StorageWarnings }
+import ./write_ups
 
 const config = site.Config { base: "./" }
+
+claim before write_ups.discard(_) { dialog.confirm returned true }
 
 type Screen = search | library(tool: Text?) | case(id: Text)
 

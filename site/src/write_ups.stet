@@ -33,8 +33,14 @@ pub fn remove(number: Int) -> WriteUp? { @stored.change(book => book.remove(numb
 
 pub type Replacing = done | refused | found_another
 
+pub fn keep(next: Unfinished, seen: Unfinished?) -> Replacing {
+  replace_unfinished(seen, copy next)
+}
+
+pub fn discard(seen: Unfinished) -> Replacing { replace_unfinished(copy seen, none) }
+
 // Replaces or removes the unfinished write-up, unless it's another than the caller has `seen`.
-pub fn replace_unfinished(seen: Unfinished?, next: Unfinished?) -> Replacing {
+fn replace_unfinished(seen: Unfinished?, next: Unfinished?) -> Replacing {
   @kept.read_again()
   if @unfinished is not none and @unfinished != seen { return :found_another }
 

@@ -91,12 +91,12 @@ view Form(first: Draft, original: Original?, continued: Unfinished?) {
   action finish_later() {
     skip if running
 
-    next: Unfinished? = Unfinished(@draft, original, @searched)
+    next = Unfinished(@draft, original, @searched)
     var seen = continued
 
     // Another tab may keep a different one while the question is open.
     loop {
-      match write_ups.replace_unfinished(seen, next) {
+      match write_ups.keep(next, seen) {
         :done => @opened = none
         :refused => @was_refused = true
         :found_another => {

@@ -16,7 +16,7 @@ action discard(kept: Unfinished) {
     is_destructive: true,
   )
   if not is_sure { return }
-  match write_ups.replace_unfinished(copy kept, none) {
+  match write_ups.discard(kept) {
     :done => {}
     :refused => toasts.show("This browser wouldn't discard it.", kind: :error)
     :found_another => toasts.show("It was changed in another tab, so it wasn't discarded.")

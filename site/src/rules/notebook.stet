@@ -1,4 +1,4 @@
-// The write-ups that someone has added in this browser. It's all that the page stores.
+// The write-ups that someone has added in this browser.
 import json { Json }
 import ./write_up { Case, WriteUp }
 

@@ -26,10 +26,11 @@ I built the page and drove it in Chromium. I tried:
 - Seen: no list, and one LockException of five frames that scores 78. Saving it stores both traces and the line about a.okafor.
 - It can give the wrong fix. Write up the last three lines, and paste the ticket's PUSH followed by them. The page shows only a SocketTimeoutException, and offers the XML error's fix for it at 60.
 - Alone, the XML trace is an "Unnamed error", and it's saved without its error's line. After "Caused by: ", its name is shown as `SAXParseException;` and its message as `1; columnNumber: 9; …`.
-- The same merging happens to a Node error whose name doesn't end in a word such as Error. These five lines give one TypeError of three frames, but two crashes if the name is `AccessDeniedError`:
+- The same merging happens to a Node error whose name doesn't end in a word such as Error. These lines give one TypeError of three frames, but two crashes if the name is `AccessDeniedError`:
 
       TypeError: x is not a function
           at post (/app/ledger.js:4:2)
+      INFO user=a.okafor
       AccessDenied: Access Denied
           at putReport (/app/s3.js:12:9)
           at upload (/app/job.js:30:3)

@@ -1,5 +1,114 @@
 # Reviews
 
+## 9 Jan 2027, a second review, of eac63eb
+
+I built the page, drove it in Chromium, and looked where the review below didn't. I tried:
+- A trace in each language under 29 prefixes and timestamps, alone and in one log. Also Docker's, pino's and Lambda's records, and 12 ordinary log lines that have the word "at".
+- Real Java and Python overflows that are caught and wrapped, at several depths, and real Node errors with odd causes.
+- Log files with a byte order mark, NULs, other line endings and other encodings.
+- The Library's search, bad links, Back with the form open, odd versions and tools, and copying account numbers.
+- Export, edit and import, Delete with a double click and with Enter held down, and a damaged store of write-ups. No saved write-up was erased, and each damaged text was kept as a backup.
+
+Nothing broke a proved claim. The records, Node 14's frames and .NET's trace were written by hand.
+
+### Bugs, worst first
+
+PUSH is the ticket's three lines. LOCK is these four, which find KE-202 at 100:
+
+    com.marlow.keystone.LockException: Locked
+        at com.marlow.keystone.lock.LockTable.waitForLock(LockTable.java:120)
+        at com.marlow.keystone.lock.SchemaLock.acquire(SchemaLock.java:33)
+        at com.marlow.keystone.run.Migrator.apply(Migrator.java:51)
+
+**1. A timestamp with the word "at" hides a trace, or changes its ranking.** Put `January 8, 2027 at 2:14:07 AM UTC` and a space before each line of LOCK. That's Java's long format for a date, and Node's is `8 January 2027 at 02:14:07`.
+
+- Right: KE-202 at 100, as it is without the "at". SPEC.md says that traces that differ only in timestamps get the same ranking.
+- Seen: "There are no calls in that", and the same for a .NET trace. If a Python trace follows LOCK, only that one is shown, with no warning.
+- The error and first three frames of KE-402, which is Node's, go from 100 to "Nobody has written this one up". Its calls get names such as `http.<time> at checkStatus`.
+
+**2. An overflow's score changes with its depth, if the recursion catches and wraps it.** Save this as funds.py. Run it with 0 and write up its trace. Then run it with 1, and search for that trace.
+
+    import sys
+    def name(n): return label(n)
+    def label(n): return str(n)
+    def expand(n): name(n); return holdings(n)
+    def holdings(n):
+        try: return expand(n + 1)
+        except RecursionError as e: raise ValueError("loop") from e
+    def start(n): return start(n - 1) if n else expand(0)
+    start(int(sys.argv[1]))
+
+- Right: 100, as it is without the `try`. SPEC.md says that depth doesn't change a ranking, and README.md that an overflow leaves out the calls under its loop. Its limit on calls that a runtime leaves out doesn't apply, since Python accounts for every frame.
+- Seen, with Python 3.11: 83. The runs with 0, 1, 2 and 3 score 100, 83, 100 and 83, and are two crashes in one log.
+- A Java recursion that calls `String.format`, and wraps its StackOverflowError in the same way, scored 100 at three depths and 33 at five others.
+
+**3. A log's crashes run together, with no warning, if its prefix touches the error's name or it has a record for each line.** Take PUSH, the line `INFO user=a.okafor` and LOCK. Put `app.log:` before each line, as grep does.
+
+- Right: two crashes, with KE-202 at 100, as it is with a space after the colon. README.md allows "a log's prefix on each line".
+- Seen: one "Unnamed error" of five frames, with KE-202 at 60. The prefixes `ERROR:stderr:` and `##[error]` also lose the error's name, in all four languages.
+- The same happens if each line is in a record of Docker's, as in `{"log":"INFO user=a.okafor\n","stream":"stderr","time":"2027-01-08T02:14:07Z"}`. "As it will be saved" then has both traces' frames and the whole record about a.okafor, but not PUSH's error. README.md's limit on records of one frame is for frames with no error's line, and these have one.
+- In such a record, `Caused by: com.marlow.keystone.LockException` gives a root error called `LockException\n","stream"`.
+
+This looks like bug 1 of the review below, but these errors' lines are ones that the page reads when they're alone.
+
+**4. An ordinary line of a log is taken for a crash, and can be saved in place of the real one.** Put this line before LOCK:
+
+    INFO Connected to Oracle at db.marlow.com:1521:LEDGER
+
+- Right: one trace. The line has no error and no call.
+- Seen: "2 crashes in 2 traces", of which one is an "Unnamed error" in `marlow.<anonymous>`.
+- Paste those five lines into the form and save. The write-up's trace is that line alone, though the form does show this. PUSH with the same line before it then opens on that write-up, at 100.
+- After LOCK, the line becomes its fourth frame. KE-202 falls to 86, and the log's lines in between are part of what would be saved.
+- These make a crash or a frame too: `WARN Deprecated key at application.yml:12:5`, `INFO Found broker at kafka.marlow.com(10.1.2.3:9092)` and `INFO Resuming at row 12 (index 11)`.
+
+**5. Two unrelated crashes of Node 14 are a strong match.** Write this up. Then search for it with `mail` in place of both `fees`, and another message.
+
+    TypeError: a
+        at fees (/app/fees.js:3:9)
+        at Module._compile (internal/modules/cjs/loader.js:1085:14)
+        at Object.Module._extensions..js (internal/modules/cjs/loader.js:1114:10)
+        at Module.load (internal/modules/cjs/loader.js:950:32)
+        at Function.Module._load (internal/modules/cjs/loader.js:790:12)
+        at Function.executeUserEntryPoint [as runMain] (internal/modules/run_main.js:75:12)
+        at internal/main/run_main_module.js:17:47
+
+- Right: no match, as it is with a later Node's `node:internal/`. They share only the runtime's plumbing, which README.md calls noise, and it names no oldest Node.
+- Seen: a match at 70, with all seven calls telling.
+
+**6. A Node error with no cause gets a root error called `undefined`.** Node 22 prints `[cause]: undefined` when an error's class passes on a cause that it wasn't given.
+
+    HttpError: 401 Unauthorized
+        at checkStatus (/app/node_modules/tellerkit/http.js:19:11)
+        at async Mirror.fetchManifest (/app/node_modules/tellerkit/mirror.js:66:5)
+        at async Widgets.install (/app/node_modules/tellerkit/widgets.js:27:18) {
+      [cause]: undefined
+    }
+
+- Right: one cause, and KE-402 at 100, as it is without the braces.
+- Seen: two causes, and 75. Other real runs gave root errors called `null`, `{` and, for a failed `fs.readFile`, `[Error`.
+
+**7. A Python crash is dropped from a log that has no blank lines, if its first cause was never raised.** Put these lines straight after another Python trace:
+
+    urllib3.exceptions.ResponseError: too many 503 error responses
+    The above exception was the direct cause of the following exception:
+    Traceback (most recent call last):
+      File "/a/feed.py", line 3, in fetch
+    urllib3.exceptions.MaxRetryError: x
+
+- Right: two crashes, as there are with a blank line on each side of the second line. Alone, these five lines are read correctly.
+- Seen: no list, and only the first trace. The page does say that there's another that wasn't read.
+
+### For the owner to decide
+
+I saw each of these. The first follows from README.md's rule for noise, and it names none of the others.
+
+- **Should saving one write-up hide four others?** Write up PUSH four times for a new tool, once for each of four versions, and it finds all four. Save an unrelated fifth for that tool. PUSH is now "all noise", and the form won't save an edit to MY-1. Nothing warns of this.
+- **Should a log that isn't UTF-8 be read?** One `£` in Latin-1 gets the whole file refused, and so does UTF-16. The page says so.
+- **Should Enter add the version that was typed?** For Keystone, typing `2.1` and pressing Enter adds 2.10.
+- **Should an import know a write-up that's been edited?** Export, correct a fix, and import that file. The old fix comes back as another write-up, with the same title.
+- **Should the warning about unreadable write-ups stay?** It goes once a new one is saved, though the old ones are still missing.
+- **Should these forms be read?** rsyslog's `#011` for a tab gives "There are no calls in that". Pino's `caused by:` makes an error and its cause two crashes. Lambda's list of lines under `"stack"` loses the error's name.
+
 ## 9 Jan 2027, of faf9186
 
 I built the page and drove it in Chromium. I tried:

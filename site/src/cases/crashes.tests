@@ -8,7 +8,9 @@ import ./examples { Example }
 import ./excerpts
 import ./groups
 import ./logs
-import ./samples { lock, push, short_log }
+import ./samples {
+  info, lock, out_of_memory, push, rates_frames, s3_frames, schema_lock, short_log,
+}
 import ./shelf
 
 const known = Library(shelf.known_cases())
@@ -105,6 +107,61 @@ test "a suppressed error, a group's later error and an error with no frames aren
     """
   expect listed(log)
     == ["SQLTransactionRollbackException ×1 at 1: KE-103 100", "KeyError ×1 at 8: new"]
+}
+
+// What would be saved of each trace.
+fn saved(text: Str) -> List<Text> {
+  log = Log(text)
+  List.filled_by(log.entries.size, at => log.excerpt(at).text)
+}
+
+const xml_error =
+  "org.xml.sax.SAXParseException; lineNumber: 1; columnNumber: 9; Premature end of file."
+
+test "a crash doesn't vanish into the one before it, whatever its error is called" {
+  (heading, frames, name) = each(
+    ("AccessDenied: Access Denied", s3_frames, "AccessDenied"),
+    (`error: relation "fees" does not exist`, s3_frames, "error"),
+    ("Rejected [Error]: no funds", s3_frames, "Rejected"),
+    (
+      "(node:12) [DEP0005] DeprecationWarning: Buffer() is deprecated",
+      s3_frames,
+      "DeprecationWarning",
+    ),
+    ("J$Rejected: no funds", rates_frames, "J$Rejected"),
+    (xml_error, rates_frames, "SAXParseException"),
+  )
+  trace = "{heading}\n{frames}"
+  log = "{schema_lock}\n{info}\n{trace}"
+  expect listed(log) == ["LockException ×1 at 1: KE-202 100", "{name} ×1 at 6: new"]
+  expect saved(log) == [schema_lock, trace]
+  expect listed(trace) == ["{name} ×1 at 1: new"] and saved(trace) == [trace]
+}
+
+test "an XML error has the same name and message when it's a cause" {
+  root =
+    Log("{schema_lock}\nCaused by: {xml_error}\n{rates_frames}").entries[0].reading.trace.causes[0]
+  expect root.kind == "org.xml.sax.SAXParseException"
+  expect root.message == "lineNumber: 1; columnNumber: 9; Premature end of file."
+}
+
+test "a trace that ends in a cause with no frames doesn't take in the next" {
+  once = "{out_of_memory}\n{info}\n{schema_lock}"
+  expect listed(once) == ["LockException ×1 at 5: KE-202 100", "OutOfMemoryError ×1 at 1: new"]
+  expect saved(once) == [out_of_memory, schema_lock]
+  twice = "{out_of_memory}\n{info}\n{once}"
+  expect listed(twice) == ["LockException ×1 at 9: KE-202 100", "OutOfMemoryError ×2 at 1: new"]
+  expect saved(twice) == [out_of_memory, out_of_memory, schema_lock]
+}
+
+test "a log's line among the frames, a prefix or a missing heading doesn't part a trace" {
+  lines = schema_lock.lines()
+  (text, name) = each(
+    ("{lines[..2].join("\n")}\n{info}\n{lines[2..].join("\n")}", "LockException"),
+    (lines.map(line => "INFO web-1 | {line}").join("\n"), "LockException"),
+    (lines[1..].join("\n"), "Unnamed error"),
+  )
+  expect listed(text) == ["{name} ×1 at 1: KE-202 100"]
 }
 
 // Which trace it is, the number to put in its frames, and which frame to repeat how often.

@@ -1,4 +1,4 @@
-// Three short traces that several tests put in logs.
+// Short traces that several tests put in logs.
 
 pub const push = """
   java.net.SocketTimeoutException: Read timed out
@@ -19,6 +19,29 @@ pub const sweep = """
       at com.marlow.savings.SweepRule.target(SweepRule.java:27)
       at com.marlow.savings.NightlySweep.move(NightlySweep.java:90)
   """
+
+// This one finds KE-202.
+pub const schema_lock = """
+  com.marlow.keystone.LockException: Locked
+      at com.marlow.keystone.lock.LockTable.waitForLock(LockTable.java:120)
+      at com.marlow.keystone.lock.SchemaLock.acquire(SchemaLock.java:33)
+      at com.marlow.keystone.run.Migrator.apply(Migrator.java:51)
+  """
+
+pub const out_of_memory = """
+  java.util.concurrent.ExecutionException: java.lang.OutOfMemoryError: Java heap space
+      at com.marlow.feeds.Loader.load(Loader.java:27)
+  Caused by: java.lang.OutOfMemoryError: Java heap space
+  """
+
+pub const s3_frames = "    at putReport (/app/s3.js:12:9)\n    at upload (/app/job.js:30:3)"
+
+pub const rates_frames = """
+      at com.marlow.feeds.Rates.parse(Rates.java:19)
+      at com.marlow.feeds.Loader.load(Loader.java:27)
+  """
+
+pub const info = "INFO user=a.okafor"
 
 pub const second_push: Text =
   push.replace("Read", "Connect").replace(":31", ":35").replace(":12", ":14")

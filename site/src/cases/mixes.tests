@@ -2,6 +2,7 @@
 import json
 import ../rules/log { Log }
 import ../rules/parse { parse }
+import ../rules/values { scrub }
 import ./excerpts { Wrapping, kept, odd_shapes, quoted, some_lines, traces, wrapped }
 
 // A trace, and how the log prints it.
@@ -32,6 +33,68 @@ test "any mix of traces is read, each as it is alone and at its own line" (
   }
 
   expect has_just(text, wanted)
+}
+
+const error_names = [
+  "a.JobError", "TypeError", "a.NoFunds", "NoSuchKey", "Forbidden", "Job$Stale", "Http404",
+  "error", "quotaError",
+]
+
+// What a runtime or a logger prints before an error's name, and after it.
+const openings = [
+  "",
+  "Exception in thread \"main\" ",
+  "(node:7) [W1] ",
+  "[main] ERROR ",
+  "Upload failed: ",
+]
+
+const messages = [": no funds", ": 404", " [Error]: no", " (111): a: b", "; line: 1; no end."]
+
+const frame_lines = ["\tat a.Job.run(Job.java:1)", "    at run (/a.js:1:2)", "   at A.Job.Run()"]
+
+// Only Java's traces end in these.
+const endings = [
+  "",
+  "\nCaused by: a.Timeout: no reply",
+  "\nCaused by: a.Timeout",
+  "\nCaused by: a.Timeout: no reply\n\t... 1 more",
+  "\nCaused by: a.Remote: it said\nthat\nb.OtherError: no\n\tat b.Other.run(Other.java:1)\n\t... 1 more",
+  "\n\tSuppressed: a.Shut: no\n  Position: 12\n\t\tat a.Pool.close(Pool.java:9)\n\t\t... 1 more",
+]
+
+// A log's own lines may name an error too.
+const asides = [
+  "INFO user=a.okafor",
+  "WARN retrying after a.NetError: reset",
+  "a.LoneError: no\nok",
+]
+
+data Thrown { name: u8, opening: u8, message: u8, frame: u8, ending: u8, aside: u8 }
+
+test "each trace of a log has its own name and lines, however it's headed and the last one ended" (
+  errors: List<Thrown>,
+  prefix: u8,
+) {
+  start = ["", "2027-01-08T02:14:07Z ", "web-1 | ", "Worker: "][prefix % 4]
+  var lines = List<Text>(), wanted = List<(Text, Int, Text)>()
+  for Thrown { name, opening, message, frame, ending, aside } in errors.first_items(8) {
+    kind = error_names[name % error_names.size]
+    heading = "{openings[opening % openings.size]}{kind}{messages[message % messages.size]}"
+    end = if frame % 3 == 0 { endings[ending % endings.size] } else { "" }
+    trace = "{heading}\n{frame_lines[frame % 3]}{end}".lines().map(line => "{start}{line}")
+    lines.append(asides[aside % asides.size].lines().map(line => "{start}{line}"))
+    wanted.push((kind, lines.size + 1, scrub(trace.join("\n")).text))
+    lines.append(trace)
+  }
+
+  log = Log(lines.join("\n"))
+  expect List.filled_by(log.entries.size, at => {
+    entry = log.entries[at]
+    ("{entry.reading.trace.causes.last()?.kind else ""}", entry.line, log.excerpt(at).text)
+  }) == wanted
+
+  expect has_just(lines.join("\n"), wanted.map(((_, line, trace)) => (trace, line)))
 }
 
 test "an error's line with no frames isn't a trace" {

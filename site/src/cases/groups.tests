@@ -100,7 +100,8 @@ fn has_both(first: Text, second: Text) -> Bool {
 test "a group is one trace, whatever comes next" {
   group = groups[each(0..groups.size)]
   expect Log(group).entries.size == 1
-  expect has_both(group, followers[each(0..followers.size)])
+  next = followers + ["AccessDenied: no\n    at run (/a.js:1:2)"]
+  expect has_both(group, next[each(0..next.size)])
 }
 
 test "a group that was cut off among its later errors is still one trace" {
@@ -108,6 +109,12 @@ test "a group that was cut off among its later errors is still one trace" {
   cut = group.lines()[..first_later + each(0..7)].join("\n")
   expect Log(cut).entries.size == 1
   expect has_both(cut, followers[each(0..followers.size)])
+}
+
+test "a Node group's errors may be called anything" {
+  entries = Log(node.replace(" Error: ", " NoSuchKey: ")).entries
+  expect entries.map(entry => entry.reading.trace.causes.map(cause => copy cause.kind))
+    == [["NoSuchKey", "AggregateError"]]
 }
 
 test "a Node group is one trace with no frames of its own, or with no indents" {

@@ -60,6 +60,7 @@ const endings = [
   "\nCaused by: a.Timeout",
   "\nCaused by: a.Timeout: no reply\n\t... 1 more",
   "\nCaused by: a.Remote: it said\nthat\nb.OtherError: no\n\tat b.Other.run(Other.java:1)\n\t... 1 more",
+  "\nCaused by: a.Sql: no\n  Detail: a\n  Position: 12\n\tat a.Db.get(Db.java:1)",
   "\n\tSuppressed: a.Shut: no\n  Position: 12\n\t\tat a.Pool.close(Pool.java:9)\n\t\t... 1 more",
 ]
 
@@ -89,10 +90,12 @@ test "each trace of a log has its own name and lines, however it's headed and th
   }
 
   log = Log(lines.join("\n"))
-  expect List.filled_by(log.entries.size, at => {
+  found = List.filled_by(log.entries.size, at => {
     entry = log.entries[at]
     ("{entry.reading.trace.causes.last()?.kind else ""}", entry.line, log.excerpt(at).text)
-  }) == wanted
+  })
+
+  expect found == wanted
 
   expect has_just(lines.join("\n"), wanted.map(((_, line, trace)) => (trace, line)))
 }
@@ -112,6 +115,8 @@ const traceback = "Traceback (most recent call last):\n  File \"a.py\", line 3, 
 test "a trace that starts oddly isn't read as more of the one before it" {
   first = whole_traces[each(0..whole_traces.size)]
   second: Text = each(
+    "NoSuchKey\n    at get (/a.js:1:2)",
+    "error: 404\n    at get (/a.js:1:2)",
     "Stack overflow.\nRepeat 400 times:\n--------\n   at Pdf.Box.Measure()\n--------",
     "  File \"a.py\", line 3\n    x =\n       ^\nSyntaxError: invalid syntax",
     "KeyError: 0\n\nThe above exception was the direct cause:\n\n{traceback}\na.Stale: no",
@@ -122,6 +127,7 @@ test "a trace that starts oddly isn't read as more of the one before it" {
 test "a trace that ends oddly doesn't take in the one after it" {
   (first, second) = each(
     ("{java}\nCaused by: java.lang.NullPointerException", "{java}"),
+    ("{java}\nCaused by: java.lang.OutOfMemoryError: Metaspace", "{java}"),
     ("{java}\nCaused by: java.lang.NullPointerException: null", "{traceback}"),
     ("Error: x\n    at run (/a.js:5:13) \{\n  [cause]: undefined\n}", "{java}"),
     ("{traceback}", "{traceback}\nKeyError: 0"),
@@ -138,6 +144,18 @@ test "the later lines of a cause's message don't start a trace" {
     "{traceback}\na.Refused: no\n{java}\n\nThe above exception was the direct cause:\n\n{traceback}",
   )
   expect Log(text).entries.map(entry => entry.reading.trace.causes.size) == [2]
+}
+
+test "a message's last line, or a label, isn't an error's line" {
+  between = each("\nExpected: 1\nReceived: 2", "so\n  Position: 12", "StackTrace:", "INFO Done")
+  prefix = each("", "02:14:07 ", "web-1 | ")
+  text = java.replace("\n", "\n{between}\n").lines().map(line => "{prefix}{line}").join("\n")
+  expect parse(text) == parse(java)
+}
+
+test "a log's line among the frames doesn't part them, unless it could be an error's" {
+  aside = each("INFO Done", "INFO pool: 3 idle", "INFO sent to BigQuery", "Original Stack Trace:")
+  expect Log("{java}\n{aside}\n\tat a.Job.main(Job.java:2)").entries.size == 1
 }
 
 test "a line of Python's source doesn't start a trace" {

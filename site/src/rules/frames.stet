@@ -28,14 +28,26 @@ pub fn is_error_name(word: Str) -> Bool {
   is_class_name(word) and error_endings.any(ending => word.ends_with(ending))
 }
 
-// The first word, if it's placed as an error's name is: alone, or before ":", Node's " [CODE]:" or
-// .NET's " (CODE):".
+// Any class can be thrown, and some of Node's packages call theirs `error`.
+pub fn could_name_an_error(word: Str) -> Bool {
+  is_class_name(word)
+    or (word.bytes.all(byte => name_bytes.has(byte)) and word.lower_ascii().ends_with("error"))
+}
+
+// The first word, if it's placed as an error's name is: alone, or before ":", an XML error's ";",
+// Node's " [CODE]:" or .NET's " (CODE):".
 pub fn heading_name(text: Str) -> Str? {
   (word, after) = text.cut(' ')
   code = (after else "").cut(' ').0
   has_code = (code.starts_with("[") and code.ends_with("]:"))
     or (code.starts_with("(") and code.ends_with("):"))
-  if after is none or has_code { word.trim_suffix(":") } else { word.strip_suffix(":") }
+  if after is none or has_code { return word.trim_suffix(":") }
+  word.strip_suffix(":") else word.strip_suffix(";")
+}
+
+// What a log has put in front of a frame of Java, Node or .NET.
+pub fn prefix_of(frame: Str) -> Str {
+  if frame.starts_with("at ") { "" } else { frame.cut_text(" at ").0.trim_end() }
 }
 
 // What follows the word "at", unless that word is in an error's message.

@@ -65,7 +65,7 @@ fn end_of_list(lines: [Str], printed: [Str], opening: Int) -> Int? {
       return if is_indented { at } else { none }
     }
 
-    if at == opening or not starts_a_trace(lines[at]) {
+    if at == opening or not starts_a_trace(lines[at], lines.get(at + 1)) {
       open += line.count("[") - line.count("]")
       if open <= 0 { return at + 1 }
     } else if is_indented and not line.contains(indent) {
@@ -88,7 +88,7 @@ fn after_dotnet_errors(lines: [Str], to: Int) -> Int {
     } else if read_frame(line) is some((language, _)) {
       if end == to or language is :python { break }
       end = at + 1
-    } else if end > to and starts_a_trace(line.cut_text("---> ").0) {
+    } else if end > to and starts_a_trace(line.cut_text("---> ").0, lines.get(at + 1)) {
       break
     }
   }

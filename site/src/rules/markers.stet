@@ -1,4 +1,5 @@
 // The words that Java and Node put between one error and the next, and after the last.
+import ./frames { prefix_of, read_frame }
 import ./headings { names_an_error }
 import ./log_line { without_timestamp }
 
@@ -30,6 +31,23 @@ pub fn counts_omitted_frames(line: Str) -> Bool {
     and words.trim() is "more" | "common frames omitted" | "frames truncated"
 }
 
+// Whether the next frames end in such a count, which shows that they're a cause's own.
+pub fn ends_in_a_count(lines: [Str], frame: Str) -> Bool {
+  var has_frames = false
+  for line in lines {
+    if read_frame(line) is some((language, _)) {
+      if language is not :java { break }
+      has_frames = true
+    } else if counts_omitted_frames(line) {
+      return has_same_prefix(line, "... ", frame)
+    } else if has_frames or marker_in(line) is not none {
+      break
+    }
+  }
+
+  false
+}
+
 // Whether a line, with its timestamp still on, has only a "}" or a "]" after the frame's prefix.
 pub fn closes_a_bracket(printed: Str, frame: Str) -> Bool {
   printed.trim_end().bytes.last() is some('}' | ']')
@@ -39,7 +57,7 @@ pub fn closes_a_bracket(printed: Str, frame: Str) -> Bool {
 // Whether a line has what a frame has before "at", and then `start`. A log's own lines have more.
 // Numbers and signs may differ, so only the letters count.
 pub fn has_same_prefix(line: Str, start: Str, frame: Str) -> Bool {
-  letters_of(line.cut_text(start).0) == letters_of(" {frame}".cut_text(" at ").0)
+  letters_of(line.cut_text(start).0) == letters_of(prefix_of(frame))
 }
 
 fn letters_of(text: Str) -> List<u8> { text.bytes.filter(byte => byte is 'a'..='z' | 'A'..='Z') }

@@ -3,13 +3,14 @@ import ./accounts { Masked }
 import ./frames { is_class_name, read_frame }
 import ./groups { after_later_errors, is_first_rule }
 import ./headings {
-  Named, cause_from, has_message, heading_before_frames, heading_in, is_dotnet_overflow,
-  is_syntax_error, is_traceback, last_heading, may_go_on, starts_a_trace,
+  Named, after_prefix, cause_from, has_message, heading_above, heading_before_frames, heading_in,
+  is_dotnet_overflow, is_syntax_error, is_traceback, last_heading, may_go_on, starts_a_trace,
 }
 import ./log_line { without_last_timestamp, without_timestamp }
 import ./log_text { Record, unwrap, with_plain_spaces }
 import ./markers {
-  closes_a_bracket, counts_omitted_frames, has_same_prefix, indent_of, is_linked, marker_in,
+  Marker, closes_a_bracket, counts_omitted_frames, ends_in_a_count, has_same_prefix, indent_of,
+  is_linked, marker_in,
 }
 import ./shared_frames { gap_in, with_gaps_filled }
 import ./trace { Cause, Frame, Language, Trace }
@@ -101,16 +102,19 @@ fn without_end_stamp(line: Str) -> Str {
 // Java and Node print an error and then its cause, but Logback may start at the root and print each
 // wrapper in turn.
 fn read_java_or_node(lines: [Str], first_frame: Int, language: Language) -> Reading {
-  (first, body) = first_heading(lines[..first_frame])
+  (first, body) = first_heading(lines[..first_frame], lines[first_frame])
   var causes: List<Cause> = [first?.cause else Cause {}], current = 0, to = body
-  var suppressed_indent: Int? = none, is_in_message = true, has_ended = false, has_another = false
+  var suppressed_indent: Int? = none, has_ended = false, has_another = false
+
+  // The lines before this one are a message's, even if they name an error.
+  var message_end = lines.size
   for at in body..lines.size {
     line = lines[at]
     if read_frame(line) is some((_, frame)) {
-      has_another = has_ended or (not is_in_message and is_syntax_error(line))
+      has_another = has_ended or (at >= message_end and is_syntax_error(line))
       if has_another { break }
       if suppressed_indent is none { causes[current].frames.push(frame) }
-      (is_in_message, to) = (false, at + 1)
+      (message_end, to) = (at, at + 1)
     } else if has_ended {
       continue
     } else if gap_in(line) is some(gap) {
@@ -121,24 +125,45 @@ fn read_java_or_node(lines: [Str], first_frame: Int, language: Language) -> Read
       if marker is :suppressed or (suppressed_indent is some(depth) and 0 < depth <= indent) {
         suppressed_indent = suppressed_indent else indent
         if has_same_prefix(line, marker.text, lines[first_frame]) { to = at + 1 }
+        if ends_in_a_count(lines[at + 1..], lines[first_frame]) { message_end = lines.size }
       } else {
         current = if marker is :wrapped_by { 0 } else { causes.size }
         causes.insert(current, cause_from(heading))
-        (suppressed_indent, is_in_message, to) = (none, may_go_on(heading), at + 1)
+        (suppressed_indent, to) = (none, at + 1)
+        message_end = at + heading_size(marker, heading, lines[at..], lines[first_frame])
       }
     } else if counts_omitted_frames(line) {
-      is_in_message = false
+      message_end = at
       if has_same_prefix(line, "... ", lines[first_frame]) { to = at + 1 }
-    } else if lines[at - 1].contains("[errors]:") and heading_in(line) is some(first_of_group) {
-      (current, is_in_message, to) = (causes.size, true, at + 1)
+    } else if lines[at - 1].contains("[errors]:")
+        and (heading_in(line) else heading_above(line, lines[first_frame]))
+          is some(first_of_group) {
+      (current, message_end, to) = (causes.size, lines.size, at + 1)
       causes.push(first_of_group)
-    } else if at > first_frame and not is_in_message and starts_a_trace(line) {
+    } else if at > first_frame and at >= message_end and starts_a_trace(line, lines.get(at + 1)) {
       has_ended = true
     }
   }
 
   trace = Trace { language, causes: with_gaps_filled(causes.reversed()), has_another }
   Reading { trace, from: first?.at else first_frame, to }
+}
+
+// How many lines a cause's heading may take, if no frame comes first. A cause of Java's may have no
+// frames, so unless a closing count follows, only the next line and any indented ones are its.
+fn heading_size(marker: Marker, heading: Str, lines: [Str], frame: Str) -> Int {
+  if not may_go_on(heading) { return 1 }
+  if marker is :node_cause or ends_in_a_count(lines[1..], frame) { return lines.size }
+  depth = margin_of(lines[0], frame)
+  var size = 2
+  while lines.get(size) is some(line) and margin_of(line, frame) > depth { size += 1 }
+
+  size
+}
+
+fn margin_of(line: Str, frame: Str) -> Int {
+  own = after_prefix(line, frame)
+  (own.size - own.trim_start().size) / 2
 }
 
 // Node prints an error's cause in braces. Its other fields are there too, but aren't its trace, so
@@ -155,22 +180,22 @@ fn with_closing_brackets(take reading: Reading, printed: [Str], frame: Str) -> R
 
 // The first error, and where its heading ends. The log's earlier lines can sway that, so it's
 // looked for again without them.
-fn first_heading(head: [Str]) -> (Named?, Int) {
+fn first_heading(head: [Str], frame: Str) -> (Named?, Int) {
   var from = 0
   loop {
-    end = from + end_of_first_heading(head[from..])
-    named = heading_before_frames(head[from..end]) else return (none, end)
+    end = from + end_of_first_heading(head[from..], frame)
+    named = heading_before_frames(head[from..end], frame) else return (none, end)
     if named.at == 0 { return (Named { ..named, at: from }, end) }
     from += named.at
   }
 }
 
 // If the first error has no frames, its heading ends at the next one's marker.
-fn end_of_first_heading(head: [Str]) -> Int {
+fn end_of_first_heading(head: [Str], frame: Str) -> Int {
   var end = head.size
-  while heading_before_frames(head[..end]) is some(named) {
+  while heading_before_frames(head[..end], frame) is some(named) {
     offset = head[named.at..end].find_where(is_linked) else break
-    if heading_before_frames(head[..named.at + offset]) is none { break }
+    if heading_before_frames(head[..named.at + offset], frame) is none { break }
     end = named.at + offset
   }
 
@@ -181,7 +206,7 @@ const end_of_inner = "--- End of inner exception"
 
 // .NET prints all the headings from the outside in, and then their frames from the inside out.
 fn read_dotnet(lines: [Str], first_frame: Int) -> Reading {
-  (headings, first_named) = dotnet_headings(lines[..first_frame])
+  (headings, first_named) = dotnet_headings(lines[..first_frame], lines[first_frame])
   from = first_named
     else lines[..first_frame].find_last_where(line => turns_in(line) is not none)
     else first_frame
@@ -210,7 +235,7 @@ fn read_dotnet(lines: [Str], first_frame: Int) -> Reading {
       if repeat_turn(edit causes[current].frames, turn_start, count) {
         (turns, to) = (none, at + 1)
       }
-    } else if starts_a_trace(line) {
+    } else if starts_a_trace(line, lines.get(at + 1)) {
       has_ended = true
     }
   }
@@ -233,7 +258,7 @@ fn repeat_turn(edit frames: List<Frame>, start: Int, turns: u32) -> Bool {
 }
 
 // The errors from the inside out, and the line that they start on.
-fn dotnet_headings(head: [Str]) -> (List<Cause>, Int?) {
+fn dotnet_headings(head: [Str], frame: Str) -> (List<Cause>, Int?) {
   last = head.find_last_where(line => is_dotnet_overflow(line) or heading_in(line) is not none)
   if last is some(at) and heading_in(head[at]) is none {
     return ([Cause { kind: "System.StackOverflowException" }], at)
@@ -246,12 +271,12 @@ fn dotnet_headings(head: [Str]) -> (List<Cause>, Int?) {
     if not causes.is_empty() { from = part_start }
     part_start -= part.count("\n")
     lines = part.trim_end().lines()
-    named = heading_before_frames(lines)
+    named = heading_before_frames(lines, frame)
     causes.push(named?.cause else Cause {})
     if named is some(heading) { from = part_start + heading.at }
 
     // An inner error's heading follows its arrow, so an arrow before any other belongs to the log.
-    if lines.size > 1 and last_heading(lines[1..]) is not none { break }
+    if lines.size > 1 and ((named?.at else 0) > 0 or last_heading(lines[1..]) is not none) { break }
   }
 
   (causes, from)

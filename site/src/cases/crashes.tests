@@ -164,6 +164,19 @@ test "a log's line among the frames, a prefix or a missing heading doesn't part 
   expect listed(text) == ["{name} ×1 at 1: KE-202 100"]
 }
 
+test "an ordinary line with the word 'at' changes nothing, before a trace or after it" {
+  line = each(
+    "INFO Connected to Oracle at db.marlow.com:1521:LEDGER",
+    "WARN Deprecated key at application.yml:12:5",
+    "INFO Found broker at kafka.marlow.com(10.1.2.3:9092)",
+    "INFO Resuming at row 12 (index 11)",
+    "Listening at http://build.marlow.example:8080:1",
+  )
+  (log, start) = each(("{line}\n{schema_lock}", 2), ("{schema_lock}\n{info}\n{line}", 1))
+  expect listed(log) == ["LockException ×1 at {start}: KE-202 100"]
+  expect saved(log) == [schema_lock] and excerpts.kept(log) == schema_lock
+}
+
 // Which trace it is, the number to put in its frames, and which frame to repeat how often.
 data Run { pick: u8, number: u32, frame: u8, turns: u8 }
 

@@ -1,5 +1,6 @@
 // Puts traces of every shape in one log, and checks that each is read as it is alone.
 import json
+import ../rules/frames { read_frame }
 import ../rules/log { Log }
 import ../rules/parse { parse }
 import ../rules/values { scrub }
@@ -98,6 +99,43 @@ test "each trace of a log has its own name and lines, however it's headed and th
   expect found == wanted
 
   expect has_just(lines.join("\n"), wanted.map(((_, line, trace)) => (trace, line)))
+}
+
+// What every frame of the page's own traces has after its indent.
+const frame_texts: List<Text> = whole_traces.flat_map(
+  trace => trace.lines().filter(line => read_frame(line) is not none).map(line => "{line.trim()}")
+)
+
+const sentence_starts = [
+  "",
+  "INFO ",
+  "2027-01-08 02:14:07 WARN  [main] a.Db - ",
+  "web-1 | ",
+  "db: ",
+]
+
+const later_words = ["to", "Oracle", "3", "DB", "db-1", "'fees'", "(again)", "user=a.okafor", "ok,"]
+
+data Sentence { start: u8, words: List<u8>, frame: u16 }
+
+fn sentence_of(drawn: Sentence) -> Text {
+  words = drawn.words.first_items(4).map(pick => " {later_words[pick % later_words.size]}")
+  start = sentence_starts[drawn.start % sentence_starts.size]
+  "{start}Stopped{words.join("")} {frame_texts[drawn.frame % frame_texts.size]}"
+}
+
+test "a sentence is no part of any trace, even if it ends just as a frame does" (
+  logged: List<(u8, Sentence)>,
+  first: Sentence,
+) {
+  var text = "{sentence_of(first)}\n", wanted = List<(Text, Int)>()
+  for (pick, after) in logged.first_items(4) {
+    trace = whole_traces[pick % whole_traces.size]
+    wanted.push((trace, text.count("\n") + 1))
+    text.add("{trace}\n{sentence_of(after)}\n")
+  }
+
+  expect has_just(text, wanted)
 }
 
 test "an error's line with no frames isn't a trace" {

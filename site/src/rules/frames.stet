@@ -1,5 +1,6 @@
 // Reads one line of a trace as a frame. A log may have put anything in front of it.
 import ./frameworks { node_framework, python_framework }
+import ./log_line { ends_in_a_sentence }
 import ./trace { Frame, Language }
 
 const name_bytes = ascii_set_where(c => c is 'a'..='z' | 'A'..='Z' | '0'..='9' | '_' | '$' | '.')
@@ -10,7 +11,7 @@ const before_serial_numbers = ["$", "$Proxy", "jdk.proxy", "Accessor", "__", "Di
 
 pub fn read_frame(line: Str) -> (Language, Frame)? {
   if python_frame(line) is some(frame) { return (:python, frame) }
-  call = try after_at(line)
+  (_, call) = try cut_at(line)
   if java_frame(call) is some(frame) { return (:java, frame) }
   if dotnet_frame(call) is some(frame) { return (:dotnet, frame) }
   (:node, try node_frame(call))
@@ -46,18 +47,18 @@ pub fn heading_name(text: Str) -> Str? {
 }
 
 // What a log has put in front of a frame of Java, Node or .NET.
-pub fn prefix_of(frame: Str) -> Str {
-  if frame.starts_with("at ") { "" } else { frame.cut_text(" at ").0.trim_end() }
-}
+pub fn prefix_of(frame: Str) -> Str { (cut_at(frame)?.0 else frame).trim_end() }
 
-// What follows the word "at", unless that word is in an error's message.
-fn after_at(line: Str) -> Str? {
-  var rest = line
+// What's before and after the word "at", unless that word is in an error's message or a sentence.
+fn cut_at(line: Str) -> (Str, Str)? {
+  whole = line.trim_end()
+  var rest = whole.trim_start()
   loop {
-    (word, some(after)) = rest.trim().cut(' ') else return none
-    if word == "at" { return after.trim() }
-    if heading_name(rest.trim()) is some(name) and is_error_name(name) { return none }
-    rest = after
+    (word, some(after)) = rest.cut(' ') else return none
+    before = whole[..whole.size - rest.size]
+    if word == "at" and not ends_in_a_sentence(before) { return (before, after.trim_start()) }
+    if heading_name(rest) is some(name) and is_error_name(name) { return none }
+    rest = after.trim_start()
   }
 }
 
@@ -141,7 +142,9 @@ fn is_script(path: Str) -> Bool {
 
 // File "/app/curves.py", line 88, in build
 fn python_frame(line: Str) -> Frame? {
-  (path, some(rest)) = (try line.cut_text(`File "`).1).cut_text(`", line `) else return none
+  (before, some(quoted)) = line.cut_text(`File "`) else return none
+  if ends_in_a_sentence(before) { return none }
+  (path, some(rest)) = quoted.cut_text(`", line `) else return none
   (number, name) = rest.trim().cut_text(", in ")
   Frame {
     call: "{python_module(path)}.{name else "<module>"}",

@@ -1,9 +1,11 @@
-// Takes a log's timestamps off a line that's been scrubbed. Logs write times in too many forms to
-// list, so this goes by what a timestamp is made of.
+// Takes a log's timestamps off a line that's been scrubbed, and tells a prefix from a sentence.
+// Logs write times in too many forms to list, so this goes by what a timestamp is made of.
 
 const stamp_bytes = ascii_set(`0123456789 []()<>{}|:;.,+-/`)
 const letters = ascii_set_where(c => c is 'a'..='z' | 'A'..='Z')
 const name_bytes = ascii_set_where(c => c is 'a'..='z' | 'A'..='Z' | '0'..='9' | '_' | '$' | '.')
+
+const prefix_ends = ascii_set("|:]>-")
 
 // What follows one of these is part of a frame.
 const before_own_words = [" at", ", line", ":line", ", in"]
@@ -44,6 +46,20 @@ pub fn without_last_timestamp(line: Str) -> Str {
   }
 
   kept
+}
+
+// Whether what comes next on a line carries on a sentence, and so isn't a frame. It does if there's
+// a plain word before it, with no indent or end of a prefix since.
+pub fn ends_in_a_sentence(text: Str) -> Bool {
+  if text.ends_with("  ") { return false }
+  var rest = text.trim_end()
+  while rest.bytes.last() is some(last) and not prefix_ends.has(last) {
+    word = rest.cut_last(' ').1 else rest
+    if word.bytes.all(byte => letters.has(byte)) and not is_stamp_name(word) { return true }
+    rest = rest[..rest.size - word.size].trim_end()
+  }
+
+  false
 }
 
 // .NET's "--->" and "--- End of", and Node's "... 4 lines", are made of a timestamp's characters

@@ -215,6 +215,14 @@ test "a build's log may start each line with its own word for an error" {
   expect outline(logged(java, "Error:  ")) == java_outline
 }
 
+test "a frame may follow any prefix if it's indented, and one that's no sentence if it isn't" {
+  text = each(java, python, node, dotnet)
+  expect outline(logged(text, "night job on web ")) == outline(text)
+  flat = dotnet.lines().map(line => line.trim()).join("\n")
+  prefix = each("web-1 ", "web | ", "[main] ERROR ", "job[4]: ", "> ", "a.Job - ", "web | Jan 8 ")
+  expect outline(logged(flat, prefix)) == outline(dotnet)
+}
+
 test "a timestamp may come after a frame, or after a heading that has no message" {
   expect outline("Error 02:14:07\n    at load (/a.js:1:2) 02:14:07") == ["Error:  [a.load]"]
   expect outline("  File \"a.py\", line 1, in load [02:14:07]\nStopIteration [02:14:07]")

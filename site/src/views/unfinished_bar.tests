@@ -199,8 +199,33 @@ test "what's kept is masked, and has nothing of a log but one trace" {
   expect bar(tab) == ["Unfinished: For ••••-••••"] and tab.value("Trace") == trace
 }
 
+const notice = "There's no trace in this. “Finish later” keeps all of it, with its numbers masked."
+
+test "a note that names an error is kept whole, but a search's error is kept alone" {
+  middle = each("It starts somewhere in Marlow.Metrics", "She says it's a SocketTimeoutException")
+  note = "Get the trace from Ann tomorrow.\n{middle}\nIt's for account 4031 7729."
+  tab = open_tab("/")
+  tab.click("New write-up")
+  tab.paste("Trace", note)
+  expect tab.is_visible(notice)
+  tab.click("Finish later")
+  tab.reload()
+  tab.click("Continue")
+  expect tab.value("Trace") == note.replace("4031 7729", "•••• ••••")
+  tab.click("Cancel")
+
+  error = "java.net.SocketTimeoutException: Read timed out"
+  tab.paste("Stack trace", "{error}\n{samples.info}")
+  tab.click("New write-up")
+  expect not tab.is_visible(notice)
+  tab.click("Finish later")
+  tab.click("Replace")
+  expect not (tab.stored(:unsent, "unfinished") else "okafor").contains("okafor")
+  tab.click("Continue")
+  expect tab.value("Trace") == error
+}
+
 test "the form says when it would keep all of the trace's field" {
-  notice = "There's no trace in this. “Finish later” keeps all of it, with its numbers masked."
   tab = open_tab("/")
   tab.paste("Stack trace", "INFO started")
   tab.click("New write-up")

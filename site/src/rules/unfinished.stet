@@ -3,6 +3,7 @@ import json { Json }
 import ./accounts { Masked, only_has_safe_digits }
 import ./excerpt { excerpt_of }
 import ./log_text { unwrap, without_colors }
+import ./parse { parse }
 import ./write_up { Draft, WriteUp }
 
 // The write-up that's being edited, as it was when the edit began.
@@ -22,6 +23,13 @@ pub fn Unfinished.new(draft: Draft, original: Original?, searched: Str = "") -> 
   claim only_has_safe_digits(kept.trace, unwrap(draft.trace).text)
     or kept.trace == Masked(without_colors(draft.trace))
 
+  // A note loses nothing but its numbers and colors, and any other text is cut as "Save" cuts it.
+  claim if is_own_note(draft.trace, searched) {
+    kept.trace == Masked(without_colors(draft.trace))
+  } else {
+    kept.trace == excerpt_of(draft.trace).trace
+  }
+
   trace = excerpt_of(draft.trace).trace
   is_whole = is_note(draft.trace, trace, searched)
   contents = WriteUp {
@@ -35,6 +43,12 @@ pub fn Unfinished.new(draft: Draft, original: Original?, searched: Str = "") -> 
   }
 
   Unfinished { contents, original }
+}
+
+spec fn is_own_note(text: Str, searched: Str) -> Bool {
+  not text.is_blank()
+    and (every cause in parse(text).causes { cause.frames.is_empty() })
+    and every line in text.lines() { line.is_blank() or not searched.lines().has(line) }
 }
 
 // Text in which no trace was found would be cut down to nothing, so it's kept whole. But nothing of

@@ -1,15 +1,16 @@
 // The part of a pasted log that may be saved or copied: the trace that was read, and no more.
 import ./accounts { Masked, only_has_safe_digits }
 import ./log_text { unwrap }
-import ./parse { Reading, read }
+import ./parse { Reading, parse, read }
 import ./values
 
 // Blank lines don't count as being left out.
-pub data Excerpt { trace: Masked, leaves_some_out: Bool }
+pub data Excerpt { trace: Masked, has_calls: Bool, leaves_some_out: Bool }
 
 pub fn excerpt_of(log: Str) -> Excerpt {
   // The whole log is masked first, so no cut can make an account number too short to be hidden.
   claim only_has_safe_digits(result.trace, unwrap(log).text)
+  claim result.has_calls == any cause in parse(log).causes { not cause.frames.is_empty() }
 
   unwrapped = unwrap(log)
   masked = values.scrub(unwrapped.text)
@@ -18,6 +19,7 @@ pub fn excerpt_of(log: Str) -> Excerpt {
   (before, after) = (lines[..reading.from], lines[reading.to..])
   Excerpt {
     trace: cut_out(masked, reading),
+    has_calls: reading.trace.causes.any(cause => not cause.frames.is_empty()),
     leaves_some_out: unwrapped.has_lost_fields
       or before.any(line => not line.is_blank())
       or after.any(line => not line.is_blank()),

@@ -1,7 +1,7 @@
 // A write-up that's kept to be finished later. It's no part of the notebook or the library.
 import json { Json }
 import ./accounts { Masked, only_has_safe_digits }
-import ./excerpt { excerpt_of }
+import ./excerpt { Excerpt, excerpt_of }
 import ./log_text { unwrap, without_colors }
 import ./parse { parse }
 import ./write_up { Draft, WriteUp }
@@ -30,8 +30,8 @@ pub fn Unfinished.new(draft: Draft, original: Original?, searched: Str = "") -> 
     kept.trace == excerpt_of(draft.trace).trace
   }
 
-  trace = excerpt_of(draft.trace).trace
-  is_whole = is_note(draft.trace, trace, searched)
+  excerpt = excerpt_of(draft.trace)
+  is_whole = is_note(draft.trace, excerpt, searched)
   contents = WriteUp {
     title: Masked(draft.title),
     tool: Masked(draft.tool),
@@ -39,7 +39,7 @@ pub fn Unfinished.new(draft: Draft, original: Original?, searched: Str = "") -> 
     why: Masked(draft.why),
     fix: Masked(draft.fix),
     snippet: Masked(draft.snippet),
-    trace: if is_whole { Masked(without_colors(draft.trace)) } else { trace },
+    trace: if is_whole { Masked(without_colors(draft.trace)) } else { excerpt.trace },
   }
 
   Unfinished { contents, original }
@@ -51,10 +51,10 @@ spec fn is_own_note(text: Str, searched: Str) -> Bool {
     and every line in text.lines() { line.is_blank() or not searched.lines().has(line) }
 }
 
-// Text in which no trace was found would be cut down to nothing, so it's kept whole. But nothing of
-// a search is stored except its trace.
-pub fn is_note(text: Str, found: Masked, searched: Str) -> Bool {
-  if text.is_blank() or not found.text.is_empty() { return false }
+// Text with no calls would be cut down to one line at most, so it's kept whole. But nothing of a
+// search is stored except its trace.
+pub fn is_note(text: Str, found: Excerpt, searched: Str) -> Bool {
+  if text.is_blank() or found.has_calls { return false }
   searched_lines = Set.of(searched.lines())
   text.lines().all(line => line.is_blank() or not searched_lines.has(line))
 }

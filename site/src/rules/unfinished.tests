@@ -39,6 +39,13 @@ test "a log with no trace isn't kept from a search, but a note in its place is" 
   expect continued(Draft { trace: "Ask Ann.\n\nOr Bo." }, searched).trace == "Ask Ann.\n\nOr Bo."
 }
 
+test "a note isn't cut for naming an error or a place" {
+  line =
+    each("a.OddError: no", "It's in Marlow.Metrics", "It fails at app.js:12:5", "Caused by: Ann")
+  note = "Ask Ann.\n{line}\nOr Bo."
+  expect continued(continued(Draft { trace: note })).trace == note
+}
+
 test "finishing later saves the same write-up as saving at once" {
   trace = Example.all[each(0..Example.all.size)].trace()
   draft = Draft { title: " For 40317729 ", versions: ["2.1"], fix: "Wait.\n", trace }

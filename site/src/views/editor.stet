@@ -69,7 +69,7 @@ view Form(first: Draft, original: Original?, continued: Unfinished?) {
   live typed_trace = copy @draft.trace
   live excerpt = excerpt_of(@typed_trace)
   live searched = if original is none and continued is none { first.trace } else { "" }
-  live has_note = is_note(@typed_trace, @excerpt.trace, @searched)
+  live has_note = is_note(@typed_trace, @excerpt, @searched)
   live in_trace = trace_problems(@excerpt.trace, write_ups.all)
   live all_problems = field_problems(@fields) + @in_trace
   live shown = @all_problems.filter(_ => @was_submitted)

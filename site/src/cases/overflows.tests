@@ -1,9 +1,13 @@
 // The calls here are from real overflows in Java, Node and Python, at several sizes of stack.
 import ../rules/chain { chain_of }
+import ../rules/crashes { crashes_in }
 import ../rules/library { Library }
+import ../rules/log { Log }
 import ../rules/parse { parse }
 import ../rules/search { search }
+import ../rules/write_up { Case, Draft }
 import ./riskgrid
+import ./samples { info }
 import ./shelf
 
 const known = Library(shelf.known_cases())
@@ -58,6 +62,63 @@ test "Python's overflow has one score, whatever its loop was calling" {
     {turn}{frames.join("")}RecursionError: maximum recursion depth exceeded
     """
   expect ranking(trace) == ["KE-304 100"]
+}
+
+// With the first run written up, the runs are one crash, and each finds that write-up at 100.
+fn are_one_crash(runs: [Text]) -> Bool {
+  library = Library(known.cases + [Case("MY-1", Draft { title: "Loop", trace: runs[0] }.masked())])
+  crashes = crashes_in(library, Log(runs.join("\n{info}\n")).chains())
+  crashes.map(crash => crash.traces.size) == [runs.size]
+    and runs.all(
+      run => search(library, parse(run)).map(it => "{it.case.id} {it.score()}") == ["MY-1 100"]
+    )
+}
+
+// The calls are as Python prints them, from the outside in.
+fn traceback(calls: Str) -> Text {
+  frames = calls.words().list().map(call => "  File \"/app/funds.py\", line 4, in {call}\n")
+  "Traceback (most recent call last):\n{frames.join("")}"
+}
+
+const joint = "\nThe above exception was the direct cause of the following exception:\n\n"
+
+// `holdings` catches the overflow, and raises a ValueError from it.
+fn funds_run(starts: Int) -> Text {
+  under = if starts % 2 == 0 { "name" } else { "name label" }
+  outer = "<module> start {"start ".repeat(starts)}{"expand holdings ".repeat(497 - starts / 2)}"
+  "{traceback("holdings expand {under}")}RecursionError: maximum recursion depth exceeded\n"
+    + "{joint}{traceback(outer)}ValueError: loop"
+}
+
+test "Python's overflow has one score if its recursion catches it and wraps it" {
+  expect are_one_crash([0, 1, 2, 3].map(funds_run))
+}
+
+// Java prints 1,024 frames of each error, but only counts those that end both.
+fn wrap_run(under: Str, prints_loop: Bool) -> Text {
+  formatting = "{under} text.DecimalFormatSymbols.initialize util.Formatter.format util.Formatter.format lang.String.format"
+  left = 1024 - formatting.words().list().size
+  rest = if prints_loop {
+    java_frames("Wrap", "visit total ".repeat(512)).lines()[..left].join("\n")
+  } else {
+    "\t... {left} more"
+  }
+
+  "Exception in thread \"main\" java.lang.IllegalStateException: loop\n"
+    + java_frames("Wrap", "total visit ".repeat(512))
+    + "Caused by: java.lang.StackOverflowError\n{java_frames("java.base/java", formatting)}{rest}"
+}
+
+test "Java's wrapped overflow has one score, whether or not it's printed with its loop" {
+  runs: List<Text> = [
+    wrap_run("lang.Character.getType util.stream.IntPipeline.findFirst", true),
+    wrap_run(
+      "lang.CharacterData00.getType lang.Character.getType util.stream.IntPipeline.findFirst",
+      false,
+    ),
+    wrap_run("lang.StringUTF16.charAt", false),
+  ]
+  expect are_one_crash(if each(true, false) { runs } else { runs.reversed() })
 }
 
 // This one is written by hand.

@@ -1,5 +1,5 @@
 // The calls here are from real overflows in Java, Node and Python, at several sizes of stack.
-import ../rules/chain { chain_of }
+import ../rules/chain { Chain, chain_of }
 import ../rules/crashes { crashes_in }
 import ../rules/library { Library }
 import ../rules/log { Log }
@@ -119,6 +119,79 @@ test "Java's wrapped overflow has one score, whether or not it's printed with it
     wrap_run("lang.StringUTF16.charAt", false),
   ]
   expect are_one_crash(if each(true, false) { runs } else { runs.reversed() })
+}
+
+type Runtime = python | java | node
+
+// A recursion of `size` calls. The call `catcher` catches its overflow, and may have a helper make
+// the wrapper. With `wraps_all`, Python's catches that wrapper too, in every turn.
+data Program { runtime: Runtime, size: u8, catcher: u8, has_helper: Bool, wraps_all: Bool }
+
+// How deep one run went, where it stopped, and what it was calling. Java may only count the loop.
+data Depth { turns: u8, starts: u8, stop: u8, under: List<Bool>, counts_loop: Bool }
+
+fn error_of(runtime: Runtime, heading: Str, calls: [Text]) -> Text {
+  match runtime {
+    :python => "{traceback(calls.reversed().join(" "))}{heading}\n"
+    :java => "{heading}\n{java_frames("a.Job", calls.first_items(100).join(" "))}"
+    :node =>
+      "{heading}\n" + calls.first_items(10).map(call => "    at {call} (/a.js:1:2)\n").join("")
+  }
+}
+
+// What the run prints, and what it would print if nothing caught the overflow.
+fn outputs_of(program: Program, depth: Depth) -> (Text, Text) {
+  runtime = program.runtime
+  turn = List.filled_by(1 + program.size % 3, at => "step{at}")
+  calling = depth.under.first_items(if runtime is :node { 2 } else { 12 })
+  under = calling.map(it => "{if it { "format" } else { "append" }}")
+  stack = under
+    + turn[depth.stop % turn.size..].list()
+    + turn.repeat(20 + depth.turns % 99)
+    + List.filled(1 + depth.starts % 9, "start")
+    + ["main"]
+  caught = stack.find(turn[program.catcher % turn.size]) else panic("it's in every turn")
+  helper: List<Text> = if program.has_helper { ["wrap"] } else { [] }
+  wrapper = error_of(runtime, "a.LoopError: no", helper + stack[caught..].list())
+  match runtime {
+    :python => {
+      var errors: List<Text> = [error_of(runtime, "RecursionError", stack[..caught + 1])]
+      var from = caught
+      while program.wraps_all and stack[from + turn.size] == stack[from] {
+        errors.push(
+          error_of(runtime, "a.LoopError: no", helper + stack[from..from + turn.size + 1].list())
+        )
+        from += turn.size
+      }
+
+      errors.push(error_of(runtime, "a.LoopError: no", helper + stack[from..].list()))
+      (errors.join(joint), error_of(runtime, "RecursionError", stack))
+    }
+    :java => {
+      alone = error_of(runtime, "java.lang.StackOverflowError", stack)
+      counted = "{error_of(runtime, "java.lang.StackOverflowError", stack[..caught])}\t... 99 more"
+      ("{wrapper}Caused by: {if depth.counts_loop { counted } else { alone }}", alone)
+    }
+    :node => {
+      alone = error_of(runtime, "RangeError: Maximum call stack size exceeded", stack)
+      ("{wrapper.trim_end()} \{\n  [cause]: {alone}}", alone)
+    }
+  }
+}
+
+test "an overflow that its recursion wraps ranks as it would unwrapped, however deep it went" (
+  program: Program,
+  depth: Depth,
+) {
+  shallow = Depth { turns: 0, starts: 0, stop: 0, under: [], counts_loop: false }
+  (wrapped, unwrapped) = outputs_of(program, shallow)
+  chain = chain_of(parse(outputs_of(program, depth).0))
+  expect chain == chain_of(parse(wrapped))
+
+  // A helper that's called in every turn is part of the loop.
+  in_loop = program.runtime is :python and program.wraps_all
+  expect Chain { ..chain, calls: chain.calls.filter(call => not in_loop or call != "funds.wrap") }
+    == chain_of(parse(unwrapped))
 }
 
 // This one is written by hand.

@@ -157,7 +157,7 @@ fn outputs_of(program: Program, depth: Depth) -> (Text, Text) {
     :python => {
       var errors: List<Text> = [error_of(runtime, "RecursionError", stack[..caught + 1])]
       var from = caught
-      while program.wraps_all and stack[from + turn.size] == stack[from] {
+      while program.wraps_all and stack.get(from + turn.size) == stack[from] {
         errors.push(
           error_of(runtime, "a.LoopError: no", helper + stack[from..from + turn.size + 1].list())
         )
@@ -192,6 +192,28 @@ test "an overflow that its recursion wraps ranks as it would unwrapped, however 
   in_loop = program.runtime is :python and program.wraps_all
   expect Chain { ..chain, calls: chain.calls.filter(call => not in_loop or call != "funds.wrap") }
     == chain_of(parse(unwrapped))
+}
+
+test "an overflow that's wrapped outside its loop keeps it, however deep its wrapper's recursion" {
+  runtime = Runtime.all[each(0..3)]
+  (stack, retries) = (["visit", "sum", "total"].map(call => "{call}").repeat(11), each(1, 5, 60))
+  wrapper = error_of(runtime, "a.JobError: no", ["guard"] + List.filled(retries, "retry"))
+  text = match runtime {
+    :python => error_of(runtime, "RecursionError", stack + ["guard"]) + joint + wrapper
+    :java => "{wrapper}Caused by: {error_of(runtime, "java.lang.StackOverflowError", stack)}"
+    :node =>
+      "{wrapper}[cause]: {error_of(runtime, "Error: Maximum call stack size exceeded", stack)}"
+  }
+
+  calls = chain_of(parse(text)).calls.map(call => "{call.cut_last('.').1 else ""}")
+  expect calls[..3].sorted() == ["sum", "total", "visit"] and calls[3..] == ["guard", "retry"]
+}
+
+test "what wraps an overflow further out still counts, and so does a loop that a helper guards" {
+  java = "a.JobError: no\n{java_frames("a.Job", "main")}Caused by: {wrap_run("lang.String.of", each(true, false)).cut_text(`" `).1 else ""}"
+  expect chain_of(parse(java)).calls == ["Wrap.total", "Wrap.visit", "a.Job.main"]
+  python = funds_run(each(0, 1)).replace(traceback("holdings expand"), traceback(""))
+  expect chain_of(parse(python)) == chain_of(parse(funds_run(0)))
 }
 
 // This one is written by hand.

@@ -1,5 +1,8 @@
 // Boils a trace down to what's ranked: the kind of its root error, and one chain of calls.
-import ./overflow { Loop, Overflow, calls_in, counted_frames, is_loop_of, names, overflow_in }
+import ./overflow {
+  Loop, Overflow, calls_in, counted_frames, is_loop_of, is_wrapped_in, names, overflow_in,
+  with_wrappers_loop,
+}
 import ./trace { Cause, Frame, Trace }
 
 part proofs/chain
@@ -8,12 +11,12 @@ part proofs/chain
 pub data Chain { failure: Text, calls: List<Text> }
 
 pub fn chain_of(trace: Trace) -> Chain {
-  claim result.calls == outermost(trace.causes.flat_map(calls_of))
+  claim result.calls == outermost(counted_causes(trace).flat_map(calls_of))
   claim if not trace.causes.is_empty() { result.failure == trace.causes[0].kind }
 
   Chain {
     failure: trace.causes.first()?.kind else "",
-    calls: fold_repeats(trace.causes.flat_map(calls_of)),
+    calls: fold_repeats((with_wrappers_loop(trace.causes) else trace.causes).flat_map(calls_of)),
   }
 }
 
@@ -103,20 +106,49 @@ spec fn is_same_loop(a: [Frame], first: Loop, b: [Frame], second: Loop, kind: Ov
   }
 }
 
+// An overflow that its recursion wraps is compared by the wrappers' frames.
 pub spec fn is_same_crash(deep: Trace, shallow: Trace) -> Bool {
-  deep.causes.size == shallow.causes.size
-    and every at, cause in deep.causes { is_same_cause(cause, shallow.causes[at]) }
+  (mine, theirs) = (counted_causes(deep), counted_causes(shallow))
+  mine.size == theirs.size and every at, cause in mine { is_same_cause(cause, theirs[at]) }
+}
+
+spec fn counted_causes(trace: Trace) -> [Cause] {
+  with_wrappers_loop(trace.causes) else trace.causes
 }
 
 pub spec fn fits_in_memory(trace: Trace) -> Bool {
-  chain_of(trace) returns _ and every cause in trace.causes { calls_of(cause) returns _ }
+  chain_of(trace) returns _
+    and with_wrappers_loop(trace.causes) returns _
+    and every cause in counted_causes(trace) { calls_of(cause) returns _ }
 }
 
 pub proof fn same_crash_has_same_chain(deep: Trace, shallow: Trace) {
   require is_same_crash(deep, shallow) and fits_in_memory(deep) and fits_in_memory(shallow)
   claim chain_of(deep) == chain_of(shallow)
 
-  prove every at, cause in deep.causes { calls_of(cause) == calls_of(shallow.causes[at]) } by {
-    same_cause_has_same_calls(cause, shallow.causes[at])
+  (mine, theirs) = (counted_causes(deep), counted_causes(shallow))
+  prove every at, cause in mine { calls_of(cause) == calls_of(theirs[at]) } by {
+    same_cause_has_same_calls(cause, theirs[at])
   }
+}
+
+// So whatever such an overflow was calling, and whether or not it's printed with its loop, two runs
+// are the same crash if their wrappers have the same loop.
+pub proof fn a_wrapped_loop_is_one_crash(
+  deep: Trace,
+  first: Loop,
+  shallow: Trace,
+  second: Loop,
+  kind: Overflow,
+) {
+  require is_wrapped_in(first, deep.causes, kind) and is_wrapped_in(second, shallow.causes, kind)
+  require every at, cause in deep.causes {
+    other = shallow.causes[at]
+    cause.kind == other.kind
+      and overflow_in(cause.kind, cause.message) == overflow_in(other.kind, other.message)
+  }
+
+  require is_same_loop(deep.causes[1].frames, first, shallow.causes[1].frames, second, kind)
+  require fits_in_memory(deep) and fits_in_memory(shallow)
+  claim is_same_crash(deep, shallow)
 }

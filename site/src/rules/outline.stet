@@ -1,6 +1,7 @@
 // Lays out a trace as lines, and two traces side by side.
 import ./chain { calls_of, chain_of }
 import ./library { Library, Standing }
+import ./overflow { with_wrappers_loop }
 import ./search { Match }
 import ./trace { Trace }
 
@@ -45,7 +46,7 @@ type Sighting { cause: Int, place: Text, times: Int }
 // A chain keeps the outermost of each call, so that's the one that's shown.
 fn last_sightings(trace: Trace) -> Map<Text, Sighting> {
   var sightings = Map<Text, Sighting>()
-  for at, cause in trace.causes {
+  for at, cause in with_wrappers_loop(trace.causes) else trace.causes {
     counted = Set.of(calls_of(cause))
     for frame in cause.frames {
       if not counted.has(frame.call) { continue }

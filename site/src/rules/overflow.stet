@@ -30,6 +30,109 @@ pub fn counted_frames(cause: Cause) -> [Frame] {
   cause.frames[from..to]
 }
 
+// A recursion may catch its own overflow and wrap it. The loop is then in the wrappers' frames,
+// while the depth decides what's in the overflow's own. So this gives it theirs in place of its
+// own. It's none for any other trace, whose causes count as they are.
+pub fn with_wrappers_loop(causes: [Cause]) -> List<Cause>? {
+  // Only an overflow whose wrappers have a loop loses its own frames, and every error stays.
+  claim if result is some(moved) {
+    moved.size == causes.size
+      and (every at, cause in causes {
+        moved[at].kind == cause.kind and moved[at].message == cause.message
+      })
+      and any at, own in causes {
+        overflow_in(own.kind, own.message) is some(overflow)
+          and has_a_loop(causes[at + 1..].flat_map(wrapper => wrapper.frames), overflow)
+      }
+  }
+
+  claim every cycle: Loop {
+    every overflow: Overflow {
+      if is_wrapped_in(cycle, causes, overflow) {
+        result is some(moved) and moved[0].frames == causes[1].frames and moved[1].frames.is_empty()
+      }
+    }
+  }
+
+  at = try causes.find_where(cause => overflow_in(cause.kind, cause.message) is not none)
+  (own, wrappers) = (causes[at], causes[at + 1..])
+  outer = wrappers.flat_map(wrapper => wrapper.frames)
+  loop_end = try end_of_shared_loop(own, outer, try overflow_in(own.kind, own.message))
+  count = causes_holding(wrappers, loop_end)
+  causes[..at].list()
+    + [Cause { ..own, frames: wrappers[..count].flat_map(wrapper => wrapper.frames) }]
+    + wrappers[..count].map(wrapper => Cause { ..wrapper, frames: [] })
+    + wrappers[count..].list()
+}
+
+spec fn has_a_loop(frames: [Frame], overflow: Overflow) -> Bool {
+  (links, times) = (all_links(frames), frames.map(frame => frame.times))
+  any link in links { turns_of(links, times, link) >= overflow.fewest_turns }
+}
+
+// What the claims mean by an overflow that's wrapped, once, from inside its loop.
+pub spec fn is_wrapped_in(cycle: Loop, causes: [Cause], overflow: Overflow) -> Bool {
+  if causes.size != 2 { return false }
+  overflow_in(causes[0].kind, causes[0].message) == overflow
+    and leads_into(cycle, causes[0], causes[1].frames, overflow)
+}
+
+// The overflow's frames end in that loop or in a count, and nothing in them goes round more often.
+spec fn leads_into(cycle: Loop, own: Cause, outer: [Frame], overflow: Overflow) -> Bool {
+  if not is_loop_of(cycle, outer, overflow) { return false }
+  (links, times) = (all_links(outer), outer.map(frame => frame.times))
+  (own_links, own_times) = (all_links(own.frames), own.frames.map(frame => frame.times))
+  (own.has_more or (own.frames.last() is some(last) and calls_in(cycle, outer).has(last.call)))
+    and every mine in own_links {
+      any link in links {
+        turns_of(own_links, own_times, mine) <= turns_of(links, times, link)
+      }
+    }
+}
+
+// Where the loop in the wrappers' frames ends, if it's the one that overflowed. They may have a
+// recursion of their own, further out than that.
+fn end_of_shared_loop(own: Cause, outer: [Frame], overflow: Overflow) -> Int? {
+  claim result is none or has_a_loop(outer, overflow)
+  claim every cycle: Loop {
+    if leads_into(cycle, own, outer, overflow) { result is not none }
+  }
+
+  (links, times, own_links) = (links_of(outer), times_of(outer), links_of(own.frames))
+  (link, turns) = try busiest(links, times)
+  own_turns = busiest(own_links, times_of(own.frames))?.1 else 0
+  shared = own_links.count(other => other == link)
+  if turns < overflow.fewest_turns or turns + shared < own_turns { return none }
+
+  // The overflow's frames are in that loop or lead into it, or the trace is whole and has no other.
+  (from, to) = counted_range(links, times, :cut_off)
+  leads_in = own.frames.last() is some(last) and outer[from..to].any(it => it.call == last.call)
+  prove every cycle: Loop {
+    if is_loop_of(cycle, outer, overflow) {
+      every call in calls_in(cycle, outer) { outer[from..to].any(it => it.call == call) }
+    }
+  } by {
+    prove is_loop_of(cycle, outer, :cut_off)
+    has_the_loops_calls(outer, :cut_off, cycle, from, to)
+  }
+
+  has_no_other = overflow is :whole and own_turns < overflow.fewest_turns
+  if shared > 0 or own.has_more or leads_in or has_no_other { to } else { none }
+}
+
+// How many causes it takes to have that many frames.
+fn causes_holding(causes: [Cause], frames: Int) -> Int {
+  claim result <= causes.size and (result > 0 or causes.is_empty())
+
+  var held = 0
+  for at, cause in causes {
+    held += cause.frames.size
+    if held >= frames { return at + 1 }
+  }
+
+  causes.size
+}
+
 pub fn links_of(frames: [Frame]) -> List<Link> {
   claim result == all_links(frames)
 

@@ -103,7 +103,11 @@ fn without_end_stamp(line: Str) -> Str {
 // wrapper in turn.
 fn read_java_or_node(lines: [Str], first_frame: Int, language: Language) -> Reading {
   (first, body) = first_heading(lines[..first_frame], lines[first_frame])
-  var causes: List<Cause> = [first?.cause else Cause {}], current = 0, to = body
+  from = first?.at else first_frame
+  has_more = lines[from..body].any(counts_omitted_frames)
+  var causes: List<Cause> = [Cause { ..(first?.cause else Cause {}), has_more }]
+  var current = 0
+  var to = body
   var suppressed_indent: Int? = none, has_ended = false, has_another = false
 
   // The lines before this one are a message's, even if they name an error.
@@ -134,7 +138,10 @@ fn read_java_or_node(lines: [Str], first_frame: Int, language: Language) -> Read
       }
     } else if counts_omitted_frames(line) {
       message_end = at
-      if has_same_prefix(line, "... ", lines[first_frame]) { to = at + 1 }
+      if has_same_prefix(line, "... ", lines[first_frame]) {
+        if suppressed_indent is none { causes[current].has_more = true }
+        to = at + 1
+      }
     } else if lines[at - 1].contains("[errors]:")
         and (heading_in(line) else heading_above(line, lines[first_frame]))
           is some(first_of_group) {
@@ -146,7 +153,7 @@ fn read_java_or_node(lines: [Str], first_frame: Int, language: Language) -> Read
   }
 
   trace = Trace { language, causes: with_gaps_filled(causes.reversed()), has_another }
-  Reading { trace, from: first?.at else first_frame, to }
+  Reading { trace, from, to }
 }
 
 // How many lines a cause's heading may take, if no frame comes first. A cause of Java's may have no

@@ -11,8 +11,14 @@ pub table Language | label: Str {
 // printed a count in place of the repeats.
 pub data Frame { call: Text, place: Text = "", times: Int = 1 }
 
-// One error, whose frames start at the call that failed.
-pub data Cause { kind: Text = "", message: Text = "", frames: List<Frame> = [] }
+// One error, whose frames start at the call that failed. `has_more` says that they end in a line
+// such as "... 6 more", which stands for those that it shares with its wrapper.
+pub data Cause {
+  kind: Text = "",
+  message: Text = "",
+  frames: List<Frame> = [],
+  has_more: Bool = false,
+}
 
 // The root cause comes first, and each later one wraps the one before it. `has_another` says that
 // the text went on to a second trace, which wasn't read.

@@ -177,6 +177,22 @@ test "an ordinary line with the word 'at' changes nothing, before a trace or aft
   expect saved(log) == [schema_lock] and excerpts.kept(log) == schema_lock
 }
 
+const unauthorized = """
+  HttpError: 401 Unauthorized
+      at checkStatus (/app/node_modules/tellerkit/http.js:19:11)
+      at async Mirror.fetchManifest (/app/node_modules/tellerkit/mirror.js:66:5)
+      at async Widgets.install (/app/node_modules/tellerkit/widgets.js:27:18)
+  """
+
+test "a timestamp with the word 'at' doesn't hide a trace, or what's saved of it" {
+  (stamp, trace, row) = each(
+    ("January 8, 2027 at 2:14:07 AM UTC", schema_lock, "LockException ×1 at 1: KE-202 100"),
+    ("8 January 2027 at 02:14:07", unauthorized, "HttpError ×1 at 1: KE-402 100"),
+  )
+  stamped = trace.lines().map(line => "{stamp} {line}").join("\n")
+  expect listed(stamped) == [row] and listed(excerpts.kept(stamped)) == [row]
+}
+
 // Which trace it is, the number to put in its frames, and which frame to repeat how often.
 data Run { pick: u8, number: u32, frame: u8, turns: u8 }
 

@@ -14,7 +14,8 @@ pub const stamps = [
   "20270108T021407Z", "08/Jan/2027:02:14:07 +0000", "08.Jan.2027:02:14:07", "Jan  8 02:14:07",
   "Fri Jan 08 02:14:07 UTC 2027", "Friday, 8 January 2027 02:14", "Jan.8(Fri)", "02.14.07(UTC)",
   "2027.01.08(02.14)", "E0108 02:14:07.311000", "1799416991482", "1799416991.482", "   12.345678",
-  "8.Jan(Fri)", "20270108.Fri(UTC)", "02:14:07.PM(UTC)",
+  "8.Jan(Fri)", "20270108.Fri(UTC)", "02:14:07.PM(UTC)", "January 8, 2027 at 2:14:07 AM UTC",
+  "8 January 2027 at 02:14:07", "Friday, Jan 8 at 2:14\u{202f}PM", "2027-01-08 at 02.14.07.311",
 ]
 
 const traces: List<Text> = shelf.known_cases().map(case => copy case.write_up.trace.text)
@@ -47,6 +48,14 @@ test "a timestamp before each line changes nothing, with or without a space or a
       expect reads_as(prefixed(trace, prefix, keeps_indent: false), trace)
       expect reads_as(prefixed(trace, prefix), trace)
     }
+  }
+}
+
+test "a timestamp changes nothing after a container's name" {
+  prefix = "web-1 | {stamps[each(0..stamps.size)]} "
+  for trace in traces {
+    expect reads_as(prefixed(trace, prefix, keeps_indent: false), trace)
+    expect reads_as(prefixed(trace, prefix), trace)
   }
 }
 

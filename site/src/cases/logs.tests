@@ -16,6 +16,7 @@ pub const stamps = [
   "2027.01.08(02.14)", "E0108 02:14:07.311000", "1799416991482", "1799416991.482", "   12.345678",
   "8.Jan(Fri)", "20270108.Fri(UTC)", "02:14:07.PM(UTC)", "January 8, 2027 at 2:14:07 AM UTC",
   "8 January 2027 at 02:14:07", "Friday, Jan 8 at 2:14\u{202f}PM", "2027-01-08 at 02.14.07.311",
+  "Jan 8 at 02.14.07.311000",
 ]
 
 const traces: List<Text> = shelf.known_cases().map(case => copy case.write_up.trace.text)

@@ -1,6 +1,6 @@
 // Reads one line of a trace as a frame. A log may have put anything in front of it.
 import ./frameworks { node_framework, python_framework }
-import ./log_line { ends_in_a_sentence }
+import ./log_line { ends_in_a_sentence, is_at_a_time }
 import ./trace { Frame, Language }
 
 const name_bytes = ascii_set_where(c => c is 'a'..='z' | 'A'..='Z' | '0'..='9' | '_' | '$' | '.')
@@ -49,14 +49,18 @@ pub fn heading_name(text: Str) -> Str? {
 // What a log has put in front of a frame of Java, Node or .NET.
 pub fn prefix_of(frame: Str) -> Str { (cut_at(frame)?.0 else frame).trim_end() }
 
-// What's before and after the word "at", unless that word is in an error's message or a sentence.
+// What's before and after a frame's "at". One in a timestamp, a sentence or an error's message
+// isn't.
 fn cut_at(line: Str) -> (Str, Str)? {
   whole = line.trim_end()
   var rest = whole.trim_start()
   loop {
     (word, some(after)) = rest.cut(' ') else return none
     before = whole[..whole.size - rest.size]
-    if word == "at" and not ends_in_a_sentence(before) { return (before, after.trim_start()) }
+    if word == "at" and not is_at_a_time(rest) and not ends_in_a_sentence(before) {
+      return (before, after.trim_start())
+    }
+
     if heading_name(rest) is some(name) and is_error_name(name) { return none }
     rest = after.trim_start()
   }

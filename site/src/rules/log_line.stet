@@ -2,6 +2,7 @@
 // Logs write times in too many forms to list, so this goes by what a timestamp is made of.
 
 const stamp_bytes = ascii_set(`0123456789 []()<>{}|:;.,+-/`)
+const digits = ascii_set("0123456789")
 const letters = ascii_set_where(c => c is 'a'..='z' | 'A'..='Z')
 const name_bytes = ascii_set_where(c => c is 'a'..='z' | 'A'..='Z' | '0'..='9' | '_' | '$' | '.')
 
@@ -16,9 +17,9 @@ const calendar = [
   "November", "December",
 ]
 
-// "time" is what's inside the marker <time>.
+// "time" is what's inside the marker <time>, and a time such as 02.14.07.311 becomes <address>.
 const time_words: Set<Text> =
-  Set.of(calendar.flat_map(name => ["{name}", "{name[..3]}"]) + ["time", "am", "pm"])
+  Set.of(calendar.flat_map(name => ["{name}", "{name[..3]}"]) + ["time", "address", "am", "pm"])
 
 pub fn without_timestamp(line: Str) -> Text {
   rest = after_stamp(line)
@@ -40,6 +41,16 @@ pub fn without_last_timestamp(line: Str) -> Str {
   var kept = line, rest = line.trim_end(), unopened = 0
   while rest.cut_last(' ') is (before, some(word)) and stamp_end(word) == word.size {
     rest = before.trim_end()
+
+    // An "at" between a date and its time goes too.
+    if rest.strip_suffix(" at") is some(date) and is_at_a_time(line[date.size + 1..]) {
+      last = date.cut_last(' ').1 else date
+      if not last.is_empty() and stamp_end(last) == last.size {
+        rest = date
+        continue
+      }
+    }
+
     if before_own_words.any(own => rest.ends_with(own)) or rest == "at" { break }
     unopened += word.count(")") - word.count("(")
     if unopened <= 0 { kept = rest }
@@ -55,11 +66,22 @@ pub fn ends_in_a_sentence(text: Str) -> Bool {
   var rest = text.trim_end()
   while rest.bytes.last() is some(last) and not prefix_ends.has(last) {
     word = rest.cut_last(' ').1 else rest
-    if word.bytes.all(byte => letters.has(byte)) and not is_stamp_name(word) { return true }
-    rest = rest[..rest.size - word.size].trim_end()
+    start = rest.size - word.size
+    is_plain = word.bytes.all(byte => letters.has(byte)) and not is_stamp_name(word)
+    if is_plain and not is_at_a_time(text[start..]) { return true }
+    rest = rest[..start].trim_end()
   }
 
   false
+}
+
+// Whether text starts with the "at" of "8 January 2027 at 02:14:07", and not with a frame's. A time
+// may have been taken for an address or a long number.
+pub fn is_at_a_time(text: Str) -> Bool {
+  time = text.strip_prefix("at ") else return false
+  if ["<time>", "<address>", "••."].any(masked => time.starts_with(masked)) { return true }
+  hours = time.bytes.skip(0, digits)
+  1 <= hours <= 2 and time.get(hours) is some(':' | '.') and time.get(hours + 1) is some('0'..='9')
 }
 
 // .NET's "--->" and "--- End of", and Node's "... 4 lines", are made of a timestamp's characters
@@ -72,6 +94,8 @@ fn stamp_end(line: Str) -> Int {
       at += 1
     } else if line[at..].starts_with("•") {
       at += "•".size
+    } else if line[at] == 'a' and is_at_a_time(line[at..]) {
+      at += "at".size
     } else {
       end = line.bytes.skip(at, name_bytes)
       if end == at or not is_stamp_name(line[at..end]) { break }

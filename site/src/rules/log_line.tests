@@ -6,5 +6,6 @@ test without_timestamp {
   "[12.5]_csv.Error: bad"                   => "_csv.Error: bad"
   "<time> Marlow.May.Sun"                   => " Marlow.May.Sun"
   "web-1 [<time>]KeyError"                  => "web-1 [<time>] KeyError"
+  "8 January 2027 at <time>   at 12 (a.js)" => "   at 12 (a.js)"
   "<time>"                                  => ""
 }

@@ -140,8 +140,10 @@ fn char_in_hex(escape: Str, size: Int) -> Char? {
 
 fn plain(text: Str) -> Text { with_plain_spaces(without_colors(text)) }
 
-// A chat may have put no-break spaces in.
-pub fn with_plain_spaces(text: Str) -> Text { text.replace("\t", "    ").replace("\u{a0}", " ") }
+// A chat may have put no-break spaces in, and newer runtimes put a narrow one before "AM".
+pub fn with_plain_spaces(text: Str) -> Text {
+  text.replace("\t", "    ").replace("\u{a0}", " ").replace("\u{202f}", " ")
+}
 
 pub fn without_colors(text: Str) -> Text {
   var kept = "", rest = text

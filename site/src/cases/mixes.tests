@@ -112,6 +112,8 @@ const sentence_starts = [
   "2027-01-08 02:14:07 WARN  [main] a.Db - ",
   "web-1 | ",
   "db: ",
+  "INFO:root:",
+  `{"level":30,"msg":"`,
 ]
 
 const later_words = ["to", "Oracle", "3", "DB", "db-1", "'fees'", "(again)", "user=a.okafor", "ok,"]

@@ -67,12 +67,17 @@ pub fn ends_in_a_sentence(text: Str) -> Bool {
   while rest.bytes.last() is some(last) and not prefix_ends.has(last) {
     word = rest.cut_last(' ').1 else rest
     start = rest.size - word.size
-    is_plain = word.bytes.all(byte => letters.has(byte)) and not is_stamp_name(word)
-    if is_plain and not is_at_a_time(text[start..]) { return true }
+    if is_plain_word(word) and not is_at_a_time(text[start..]) { return true }
     rest = rest[..start].trim_end()
   }
 
   false
+}
+
+// A sentence's first word may touch its prefix or its quotes, as in INFO:root:Listening.
+fn is_plain_word(word: Str) -> Bool {
+  own = word[(word.bytes.find_last_where(byte => byte is ':' | ']' | '|' | '"') else -1) + 1..]
+  own.bytes.all(byte => letters.has(byte)) and not is_stamp_name(own)
 }
 
 // Whether text starts with the "at" of "8 January 2027 at 02:14:07", and not with a frame's. A time

@@ -335,3 +335,8 @@ test "a group's first error is its root, even if it has no name that can be read
   causes = parse(group.replace("KeyError", "odd")).causes
   expect causes.map(cause => copy cause.kind) == ["", "ExceptionGroup"]
 }
+
+// A long run on damaged input found this one.
+test "a .NET frame that mentions a file as Python would is read once" {
+  expect read_traces(values.scrub(`at A.B.C() File "`), [], most: 2).size == 1
+}

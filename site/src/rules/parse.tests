@@ -340,3 +340,16 @@ test "a group's first error is its root, even if it has no name that can be read
 test "a .NET frame that mentions a file as Python would is read once" {
   expect read_traces(values.scrub(`at A.B.C() File "`), [], most: 2).size == 1
 }
+
+test "each trace has a line that no other has, even if two lines have run together" (
+  picks: List<(u8, u8)>,
+) {
+  all = "{java}\n{python}\n{node}\n{dotnet}"
+  lines = all.lines()
+  text =
+    picks.map(((a, b)) => "{lines[a % lines.size]} {lines[b % lines.size].cut(',').0}\n").join("")
+  readings = read_traces(values.scrub(text), [], most: picks.size + 1)
+  for at, reading in readings {
+    expect (readings.get(at - 1)?.to else 0) <= reading.from < reading.to
+  }
+}

@@ -83,7 +83,7 @@ fn traceback(calls: Str) -> Text {
 const joint = "\nThe above exception was the direct cause of the following exception:\n\n"
 
 // `holdings` catches the overflow, and raises a ValueError from it.
-fn funds_run(starts: Int) -> Text {
+pub fn funds_run(starts: Int) -> Text {
   under = if starts % 2 == 0 { "name" } else { "name label" }
   outer = "<module> start {"start ".repeat(starts)}{"expand holdings ".repeat(497 - starts / 2)}"
   "{traceback("holdings expand {under}")}RecursionError: maximum recursion depth exceeded\n"

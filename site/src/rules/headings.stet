@@ -85,7 +85,9 @@ pub fn is_dotnet_overflow(line: Str) -> Bool { line.ends_with("Stack overflow.")
 
 // Python prints no heading above a script's syntax error, and its one frame has no function.
 pub fn is_syntax_error(frame: Str) -> Bool {
-  frame.contains(`File "`) and not frame.contains(", in ") and read_frame(frame) is some((:python, _))
+  frame.contains(`File "`)
+    and not frame.contains(", in ")
+    and read_frame(frame) is some((:python, _))
 }
 
 // Whether the lines under a heading may be more of its message. Logback prints "null" for none, and

@@ -2,6 +2,7 @@ import json
 import test_tabs { BrowserTab, css, open_tab }
 import ../cases/examples { Example }
 import ../cases/ledgerline
+import ../cases/overflows
 import ../cases/samples { lock, push, short_log }
 import ../steps { paste_over }
 
@@ -56,6 +57,28 @@ test "one trace has no list, and a group alone still says that it has more" {
     + "Error: a\n  at g (/a.js:3:4),\nError: b\n  at h (/a.js:5:6)\n]\n}"
   paste_over(tab, "Stack trace", group)
   expect tab.count(css(".crashes")) == 0 and tab.count(css(".causes .warning")) == 1
+}
+
+test "each of a log's crashes is listed and saved alone, among lines that look like theirs" {
+  denied = "AccessDenied: Access Denied\n{samples.s3_frames}"
+  connected = "INFO Connected to Oracle at db.marlow.com:1521:LEDGER"
+  parts = [connected, samples.out_of_memory, samples.info, samples.schema_lock, connected, denied]
+  tab = search_for(parts.join("\n"))
+  expect rows(tab) == ["×1 at 6: KE-202 at 100", "×1 at 11: No write-up", "×1 at 2: No write-up"]
+  expect tab.texts(css(".crashes .kind")) == ["LockException", "AccessDenied", "OutOfMemoryError"]
+  choose(tab, "s3.putReport")
+  tab.click("Write it up")
+  expect tab.value("Trace") == denied
+}
+
+test "the runs of a wrapped overflow are one crash, whose nearest call is in its loop" {
+  tab = search_for(overflows.funds_run(0))
+  tab.click("Write it up")
+  steps.fill_in(tab, "A fund's loop")
+  tab.click("Save")
+  paste_over(tab, "Stack trace", [1, 2].map(overflows.funds_run).join("\n{samples.info}\n"))
+  expect rows(tab) == ["×2 at 1: MY-1 at 100"] and open_row(tab) == "funds.holdings"
+  expect tab.texts(css(".causes strong")) == ["RecursionError", "ValueError"]
 }
 
 test "a facet narrows the open trace's fixes and not the list, until another crash is opened" {

@@ -4,7 +4,7 @@ import ./cases/examples { Example }
 import ./rules/accounts { Masked }
 import ./rules/notebook { Notebook }
 import ./rules/write_up { Draft, WriteUp }
-import ./steps
+import ./helpers/steps
 
 with test_tabs
 

@@ -1,9 +1,9 @@
 // Uses the page with as many write-ups as a browser can store, and with the longest logs.
 import json
 import test_tabs { BrowserTab, css, open_tab }
-import ./cases/samples
+import ./helpers/samples
 import ./rules/write_up { Draft }
-import ./steps
+import ./helpers/steps
 import ./views/crash_list { open_row, rows }
 
 with test_tabs

@@ -7,9 +7,9 @@ import ../rules/outline { short_kind }
 import ./examples { Example }
 import ./excerpts
 import ./groups
-import ./logs
-import ./samples {
-  info, lock, out_of_memory, push, rates_frames, s3_frames, schema_lock, short_log,
+import ./log_formats
+import ../helpers/samples {
+  info, deadlock, out_of_memory, push, rates_frames, s3_frames, schema_lock, short_log,
 }
 import ./shelf
 
@@ -66,15 +66,15 @@ const runner = """
   """
 
 test "noise and recursion don't part a crash, but another error or call does" {
-  take_all = "{lock.lines()[2]}\n"
+  take_all = "{deadlock.lines()[2]}\n"
   driver = "    at oracle.jdbc.driver.T4C8Oall.doOALL(T4C8Oall.java:531)"
   traces: List<Text> = [
     "java.lang.NullPointerException\n{runner}",
-    lock.replace("SQLTransactionRollbackException", "SQLException"),
-    lock,
-    "{lock.replace("deadlock\n", "deadlock\n{driver}\n")}\n{runner}",
-    lock.replace(take_all, take_all.repeat(3)),
-    lock.replace(take_all, ""),
+    deadlock.replace("SQLTransactionRollbackException", "SQLException"),
+    deadlock,
+    "{deadlock.replace("deadlock\n", "deadlock\n{driver}\n")}\n{runner}",
+    deadlock.replace(take_all, take_all.repeat(3)),
+    deadlock.replace(take_all, ""),
     push,
   ]
   expect listed(traces.join("\n")) == [
@@ -88,7 +88,7 @@ test "noise and recursion don't part a crash, but another error or call does" {
 
 test "a suppressed error, a group's later error and an error with no frames aren't counted" {
   log = """
-    {lock}
+    {deadlock}
         Suppressed: java.io.IOException
             at com.marlow.ledgerline.Pool.close(Pool.java:9)
       + Exception Group Traceback (most recent call last):
@@ -201,7 +201,7 @@ fn printed(run: Run, is_changed: Bool) -> Text {
   if not is_changed { return "{trace}\n" }
   var text = ""
   for at, line in trace.lines() {
-    stamp = logs.stamps[(at + run.turns) % logs.stamps.size]
+    stamp = log_formats.stamps[(at + run.turns) % log_formats.stamps.size]
     is_frame = line.starts_with("  at ") or line.starts_with("  File ")
     recurses = is_frame and at == run.frame % 8 and not trace.contains("Overflow")
     changed = "[{stamp}] {examples.renumbered(line, run.number)}\n"
@@ -225,11 +225,11 @@ test "line numbers, timestamps and recursion don't change the crashes, or their 
 
 const odd_log: Text = groups.groups.join("\n") + """
 
-  {lock}
+  {deadlock}
   Caused by: java.lang.NullPointerException
-  {lock}
+  {deadlock}
   Caused by: java.lang.NullPointerException: null
-  {lock}
+  {deadlock}
   Caused by: java.io.IOException: no frames of its own
       ... 4 more
   Error: wrapped
@@ -259,7 +259,7 @@ const odd_log: Text = groups.groups.join("\n") + """
   """
 
 test "no timestamp changes where an odd trace starts or ends" {
-  stamp = logs.stamps[each(0..logs.stamps.size)]
+  stamp = log_formats.stamps[each(0..log_formats.stamps.size)]
   (before, after) = each(
     ("{stamp} ", ""),
     ("[{stamp}]", ""),

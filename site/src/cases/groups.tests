@@ -1,6 +1,6 @@
 // A group's later errors aren't traces, and don't hide the trace that comes after them.
 import ../rules/log { Log }
-import ./mixes { has_just }
+import ./several_traces { has_just }
 
 // Python 3.11 printed this one, which is shortened. It leaves a message's second line unindented.
 const python = """

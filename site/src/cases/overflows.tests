@@ -7,7 +7,7 @@ import ../rules/parse { parse }
 import ../rules/search { search }
 import ../rules/write_up { Case, Draft }
 import ./riskgrid
-import ./samples { info }
+import ../helpers/samples { info }
 import ./shelf
 
 const known = Library(shelf.known_cases())

@@ -1,5 +1,5 @@
 import ../cases/examples { Example }
-import ../cases/samples { push, short_log }
+import ../helpers/samples { push, short_log }
 
 fn continued(draft: Draft, searched: Str = "") -> Draft {
   stored = json.encode(Unfinished(draft, none, searched))

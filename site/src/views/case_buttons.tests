@@ -1,5 +1,5 @@
 import test_tabs { css, open_tab }
-import ../steps { paste_over, write_up }
+import ../helpers/steps { paste_over, write_up }
 
 with test_tabs
 

@@ -3,8 +3,8 @@ import test_tabs { BrowserTab, css, open_tab }
 import ../cases/examples { Example }
 import ../cases/ledgerline
 import ../cases/overflows
-import ../cases/samples { lock, push, short_log }
-import ../steps { paste_over }
+import ../helpers/samples { deadlock, push, short_log }
+import ../helpers/steps { paste_over }
 
 with test_tabs
 
@@ -98,7 +98,7 @@ test "a facet narrows the open trace's fixes and not the list, until another cra
 }
 
 test "ten rows show, and a button shows the rest until the text changes" {
-  log = "{push}\n{samples.sweeps(11)}{lock}"
+  log = "{push}\n{samples.sweeps(11)}{deadlock}"
   tab = search_for(log)
   expect rows(tab).size == 10 and rows(tab)[9] == "×1 at 10: No write-up"
   tab.click("Show 3 more")
@@ -114,7 +114,7 @@ test "ten rows show, and a button shows the rest until the text changes" {
 test "a shorter text can take the place of a log whose last trace is open" {
   tab = search_for(short_log)
   choose(tab, "SweepRule.target")
-  paste_over(tab, "Stack trace", lock)
+  paste_over(tab, "Stack trace", deadlock)
   expect tab.count(css(".crashes")) == 0 and tab.texts(css(".dial")) == ["100"]
 }
 

@@ -1,5 +1,5 @@
 import test_tabs { css, open_tab, role }
-import ../steps { fill_in, paste_over }
+import ../helpers/steps { fill_in, paste_over }
 
 with test_tabs
 

@@ -1,5 +1,5 @@
 import test_tabs { css, open_tab }
-import ../steps { paste_over }
+import ../helpers/steps { paste_over }
 
 with test_tabs
 

@@ -2,9 +2,9 @@
 import json
 import test_tabs { BrowserTab, css, open_tab }
 import ../cases/examples { Example }
-import ../cases/samples { lock, push, second_push, short_log, sweep }
+import ../helpers/samples { deadlock, push, second_push, short_log, sweep }
 import ../rules/write_up { Draft }
-import ../steps { fill_in, paste_over }
+import ../helpers/steps { fill_in, paste_over }
 import ./crash_list { choose, open_row, rows, search_for }
 
 with test_tabs
@@ -106,7 +106,7 @@ test "the open row is in view when it has moved far down the whole list" {
 
 test "the same trace stays open when two crashes merge, and when another tab parts them" {
   tick = push.lines()[2]
-  tab = search_for("{push.replace("\n{tick}", "")}\n{lock}\n{push}")
+  tab = search_for("{push.replace("\n{tick}", "")}\n{deadlock}\n{push}")
   tab.click(css("tbody tr:nth-child(2) .row-link"))
   expect place(tab) == "1 of 1, at line 8"
 

@@ -1,5 +1,5 @@
 import test_tabs { BrowserTab, css, open_tab }
-import ../steps
+import ../helpers/steps
 
 with test_tabs
 

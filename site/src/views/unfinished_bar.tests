@@ -1,8 +1,8 @@
 import json
 import test_tabs { BrowserTab, css, open_tab, role }
-import ../cases/samples { push, short_log }
+import ../helpers/samples { push, short_log }
 import ../rules/write_up { WriteUp }
-import ../steps { fill_in, paste_over }
+import ../helpers/steps { fill_in, paste_over }
 import ./crash_list
 
 with test_tabs
@@ -183,7 +183,7 @@ test "an unfinished edit changes its write-up only when it's saved" {
 test "what's kept is masked, and has nothing of a log but one trace" {
   (log, trace) = each(
     ("INFO user=a.okafor\n{push}", push),
-    (short_log, samples.lock),
+    (short_log, samples.deadlock),
     ("INFO user=a.okafor", ""),
   )
   tab = open_tab("/")

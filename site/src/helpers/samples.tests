@@ -6,7 +6,8 @@ pub const push = """
       at com.marlow.metrics.Reporter.tick(Reporter.java:12)
   """
 
-pub const lock = """
+// This one finds KE-103.
+pub const deadlock = """
   java.sql.SQLTransactionRollbackException: ORA-00060: deadlock
       at com.marlow.ledgerline.lock.BalanceLock.take(BalanceLock.java:48)
       at com.marlow.ledgerline.lock.LockSet.takeAll(LockSet.java:22)
@@ -48,10 +49,10 @@ pub const second_push: Text =
 
 // Its traces start on lines 2, 5, 11 and 14.
 pub const short_log: Text =
-  "INFO started\n{push}\n{lock}\nINFO user=a.okafor\n{second_push}\n{sweep}"
+  "INFO started\n{push}\n{deadlock}\nINFO user=a.okafor\n{second_push}\n{sweep}"
 
 pub fn sweeps(count: Int) -> Text {
   List.filled_by(count, at => "{sweep.replace("SweepRule", "Rule{at + 1}")}\n").join("")
 }
 
-pub fn long_log() -> Text { "{push}\n".repeat(10_000) + "{lock}\n" + sweeps(1000) }
+pub fn long_log() -> Text { "{push}\n".repeat(10_000) + "{deadlock}\n" + sweeps(1000) }

@@ -3,10 +3,10 @@ import json
 import test_tabs { BrowserTab, css, open_tab }
 import ../cases/examples { Example }
 import ../cases/ledgerline
-import ../cases/samples { short_log, sweep }
+import ../helpers/samples { short_log, sweep }
 import ../rules/notebook { Notebook }
 import ../rules/write_up { WriteUp }
-import ../steps { fill_in, paste_over }
+import ../helpers/steps { fill_in, paste_over }
 import ./crash_list { choose }
 
 with test_tabs

@@ -7,7 +7,7 @@ import ../rules/outline { short_kind }
 import ./examples { Example }
 import ./excerpts
 import ./groups
-import ./log_formats
+import ../helpers/printing { prefixed, renumbered, stamps }
 import ../helpers/samples {
   info, deadlock, out_of_memory, push, rates_frames, s3_frames, schema_lock, short_log,
 }
@@ -158,7 +158,7 @@ test "a log's line among the frames, a prefix or a missing heading doesn't part 
   lines = schema_lock.lines()
   (text, name) = each(
     ("{lines[..2].join("\n")}\n{info}\n{lines[2..].join("\n")}", "LockException"),
-    (lines.map(line => "INFO web-1 | {line}").join("\n"), "LockException"),
+    (prefixed(schema_lock, "INFO web-1 | "), "LockException"),
     (lines[1..].join("\n"), "Unnamed error"),
   )
   expect listed(text) == ["{name} ×1 at 1: KE-202 100"]
@@ -189,7 +189,7 @@ test "a timestamp with the word 'at' doesn't hide a trace, or what's saved of it
     ("January 8, 2027 at 2:14:07 AM UTC", schema_lock, "LockException ×1 at 1: KE-202 100"),
     ("8 January 2027 at 02:14:07", unauthorized, "HttpError ×1 at 1: KE-402 100"),
   )
-  stamped = trace.lines().map(line => "{stamp} {line}").join("\n")
+  stamped = prefixed(trace, "{stamp} ")
   expect listed(stamped) == [row] and listed(excerpts.kept(stamped)) == [row]
 }
 
@@ -201,10 +201,10 @@ fn printed(run: Run, is_changed: Bool) -> Text {
   if not is_changed { return "{trace}\n" }
   var text = ""
   for at, line in trace.lines() {
-    stamp = log_formats.stamps[(at + run.turns) % log_formats.stamps.size]
+    stamp = stamps[(at + run.turns) % stamps.size]
     is_frame = line.starts_with("  at ") or line.starts_with("  File ")
     recurses = is_frame and at == run.frame % 8 and not trace.contains("Overflow")
-    changed = "[{stamp}] {examples.renumbered(line, run.number)}\n"
+    changed = "[{stamp}] {renumbered(line, run.number)}\n"
     text.add(changed.repeat(if recurses { 1 + run.turns % 8 } else { 1 }))
   }
 
@@ -259,7 +259,7 @@ const odd_log: Text = groups.groups.join("\n") + """
   """
 
 test "no timestamp changes where an odd trace starts or ends" {
-  stamp = log_formats.stamps[each(0..log_formats.stamps.size)]
+  stamp = stamps[each(0..stamps.size)]
   (before, after) = each(
     ("{stamp} ", ""),
     ("[{stamp}]", ""),
@@ -267,7 +267,7 @@ test "no timestamp changes where an odd trace starts or ends" {
     ("", " {stamp}"),
     ("", " [{stamp}]"),
   )
-  stamped = odd_log.lines().map(line => "{before}{line}{after}").join("\n")
+  stamped = prefixed(odd_log, before, suffix: after)
   expect Log(odd_log).entries.size == 12 and listed(stamped) == listed(odd_log)
   expect Log(stamped).chains() == Log(odd_log).chains()
 }

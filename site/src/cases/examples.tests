@@ -2,6 +2,7 @@ import ../rules/library { Library }
 import ../rules/parse { parse }
 import ../rules/search { search }
 import ../rules/values { scrub }
+import ../helpers/printing { renumbered }
 import ./shelf
 
 const known = Library(shelf.known_cases())
@@ -17,22 +18,6 @@ test "each example finds the write-up that it was written for" {
 
   // The night's first trace is a harmless retry.
   expect best == ["KE-101", "KE-301", "KE-401", "KE-501", "KE-104", "none", "none"]
-}
-
-// Puts `number` in place of each line number, column and part of a time.
-pub fn renumbered(line: Str, number: u32) -> Text {
-  digits = ascii_set("0123456789")
-  var text: Text = line
-  for mark in [":", "line "] {
-    parts = text.split_text(mark).map(part => "{part}")
-    text = parts[0]
-    for part in parts[1..] {
-      rest = part.trim_start_chars(digits)
-      text.add(if rest.size < part.size { "{mark}{number}{rest}" } else { "{mark}{part}" })
-    }
-  }
-
-  text
 }
 
 test "line numbers, timestamps and recursion don't change a ranking" (

@@ -1,9 +1,9 @@
 // Puts traces of every shape among a log's other lines, and checks what a write-up keeps.
-import json
 import ../rules/parse { parse }
 import ../rules/trace { Trace }
 import ../rules/values { scrub }
 import ../rules/write_up { Draft }
+import ../helpers/printing { Wrapping, prefixed, wrapped }
 import ./examples { Example }
 import ./shelf
 
@@ -73,19 +73,6 @@ fn reads_the_same(log: Str) -> Bool {
   parse(kept(log)) == Trace { ..parse(log), has_another: false }
 }
 
-pub type Wrapping = bare | windows | colored | record | spread_record
-
-pub fn wrapped(text: Str, wrapping: Wrapping) -> Text {
-  stack = json.encode("{text}")
-  match wrapping {
-    :bare => text
-    :windows => text.replace("\n", "\r\n")
-    :colored => text.lines().map(line => "\u{1b}[31m{line}\u{1b}[0m").join("\n")
-    :record => "INFO \{\"user\":\"a.okafor\",\"stack\":{stack},\"host\":\"web-1\"}"
-    :spread_record => "\{\n  \"user\": \"a.okafor\",\n  \"stack\": {stack}\n}"
-  }
-}
-
 test "a write-up keeps a log's trace whole, and nothing else of it" (
   before: List<u8>,
   after: List<u8>,
@@ -94,7 +81,7 @@ test "a write-up keeps a log's trace whole, and nothing else of it" (
 ) {
   start = ["", "2027-01-08T02:14:07Z ", "web-1 | "][prefix % 3]
   for trace in traces {
-    lines = trace.lines().map(line => "{start}{line}").join("\n")
+    lines = prefixed(trace, start)
     log = "{some_lines(before)}{wrapped(lines, wrapping)}\n{some_lines(after)}"
     expect kept(log) == scrub(lines).text
     expect reads_the_same(log)

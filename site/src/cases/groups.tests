@@ -1,4 +1,5 @@
 // A group's later errors aren't traces, and don't hide the trace that comes after them.
+import ../helpers/printing { prefixed }
 import ../rules/log { Log }
 import ./several_traces { has_just }
 
@@ -87,7 +88,7 @@ const followers: List<Text> = groups + [
 
 fn any_form(text: Str) -> Text {
   (before, after) = each(("", ""), ("[02:14:07]", ""), ("web-1 | ", ""), ("", " | 02:14:07"))
-  text.lines().map(line => "{before}{line}{after}").join("\n")
+  prefixed(text, before, suffix: after)
 }
 
 fn has_both(first: Text, second: Text) -> Bool {

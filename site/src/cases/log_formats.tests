@@ -1,32 +1,15 @@
 // Wraps every trace that comes with the page in what logs add, such as timestamps of many forms.
 import json
+import ../helpers/printing { prefixed, stamps, unindented }
 import ../rules/chain { chain_of }
 import ../rules/parse { parse }
 import ../rules/values { scrub }
 import ./examples { Example }
 import ./shelf
 
-pub const stamps = [
-  "02:14:07", "2:14", "2:14:07 PM", "02:14:07.311", "02.14.07", "2027-01-08",
-  "2027-01-08T02:14:07", "2027-01-08T02:14:07.3110000Z", "2027-01-08 02:14:07,311",
-  "2027-01-08T02:14:07+01:00", "2027-01-08_02-14-07", "2027.01.08T02:14:07", "27.1.8T02:14:07",
-  "1999.12.31T23:59:59", "08.01.2027 02:14:07", "8.1.27-02:14:07", "1/8/2027 2:14:07 AM",
-  "20270108T021407Z", "08/Jan/2027:02:14:07 +0000", "08.Jan.2027:02:14:07", "Jan  8 02:14:07",
-  "Fri Jan 08 02:14:07 UTC 2027", "Friday, 8 January 2027 02:14", "Jan.8(Fri)", "02.14.07(UTC)",
-  "2027.01.08(02.14)", "E0108 02:14:07.311000", "1799416991482", "1799416991.482", "   12.345678",
-  "8.Jan(Fri)", "20270108.Fri(UTC)", "02:14:07.PM(UTC)", "January 8, 2027 at 2:14:07 AM UTC",
-  "8 January 2027 at 02:14:07", "Friday, Jan 8 at 2:14\u{202f}PM", "2027-01-08 at 02.14.07.311",
-  "Jan 8 at 02.14.07.311000",
-]
-
-const traces: List<Text> = shelf.known_cases().map(case => copy case.write_up.trace.text)
-  + Example.all.map(example => prefixed(example.trace(), ""))
-
 // The overflow's first 30 lines are enough.
-fn prefixed(trace: Str, prefix: Str, keeps_indent: Bool = true) -> Text {
-  lines = trace.lines().first_items(30)
-  lines.map(line => "{prefix}{if keeps_indent { line } else { line.trim() }}\n").join("")
-}
+const traces: List<Text> = shelf.known_cases().map(case => copy case.write_up.trace.text)
+  + Example.all.map(example => "{example.trace().lines().first_items(30).join("\n")}\n")
 
 // A search sees nothing of a trace but its chain. One that's saved is scrubbed before it's read.
 fn reads_as(changed: Str, trace: Str) -> Bool {
@@ -46,7 +29,7 @@ test "a timestamp before each line changes nothing, with or without a space or a
   stamp = stamps[each(0..stamps.size)]
   for prefix in ["{stamp} ", "[{stamp}]", "{stamp}|", "{stamp}:", "INFO ({stamp}) - "] {
     for trace in traces {
-      expect reads_as(prefixed(trace, prefix, keeps_indent: false), trace)
+      expect reads_as(prefixed(unindented(trace), prefix), trace)
       expect reads_as(prefixed(trace, prefix), trace)
     }
   }
@@ -55,7 +38,7 @@ test "a timestamp before each line changes nothing, with or without a space or a
 test "a timestamp changes nothing after a container's name" {
   prefix = "web-1 | {stamps[each(0..stamps.size)]} "
   for trace in traces {
-    expect reads_as(prefixed(trace, prefix, keeps_indent: false), trace)
+    expect reads_as(prefixed(unindented(trace), prefix), trace)
     expect reads_as(prefixed(trace, prefix), trace)
   }
 }
@@ -69,9 +52,7 @@ test "a timestamp after each line changes nothing" {
 
 test "a timestamp may touch the line's first word, or follow a container's name" {
   prefix = each("02:14:07", "2027-01-08T02:14:07.311", "1799416991482", "web-1 | [02:14:07]")
-  for trace in traces {
-    expect reads_as(prefixed(trace, prefix, keeps_indent: false), trace)
-  }
+  for trace in traces { expect reads_as(prefixed(unindented(trace), prefix), trace) }
 }
 
 test "each line may have a timestamp of its own form, or none" (which: u8, forms: List<u8?>) {
@@ -107,7 +88,7 @@ fn on_windows(trace: Str) -> Text {
 fn colored(trace: Str) -> Text {
   (gray, plain) = ("\u{1b}[38;5;90m", "\u{1b}[0m")
   marked = trace.replace("(", "{gray}({plain}").replace(": ", "{plain}: ")
-  marked.lines().map(line => "{gray}{line}{plain}\u{1b}[K").join("\n")
+  prefixed(marked, gray, suffix: "{plain}\u{1b}[K")
 }
 
 // Go's and Gson's JSON spell out these characters, and PHP's spells out slashes.

@@ -1,4 +1,7 @@
 // The calls that are noise whatever has been written up.
+import ../helpers/printing {
+  dotnet_frame, java_frame, java_frames, node_frame, path_in, python_frame,
+}
 import ../rules/library { Library }
 import ../rules/parse { parse }
 import ../rules/search { search }
@@ -17,10 +20,6 @@ fn library_with(traces: [Text], tool: Str = "Loans") -> Library {
 
 fn ranking(library: Library, text: Str) -> List<Text> {
   search(library, parse(text)).map(found => "{found.case.id} {found.score()}")
-}
-
-fn java_frames(calls: Str) -> Text {
-  calls.words().list().map(call => "\tat {call}(Source.java:7)").join("\n")
 }
 
 fn null_pointer_in(calls: Str) -> Text { "java.lang.NullPointerException\n{java_frames(calls)}" }
@@ -51,7 +50,7 @@ test "a deadlock finds its own fix, and not another error in Oracle's driver" {
   library =
     library_with(["java.sql.SQLException\n{java_frames("{driver} com.marlow.loans.Quotes.save")}"])
   lines = ledgerline.drafts[2].trace.lines()
-  deadlock = "{lines[0]}\n{java_frames(driver)}\n{lines[2..].join("\n")}"
+  deadlock = "{lines[0]}\n{java_frames(driver)}{lines[2..].join("\n")}"
   expect ranking(library, deadlock) == ["KE-103 100"]
 }
 
@@ -59,10 +58,6 @@ test "Hikari's pool still counts" {
   expect ranking(library_with([]), ledgerline.drafts[0].trace)
     == ["KE-101 100", "KE-102 58", "KE-205 48"]
 }
-
-fn python_frame(path: Str, name: Str) -> Text { "  File \"{path}.py\", line 7, in {name}" }
-fn node_frame(path: Str, name: Str) -> Text { "    at {name} ({path}.js:7:1)" }
-fn dotnet_frame(call: Str) -> Text { "   at {call}(HttpContext context)" }
 
 const more_java = """
   org.springframework.security.web.FilterChainProxy.doFilter
@@ -102,16 +97,12 @@ const node_folders = [
 ]
 
 fn paths_of(folders: [Str], files: Str) -> List<Text> {
-  folders.flat_map(
-    folder => files.words()
-      .list()
-      .map(file => folder + if folder.has('\\') { file.replace("/", `\`) } else { "{file}" })
-  )
+  folders.flat_map(folder => files.words().list().map(file => path_in(folder, file)))
 }
 
 fn framework_frames(language: Language) -> List<Text> {
   match language {
-    :java => "{web} {driver} {more_java}".words().list().map(java_frames)
+    :java => "{web} {driver} {more_java}".words().list().map(java_frame)
     :python => paths_of(python_folders, python_files).map(path => python_frame(path, "run"))
     :node => paths_of(node_folders, node_files).map(path => node_frame(path, "run"))
     :dotnet => dotnet_calls.words().list().map(dotnet_frame)
@@ -120,7 +111,7 @@ fn framework_frames(language: Language) -> List<Text> {
 
 fn own_frame(language: Language, name: Str) -> Text {
   match language {
-    :java => java_frames("com.marlow.Job.{name}")
+    :java => java_frame("com.marlow.Job.{name}")
     :python => python_frame("/srv/app", name)
     :node => node_frame("/srv/index", name)
     :dotnet => dotnet_frame("Marlow.Job.{name}")
@@ -176,10 +167,10 @@ test "a call still counts if only a name in it is a framework's" {
     node_frame("router/index", "run"),
     node_frame("/app/node_modules/express-session/index", "run"),
     node_frame("/app/node_modules/express/node_modules/qs/parse", "run"),
-    java_frames("org.springframework.jdbc.core.JdbcTemplate.execute"),
-    java_frames("org.apache.jsp.quote_jsp._jspService"),
-    java_frames("com.zaxxer.hikari.pool.PoolBase.newConnection"),
-    java_frames("com.zaxxer.hikari.pool.ProxyLeakTask.run"),
+    java_frame("org.springframework.jdbc.core.JdbcTemplate.execute"),
+    java_frame("org.apache.jsp.quote_jsp._jspService"),
+    java_frame("com.zaxxer.hikari.pool.PoolBase.newConnection"),
+    java_frame("com.zaxxer.hikari.pool.ProxyLeakTask.run"),
     dotnet_frame("Marlow.AspNetCore.Auth.Invoke"),
   )
   expect ranking(library_with([frame]), frame) == ["MY-1 100"]
@@ -191,7 +182,7 @@ test "what's noise with only the page's write-ups is noise whatever is added" (
   known = Library(shelf.known_cases())
   own = added.map(((pick, has_trace)) => {
     like = known.cases[pick % known.cases.size]
-    trace = if has_trace { like.write_up.trace.text } else { java_frames("a.Job.run") }
+    trace = if has_trace { like.write_up.trace.text } else { java_frame("a.Job.run") }
     Case("MY-1", Draft { tool: like.tool(), trace }.masked())
   })
 

@@ -1,4 +1,7 @@
 // The calls here are from real overflows in Java, Node and Python, at several sizes of stack.
+import ../helpers/printing {
+  funds_traceback, java_frames, node_frames, python_frames, python_joint,
+}
 import ../rules/chain { Chain, chain_of }
 import ../rules/crashes { crashes_in }
 import ../rules/library { Library }
@@ -16,10 +19,6 @@ fn ranking(text: Str) -> List<Text> {
   search(known, parse(text)).map(found => "{found.case.id} {found.score()}")
 }
 
-fn java_frames(package: Str, calls: Str) -> Text {
-  calls.words().list().map(call => "\tat {package}.{call}(Source.java:7)\n").join("")
-}
-
 test "Java's overflow has one score, whatever its loop was calling" {
   under = each(
     "",
@@ -31,12 +30,12 @@ test "Java's overflow has one score, whatever its loop was calling" {
       lang.String.valueOf lang.StringBuilder.append
       """,
   )
-  rollup = "com.marlow.ledgerline.rollup"
-  turn = java_frames(rollup, "Rollup.sumChildren CostCenter.total Rollup.visit")
+  rollup = "com.marlow.ledgerline.rollup."
+  turn = java_frames("Rollup.sumChildren CostCenter.total Rollup.visit", package: rollup)
 
   // With the smallest stack, the trace is short enough to reach main.
-  turns = each(turn.repeat(340), turn.repeat(267) + java_frames(rollup, "Rollup.main"))
-  trace = "java.lang.StackOverflowError\n{java_frames("java.base/java", under)}{turns}"
+  turns = each(turn.repeat(340), turn.repeat(267) + java_frames("Rollup.main", package: rollup))
+  trace = "java.lang.StackOverflowError\n{java_frames(under, package: "java.base/java.")}{turns}"
   expect ranking(trace) == ["KE-104 100"]
 }
 
@@ -46,20 +45,18 @@ test "Node's overflow has one chain, though Array.map is both in its loop and un
     "map key resolve map flatten resolve map flatten resolve map",
     "flatten resolve map flatten resolve map flatten resolve map flatten",
   )
-  frames = calls.words().list().map(call => "    at {call} (/app/n.js:1:2)\n").join("")
-  trace = parse("RangeError: Maximum call stack size exceeded\n{frames}")
+  trace = parse("RangeError: Maximum call stack size exceeded\n{node_frames("/app/n", calls)}")
   expect chain_of(trace).calls == ["n.flatten", "n.map", "n.resolve"]
 }
 
 test "Python's overflow has one score, whatever its loop was calling" {
   under = each("", "dumps", "dumps encode _iterencode _iterencode_dict _iterencode_dict")
-  frames = under.words().list().map(call => "  File \"json/encoder.py\", line 202, in {call}\n")
   turn = "  File \"funds.py\", line 4, in look_through\n    return look_through(fund)\n"
   trace = """
     {riskgrid.command}
       File "portfolio.py", line 120, in exposures
     {turn.repeat(3)}  [Previous line repeated {each(90, 990)} more times]
-    {turn}{frames.join("")}RecursionError: maximum recursion depth exceeded
+    {turn}{python_frames("json/encoder", under)}RecursionError: maximum recursion depth exceeded
     """
   expect ranking(trace) == ["KE-304 100"]
 }
@@ -74,20 +71,12 @@ fn are_one_crash(runs: [Text]) -> Bool {
     )
 }
 
-// The calls are as Python prints them, from the outside in.
-fn traceback(calls: Str) -> Text {
-  frames = calls.words().list().map(call => "  File \"/app/funds.py\", line 4, in {call}\n")
-  "Traceback (most recent call last):\n{frames.join("")}"
-}
-
-const joint = "\nThe above exception was the direct cause of the following exception:\n\n"
-
 // `holdings` catches the overflow, and raises a ValueError from it.
 pub fn funds_run(starts: Int) -> Text {
   under = if starts % 2 == 0 { "name" } else { "name label" }
   outer = "<module> start {"start ".repeat(starts)}{"expand holdings ".repeat(497 - starts / 2)}"
-  "{traceback("holdings expand {under}")}RecursionError: maximum recursion depth exceeded\n"
-    + "{joint}{traceback(outer)}ValueError: loop"
+  "{funds_traceback("holdings expand {under}")}RecursionError: maximum recursion depth exceeded\n"
+    + "{python_joint}{funds_traceback(outer)}ValueError: loop"
 }
 
 test "Python's overflow has one score if its recursion catches it and wraps it" {
@@ -99,14 +88,14 @@ fn wrap_run(under: Str, prints_loop: Bool) -> Text {
   formatting = "{under} text.DecimalFormatSymbols.initialize util.Formatter.format util.Formatter.format lang.String.format"
   left = 1024 - formatting.words().list().size
   rest = if prints_loop {
-    java_frames("Wrap", "visit total ".repeat(512)).lines()[..left].join("\n")
+    java_frames("visit total ".repeat(512), package: "Wrap.").lines()[..left].join("\n")
   } else {
     "\t... {left} more"
   }
 
   "Exception in thread \"main\" java.lang.IllegalStateException: loop\n"
-    + java_frames("Wrap", "total visit ".repeat(512))
-    + "Caused by: java.lang.StackOverflowError\n{java_frames("java.base/java", formatting)}{rest}"
+    + java_frames("total visit ".repeat(512), package: "Wrap.")
+    + "Caused by: java.lang.StackOverflowError\n{java_frames(formatting, package: "java.base/java.")}{rest}"
 }
 
 test "Java's wrapped overflow has one score, whether or not it's printed with its loop" {
@@ -132,10 +121,9 @@ data Depth { turns: u8, starts: u8, stop: u8, under: List<Bool>, counts_loop: Bo
 
 fn error_of(runtime: Runtime, heading: Str, calls: [Text]) -> Text {
   match runtime {
-    :python => "{traceback(calls.reversed().join(" "))}{heading}\n"
-    :java => "{heading}\n{java_frames("a.Job", calls.first_items(100).join(" "))}"
-    :node =>
-      "{heading}\n" + calls.first_items(10).map(call => "    at {call} (/a.js:1:2)\n").join("")
+    :python => "{funds_traceback(calls.reversed().join(" "))}{heading}\n"
+    :java => "{heading}\n{java_frames(calls.first_items(100).join(" "), package: "a.Job.")}"
+    :node => "{heading}\n{node_frames("/a", calls.first_items(10).join(" "))}"
   }
 }
 
@@ -165,7 +153,7 @@ fn outputs_of(program: Program, depth: Depth) -> (Text, Text) {
       }
 
       errors.push(error_of(runtime, "a.LoopError: no", helper + stack[from..].list()))
-      (errors.join(joint), error_of(runtime, "RecursionError", stack))
+      (errors.join(python_joint), error_of(runtime, "RecursionError", stack))
     }
     :java => {
       alone = error_of(runtime, "java.lang.StackOverflowError", stack)
@@ -199,7 +187,7 @@ test "an overflow that's wrapped outside its loop keeps it, however deep its wra
   (stack, retries) = (["visit", "sum", "total"].map(call => "{call}").repeat(11), each(1, 5, 60))
   wrapper = error_of(runtime, "a.JobError: no", ["guard"] + List.filled(retries, "retry"))
   text = match runtime {
-    :python => error_of(runtime, "RecursionError", stack + ["guard"]) + joint + wrapper
+    :python => error_of(runtime, "RecursionError", stack + ["guard"]) + python_joint + wrapper
     :java => "{wrapper}Caused by: {error_of(runtime, "java.lang.StackOverflowError", stack)}"
     :node =>
       "{wrapper}[cause]: {error_of(runtime, "Error: Maximum call stack size exceeded", stack)}"
@@ -210,9 +198,9 @@ test "an overflow that's wrapped outside its loop keeps it, however deep its wra
 }
 
 test "what wraps an overflow further out still counts, and so does a loop that a helper guards" {
-  java = "a.JobError: no\n{java_frames("a.Job", "main")}Caused by: {wrap_run("lang.String.of", each(true, false)).cut_text(`" `).1 else ""}"
+  java = "a.JobError: no\n{java_frames("main", package: "a.Job.")}Caused by: {wrap_run("lang.String.of", each(true, false)).cut_text(`" `).1 else ""}"
   expect chain_of(parse(java)).calls == ["Wrap.total", "Wrap.visit", "a.Job.main"]
-  python = funds_run(each(0, 1)).replace(traceback("holdings expand"), traceback(""))
+  python = funds_run(each(0, 1)).replace(funds_traceback("holdings expand"), funds_traceback(""))
   expect chain_of(parse(python)) == chain_of(parse(funds_run(0)))
 }
 

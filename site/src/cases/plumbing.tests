@@ -1,4 +1,5 @@
 // The runtimes' frames here are from real runs of Python 3.11, Node 22 and Java 17.
+import ../helpers/printing { java_frame, path_in, python_frame }
 import ../rules/library { Library }
 import ../rules/parse { parse }
 import ../rules/search { search }
@@ -54,16 +55,16 @@ const node_calls = """
   Set.forEach (<anonymous>)
   """
 
-fn python_frame(folder: Str, call: Str) -> Text {
+// A call is written as "file:function".
+fn frame_in(folder: Str, call: Str) -> Text {
   (file, name) = call.cut(':')
-  path = "{folder}/{file}.py"
-  "  File \"{if folder.has('\\') { path.replace("/", `\`) } else { path }}\", line 7, in {name else ""}"
+  python_frame(path_in(folder, "/{file}"), name else "")
 }
 
 test "a call by which a runtime reaches a program's code is never a match, wherever it's installed" {
   folder = each("/usr/lib/python3.11", "/opt/conda/lib64/python3.13t", `C:\Python311\Lib`)
-  frames = python_calls.words().list().map(call => python_frame(folder, call))
-    + java_calls.words().list().map(call => "\tat java.base/java.{call}(Source.java:7)")
+  frames = python_calls.words().list().map(call => frame_in(folder, call))
+    + java_calls.words().list().map(call => java_frame("java.base/java.{call}"))
     + node_calls.lines().map(call => "    at {call}")
   for frame in frames {
     expect parse(frame).language is not none
@@ -73,7 +74,7 @@ test "a call by which a runtime reaches a program's code is never a match, where
 
 test "a call that only looks like one of those still counts" {
   frame = each(
-    python_frame("/usr/lib/python3.11/site-packages/redis", "asyncio/connection:connect"),
+    python_frame("/usr/lib/python3.11/site-packages/redis/asyncio/connection", "connect"),
     "\tat com.marlow.Accounts.forEach(Accounts.java:7)",
     "    at render (/app/Map.js:7:1)",
   )

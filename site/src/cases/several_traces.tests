@@ -1,10 +1,11 @@
 // Puts traces of every shape in one log, and checks that each is read as it is alone.
 import json
+import ../helpers/printing { Wrapping, prefixed, wrapped }
 import ../rules/frames { read_frame }
 import ../rules/log { Log }
 import ../rules/parse { parse }
 import ../rules/values { scrub }
-import ./excerpts { Wrapping, kept, odd_shapes, quoted, some_lines, traces, wrapped }
+import ./excerpts { kept, odd_shapes, quoted, some_lines, traces }
 
 // A trace, and how the log prints it.
 data Logged { pick: u8, wrapping: Wrapping, before: List<u8> }
@@ -27,7 +28,7 @@ test "any mix of traces is read, each as it is alone and at its own line" (
   start = ["", "2027-01-08T02:14:07Z ", "web-1 | "][prefix % 3]
   var text = "", wanted = List<(Text, Int)>()
   for Logged { pick, wrapping, before } in logged.first_items(8) {
-    trace = whole_traces[pick % whole_traces.size].lines().map(line => "{start}{line}").join("\n")
+    trace = prefixed(whole_traces[pick % whole_traces.size], start)
     text.add(some_lines(before.first_items(4)))
     wanted.push((trace, text.count("\n") + if wrapping is :spread_record { 3 } else { 1 }))
     text.add("{wrapped(trace, wrapping)}\n")
@@ -79,18 +80,18 @@ test "each trace of a log has its own name and lines, however it's headed and th
   prefix: u8,
 ) {
   start = ["", "2027-01-08T02:14:07Z ", "web-1 | ", "Worker: "][prefix % 4]
-  var lines = List<Text>(), wanted = List<(Text, Int, Text)>()
+  var parts = List<Text>(), wanted = List<(Text, Int, Text)>()
   for Thrown { name, opening, message, frame, ending, aside } in errors.first_items(8) {
     kind = error_names[name % error_names.size]
     heading = "{openings[opening % openings.size]}{kind}{messages[message % messages.size]}"
     end = if frame % 3 == 0 { endings[ending % endings.size] } else { "" }
-    trace = "{heading}\n{frame_lines[frame % 3]}{end}".lines().map(line => "{start}{line}")
-    lines.append(asides[aside % asides.size].lines().map(line => "{start}{line}"))
-    wanted.push((kind, lines.size + 1, scrub(trace.join("\n")).text))
-    lines.append(trace)
+    trace = prefixed("{heading}\n{frame_lines[frame % 3]}{end}", start)
+    parts.push(prefixed(asides[aside % asides.size], start))
+    wanted.push((kind, parts.sum(part => part.lines().size) + 1, scrub(trace).text))
+    parts.push(trace)
   }
 
-  log = Log(lines.join("\n"))
+  log = Log(parts.join("\n"))
   found = List.filled_by(log.entries.size, at => {
     entry = log.entries[at]
     ("{entry.reading.trace.causes.last()?.kind else ""}", entry.line, log.excerpt(at).text)
@@ -98,7 +99,7 @@ test "each trace of a log has its own name and lines, however it's headed and th
 
   expect found == wanted
 
-  expect has_just(lines.join("\n"), wanted.map(((_, line, trace)) => (trace, line)))
+  expect has_just(parts.join("\n"), wanted.map(((_, line, trace)) => (trace, line)))
 }
 
 // What every frame of the page's own traces has after its indent.
@@ -189,7 +190,7 @@ test "the later lines of a cause's message don't start a trace" {
 test "a message's last line, or a label, isn't an error's line" {
   between = each("\nExpected: 1\nReceived: 2", "so\n  Position: 12", "StackTrace:", "INFO Done")
   prefix = each("", "02:14:07 ", "web-1 | ")
-  text = java.replace("\n", "\n{between}\n").lines().map(line => "{prefix}{line}").join("\n")
+  text = prefixed(java.replace("\n", "\n{between}\n"), prefix)
   expect parse(text) == parse(java)
 }
 

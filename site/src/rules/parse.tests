@@ -1,3 +1,4 @@
+import ../helpers/printing { prefixed, unindented }
 import ./trace { Language }
 
 // Each cause as "kind: message [calls]", from the root outward.
@@ -31,9 +32,7 @@ test "Java's causes are listed from the root, without suppressed errors" {
   expect parse(java).causes[1].frames[0].place == "Job.java:31"
 }
 
-fn logged(text: Str, prefix: Str) -> Text {
-  text.lines().map(line => "{prefix}{line}").join("\r\n")
-}
+fn logged(text: Str, prefix: Str) -> Text { prefixed(text, prefix).replace("\n", "\r\n") }
 
 fn any_prefix() -> Str {
   each(
@@ -218,9 +217,8 @@ test "a build's log may start each line with its own word for an error" {
 test "a frame may follow any prefix if it's indented, and one that's no sentence if it isn't" {
   text = each(java, python, node, dotnet)
   expect outline(logged(text, "night job on web ")) == outline(text)
-  flat = dotnet.lines().map(line => line.trim()).join("\n")
   prefix = each("web-1 ", "web | ", "[main] ERROR ", "job[4]: ", "> ", "a.Job - ", "web | Jan 8 ")
-  expect outline(logged(flat, prefix)) == outline(dotnet)
+  expect outline(logged(unindented(dotnet), prefix)) == outline(dotnet)
 }
 
 test "a timestamp may come after a frame, or after a heading that has no message" {

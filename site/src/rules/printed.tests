@@ -1,4 +1,5 @@
 // Prints made-up crashes as each runtime does, and checks that they're read back as they were.
+import ../helpers/printing { prefixed, python_joint }
 import ./parse { parse }
 import ./trace { Language, Trace }
 
@@ -23,7 +24,6 @@ fn print(language: Language, causes: [Printed]) -> Text {
 }
 
 const dotnet_joint = "   --- End of inner exception stack trace ---\n"
-const python_joint = "\nThe above exception was the direct cause of the following exception:\n\n"
 
 // Node leaves out the middle of the first run of four frames or more that's in the cause too.
 fn node_cause(error: Printed, cause: Printed?) -> Text {
@@ -180,10 +180,10 @@ fn print_group(language: Language, members: [Text]) -> Text {
     return "{group.trim_end()} \{\n  [errors]: [\n{members.join("")}  ]\n}"
   }
 
-  var text = indented(group.lines().map(line => "{line}"), "  | ")
+  var text = "{prefixed(group, "  | ")}\n"
   for at, member in members {
     text.add("{if at == 0 { "  +-" } else { "    " }}+---------------- {at + 1} ----------------\n")
-    text.add(indented(member.lines().map(line => "{line}"), "    | "))
+    text.add("{prefixed(member, "    | ")}\n")
   }
 
   "{text}    +------------------------------------\n"
@@ -250,7 +250,7 @@ test "Java's causes are the same from the root as from the outside" (
   second = if has_another { logback(errors, each(true, false)) } else { "" }
   traces = [true, false].map(is_root_first => {
     log = "INFO connected\n{logback(errors, is_root_first)}{second}"
-    parse(indented(log.lines().map(line => "{line}"), prefix))
+    parse(prefixed(log, prefix))
   })
 
   expect traces[0] == traces[1] and traces[0].has_another == has_another

@@ -1,19 +1,15 @@
 // Lists the crashes in whole logs, with the page's own write-ups.
 import json
+import ../helpers/answers { known, saved_trace, saved_traces }
+import ../helpers/printing { prefixed, renumbered, stamps }
+import ../helpers/samples {
+  deadlock, groups, info, out_of_memory, page_traces, push, rates_frames, s3_frames, schema_lock,
+  short_log,
+}
 import ../rules/crashes { crashes_in }
-import ../rules/library { Library }
 import ../rules/log { Log }
 import ../rules/outline { short_kind }
 import ./examples { Example }
-import ./excerpts
-import ./groups
-import ../helpers/printing { prefixed, renumbered, stamps }
-import ../helpers/samples {
-  info, deadlock, out_of_memory, push, rates_frames, s3_frames, schema_lock, short_log,
-}
-import ./shelf
-
-const known = Library(shelf.known_cases())
 
 fn listed(text: Str) -> List<Text> {
   log = Log(text)
@@ -109,12 +105,6 @@ test "a suppressed error, a group's later error and an error with no frames aren
     == ["SQLTransactionRollbackException ×1 at 1: KE-103 100", "KeyError ×1 at 8: new"]
 }
 
-// What would be saved of each trace.
-fn saved(text: Str) -> List<Text> {
-  log = Log(text)
-  List.filled_by(log.entries.size, at => log.excerpt(at).text)
-}
-
 const xml_error =
   "org.xml.sax.SAXParseException; lineNumber: 1; columnNumber: 9; Premature end of file."
 
@@ -134,8 +124,8 @@ test "a crash doesn't vanish into the one before it, whatever its error is calle
   trace = "{heading}\n{frames}"
   log = "{schema_lock}\n{info}\n{trace}"
   expect listed(log) == ["LockException ×1 at 1: KE-202 100", "{name} ×1 at 6: new"]
-  expect saved(log) == [schema_lock, trace]
-  expect listed(trace) == ["{name} ×1 at 1: new"] and saved(trace) == [trace]
+  expect saved_traces(log) == [schema_lock, trace]
+  expect listed(trace) == ["{name} ×1 at 1: new"] and saved_traces(trace) == [trace]
 }
 
 test "an XML error has the same name and message when it's a cause" {
@@ -148,10 +138,10 @@ test "an XML error has the same name and message when it's a cause" {
 test "a trace that ends in a cause with no frames doesn't take in the next" {
   once = "{out_of_memory}\n{info}\n{schema_lock}"
   expect listed(once) == ["LockException ×1 at 5: KE-202 100", "OutOfMemoryError ×1 at 1: new"]
-  expect saved(once) == [out_of_memory, schema_lock]
+  expect saved_traces(once) == [out_of_memory, schema_lock]
   twice = "{out_of_memory}\n{info}\n{once}"
   expect listed(twice) == ["LockException ×1 at 9: KE-202 100", "OutOfMemoryError ×2 at 1: new"]
-  expect saved(twice) == [out_of_memory, out_of_memory, schema_lock]
+  expect saved_traces(twice) == [out_of_memory, out_of_memory, schema_lock]
 }
 
 test "a log's line among the frames, a prefix or a missing heading doesn't part a trace" {
@@ -174,7 +164,7 @@ test "an ordinary line with the word 'at' changes nothing, before a trace or aft
   )
   (log, start) = each(("{line}\n{schema_lock}", 2), ("{schema_lock}\n{info}\n{line}", 1))
   expect listed(log) == ["LockException ×1 at {start}: KE-202 100"]
-  expect saved(log) == [schema_lock] and excerpts.kept(log) == schema_lock
+  expect saved_traces(log) == [schema_lock] and saved_trace(log) == schema_lock
 }
 
 const unauthorized = """
@@ -190,14 +180,14 @@ test "a timestamp with the word 'at' doesn't hide a trace, or what's saved of it
     ("8 January 2027 at 02:14:07", unauthorized, "HttpError ×1 at 1: KE-402 100"),
   )
   stamped = prefixed(trace, "{stamp} ")
-  expect listed(stamped) == [row] and listed(excerpts.kept(stamped)) == [row]
+  expect listed(stamped) == [row] and listed(saved_trace(stamped)) == [row]
 }
 
 // Which trace it is, the number to put in its frames, and which frame to repeat how often.
 data Run { pick: u8, number: u32, frame: u8, turns: u8 }
 
 fn printed(run: Run, is_changed: Bool) -> Text {
-  trace = excerpts.traces[excerpts.odd_shapes.size..][run.pick % 31]
+  trace = page_traces[run.pick % page_traces.size]
   if not is_changed { return "{trace}\n" }
   var text = ""
   for at, line in trace.lines() {
@@ -223,7 +213,7 @@ test "line numbers, timestamps and recursion don't change the crashes, or their 
   expect both[0].sum(crash => crash.traces.size) == min(runs.size, 8)
 }
 
-const odd_log: Text = groups.groups.join("\n") + """
+const odd_log: Text = groups.join("\n") + """
 
   {deadlock}
   Caused by: java.lang.NullPointerException

@@ -1,15 +1,9 @@
-import ../rules/library { Library }
+// Each example finds its write-up, whatever its line numbers, timestamps and depth.
+import ../helpers/answers { known, ranking }
+import ../helpers/printing { renumbered }
 import ../rules/parse { parse }
 import ../rules/search { search }
 import ../rules/values { scrub }
-import ../helpers/printing { renumbered }
-import ./shelf
-
-const known = Library(shelf.known_cases())
-
-fn ranking(text: Str) -> List<Text> {
-  search(known, parse(text)).map(found => "{found.case.id} {found.score()}")
-}
 
 fn best_id(text: Str) -> Text { search(known, parse(text)).first()?.case.id else "none" }
 
@@ -41,21 +35,22 @@ test "line numbers, timestamps and recursion don't change a ranking" (
   deeper = lines[..from].list() + block.repeat(repeats) + lines[from..].list()
   time = Moment.checked_from_ms(Int(seconds) * 997) else return
   changed = deeper.map(line => "{time} {renumbered(line, number)}").join("\n")
-  expect ranking(changed) == ranking(trace)
+  expect ranking(known, changed) == ranking(known, trace)
 }
 
 test "each write-up is found as before when its line numbers change" {
   number: u32 = each(0, 7, 12, 2027, 40_317_729)
   for case in known.cases {
     trace = case.write_up.trace.text
-    expect ranking(trace.lines().map(line => renumbered(line, number)).join("\n")) == ranking(trace)
+    expect ranking(known, trace.lines().map(line => renumbered(line, number)).join("\n"))
+      == ranking(known, trace)
   }
 }
 
 test "an overflow ranks the same wherever in its loop it begins and ends" {
   trace = Example.overflow.trace()
   frames = trace.lines()[each(1..4)..each(20..23)].map(line => "{line}\n").join("")
-  expect ranking("java.lang.StackOverflowError\n{frames}") == ["KE-104 100"]
+  expect ranking(known, "java.lang.StackOverflowError\n{frames}") == ["KE-104 100"]
 }
 
 test "a trace reads the same after it's been masked and saved" (example: Example) {

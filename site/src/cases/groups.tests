@@ -1,83 +1,8 @@
 // A group's later errors aren't traces, and don't hide the trace that comes after them.
+import ../helpers/answers { has_just }
 import ../helpers/printing { prefixed }
+import ../helpers/samples { dotnet_group, groups, node_group, python_group }
 import ../rules/log { Log }
-import ./several_traces { has_just }
-
-// Python 3.11 printed this one, which is shortened. It leaves a message's second line unindented.
-const python = """
-    + Exception Group Traceback (most recent call last):
-    |   File "/app/g.py", line 6, in <module>
-    | ExceptionGroup: g (3 sub-exceptions)
-    +-+---------------- 1 ----------------
-      | Traceback (most recent call last):
-      |   File "/app/g.py", line 1, in f
-      | KeyError: 1
-      +---------------- 2 ----------------
-      | Exception Group Traceback (most recent call last):
-      |   File "/app/g.py", line 3, in c
-      | ExceptionGroup: in (2 sub-exceptions)
-      +-+---------------- 1 ----------------
-        | Traceback (most recent call last):
-        |   File "/app/g.py", line 1, in f
-        | TypeError: b
-  ValueError: two
-        +---------------- 2 ----------------
-        | OSError: a
-        +------------------------------------
-      +---------------- 3 ----------------
-      | Traceback (most recent call last):
-      |   File "/app/g.py", line 1, in f
-      | ValueError: 3
-      +------------------------------------
-
-  The above exception was the direct cause of the following exception:
-
-  Traceback (most recent call last):
-    File "/app/g.py", line 7, in <module>
-  RuntimeError: w
-  """
-
-// Node 22 printed this one, which is shortened too.
-const node = """
-  AggregateError: g
-      at main (/app/g.js:3:13) \{
-    [errors]: [
-      Error: a ]
-          at a (/app/g.js:2:35) \{
-        args: [Array]
-      },
-      AggregateError: in
-          at b (/app/g.js:3:38) \{
-        [errors]: [
-          Error: c
-              at c (/app/g.js:3:74)
-        ]
-      },
-      Error: d
-          at d (/app/g.js:3:74)
-    ]
-  }
-  """
-
-// This one is written by hand.
-const dotnet = """
-  A.BatchException: no
-   ---> System.AggregateException: One or more errors occurred. (a) (b)
-   ---> System.TimeoutException: a
-     at A.Mail.Send()
-     --- End of inner exception stack trace ---
-     at A.Batch.Wait()
-   ---> (Inner Exception #1) A.SendException: b
-   ---> System.IO.IOException: c
-     at A.Disk.Write()
-     --- End of inner exception stack trace ---
-     at A.Mail.Spool()<---
-
-     --- End of inner exception stack trace ---
-     at A.Program.Main()
-  """
-
-pub const groups: List<Text> = [python, node, dotnet]
 
 const followers: List<Text> = groups + [
   "a.JobError: no\n\tat a.Job.run(Job.java:1)",
@@ -106,20 +31,21 @@ test "a group is one trace, whatever comes next" {
 }
 
 test "a group that was cut off among its later errors is still one trace" {
-  (group, first_later) = each((python, 8), (node, 8), (dotnet, 7))
+  (group, first_later) = each((python_group, 8), (node_group, 8), (dotnet_group, 7))
   cut = group.lines()[..first_later + each(0..7)].join("\n")
   expect Log(cut).entries.size == 1
   expect has_both(cut, followers[each(0..followers.size)])
 }
 
 test "a Node group's errors may be called anything" {
-  entries = Log(node.replace(" Error: ", " NoSuchKey: ")).entries
+  entries = Log(node_group.replace(" Error: ", " NoSuchKey: ")).entries
   expect entries.map(entry => entry.reading.trace.causes.map(cause => copy cause.kind))
     == [["NoSuchKey", "AggregateError"]]
 }
 
 test "a Node group is one trace with no frames of its own, or with no indents" {
-  frameless = "[AggregateError: All promises were rejected] \{\n{node.lines()[2..].join("\n")}"
+  frameless =
+    "[AggregateError: All promises were rejected] \{\n{node_group.lines()[2..].join("\n")}"
   flat = "AggregateError\nat f (/a.js:1:2) \{\n[errors]: [\n"
     + "Error: a\nat g (/a.js:3:4),\nError: b\nat h (/a.js:5:6)\n]\n}"
   group = each(frameless, flat)

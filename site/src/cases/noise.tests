@@ -1,26 +1,13 @@
 // The calls that are noise whatever has been written up.
+import ../helpers/answers { known, library_with, ranking }
 import ../helpers/printing {
   dotnet_frame, java_frame, java_frames, node_frame, path_in, python_frame,
 }
 import ../rules/library { Library }
 import ../rules/parse { parse }
-import ../rules/search { search }
 import ../rules/trace { Language }
 import ../rules/write_up { Case, Draft }
 import ./ledgerline
-import ./shelf
-
-fn library_with(traces: [Text], tool: Str = "Loans") -> Library {
-  own = List.filled_by(traces.size, at => {
-    Case("MY-{at + 1}", Draft { tool, trace: traces[at] }.masked())
-  })
-
-  Library(shelf.known_cases() + own)
-}
-
-fn ranking(library: Library, text: Str) -> List<Text> {
-  search(library, parse(text)).map(found => "{found.case.id} {found.score()}")
-}
 
 fn null_pointer_in(calls: Str) -> Text { "java.lang.NullPointerException\n{java_frames(calls)}" }
 
@@ -55,8 +42,7 @@ test "a deadlock finds its own fix, and not another error in Oracle's driver" {
 }
 
 test "Hikari's pool still counts" {
-  expect ranking(library_with([]), ledgerline.drafts[0].trace)
-    == ["KE-101 100", "KE-102 58", "KE-205 48"]
+  expect ranking(known, ledgerline.drafts[0].trace) == ["KE-101 100", "KE-102 58", "KE-205 48"]
 }
 
 const more_java = """
@@ -179,14 +165,13 @@ test "a call still counts if only a name in it is a framework's" {
 test "what's noise with only the page's write-ups is noise whatever is added" (
   added: List<(u8, Bool)>,
 ) {
-  known = Library(shelf.known_cases())
   own = added.map(((pick, has_trace)) => {
     like = known.cases[pick % known.cases.size]
     trace = if has_trace { like.write_up.trace.text } else { java_frame("a.Job.run") }
     Case("MY-1", Draft { tool: like.tool(), trace }.masked())
   })
 
-  grown = Library(shelf.known_cases() + own)
+  grown = Library(known.cases + own)
   for call in known.cases.flat_map(case => copy case.chain.calls) {
     expect known.standing(call) is :telling(_) or grown.standing(call) == known.standing(call)
   }

@@ -1,23 +1,14 @@
 // The calls here are from real overflows in Java, Node and Python, at several sizes of stack.
+import ../helpers/answers { known, library_with, ranking }
 import ../helpers/printing {
   funds_traceback, java_frames, node_frames, python_frames, python_joint,
 }
+import ../helpers/samples { funds_run, info }
 import ../rules/chain { Chain, chain_of }
 import ../rules/crashes { crashes_in }
-import ../rules/library { Library }
 import ../rules/log { Log }
 import ../rules/parse { parse }
-import ../rules/search { search }
-import ../rules/write_up { Case, Draft }
 import ./riskgrid
-import ../helpers/samples { info }
-import ./shelf
-
-const known = Library(shelf.known_cases())
-
-fn ranking(text: Str) -> List<Text> {
-  search(known, parse(text)).map(found => "{found.case.id} {found.score()}")
-}
 
 test "Java's overflow has one score, whatever its loop was calling" {
   under = each(
@@ -36,7 +27,7 @@ test "Java's overflow has one score, whatever its loop was calling" {
   // With the smallest stack, the trace is short enough to reach main.
   turns = each(turn.repeat(340), turn.repeat(267) + java_frames("Rollup.main", package: rollup))
   trace = "java.lang.StackOverflowError\n{java_frames(under, package: "java.base/java.")}{turns}"
-  expect ranking(trace) == ["KE-104 100"]
+  expect ranking(known, trace) == ["KE-104 100"]
 }
 
 test "Node's overflow has one chain, though Array.map is both in its loop and under it" {
@@ -58,25 +49,15 @@ test "Python's overflow has one score, whatever its loop was calling" {
     {turn.repeat(3)}  [Previous line repeated {each(90, 990)} more times]
     {turn}{python_frames("json/encoder", under)}RecursionError: maximum recursion depth exceeded
     """
-  expect ranking(trace) == ["KE-304 100"]
+  expect ranking(known, trace) == ["KE-304 100"]
 }
 
 // With the first run written up, the runs are one crash, and each finds that write-up at 100.
 fn are_one_crash(runs: [Text]) -> Bool {
-  library = Library(known.cases + [Case("MY-1", Draft { title: "Loop", trace: runs[0] }.masked())])
+  library = library_with(runs[..1])
   crashes = crashes_in(library, Log(runs.join("\n{info}\n")).chains())
   crashes.map(crash => crash.traces.size) == [runs.size]
-    and runs.all(
-      run => search(library, parse(run)).map(it => "{it.case.id} {it.score()}") == ["MY-1 100"]
-    )
-}
-
-// `holdings` catches the overflow, and raises a ValueError from it.
-pub fn funds_run(starts: Int) -> Text {
-  under = if starts % 2 == 0 { "name" } else { "name label" }
-  outer = "<module> start {"start ".repeat(starts)}{"expand holdings ".repeat(497 - starts / 2)}"
-  "{funds_traceback("holdings expand {under}")}RecursionError: maximum recursion depth exceeded\n"
-    + "{python_joint}{funds_traceback(outer)}ValueError: loop"
+    and runs.all(run => ranking(library, run) == ["MY-1 100"])
 }
 
 test "Python's overflow has one score if its recursion catches it and wraps it" {

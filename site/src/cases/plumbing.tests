@@ -1,16 +1,7 @@
 // The runtimes' frames here are from real runs of Python 3.11, Node 22 and Java 17.
+import ../helpers/answers { library_with, ranking }
 import ../helpers/printing { java_frame, path_in, python_frame }
-import ../rules/library { Library }
 import ../rules/parse { parse }
-import ../rules/search { search }
-import ../rules/write_up { Case, Draft }
-import ./shelf
-
-// Writes up one crash, and searches for another.
-fn scores(known: Str, pasted: Str) -> List<Int> {
-  library = Library(shelf.known_cases() + [Case("MY-1", Draft { trace: known }.masked())])
-  search(library, parse(pasted)).map(found => found.score())
-}
 
 const with_asyncio = """
   Traceback (most recent call last):
@@ -23,7 +14,8 @@ const with_asyncio = """
   """
 
 test "two jobs don't match because they both use asyncio" {
-  expect scores(with_asyncio.replace("JOB", "fees"), with_asyncio.replace("JOB", "mail")) == []
+  library = library_with([with_asyncio.replace("JOB", "fees")])
+  expect ranking(library, with_asyncio.replace("JOB", "mail")) == []
 }
 
 // What was between a program's own calls, when it used each runtime's tasks, pools, events and
@@ -68,7 +60,7 @@ test "a call by which a runtime reaches a program's code is never a match, where
     + node_calls.lines().map(call => "    at {call}")
   for frame in frames {
     expect parse(frame).language is not none
-    expect (frame, scores(frame, frame)) == (frame, [])
+    expect (frame, ranking(library_with([frame]), frame)) == (frame, [])
   }
 }
 
@@ -78,5 +70,5 @@ test "a call that only looks like one of those still counts" {
     "\tat com.marlow.Accounts.forEach(Accounts.java:7)",
     "    at render (/app/Map.js:7:1)",
   )
-  expect scores(frame, frame) == [100]
+  expect ranking(library_with([frame]), frame) == ["MY-1 100"]
 }

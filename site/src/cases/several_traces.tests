@@ -1,25 +1,15 @@
 // Puts traces of every shape in one log, and checks that each is read as it is alone.
 import json
+import ../helpers/answers { has_just, saved_trace }
 import ../helpers/printing { Wrapping, prefixed, wrapped }
+import ../helpers/samples { odd_shapes, page_traces, quoted, scraps, some_lines }
 import ../rules/frames { read_frame }
 import ../rules/log { Log }
 import ../rules/parse { parse }
 import ../rules/values { scrub }
-import ./excerpts { kept, odd_shapes, quoted, some_lines, traces }
 
 // A trace, and how the log prints it.
 data Logged { pick: u8, wrapping: Wrapping, before: List<u8> }
-
-// The log has just these traces, on these lines.
-pub fn has_just(text: Str, wanted: [(Text, Int)]) -> Bool {
-  log = Log(text)
-  log.entries.map(entry => (copy entry.reading.trace.causes, entry.line))
-      == wanted.map(((trace, line)) => (parse(trace).causes, line))
-    and List.filled_by(wanted.size, at => log.excerpt(at).text)
-      == wanted.map(((trace, _)) => kept(trace))
-}
-
-const whole_traces: List<Text> = traces[odd_shapes.size..].list()
 
 test "any mix of traces is read, each as it is alone and at its own line" (
   logged: List<Logged>,
@@ -28,7 +18,7 @@ test "any mix of traces is read, each as it is alone and at its own line" (
   start = ["", "2027-01-08T02:14:07Z ", "web-1 | "][prefix % 3]
   var text = "", wanted = List<(Text, Int)>()
   for Logged { pick, wrapping, before } in logged.first_items(8) {
-    trace = prefixed(whole_traces[pick % whole_traces.size], start)
+    trace = prefixed(page_traces[pick % page_traces.size], start)
     text.add(some_lines(before.first_items(4)))
     wanted.push((trace, text.count("\n") + if wrapping is :spread_record { 3 } else { 1 }))
     text.add("{wrapped(trace, wrapping)}\n")
@@ -103,7 +93,7 @@ test "each trace of a log has its own name and lines, however it's headed and th
 }
 
 // What every frame of the page's own traces has after its indent.
-const frame_texts: List<Text> = whole_traces.flat_map(
+const frame_texts: List<Text> = page_traces.flat_map(
   trace => trace.lines().filter(line => read_frame(line) is not none).map(line => "{line.trim()}")
 )
 
@@ -133,7 +123,7 @@ test "a sentence is no part of any trace, even if it ends just as a frame does" 
 ) {
   var text = "{sentence_of(first)}\n", wanted = List<(Text, Int)>()
   for (pick, after) in logged.first_items(4) {
-    trace = whole_traces[pick % whole_traces.size]
+    trace = page_traces[pick % page_traces.size]
     wanted.push((trace, text.count("\n") + 1))
     text.add("{trace}\n{sentence_of(after)}\n")
   }
@@ -142,11 +132,11 @@ test "a sentence is no part of any trace, even if it ends just as a frame does" 
 }
 
 test "an error's line with no frames isn't a trace" {
-  (lone, trace) = ("java.lang.OutOfMemoryError: Java heap space", each(0..whole_traces.size))
-  text = "{lone}\n{whole_traces[trace]}\n{lone}\n{whole_traces[0]}\n{lone}"
+  (lone, trace) = ("java.lang.OutOfMemoryError: Java heap space", each(0..page_traces.size))
+  text = "{lone}\n{page_traces[trace]}\n{lone}\n{page_traces[0]}\n{lone}"
   expect has_just(text, [
-    (whole_traces[trace], 2),
-    (whole_traces[0], 3 + whole_traces[trace].lines().size),
+    (page_traces[trace], 2),
+    (page_traces[0], 3 + page_traces[trace].lines().size),
   ])
 }
 
@@ -154,7 +144,7 @@ const java = "a.JobError: no\n\tat a.Job.run(Job.java:1)"
 const traceback = "Traceback (most recent call last):\n  File \"a.py\", line 3, in load"
 
 test "a trace that starts oddly isn't read as more of the one before it" {
-  first = whole_traces[each(0..whole_traces.size)]
+  first = page_traces[each(0..page_traces.size)]
   second: Text = each(
     "NoSuchKey\n    at get (/a.js:1:2)",
     "error: 404\n    at get (/a.js:1:2)",
@@ -209,7 +199,7 @@ test "each record has a trace of its own, however it starts or ends" {
   (first, second) = (odd_shapes[each(0..odd_shapes.size)], odd_shapes[each(0..odd_shapes.size)])
   text = "{wrapped(first, :record)}\n{wrapped(second, :record)}"
   expect has_just(text, [(wrapped(first, :record), 1), (wrapped(second, :record), 2)])
-  expect kept(text) == kept(first)
+  expect saved_trace(text) == saved_trace(first)
 }
 
 test "a log that has a record for each line is still one trace" {
@@ -233,13 +223,12 @@ test "in any shuffle of traces' lines, each trace reads the same once it's cut o
   picks: List<u16>,
   wrapping: Wrapping,
 ) {
-  scraps = excerpts.scraps
   log = Log(wrapped(picks.map(pick => copy scraps[pick % scraps.size]).join("\n"), wrapping))
   for at, entry in log.entries {
     excerpt = log.excerpt(at).text
     expect Log(excerpt).entries.map(alone => copy alone.reading.trace.causes)
       == [entry.reading.trace.causes]
-    expect kept(excerpt) == excerpt
+    expect saved_trace(excerpt) == excerpt
   }
 }
 

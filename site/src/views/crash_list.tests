@@ -2,7 +2,6 @@ import json
 import test_tabs { BrowserTab, css, open_tab }
 import ../cases/examples { Example }
 import ../cases/ledgerline
-import ../cases/overflows
 import ../helpers/samples { deadlock, push, short_log }
 import ../helpers/steps { paste_over }
 
@@ -72,11 +71,11 @@ test "each of a log's crashes is listed and saved alone, among lines that look l
 }
 
 test "the runs of a wrapped overflow are one crash, whose nearest call is in its loop" {
-  tab = search_for(overflows.funds_run(0))
+  tab = search_for(samples.funds_run(0))
   tab.click("Write it up")
   steps.fill_in(tab, "A fund's loop")
   tab.click("Save")
-  paste_over(tab, "Stack trace", [1, 2].map(overflows.funds_run).join("\n{samples.info}\n"))
+  paste_over(tab, "Stack trace", [1, 2].map(samples.funds_run).join("\n{samples.info}\n"))
   expect rows(tab) == ["×2 at 1: MY-1 at 100"] and open_row(tab) == "funds.holdings"
   expect tab.texts(css(".causes strong")) == ["RecursionError", "ValueError"]
 }

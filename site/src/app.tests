@@ -56,7 +56,7 @@ test "a dropped log is read, and a file that isn't text leaves it in place" {
 
 test "the first screen counts each tool's write-ups, with one's own" {
   tab = open_tab("/")
-  steps.write_up(tab, "No sweep")
+  steps.write_up_example(tab, "No sweep")
   tab.click("Clear")
   expect tab.texts(css(".shelves h2"))
     == ["Ledgerline", "Keystone", "Riskgrid", "Tellerkit", "Postbag"]
@@ -97,7 +97,7 @@ test "a log of nearly 2 MB is searched, even on one line, and a larger one is re
 
 test "write-ups that can't be read don't vanish without a word" {
   tab = open_tab("/")
-  steps.write_up(tab, "No sweep")
+  steps.write_up_example(tab, "No sweep")
   expect tab.count(role(:alert)) == 0
   tab.store(:unsent, "write-ups", (tab.stored(:unsent, "write-ups") else "")[..40])
   tab.reload()

@@ -3,8 +3,7 @@ import json
 import test_tabs { BrowserTab, css, open_tab }
 import ./helpers/samples
 import ./rules/write_up { Draft }
-import ./helpers/steps
-import ./views/crash_list { open_row, rows }
+import ./helpers/steps { open_row, rows }
 
 with test_tabs
 
@@ -18,9 +17,7 @@ fn draft(number: Int) -> Draft {
 test "2,500 write-ups are imported, searched, edited, deleted and loaded again" {
   set_time_limit(180s)
   tab = open_tab("/?view=library")
-  file = json.encode(List.filled_by(2500, number => draft(number).masked()))
-  tab.add_file("theirs.json", "application/json", file.bytes)
-  tab.type(css("input[type=file]"), "theirs.json")
+  steps.import_file(tab, json.encode(List.filled_by(2500, number => draft(number).masked())))
   tab.visit("/")
   tab.paste("Stack trace", draft(7).trace.replace("step9", "unknown"))
   expect tab.texts(css(".match strong")) == ["T7"]
@@ -34,8 +31,7 @@ test "2,500 write-ups are imported, searched, edited, deleted and loaded again" 
 
 fn open_log(log: Str) -> BrowserTab {
   tab = open_tab("/")
-  tab.add_file("night.log", "text/plain", log.bytes)
-  tab.drop_files(css(".console"), ["night.log"])
+  steps.drop_log(tab, log)
   tab
 }
 

@@ -1,11 +1,11 @@
 import test_tabs { css, open_tab }
-import ../helpers/steps { paste_over, write_up }
+import ../helpers/steps { paste_over, write_up_example }
 
 with test_tabs
 
 test "editing a write-up replaces it, and it's still found" {
   tab = open_tab("/")
-  write_up(tab, "First")
+  write_up_example(tab, "First")
   tab.click("Edit")
   paste_over(tab, "Title", "Second 12345678")
   tab.click("Save")
@@ -15,18 +15,18 @@ test "editing a write-up replaces it, and it's still found" {
 
 test "Undo brings back a deleted write-up, beside one that was added since" {
   tab = open_tab("/")
-  write_up(tab, "First")
+  write_up_example(tab, "First")
   tab.click("Delete")
   expect tab.is_visible("Nobody has written this one up")
-  write_up(tab, "Second")
+  write_up_example(tab, "Second")
   tab.click("Undo")
   expect tab.texts(css(".match strong")) == ["First", "Second"]
 }
 
 test "a double click deletes only one write-up" {
   tab = open_tab("/")
-  write_up(tab, "First")
-  write_up(tab, "Second")
+  write_up_example(tab, "First")
+  write_up_example(tab, "Second")
   tab.double_click("Delete")
   expect tab.texts(css(".match strong")) == ["Second"]
 }
@@ -36,7 +36,7 @@ test "two tabs that are both writing keep both write-ups" {
   one.click("Something new")
   one.click("Write it up")
   steps.fill_in(one, "Slow")
-  write_up(other, "Quick")
+  write_up_example(other, "Quick")
   one.click("Save")
   expect one.texts(css(".match strong")) == ["Quick", "Slow"]
   expect other.texts(css(".match strong")) == ["Quick", "Slow"]
@@ -44,7 +44,7 @@ test "two tabs that are both writing keep both write-ups" {
 
 test "deleting a write-up from its own page goes to the library" {
   tab = open_tab("/")
-  write_up(tab, "First")
+  write_up_example(tab, "First")
   tab.visit("/?case=MY-1")
   tab.click("Delete")
   expect tab.address() == "/?view=library"
@@ -52,7 +52,7 @@ test "deleting a write-up from its own page goes to the library" {
 
 test "two tabs that edit one write-up keep both edits" {
   (one, other) = (open_tab("/"), open_tab("/"))
-  write_up(one, "First")
+  write_up_example(one, "First")
   other.click("Something new")
   for tab in [one, other] { tab.click("Edit") }
   paste_over(other, "Title", "Quick")
@@ -65,7 +65,7 @@ test "two tabs that edit one write-up keep both edits" {
 
 test "Undo doesn't erase an edit that another tab has saved since" {
   (one, other) = (open_tab("/"), open_tab("/"))
-  write_up(one, "First")
+  write_up_example(one, "First")
   other.click("Something new")
   other.click("Edit")
   one.click("Delete")
@@ -77,7 +77,7 @@ test "Undo doesn't erase an edit that another tab has saved since" {
 
 test "a new tool's capitals can be corrected" {
   tab = open_tab("/")
-  write_up(tab, "First")
+  write_up_example(tab, "First")
   for tool in ["loom", "Loom"] {
     tab.click("Edit")
     paste_over(tab, "Tool", tool)

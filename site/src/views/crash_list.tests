@@ -1,30 +1,11 @@
 import json
-import test_tabs { BrowserTab, css, open_tab }
+import test_tabs { css, open_tab }
 import ../cases/examples { Example }
 import ../cases/ledgerline
 import ../helpers/samples { deadlock, push, short_log }
-import ../helpers/steps { paste_over }
+import ../helpers/steps { choose, open_row, paste_over, rows, search_for }
 
 with test_tabs
-
-pub fn search_for(text: Str) -> BrowserTab {
-  tab = open_tab("/")
-  tab.paste("Stack trace", text)
-  tab
-}
-
-// Each row's count, line and best fix.
-pub fn rows(tab: BrowserTab) -> List<Text> {
-  (times, lines) = (tab.texts(css(".crashes .times")), tab.texts(css(".crashes .start")))
-  outcomes = tab.texts(css(".crashes .outcome"))
-  List.filled_by(times.size, at => "×{times[at]} at {lines[at]}: {outcomes[at]}")
-}
-
-pub fn open_row(tab: BrowserTab) -> Text {
-  tab.texts(css(".crashes [aria-current] .call")).join(", ")
-}
-
-pub fn choose(tab: BrowserTab, call: Str) { tab.click(css(".crashes .row-link", showing: call)) }
 
 test "a log's crashes are listed in place of the warning, and the first is open" {
   lines = short_log.lines()
@@ -72,9 +53,7 @@ test "each of a log's crashes is listed and saved alone, among lines that look l
 
 test "the runs of a wrapped overflow are one crash, whose nearest call is in its loop" {
   tab = search_for(samples.funds_run(0))
-  tab.click("Write it up")
-  steps.fill_in(tab, "A fund's loop")
-  tab.click("Save")
+  steps.write_up(tab, "A fund's loop")
   paste_over(tab, "Stack trace", [1, 2].map(samples.funds_run).join("\n{samples.info}\n"))
   expect rows(tab) == ["×2 at 1: MY-1 at 100"] and open_row(tab) == "funds.holdings"
   expect tab.texts(css(".causes strong")) == ["RecursionError", "ValueError"]

@@ -53,9 +53,7 @@ test "a write-up that can't be stored isn't called saved, and isn't lost from th
   tab = open_tab("/")
   tab.set_storage_full(true)
   tab.click("Something new")
-  tab.click("Write it up")
-  fill_in(tab, "No sweep")
-  tab.click("Save")
+  steps.write_up(tab, "No sweep")
   expect not tab.is_visible("Saved MY-1 in this browser.") and tab.count(role(:alert)) > 0
   expect tab.texts(css(".match strong")) == ["No sweep"]
 }
@@ -72,8 +70,7 @@ test "typing isn't slowed by a large log in the form" {
   set_time_limit(60s)
   tab = open_tab("/")
   log = "02:14:07 posted a row to 4031-7729-0611 {"x".repeat(900)}\n".repeat(2000)
-  tab.add_file("job.log", "text/plain", "{log}a.OddError: no\n\tat a.Job.run(Job.java:1)".bytes)
-  tab.drop_files(css(".console"), ["job.log"])
+  steps.drop_log(tab, "{log}a.OddError: no\n\tat a.Job.run(Job.java:1)")
   tab.click("Write it up")
   tab.click("Save")
   tab.type("The fix", "Wait. ".repeat(50))

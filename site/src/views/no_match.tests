@@ -1,14 +1,7 @@
-import test_tabs { BrowserTab, css, open_tab }
-import ../helpers/steps { fill_in, paste_over }
+import test_tabs { css }
+import ../helpers/steps { paste_over, search_for, write_up }
 
 with test_tabs
-
-fn write_up(tab: BrowserTab, trace: Str) {
-  tab.paste("Stack trace", trace)
-  tab.click("Write it up")
-  fill_in(tab, "Odd")
-  tab.click("Save")
-}
 
 const under_flask = """
   Traceback (most recent call last):
@@ -20,8 +13,8 @@ const under_flask = """
   """
 
 test "Flask's app.py is noise, and a program's own counts" {
-  tab = open_tab("/")
-  write_up(tab, under_flask)
+  tab = search_for(under_flask)
+  write_up(tab, "Odd")
   expect tab.texts(css(".dial")) == ["100"]
   expect tab.texts(css(".legend li")) == ["4 frames", "1 telling", "3 noise", "0 repeated"]
   paste_over(tab, "Stack trace", under_flask.replace("loans", "cards").replace("quote", "limit"))
@@ -29,8 +22,10 @@ test "Flask's app.py is noise, and a program's own counts" {
 }
 
 test "the job runner is still noise after a write-up without it" {
-  tab = open_tab("/")
-  write_up(tab, "java.io.IOException\n\tat com.marlow.ledgerline.export.CsvWriter.flush(C.java:1)")
+  tab = search_for(
+    "java.io.IOException\n\tat com.marlow.ledgerline.export.CsvWriter.flush(C.java:1)"
+  )
+  write_up(tab, "Odd")
   runner = """
     java.lang.NullPointerException
       at com.marlow.ledgerline.core.StepExecutor.execute(StepExecutor.java:141)

@@ -6,8 +6,7 @@ import ../cases/ledgerline
 import ../helpers/samples { short_log, sweep }
 import ../rules/notebook { Notebook }
 import ../rules/write_up { WriteUp }
-import ../helpers/steps { fill_in, paste_over }
-import ./crash_list { choose }
+import ../helpers/steps { choose, exported, fill_in, import_file, paste_over }
 
 with test_tabs
 
@@ -18,17 +17,12 @@ const log =
 
 const notice = "Some of the log was left out. Only its first trace is saved."
 
-fn stored_traces(tab: BrowserTab) -> List<Text> {
+fn stored(tab: BrowserTab) -> List<WriteUp> {
   book = json.try_decode<Notebook>(tab.stored(:unsent, "write-ups") else "") else return []
-  book.write_ups.values().map(write_up => copy write_up.trace.text)
+  book.write_ups.values()
 }
 
-fn exported_traces(tab: BrowserTab) -> List<Text> {
-  tab.click("Library")
-  tab.click("Export mine")
-  write_ups = json.try_decode<List<WriteUp>>(tab.downloads()[0].text()) else return []
-  write_ups.map(write_up => copy write_up.trace.text)
-}
+fn traces_of(write_ups: [WriteUp]) -> List<Text> { write_ups.map(it => copy it.trace.text) }
 
 test "only the trace of a log or a JSON record is copied, shown, saved and exported" {
   tab = open_tab("/")
@@ -40,8 +34,8 @@ test "only the trace of a log or a JSON record is copied, shown, saved and expor
   expect tab.has_text(css(".kept"), "••••-••••-••") and not tab.has_text(css(".kept"), "okafor")
   fill_in(tab, "No sweep")
   tab.click("Save")
-  expect stored_traces(tab) == [masked_sweep] and tab.texts(css(".dial")) == ["100"]
-  expect exported_traces(tab) == [masked_sweep]
+  expect traces_of(stored(tab)) == [masked_sweep] and tab.texts(css(".dial")) == ["100"]
+  expect traces_of(exported(tab)) == [masked_sweep]
 }
 
 test "a log that's pasted into the form loses its other lines and its second trace" {
@@ -54,7 +48,7 @@ test "a log that's pasted into the form loses its other lines and its second tra
   paste_over(tab, "Trace", "INFO started\n{python}\nINFO retrying\n{ledgerline.drafts[2].trace}")
   expect tab.is_visible(notice)
   tab.click("Save")
-  expect stored_traces(tab) == [python.replace("2027-01-07", "<time>")]
+  expect traces_of(stored(tab)) == [python.replace("2027-01-07", "<time>")]
   tab.visit("/?case=MY-1")
   expect tab.texts(css(".cause strong")) == ["KeyError", "CurveError"]
 }
@@ -63,15 +57,14 @@ test "a log that was imported or stored is only cut once it's edited and saved" 
   whole = log.replace(sweep, masked_sweep)
   file = `[{"title":"Odd","tool":"Loom","versions":["1"],"why":"","fix":"Wait","snippet":"","trace":LOG}]`
   tab = open_tab("/?view=library")
-  tab.add_file("theirs.json", "application/json", file.replace("LOG", json.encode(whole)).bytes)
-  tab.type(css("input[type=file]"), "theirs.json")
+  import_file(tab, file.replace("LOG", json.encode(whole)))
   tab.reload()
-  expect exported_traces(tab) == [whole]
+  expect traces_of(exported(tab)) == [whole]
   tab.click("Odd")
   tab.click("Edit")
-  expect tab.is_visible(notice) and stored_traces(tab) == [whole]
+  expect tab.is_visible(notice) and traces_of(stored(tab)) == [whole]
   tab.click("Save")
-  expect stored_traces(tab) == [masked_sweep]
+  expect traces_of(stored(tab)) == [masked_sweep]
 }
 
 test "only the open trace of a log is copied, put in the form, saved and exported" {
@@ -84,5 +77,5 @@ test "only the open trace of a log is copied, put in the form, saved and exporte
   expect tab.value("Trace") == masked_sweep
   fill_in(tab, "No sweep")
   tab.click("Save")
-  expect stored_traces(tab) == [masked_sweep] and exported_traces(tab) == [masked_sweep]
+  expect traces_of(stored(tab)) == [masked_sweep] and traces_of(exported(tab)) == [masked_sweep]
 }

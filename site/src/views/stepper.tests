@@ -4,14 +4,14 @@ import test_tabs { BrowserTab, css, open_tab }
 import ../cases/examples { Example }
 import ../helpers/samples { deadlock, push, second_push, short_log, sweep }
 import ../rules/write_up { Draft }
-import ../helpers/steps { fill_in, paste_over }
-import ./crash_list { choose, open_row, rows, search_for }
+import ../helpers/steps { choose, fill_in, open_row, paste_over, rows, search_for }
 
 with test_tabs
 
 fn place(tab: BrowserTab) -> Text { tab.texts(css("#place")).join("") }
 
-fn import_write_ups(tab: BrowserTab, traces: [Text]) {
+// It comes back to the search, whose text is as it was.
+fn add_write_ups_for(tab: BrowserTab, traces: [Text]) {
   write_ups = List.filled_by(
     traces.size,
     at => Draft {
@@ -24,8 +24,7 @@ fn import_write_ups(tab: BrowserTab, traces: [Text]) {
   )
 
   tab.click("Library")
-  tab.add_file("theirs.json", "application/json", json.encode(write_ups).bytes)
-  tab.type(css("input[type=file]"), "theirs.json")
+  steps.import_file(tab, json.encode(write_ups))
   tab.click(css("nav a", text: "Search"))
 }
 
@@ -90,7 +89,7 @@ test "a write-up moves its crash up the list and back, and the same trace stays 
 test "the trace that started open stays so, and shown, when ten others pass it" {
   tab = search_for("{samples.sweeps(11)}{push}")
   expect open_row(tab) == "Push.send"
-  import_write_ups(tab, [sweep.replace("SweepRule", "Rule1")])
+  add_write_ups_for(tab, [sweep.replace("SweepRule", "Rule1")])
   expect rows(tab).size == 11 and rows(tab)[10] == "×1 at 34: No write-up"
   expect open_row(tab) == "Push.send" and tab.is_visible("Show 1 more")
 }
@@ -98,7 +97,7 @@ test "the trace that started open stays so, and shown, when ten others pass it" 
 test "the open row is in view when it has moved far down the whole list" {
   tab = search_for("{samples.sweeps(each(40, 2100))}{push}")
   tab.click(css(".crashes > button"))
-  import_write_ups(tab, [sweep.replace("SweepRule", "Rule1")])
+  add_write_ups_for(tab, [sweep.replace("SweepRule", "Rule1")])
   (list, row) =
     (tab.bounding_box(css(".crashes .rows")), tab.bounding_box(css("tr [aria-current]")))
   expect open_row(tab) == "Push.send" and list.y < row.y < list.y + list.height
@@ -111,7 +110,10 @@ test "the same trace stays open when two crashes merge, and when another tab par
   expect place(tab) == "1 of 1, at line 8"
 
   // Once five of a tool's write-ups have that call, it's noise.
-  import_write_ups(tab, List.filled_by(5, at => "a.JobError\n\tat a.Job{at}.run(J.java:1)\n{tick}"))
+  add_write_ups_for(
+    tab,
+    List.filled_by(5, at => "a.JobError\n\tat a.Job{at}.run(J.java:1)\n{tick}"),
+  )
   expect tab.is_visible("2 crashes in 3 traces") and place(tab) == "2 of 2, at line 8"
   open_tab("/?case=MY-1").click("Delete")
   expect tab.is_visible("3 crashes in 3 traces") and place(tab) == "1 of 1, at line 8"

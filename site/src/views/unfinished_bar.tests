@@ -1,9 +1,7 @@
-import json
 import test_tabs { BrowserTab, css, open_tab, role }
 import ../helpers/samples { push, short_log }
 import ../rules/write_up { WriteUp }
-import ../helpers/steps { fill_in, paste_over }
-import ./crash_list
+import ../helpers/steps { exported, fill_in, paste_over, rows }
 
 with test_tabs
 
@@ -20,37 +18,32 @@ const labels = [
   "Trace",
 ]
 
-pub fn bar(tab: BrowserTab) -> List<Text> { tab.texts(css(".unfinished p")) }
+fn bar(tab: BrowserTab) -> List<Text> { tab.texts(css(".unfinished p")) }
 
 fn fields(tab: BrowserTab) -> List<Text> { labels.map(label => tab.value(label)) }
 
 fn has_no_dialog(tab: BrowserTab) -> Bool { tab.count(css("dialog")) == 0 }
 
 // Each write-up's title and fix.
-pub fn exported(tab: BrowserTab) -> List<Text> {
-  tab.click("Library")
-  tab.click("Export mine")
-  file = tab.downloads().last() else panic("nothing was exported")
-  write_ups = json.try_decode<List<WriteUp>>(file.text()) else return []
+fn fixes_of(write_ups: [WriteUp]) -> List<Text> {
   write_ups.map(it => "{it.title.text}: {it.fix.text}")
 }
 
-pub fn keep_push() -> BrowserTab {
-  tab = open_tab("/")
-  tab.paste("Stack trace", push)
+fn keep_push() -> BrowserTab {
+  tab = steps.search_for(push)
   tab.click("Write it up")
   tab.type("Title", "Metrics push times out")
   tab.click("Finish later")
   tab
 }
 
-pub fn add_the_rest(tab: BrowserTab) {
+fn add_the_rest(tab: BrowserTab) {
   tab.paste("Tool", "Beacon")
   tab.type("Versions", "2.1,2.2")
   tab.paste("The fix", two_lines)
 }
 
-pub fn save_push() -> BrowserTab {
+fn save_push() -> BrowserTab {
   tab = keep_push()
   tab.click("Continue")
   add_the_rest(tab)
@@ -76,14 +69,14 @@ test "an unfinished write-up is on every screen, changes none, and outlasts a re
 test "an unfinished write-up is no crash's fix, even if it's complete" {
   tab = keep_push()
   paste_over(tab, "Stack trace", short_log)
-  before = crash_list.rows(tab)
+  before = rows(tab)
   tab.click("Continue")
   add_the_rest(tab)
   tab.click("Finish later")
-  expect crash_list.rows(tab) == before and before.has("×2 at 2: No write-up")
+  expect rows(tab) == before and before.has("×2 at 2: No write-up")
   tab.click("Continue")
   tab.click("Save")
-  expect crash_list.rows(tab).has("×2 at 2: MY-1 at 100")
+  expect rows(tab).has("×2 at 2: MY-1 at 100")
 }
 
 test "it's continued, kept again without a question, and saved" {
@@ -159,9 +152,9 @@ test "saving another form leaves it alone, and it takes the next number" {
   tab = keep_push()
   tab.click("Continue")
   tab.click("Cancel")
-  steps.write_up(tab, "No sweep")
+  steps.write_up_example(tab, "No sweep")
   expect tab.is_visible("Saved MY-1 in this browser.") and bar(tab) == [metrics]
-  expect exported(tab) == ["No sweep: Set a target."]
+  expect fixes_of(exported(tab)) == ["No sweep: Set a target."]
   tab.click("Continue")
   add_the_rest(tab)
   tab.click("Save")
@@ -171,13 +164,13 @@ test "saving another form leaves it alone, and it takes the next number" {
 test "an unfinished edit changes its write-up only when it's saved" {
   tab = keep_edit()
   expect tab.has_text(css(".advice"), "Then restart.")
-  expect exported(tab) == ["Metrics push times out: {two_lines}"]
+  expect fixes_of(exported(tab)) == ["Metrics push times out: {two_lines}"]
   tab.reload()
   tab.click("Continue")
   expect tab.texts(css("#editor-title")) == ["Edit MY-1"]
   tab.click("Save")
   expect tab.is_visible("Saved MY-1 in this browser.") and bar(tab).is_empty()
-  expect exported(tab) == ["Metrics push times out: Retry."]
+  expect fixes_of(exported(tab)) == ["Metrics push times out: Retry."]
 }
 
 test "what's kept is masked, and has nothing of a log but one trace" {
@@ -312,12 +305,12 @@ test "it stays until the browser has stored the write-up, which is only added on
       tab.click("Continue")
       tab.click("Save")
       tab.reload()
-      expect bar(tab).is_empty() and exported(tab) == [saved]
+      expect bar(tab).is_empty() and fixes_of(exported(tab)) == [saved]
     }
     else => {
-      steps.write_up(tab, "No sweep")
+      steps.write_up_example(tab, "No sweep")
       tab.reload()
-      expect bar(tab).is_empty() and exported(tab) == [saved, "No sweep: Set a target."]
+      expect bar(tab).is_empty() and fixes_of(exported(tab)) == [saved, "No sweep: Set a target."]
     }
   }
 }
@@ -342,7 +335,8 @@ test "an unfinished edit doesn't erase one that was saved since" {
   tab.click("Continue")
   tab.click("Save")
   expect tab.is_visible("MY-1 was changed after this edit began, so this was saved as MY-2.")
-  expect exported(tab) == ["Metrics push times out: Wait.", "Metrics push times out: Retry."]
+  expect fixes_of(exported(tab))
+    == ["Metrics push times out: Wait.", "Metrics push times out: Retry."]
 }
 
 test "an unfinished edit outlasts its write-up, and brings it back" {
@@ -352,7 +346,7 @@ test "an unfinished edit outlasts its write-up, and brings it back" {
   tab.click("Continue")
   tab.click("Save")
   expect tab.is_visible("Saved MY-1 in this browser.")
-  expect exported(tab) == ["Metrics push times out: Retry."]
+  expect fixes_of(exported(tab)) == ["Metrics push times out: Retry."]
 }
 
 test "a version that's still being typed is enough to keep" {

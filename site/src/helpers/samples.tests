@@ -47,6 +47,9 @@ pub const rates_frames = """
 
 pub const info = "INFO user=a.okafor"
 
+// Its traces start on lines 1 and 5.
+pub const push_and_lock: Text = "{push}\n{info}\n{schema_lock}"
+
 pub const second_push: Text =
   push.replace("Read", "Connect").replace(":31", ":35").replace(":12", ":14")
 

@@ -32,6 +32,15 @@ pub fn open_row(tab: BrowserTab) -> Text {
 
 pub fn choose(tab: BrowserTab, call: Str) { tab.click(css(".crashes .row-link", showing: call)) }
 
+// The open trace's fixes, as in "KE-202 at 100".
+pub fn fixes(tab: BrowserTab) -> List<Text> {
+  (bylines, scores) = (tab.texts(css(".match small")), tab.texts(css(".dial")))
+  List.filled_by(bylines.size, at => "{bylines[at].cut(' ').0} at {scores[at]}")
+}
+
+// The names of the open trace's errors, from the root outward.
+pub fn error_names(tab: BrowserTab) -> List<Text> { tab.texts(css(".causes strong")) }
+
 // Fills in all of the open form but its trace.
 pub fn fill_in(tab: BrowserTab, title: Str) {
   tab.paste(css("#title"), title)
@@ -51,6 +60,12 @@ pub fn write_up(tab: BrowserTab, title: Str, button: Str = "Write it up") {
 pub fn write_up_example(tab: BrowserTab, title: Str) {
   tab.click("Something new")
   write_up(tab, title, button: "New write-up")
+}
+
+// Writes up the open trace, and returns what was saved of it. There must be no other write-up.
+pub fn save_open_trace(tab: BrowserTab) -> Text {
+  write_up(tab, "Odd", button: "New write-up")
+  exported(tab)[0].trace.text
 }
 
 // The tab has to be showing the Library.

@@ -22,6 +22,15 @@ test "a log's crashes are listed in place of the warning, and the first is open"
   expect tab.texts(css(".causes strong")) == ["SQLTransactionRollbackException"]
 }
 
+test "a file that's chosen with 'Open a log' fills the box, and its crashes are listed" {
+  tab = open_tab("/")
+  tab.add_file("job.log", "text/plain", samples.push_and_lock.bytes)
+  tab.type(css(".tools input[type=file]"), "job.log")
+  expect tab.value("Stack trace") == samples.push_and_lock
+  expect tab.is_visible("2 crashes in 2 traces")
+  expect rows(tab) == ["×1 at 5: KE-202 at 100", "×1 at 1: No write-up"]
+}
+
 test "one crash is listed if it has two traces, and an all-noise one names no call" {
   tab = search_for("{push}\n{push}")
   expect tab.is_visible("1 crash in 2 traces")

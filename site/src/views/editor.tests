@@ -1,4 +1,5 @@
 import test_tabs { css, open_tab, role }
+import ../helpers/samples
 import ../helpers/steps { fill_in, paste_over }
 
 with test_tabs
@@ -18,6 +19,20 @@ test "a new crash is written up, masked, and then found" {
   expect tab.value("Stack trace") == ""
   tab.click("Something new")
   expect tab.texts(css("article hgroup > *")) == ["No sweep for ••••-••••", "MY-1 · Ledgerline 5.1"]
+}
+
+test "a new tool is announced, and its write-up comes after the page's own in a tie" {
+  tab = steps.search_for(samples.schema_lock)
+  tab.click("New write-up")
+  tab.type("Tool", "Beacon")
+  expect tab.is_visible("That will be a new tool.")
+  tab.paste("Title", "Mine")
+  tab.type("Versions", "1")
+  tab.paste("The fix", "Wait.")
+  tab.click("Save")
+  expect steps.fixes(tab) == ["KE-202 at 100", "MY-1 at 100"]
+  expect tab.texts(css(".match strong"))[1] == "Mine"
+  expect tab.has_text(css("article hgroup"), "KE-202")
 }
 
 test "a half-filled form says what's missing, and saves nothing" {

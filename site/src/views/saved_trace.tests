@@ -79,3 +79,9 @@ test "only the open trace of a log is copied, put in the form, saved and exporte
   tab.click("Save")
   expect traces_of(stored(tab)) == [masked_sweep] and traces_of(exported(tab)) == [masked_sweep]
 }
+
+test "Logback's count of truncated frames is the last line that's saved" {
+  trace = "{samples.schema_lock}\n    ... 12 frames truncated"
+  tab = steps.search_for("{trace}\n{samples.info}")
+  expect steps.fixes(tab) == ["KE-202 at 100"] and steps.save_open_trace(tab) == trace
+}

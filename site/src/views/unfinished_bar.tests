@@ -218,6 +218,21 @@ test "a note that names an error is kept whole, but a search's error is kept alo
   expect tab.value("Trace") == error
 }
 
+test "a continued note can't be saved, and is still kept whole after that" {
+  note = "Ask Ann.\nIt is a SocketTimeoutException"
+  tab = open_tab("/?view=library")
+  tab.click("New write-up")
+  fill_in(tab, "Odd")
+  tab.paste("Trace", note)
+  for button in ["Finish later", "Continue", "Save"] { tab.click(button) }
+  expect tab.texts(css("form .danger")) == ["Paste a stack trace that has calls in it."]
+  tab.click("Finish later")
+  expect has_no_dialog(tab)
+  tab.reload()
+  tab.click("Continue")
+  expect tab.value("Trace") == note
+}
+
 test "the form says when it would keep all of the trace's field" {
   tab = open_tab("/")
   tab.paste("Stack trace", "INFO started")
@@ -238,6 +253,16 @@ test "if the browser won't store it, the form stays open, and so does what was k
   tab.set_storage_full(false)
   tab.click("Finish later")
   expect has_no_dialog(tab) and bar(tab) == ["Unfinished: Other"] and tab.count(role(:alert)) == 0
+}
+
+test "it can be discarded while the browser's storage is full" {
+  tab = keep_push()
+  tab.set_storage_full(true)
+  tab.click("Discard")
+  tab.click(css("dialog button", text: "Discard"))
+  expect bar(tab).is_empty()
+  tab.reload()
+  expect bar(tab).is_empty()
 }
 
 fn keep_as(tab: BrowserTab, title: Str) {

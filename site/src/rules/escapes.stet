@@ -10,12 +10,16 @@ pub fn escape_at(chars: [Char]) -> (Char, Size)? {
     if text.starts_with(spelling) { return (c, spelling.size) }
   }
 
-  if hex_after(text, `\x`, 2) is some(code) { return (try Char.of(code), 4) }
-  if hex_after(text, `\u`, 4) is some(code) { return (try Char.of(code), 6) }
-  url_escape_at(text)
+  hex_escape_at(text) else url_escape_at(text)
 }
 
 const longest_escape = "%F0%9F%98%80".size
+
+// A program's string spells a character as \xa0 or \u00a0.
+pub fn hex_escape_at(text: Str) -> (Char, Size)? {
+  if hex_after(text, `\x`, 2) is some(code) { return (try Char.of(code), 4) }
+  (try Char.of(try hex_after(text, `\u`, 4)), 6)
+}
 
 // A URL spells each of a character's bytes.
 fn url_escape_at(text: Str) -> (Char, Size)? {

@@ -1,9 +1,9 @@
 // Reads one line of a trace as a frame. A log may have put anything in front of it.
 import ./frameworks { node_framework, python_framework }
-import ./log_line { ends_in_a_sentence, is_at_a_time }
+import ./timestamps { ends_in_a_sentence, is_at_a_time }
 import ./trace { Frame, Language }
+import ./words { is_number_or_masked, name_bytes, starts_masked }
 
-const name_bytes = ascii_set_where(c => c is 'a'..='z' | 'A'..='Z' | '0'..='9' | '_' | '$' | '.')
 const error_endings = ["Exception", "Error", "Throwable", "Failure", "Fault"]
 
 // A compiler or a runtime numbers the code that it generates, and the number follows one of these.
@@ -73,7 +73,7 @@ fn is_call_name(name: Str) -> Bool {
 }
 
 fn starts_with_number(text: Str) -> Bool {
-  text.get(0) is some('0'..='9') or text.starts_with("•") or text.starts_with("<time>")
+  text.get(0) is some('0'..='9') or starts_masked(text) or text.starts_with("<time>")
 }
 
 // java.base/java.util.ArrayList.forEach(ArrayList.java:1511) ~[na:na]
@@ -127,8 +127,7 @@ fn node_frame(text: Str) -> Frame? {
   }
 
   (path, some(line)) = place.cut_last(':').0.cut_last(':') else return none
-  is_number = line.to_int() is not none or line.starts_with("•")  // A very long one is masked.
-  if not is_number or not is_script(path) { return none }
+  if not is_number_or_masked(line) or not is_script(path) { return none }
   Frame { call: "{node_module(path)}.{name}", place: "{file_name(path)}:{line}" }
 }
 

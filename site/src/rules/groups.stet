@@ -1,7 +1,7 @@
 // Finds the end of a group's later errors, which aren't read, and aren't traces of their own.
 // `printed` has the same lines as `lines`, with their timestamps and margins still on.
 import ./frames { read_frame }
-import ./headings { is_traceback, starts_a_trace }
+import ./error_lines { is_traceback, starts_a_trace }
 import ./markers { indent_of }
 import ./trace { Language }
 

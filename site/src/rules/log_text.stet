@@ -1,7 +1,8 @@
 // Undoes what a log, a terminal or a chat has done to a trace's text.
+import ./escapes { hex_escape_at }
 import ./frames { read_frame }
-import ./headings { names_an_error }
-import ./log_line { without_timestamp }
+import ./error_lines { names_an_error }
+import ./timestamps { without_timestamp }
 
 const color_parameters = ascii_set("0123456789;")
 
@@ -120,22 +121,14 @@ fn unescaped(text: Str) -> Text {
   kept + rest
 }
 
-fn first_escape(text: Str) -> (Char, Int)? {
+fn first_escape(text: Str) -> (Char, Size)? {
   match try text.get(1) {
     'n' => ('\n', 2)
     'r' => ('\r', 2)
     't' => ('\t', 2)
     '\\' | '/' | '"' | '\'' => (Char(text[1]), 2)
-    'x' => (try char_in_hex(text, 4), 4)
-    'u' => (try char_in_hex(text, 6), 6)
-    else => none
+    else => hex_escape_at(text)
   }
-}
-
-fn char_in_hex(escape: Str, size: Int) -> Char? {
-  whole = escape.first_bytes(size)
-  if whole.size < size { return none }
-  Char.of(u32(try whole[2..].parse_digits(16)))
 }
 
 fn plain(text: Str) -> Text { with_plain_spaces(without_colors(text)) }

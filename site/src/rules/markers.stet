@@ -1,7 +1,8 @@
 // The words that Java and Node put between one error and the next, and after the last.
 import ./frames { prefix_of, read_frame }
-import ./headings { names_an_error }
-import ./log_line { without_timestamp }
+import ./error_lines { names_an_error }
+import ./timestamps { without_timestamp }
+import ./words { is_number_or_masked, letters }
 
 pub table Marker | text: Str {
   caused_by      | "Caused by: "
@@ -23,11 +24,10 @@ pub fn is_linked(line: Str) -> Bool {
   marker_in(line) is some((marker, _, _)) and marker != :suppressed
 }
 
-// Java's "... 6 more", or Logback's "... 6 common frames omitted". The count is masked if it makes
-// a long number with a timestamp.
+// Java's "... 6 more", or Logback's "... 6 common frames omitted".
 pub fn counts_omitted_frames(line: Str) -> Bool {
   (count, some(words)) = (line.cut_text("... ").1 else "").cut(' ') else return false
-  (count.to_int() is not none or count.starts_with("•"))
+  is_number_or_masked(count)
     and words.trim() is "more" | "common frames omitted" | "frames truncated"
 }
 
@@ -60,7 +60,7 @@ pub fn has_same_prefix(line: Str, start: Str, frame: Str) -> Bool {
   letters_of(line.cut_text(start).0) == letters_of(prefix_of(frame))
 }
 
-fn letters_of(text: Str) -> List<u8> { text.bytes.filter(byte => byte is 'a'..='z' | 'A'..='Z') }
+fn letters_of(text: Str) -> List<u8> { text.bytes.filter(byte => letters.has(byte)) }
 
 // How far the text after `before` is indented. One space may just end a log's prefix.
 pub fn indent_of(before: Str) -> Int { (before.size - before.trim_end().size) / 2 }

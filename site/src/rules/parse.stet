@@ -2,11 +2,11 @@
 import ./accounts { Masked }
 import ./frames { is_class_name, read_frame }
 import ./groups { after_later_errors, is_first_rule }
-import ./headings {
+import ./error_lines {
   Named, after_prefix, cause_from, has_message, heading_above, heading_before_frames, heading_in,
   is_dotnet_overflow, is_syntax_error, is_traceback, last_heading, may_go_on, starts_a_trace,
 }
-import ./log_line { without_last_timestamp, without_timestamp }
+import ./timestamps { without_last_timestamp, without_timestamp }
 import ./log_text { Record, unwrap, with_plain_spaces }
 import ./markers {
   Marker, closes_a_bracket, counts_omitted_frames, ends_in_a_count, has_same_prefix, indent_of,
@@ -15,6 +15,7 @@ import ./markers {
 import ./shared_frames { gap_in, with_gaps_filled }
 import ./trace { Cause, Frame, Language, Trace }
 import ./values
+import ./words { masked_digit }
 
 // A log can have a whole document on one line, but a frame or a heading is near its line's start.
 const longest_line = 2000
@@ -333,7 +334,9 @@ fn read_python(lines: [Str], printed: [Str], first_frame: Int) -> Reading {
     } else if not groups.is_empty() and line.contains("-----") {
       if not calls.is_empty() { causes.push(Cause { frames: calls.reversed() }) }
       (causes, groups, calls, has_ended, has_another) = (causes + groups, [], [], true, false)
-      if not line.contains("--- 2 ---") and not line.contains("--- • ---") { to = at + 1 }
+      if not line.contains("--- 2 ---") and not line.contains("--- {masked_digit} ---") {
+        to = at + 1
+      }
     } else if not calls.is_empty() and python_heading(line, before_frame) is some(heading) {
       causes.push(Cause { ..heading, frames: calls.reversed() })
       (calls, has_ended, to) = ([], true, at + 1)

@@ -1,12 +1,13 @@
 // Node prints a count in place of the frames that an error shares with its cause.
 import ./trace { Cause, Frame }
+import ./words { starts_masked }
 
 // Until they're put back, a frame with no call stands for them. Its `times` is 0 if the count was
 // masked along with a timestamp.
 pub fn gap_in(line: Str) -> Frame? {
   (before, some(_)) = line.cut_text(" lines matching cause") else return none
   count = try before.cut_last(' ').1
-  Frame { call: "", times: if count.starts_with("•") { 0 } else { try u16.of(try count.to_int()) } }
+  Frame { call: "", times: if starts_masked(count) { 0 } else { try u16.of(try count.to_int()) } }
 }
 
 // The root cause is first.

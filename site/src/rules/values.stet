@@ -1,12 +1,12 @@
 // Finds the values in a trace that change from one crash to the next.
 import ./accounts { Masked, Replacement, mask_and_replace, only_has_safe_digits }
+import ./words { digits, masked_digit }
 
 pub type Value = time | id | address | number | account
 
 // A stretch of text, with the kind of value that it is, if it's one.
 pub data Piece { text: Text, value: Value? = none }
 
-const digits = ascii_set("0123456789")
 const hex_digits = ascii_set("0123456789abcdef")
 const value_starts = ascii_set("0123456789abcdefABCDEF")
 const word_bytes = ascii_set_where(c => c is 'a'..='z' | 'A'..='Z' | '0'..='9')
@@ -17,6 +17,7 @@ const uuid_shape = "xxxxxxxx-xxxx-xxxx-xxxx-xxxxxxxxxxxx"
 const date_shapes = ["2099-99-99", "2099/99/99", "2099.99.99", "99/99/2099", "99.99.2099"]
 const clock_shapes = ["99:99:99", "9:99:99"]
 const zone_shapes = ["Z", "+99:99", "-99:99", "+9999", "-9999"]
+const next_bullet_shapes: List<Text> = ["", " ", "-", "."].map(gap => "{gap}{masked_digit}")
 
 // Masks account numbers, and puts a marker such as <time> in place of each timestamp, id and
 // network address. The masking sees the whole text, since part of an account number can pass for a
@@ -125,8 +126,8 @@ fn address_end(text: [u8], at: Int) -> Int? {
 
 // The groups of one masked account number are a single value.
 fn bullets_end(text: [u8], at: Int) -> Int? {
-  var end = try shape_end(text, at, "•")
-  while any_shape_end(text, end, ["•", " •", "-•", ".•"]) is some(next) { end = next }
+  var end = try shape_end(text, at, masked_digit)
+  while any_shape_end(text, end, next_bullet_shapes) is some(next) { end = next }
 
   end
 }

@@ -2,7 +2,7 @@
 import ./frames {
   could_name_an_error, heading_name, is_class_name, is_error_name, prefix_of, read_frame,
 }
-import ./log_line { without_last_timestamp }
+import ./timestamps { without_last_timestamp }
 import ./trace { Cause }
 
 // An error, and which of the lines names it.

@@ -1,10 +1,8 @@
 // Takes a log's timestamps off a line that's been scrubbed, and tells a prefix from a sentence.
 // Logs write times in too many forms to list, so this goes by what a timestamp is made of.
+import ./words { digits, letters, masked_digit, name_bytes, starts_masked }
 
 const stamp_bytes = ascii_set(`0123456789 []()<>{}|:;.,+-/`)
-const digits = ascii_set("0123456789")
-const letters = ascii_set_where(c => c is 'a'..='z' | 'A'..='Z')
-const name_bytes = ascii_set_where(c => c is 'a'..='z' | 'A'..='Z' | '0'..='9' | '_' | '$' | '.')
 
 const prefix_ends = ascii_set("|:]>-")
 
@@ -80,11 +78,13 @@ fn is_plain_word(word: Str) -> Bool {
   own.bytes.all(byte => letters.has(byte)) and not is_stamp_name(own)
 }
 
-// Whether text starts with the "at" of "8 January 2027 at 02:14:07", and not with a frame's. A time
-// may have been taken for an address or a long number.
+// How a time starts once it's scrubbed. It may have been taken for an address or a long number.
+const masked_times: List<Text> = ["<time>", "<address>", "{masked_digit.repeat(2)}."]
+
+// Whether text starts with the "at" of "8 January 2027 at 02:14:07", and not with a frame's.
 pub fn is_at_a_time(text: Str) -> Bool {
   time = text.strip_prefix("at ") else return false
-  if ["<time>", "<address>", "••."].any(masked => time.starts_with(masked)) { return true }
+  if masked_times.any(masked => time.starts_with(masked)) { return true }
   hours = time.bytes.skip(0, digits)
   1 <= hours <= 2 and time.get(hours) is some(':' | '.') and time.get(hours + 1) is some('0'..='9')
 }
@@ -97,8 +97,8 @@ fn stamp_end(line: Str) -> Int {
     if line[at] is '-' | '.' and line[at..].first_bytes(3) is "---" | "..." { break }
     if stamp_bytes.has(line[at]) {
       at += 1
-    } else if line[at..].starts_with("•") {
-      at += "•".size
+    } else if starts_masked(line[at..]) {
+      at += masked_digit.size
     } else if line[at] == 'a' and is_at_a_time(line[at..]) {
       at += "at".size
     } else {

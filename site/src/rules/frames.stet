@@ -1,69 +1,18 @@
 // Reads one line of a trace as a frame. A log may have put anything in front of it.
 import ./frameworks { node_framework, python_framework }
-import ./timestamps { ends_in_a_sentence, is_at_a_time }
+import ./prefixes { cut_at_call, cut_at_file }
 import ./trace { Frame, Language }
-import ./words { is_number_or_masked, name_bytes, starts_masked }
-
-const error_endings = ["Exception", "Error", "Throwable", "Failure", "Fault"]
+import ./words { is_number_or_masked, starts_masked }
 
 // A compiler or a runtime numbers the code that it generates, and the number follows one of these.
 const before_serial_numbers = ["$", "$Proxy", "jdk.proxy", "Accessor", "__", "DisplayClass"]
 
 pub fn read_frame(line: Str) -> (Language, Frame)? {
   if python_frame(line) is some(frame) { return (:python, frame) }
-  (_, call) = try cut_at(line)
+  (_, call) = try cut_at_call(line)
   if java_frame(call) is some(frame) { return (:java, frame) }
   if dotnet_frame(call) is some(frame) { return (:dotnet, frame) }
   (:node, try node_frame(call))
-}
-
-// Whether a word could be a class's name, such as `Timeout` or `java.io.IOException`.
-pub fn is_class_name(word: Str) -> Bool {
-  class = word.cut_last('.').1 else word
-  word.bytes.all(byte => name_bytes.has(byte))
-    and class.get(0) is some('A'..='Z')
-    and class.bytes.any(byte => byte is 'a'..='z')
-}
-
-pub fn is_error_name(word: Str) -> Bool {
-  is_class_name(word) and error_endings.any(ending => word.ends_with(ending))
-}
-
-// Any class can be thrown, and some of Node's packages call theirs `error`.
-pub fn could_name_an_error(word: Str) -> Bool {
-  is_class_name(word)
-    or (word.bytes.all(byte => name_bytes.has(byte)) and word.lower_ascii().ends_with("error"))
-}
-
-// The first word, if it's placed as an error's name is: alone, or before ":", an XML error's ";",
-// Node's " [CODE]:" or .NET's " (CODE):".
-pub fn heading_name(text: Str) -> Str? {
-  (word, after) = text.cut(' ')
-  code = (after else "").cut(' ').0
-  has_code = (code.starts_with("[") and code.ends_with("]:"))
-    or (code.starts_with("(") and code.ends_with("):"))
-  if after is none or has_code { return word.trim_suffix(":") }
-  word.strip_suffix(":") else word.strip_suffix(";")
-}
-
-// What a log has put in front of a frame of Java, Node or .NET.
-pub fn prefix_of(frame: Str) -> Str { (cut_at(frame)?.0 else frame).trim_end() }
-
-// What's before and after a frame's "at". One in a timestamp, a sentence or an error's message
-// isn't.
-fn cut_at(line: Str) -> (Str, Str)? {
-  whole = line.trim_end()
-  var rest = whole.trim_start()
-  loop {
-    (word, some(after)) = rest.cut(' ') else return none
-    before = whole[..whole.size - rest.size]
-    if word == "at" and not is_at_a_time(rest) and not ends_in_a_sentence(before) {
-      return (before, after.trim_start())
-    }
-
-    if heading_name(rest) is some(name) and is_error_name(name) { return none }
-    rest = after.trim_start()
-  }
 }
 
 // "Job failed at 02.14.07(UTC)" has a call's shape, but no name starts with a number.
@@ -145,14 +94,20 @@ fn is_script(path: Str) -> Bool {
 
 // File "/app/curves.py", line 88, in build
 fn python_frame(line: Str) -> Frame? {
-  (before, some(quoted)) = line.cut_text(`File "`) else return none
-  if ends_in_a_sentence(before) { return none }
+  (_, quoted) = try cut_at_file(line)
   (path, some(rest)) = quoted.cut_text(`", line `) else return none
   (number, name) = rest.trim().cut_text(", in ")
   Frame {
     call: "{python_module(path)}.{name else "<module>"}",
     place: "{file_name(path)}:{number}",
   }
+}
+
+// Python prints no "Traceback" above a script's syntax error, and its one frame has no function.
+pub fn is_syntax_error(frame: Str) -> Bool {
+  frame.contains(`File "`)
+    and not frame.contains(", in ")
+    and read_frame(frame) is some((:python, _))
 }
 
 // Python's own packages have files with names such as pool.py, so they keep their folders.

@@ -2,7 +2,7 @@
 // `printed` has the same lines as `lines`, with their timestamps and margins still on.
 import ./frames { read_frame }
 import ./error_lines { is_traceback, starts_a_trace }
-import ./markers { indent_of }
+import ./prefixes { indent_after }
 import ./trace { Language }
 
 // Where the next trace may start, after the log's first was read up to the line `to`.
@@ -76,7 +76,7 @@ fn end_of_list(lines: [Str], printed: [Str], opening: Int) -> Int? {
   if is_indented { lines.size } else { none }
 }
 
-fn depth_of_list(line: Str) -> Int { indent_of(line.cut_text(node_list).0) }
+fn depth_of_list(line: Str) -> Int { indent_after(line.cut_text(node_list).0) }
 
 // An AggregateException's later errors are numbered, and the frames of its wrappers follow them.
 fn after_dotnet_errors(lines: [Str], to: Int) -> Int {

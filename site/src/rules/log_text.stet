@@ -1,7 +1,7 @@
 // Undoes what a log, a terminal or a chat has done to a trace's text.
 import ./escapes { hex_escape_at }
 import ./frames { read_frame }
-import ./error_lines { names_an_error }
+import ./error_lines { has_error_class }
 import ./timestamps { without_timestamp }
 
 const color_parameters = ascii_set("0123456789;")
@@ -49,7 +49,7 @@ fn is_heading(lines: [Str], at: Int) -> Bool {
   before_quote = line.cut('"').0.cut('\'').0
   is_bare_frame(next)
     or without_timestamp(plain(next)).trim_start().starts_with("---> ")
-    or (quoted_traces_in(line) is not none and names_an_error(plain(before_quote)))
+    or (quoted_traces_in(line) is not none and has_error_class(plain(before_quote)))
 }
 
 fn is_bare_frame(line: Str) -> Bool { read_frame(plain(line)) is not none and not is_wrapped(line) }
@@ -66,7 +66,7 @@ fn has_escaped_frames(text: Str) -> Bool {
 
 // Some logs have a record for each frame, with its line of source.
 fn is_whole_trace(text: Str) -> Bool {
-  plain(text).lines()[1..].any(line => read_frame(line) is not none or names_an_error(line))
+  plain(text).lines()[1..].any(line => read_frame(line) is not none or has_error_class(line))
 }
 
 // If a trace is in quotes, what's outside them belongs to the log.

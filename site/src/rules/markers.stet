@@ -1,8 +1,9 @@
 // The words that Java and Node put between one error and the next, and after the last.
-import ./frames { prefix_of, read_frame }
-import ./error_lines { names_an_error }
+import ./error_lines { has_error_class }
+import ./frames { read_frame }
+import ./prefixes { has_same_prefix, indent_after }
 import ./timestamps { without_timestamp }
-import ./words { is_number_or_masked, letters }
+import ./words { is_number_or_masked }
 
 pub table Marker | text: Str {
   caused_by      | "Caused by: "
@@ -16,7 +17,7 @@ pub fn marker_in(line: Str) -> (Marker, Int, Text)? {
   markers = Marker.all.filter(marker => line.contains(marker.text))
   marker = try markers.min_by(marker => line.cut_text(marker.text).0.size)
   (before, after) = line.cut_text(marker.text)
-  if names_an_error(before) { none } else { (marker, indent_of(before), try after) }
+  if has_error_class(before) { none } else { (marker, indent_after(before), try after) }
 }
 
 // Whether a line goes on to the cause or the wrapper of the error before it.
@@ -53,14 +54,3 @@ pub fn closes_a_bracket(printed: Str, frame: Str) -> Bool {
   printed.trim_end().bytes.last() is some('}' | ']')
     and has_same_prefix(without_timestamp(printed), "}", frame)
 }
-
-// Whether a line has what a frame has before "at", and then `start`. A log's own lines have more.
-// Numbers and signs may differ, so only the letters count.
-pub fn has_same_prefix(line: Str, start: Str, frame: Str) -> Bool {
-  letters_of(line.cut_text(start).0) == letters_of(prefix_of(frame))
-}
-
-fn letters_of(text: Str) -> List<u8> { text.bytes.filter(byte => letters.has(byte)) }
-
-// How far the text after `before` is indented. One space may just end a log's prefix.
-pub fn indent_of(before: Str) -> Int { (before.size - before.trim_end().size) / 2 }

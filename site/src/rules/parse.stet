@@ -1,18 +1,18 @@
 // Finds the traces in pasted text, and separates their causes.
 import ./accounts { Masked }
-import ./frames { is_class_name, read_frame }
-import ./groups { after_later_errors, is_first_rule }
 import ./error_lines {
-  Named, after_prefix, cause_from, has_message, heading_above, heading_before_frames, heading_in,
-  is_dotnet_overflow, is_syntax_error, is_traceback, last_heading, may_go_on, starts_a_trace,
+  Named, cause_from, error_by_name, error_by_place, has_message, is_dotnet_overflow, is_traceback,
+  last_error_by_name, message_may_go_on, owner_of_frames, python_error, starts_a_trace,
 }
-import ./timestamps { without_last_timestamp, without_timestamp }
+import ./frames { is_syntax_error, read_frame }
+import ./groups { after_later_errors, is_first_rule }
 import ./log_text { Record, unwrap, with_plain_spaces }
 import ./markers {
-  Marker, closes_a_bracket, counts_omitted_frames, ends_in_a_count, has_same_prefix, indent_of,
-  is_linked, marker_in,
+  Marker, closes_a_bracket, counts_omitted_frames, ends_in_a_count, is_linked, marker_in,
 }
+import ./prefixes { has_same_prefix, indent_of }
 import ./shared_frames { gap_in, with_gaps_filled }
+import ./timestamps { without_last_timestamp, without_timestamp }
 import ./trace { Cause, Frame, Language, Trace }
 import ./values
 import ./words { masked_digit }
@@ -58,7 +58,7 @@ pub fn read_traces(log: Masked, records: [Record], most: Int = Int.max_value()) 
     start += after_later_errors(language, rest, printed_rest, next.to)
   }
 
-  if readings.is_empty() and last_heading(lines) is some(named) {
+  if readings.is_empty() and last_error_by_name(lines) is some(named) {
     return [Reading { trace: Trace { causes: [named.cause] }, from: named.at, to: named.at + 1 }]
   }
 
@@ -103,7 +103,7 @@ fn without_end_stamp(line: Str) -> Str {
 // Java and Node print an error and then its cause, but Logback may start at the root and print each
 // wrapper in turn.
 fn read_java_or_node(lines: [Str], first_frame: Int, language: Language) -> Reading {
-  (first, body) = first_heading(lines[..first_frame], lines[first_frame])
+  (first, body) = opening_error(lines[..first_frame], lines[first_frame])
   from = first?.at else first_frame
   has_more = lines[from..body].any(counts_omitted_frames)
   var causes: List<Cause> = [Cause { ..(first?.cause else Cause {}), has_more }]
@@ -144,7 +144,7 @@ fn read_java_or_node(lines: [Str], first_frame: Int, language: Language) -> Read
         to = at + 1
       }
     } else if lines[at - 1].contains("[errors]:")
-        and (heading_in(line) else heading_above(line, lines[first_frame]))
+        and (error_by_name(line) else error_by_place(line, lines[first_frame]))
           is some(first_of_group) {
       (current, message_end, to) = (causes.size, lines.size, at + 1)
       causes.push(first_of_group)
@@ -160,18 +160,13 @@ fn read_java_or_node(lines: [Str], first_frame: Int, language: Language) -> Read
 // How many lines a cause's heading may take, if no frame comes first. A cause of Java's may have no
 // frames, so unless a closing count follows, only the next line and any indented ones are its.
 fn heading_size(marker: Marker, heading: Str, lines: [Str], frame: Str) -> Int {
-  if not may_go_on(heading) { return 1 }
+  if not message_may_go_on(heading) { return 1 }
   if marker is :node_cause or ends_in_a_count(lines[1..], frame) { return lines.size }
-  depth = margin_of(lines[0], frame)
+  depth = indent_of(lines[0], frame)
   var size = 2
-  while lines.get(size) is some(line) and margin_of(line, frame) > depth { size += 1 }
+  while lines.get(size) is some(line) and indent_of(line, frame) > depth { size += 1 }
 
   size
-}
-
-fn margin_of(line: Str, frame: Str) -> Int {
-  own = after_prefix(line, frame)
-  (own.size - own.trim_start().size) / 2
 }
 
 // Node prints an error's cause in braces. Its other fields are there too, but aren't its trace, so
@@ -188,22 +183,22 @@ fn with_closing_brackets(take reading: Reading, printed: [Str], frame: Str) -> R
 
 // The first error, and where its heading ends. The log's earlier lines can sway that, so it's
 // looked for again without them.
-fn first_heading(head: [Str], frame: Str) -> (Named?, Int) {
+fn opening_error(head: [Str], frame: Str) -> (Named?, Int) {
   var from = 0
   loop {
-    end = from + end_of_first_heading(head[from..], frame)
-    named = heading_before_frames(head[from..end], frame) else return (none, end)
+    end = from + end_of_opening_error(head[from..], frame)
+    named = owner_of_frames(head[from..end], frame) else return (none, end)
     if named.at == 0 { return (Named { ..named, at: from }, end) }
     from += named.at
   }
 }
 
 // If the first error has no frames, its heading ends at the next one's marker.
-fn end_of_first_heading(head: [Str], frame: Str) -> Int {
+fn end_of_opening_error(head: [Str], frame: Str) -> Int {
   var end = head.size
-  while heading_before_frames(head[..end], frame) is some(named) {
+  while owner_of_frames(head[..end], frame) is some(named) {
     offset = head[named.at..end].find_where(is_linked) else break
-    if heading_before_frames(head[..named.at + offset], frame) is none { break }
+    if owner_of_frames(head[..named.at + offset], frame) is none { break }
     end = named.at + offset
   }
 
@@ -267,8 +262,8 @@ fn repeat_turn(edit frames: List<Frame>, start: Int, turns: u32) -> Bool {
 
 // The errors from the inside out, and the line that they start on.
 fn dotnet_headings(head: [Str], frame: Str) -> (List<Cause>, Int?) {
-  last = head.find_last_where(line => is_dotnet_overflow(line) or heading_in(line) is not none)
-  if last is some(at) and heading_in(head[at]) is none {
+  last = head.find_last_where(line => is_dotnet_overflow(line) or error_by_name(line) is not none)
+  if last is some(at) and error_by_name(head[at]) is none {
     return ([Cause { kind: "System.StackOverflowException" }], at)
   }
 
@@ -279,12 +274,14 @@ fn dotnet_headings(head: [Str], frame: Str) -> (List<Cause>, Int?) {
     if not causes.is_empty() { from = part_start }
     part_start -= part.count("\n")
     lines = part.trim_end().lines()
-    named = heading_before_frames(lines, frame)
+    named = owner_of_frames(lines, frame)
     causes.push(named?.cause else Cause {})
     if named is some(heading) { from = part_start + heading.at }
 
     // An inner error's heading follows its arrow, so an arrow before any other belongs to the log.
-    if lines.size > 1 and ((named?.at else 0) > 0 or last_heading(lines[1..]) is not none) { break }
+    if lines.size > 1 and ((named?.at else 0) > 0 or last_error_by_name(lines[1..]) is not none) {
+      break
+    }
   }
 
   (causes, from)
@@ -298,7 +295,7 @@ fn is_python_joint(line: Str) -> Bool { python_joints.any(joint => line.contains
 // exception, since it comes before its errors, each of which is under a numbered rule.
 fn read_python(lines: [Str], printed: [Str], first_frame: Int) -> Reading {
   var causes = List<Cause>(), groups = List<Cause>(), calls = List<Frame>()
-  var before_frame = "", start = 0, has_ended = false, has_another = false
+  var last_frame = "", start = 0, has_ended = false, has_another = false
   var from = lines[..first_frame].find_last_where(is_traceback) else first_frame, to = first_frame
   var later_heading: Int? = none
   for at, line in lines {
@@ -310,7 +307,7 @@ fn read_python(lines: [Str], printed: [Str], first_frame: Int) -> Reading {
       if language is not :python { continue }
       if has_ended { break }
       calls.push(frame)
-      (before_frame, to) = (line.cut_text(`File "`).0, at + 1)
+      (last_frame, to) = (line, at + 1)
     } else if repeats_in(line) is some(more) and not calls.is_empty() {
       calls[calls.size - 1].times += more
       to = at + 1
@@ -323,7 +320,7 @@ fn read_python(lines: [Str], printed: [Str], first_frame: Int) -> Reading {
 
       if not calls.is_empty() {
         causes.push(Cause { frames: calls.reversed() })
-      } else if not has_ended and last_heading(lines[start..at]) is some(never_raised) {
+      } else if not has_ended and last_error_by_name(lines[start..at]) is some(never_raised) {
         causes.push(never_raised.cause)
         (from, to) = (min(from, start + never_raised.at), at + 1)
       }
@@ -337,14 +334,14 @@ fn read_python(lines: [Str], printed: [Str], first_frame: Int) -> Reading {
       if not line.contains("--- 2 ---") and not line.contains("--- {masked_digit} ---") {
         to = at + 1
       }
-    } else if not calls.is_empty() and python_heading(line, before_frame) is some(heading) {
+    } else if not calls.is_empty() and python_error(line, last_frame) is some(heading) {
       causes.push(Cause { ..heading, frames: calls.reversed() })
       (calls, has_ended, to) = ([], true, at + 1)
     } else if not calls.is_empty() and is_traceback(line) and line.ends_with("last):") {
       causes.push(Cause { frames: calls.reversed() })
       (calls, has_ended) = ([], true)
-    } else if has_ended and python_heading(line, before_frame) is not none {
-      if heading_in(line) is not none { later_heading = at }
+    } else if has_ended and python_error(line, last_frame) is not none {
+      if error_by_name(line) is not none { later_heading = at }
     }
   }
 
@@ -359,21 +356,4 @@ fn read_python(lines: [Str], printed: [Str], first_frame: Int) -> Reading {
 fn repeats_in(line: Str) -> u32? {
   count = try line.cut_text("[Previous line repeated ").1
   u32.of(try count.cut(' ').0.to_int())
-}
-
-// The lines of source between frames can name errors too. So the name has to come first, after as
-// many of the log's words as a frame has, and be indented no further.
-fn python_heading(line: Str, before_frame: Str) -> Cause? {
-  prefix_words = before_frame.words().list().size
-  parts = line.words_n(prefix_words + 1)
-  heading = try parts.get(prefix_words)
-  if indent_of(line.cut_text(heading).0) > indent_of(before_frame) { return none }
-  name = heading.cut(':').0.trim()
-  is_old_style =
-    name is "socket.gaierror" | "socket.timeout" | "re.error" | "struct.error" | "zlib.error"
-  if is_class_name(name.replace("<locals>.", "")) or is_old_style {
-    cause_from(heading)
-  } else {
-    none
-  }
 }

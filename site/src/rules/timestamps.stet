@@ -1,10 +1,8 @@
-// Takes a log's timestamps off a line that's been scrubbed, and tells a prefix from a sentence.
-// Logs write times in too many forms to list, so this goes by what a timestamp is made of.
+// Takes a log's timestamps off a line that's been scrubbed. Logs write times in too many forms to
+// list, so this goes by what a timestamp is made of.
 import ./words { digits, letters, masked_digit, name_bytes, starts_masked }
 
 const stamp_bytes = ascii_set(`0123456789 []()<>{}|:;.,+-/`)
-
-const prefix_ends = ascii_set("|:]>-")
 
 // What follows one of these is part of a frame.
 const before_own_words = [" at", ", line", ":line", ", in"]
@@ -57,27 +55,6 @@ pub fn without_last_timestamp(line: Str) -> Str {
   kept
 }
 
-// Whether what comes next on a line carries on a sentence, and so isn't a frame. It does if there's
-// a plain word before it, with no indent or end of a prefix since.
-pub fn ends_in_a_sentence(text: Str) -> Bool {
-  if text.ends_with("  ") { return false }
-  var rest = text.trim_end()
-  while rest.bytes.last() is some(last) and not prefix_ends.has(last) {
-    word = rest.cut_last(' ').1 else rest
-    start = rest.size - word.size
-    if is_plain_word(word) and not is_at_a_time(text[start..]) { return true }
-    rest = rest[..start].trim_end()
-  }
-
-  false
-}
-
-// A sentence's first word may touch its prefix or its quotes, as in INFO:root:Listening.
-fn is_plain_word(word: Str) -> Bool {
-  own = word[(word.bytes.find_last_where(byte => byte is ':' | ']' | '|' | '"') else -1) + 1..]
-  own.bytes.all(byte => letters.has(byte)) and not is_stamp_name(own)
-}
-
 // How a time starts once it's scrubbed. It may have been taken for an address or a long number.
 const masked_times: List<Text> = ["<time>", "<address>", "{masked_digit.repeat(2)}."]
 
@@ -112,7 +89,7 @@ fn stamp_end(line: Str) -> Int {
 }
 
 // It's true of T02, UTC and Jan.8, and of no word that a trace's line could start with.
-fn is_stamp_name(name: Str) -> Bool {
+pub fn is_stamp_name(name: Str) -> Bool {
   var rest = name
   while rest.bytes.find_in(letters) is some(start) {
     end = rest.bytes.skip(start, letters)

@@ -17,7 +17,6 @@ const uuid_shape = "xxxxxxxx-xxxx-xxxx-xxxx-xxxxxxxxxxxx"
 const date_shapes = ["2099-99-99", "2099/99/99", "2099.99.99", "99/99/2099", "99.99.2099"]
 const clock_shapes = ["99:99:99", "9:99:99"]
 const zone_shapes = ["Z", "+99:99", "-99:99", "+9999", "-9999"]
-const next_bullet_shapes: List<Text> = ["", " ", "-", "."].map(gap => "{gap}{masked_digit}")
 
 // Masks account numbers, and puts a marker such as <time> in place of each timestamp, id and
 // network address. The masking sees the whole text, since part of an account number can pass for a
@@ -127,9 +126,10 @@ fn address_end(text: [u8], at: Int) -> Int? {
 // The groups of one masked account number are a single value.
 fn bullets_end(text: [u8], at: Int) -> Int? {
   var end = try shape_end(text, at, masked_digit)
-  while any_shape_end(text, end, next_bullet_shapes) is some(next) { end = next }
-
-  end
+  loop {
+    after_gap = any_shape_end(text, end, [" ", "-", "."]) else end
+    end = shape_end(text, after_gap, masked_digit) else return end
+  }
 }
 
 // Short numbers and those in a name stay, since they're usually codes, as in 503 or ORA-00060.

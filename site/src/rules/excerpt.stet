@@ -1,7 +1,8 @@
 // The part of a pasted log that may be saved or copied: the trace that was read, and no more.
 import ./accounts { Masked, only_has_safe_digits }
 import ./log_text { unwrap }
-import ./parse { Reading, parse, read }
+import ./parse { parse, read }
+import ./readers/reading { Reading }
 import ./values
 
 // Blank lines don't count as being left out.

@@ -3,6 +3,7 @@
 import ./frames { read_frame }
 import ./error_lines { is_traceback, starts_a_trace }
 import ./prefixes { indent_after }
+import ./readers/dotnet
 import ./trace { Language }
 
 // Where the next trace may start, after the log's first was read up to the line `to`.
@@ -10,7 +11,7 @@ pub fn after_later_errors(language: Language, lines: [Str], printed: [Str], to: 
   match language {
     :python => after_python_errors(lines, printed, to)
     :node => after_node_errors(lines, printed, to)
-    :dotnet => after_dotnet_errors(lines, to)
+    :dotnet => dotnet.after_later_errors(lines, to)
     :java => to
   }
 }
@@ -77,21 +78,3 @@ fn end_of_list(lines: [Str], printed: [Str], opening: Int) -> Int? {
 }
 
 fn depth_of_list(line: Str) -> Int { indent_after(line.cut_text(node_list).0) }
-
-// An AggregateException's later errors are numbered, and the frames of its wrappers follow them.
-fn after_dotnet_errors(lines: [Str], to: Int) -> Int {
-  var end = to
-  for at in to..lines.size {
-    line = lines[at]
-    if line.contains("(Inner Exception #") {
-      end = at + 1
-    } else if read_frame(line) is some((language, _)) {
-      if end == to or language is :python { break }
-      end = at + 1
-    } else if end > to and starts_a_trace(line.cut_text("---> ").0, lines.get(at + 1)) {
-      break
-    }
-  }
-
-  end
-}

@@ -3,7 +3,8 @@ import ./accounts { Masked, only_has_safe_digits }
 import ./chain { Chain, chain_of, fits_in_memory, is_same_crash }
 import ./excerpt { cut_out }
 import ./log_text { unwrap }
-import ./parse { Reading, read_traces }
+import ./parse { read_traces }
+import ./readers/reading { Reading }
 import ./values
 
 // `line` is where a trace starts in the log as it was pasted, counting from 1.

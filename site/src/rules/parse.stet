@@ -1,8 +1,8 @@
 // Finds the traces in pasted text, and separates their causes.
 import ./accounts { Masked }
 import ./error_lines {
-  Named, cause_from, error_by_name, error_by_place, has_message, is_dotnet_overflow, is_traceback,
-  last_error_by_name, message_may_go_on, owner_of_frames, python_error, starts_a_trace,
+  Named, cause_from, error_by_name, error_by_place, has_message, is_traceback, last_error_by_name,
+  message_may_go_on, owner_of_frames, python_error, starts_a_trace,
 }
 import ./frames { is_syntax_error, read_frame }
 import ./groups { after_later_errors, is_first_rule }
@@ -11,6 +11,8 @@ import ./markers {
   Marker, closes_a_bracket, counts_omitted_frames, ends_in_a_count, is_linked, marker_in,
 }
 import ./prefixes { has_same_prefix, indent_of }
+import ./readers/dotnet
+import ./readers/reading { Reading }
 import ./shared_frames { gap_in, with_gaps_filled }
 import ./timestamps { without_last_timestamp, without_timestamp }
 import ./trace { Cause, Frame, Language, Trace }
@@ -19,10 +21,6 @@ import ./words { masked_digit }
 
 // A log can have a whole document on one line, but a frame or a heading is near its line's start.
 const longest_line = 2000
-
-// A trace, which was read from the lines `from..to` of a log. Those lines alone have the same
-// causes.
-pub data Reading { trace: Trace, from: Int, to: Int }
 
 // The text's first trace. It's scrubbed first, so a Trace has no timestamps or account numbers.
 pub fn parse(text: Str) -> Trace {
@@ -88,7 +86,7 @@ fn read_first(lines: [Str], printed: [Str], first_frame: Int, language: Language
       printed,
       lines[first_frame],
     )
-    :dotnet => read_dotnet(lines, first_frame)
+    :dotnet => dotnet.read(lines, first_frame)
     :python => read_python(lines, printed, first_frame)
   }
 }
@@ -203,88 +201,6 @@ fn end_of_opening_error(head: [Str], frame: Str) -> Int {
   }
 
   end
-}
-
-const end_of_inner = "--- End of inner exception"
-
-// .NET prints all the headings from the outside in, and then their frames from the inside out.
-fn read_dotnet(lines: [Str], first_frame: Int) -> Reading {
-  (headings, first_named) = dotnet_headings(lines[..first_frame], lines[first_frame])
-  from = first_named
-    else lines[..first_frame].find_last_where(line => turns_in(line) is not none)
-    else first_frame
-  head = lines[from..first_frame]
-  var causes = headings, to = first_frame, has_ended = false, has_another = false
-  var current = min(head.count(line => line.contains(end_of_inner)), causes.size - 1)
-  var turns = head.filter_map(turns_in).last(), turn_start = 0
-  for at in first_frame..lines.size {
-    line = lines[at]
-    if read_frame(line) is some((_, frame)) {
-      has_another = has_ended or is_syntax_error(line)
-      if has_another { break }
-      causes[current].frames.push(frame)
-      to = at + 1
-    } else if has_ended {
-      continue
-    } else if line.contains(end_of_inner) {
-      current += 1
-      if current == causes.size { causes.push(Cause {}) }
-      (turns, to) = (none, at + 1)
-    } else if line.contains("--- End of stack trace") {
-      to = at + 1
-    } else if turns_in(line) is some(count) {
-      (turns, turn_start) = (count, causes[current].frames.size)
-    } else if line.contains("-----") and turns is some(count) {
-      if repeat_turn(edit causes[current].frames, turn_start, count) {
-        (turns, to) = (none, at + 1)
-      }
-    } else if starts_a_trace(line, lines.get(at + 1)) {
-      has_ended = true
-    }
-  }
-
-  Reading { trace: Trace { language: Language.dotnet, causes, has_another }, from, to }
-}
-
-// An overflow's loop is printed once, between two rules, under "Repeat 8040 times:".
-fn turns_in(line: Str) -> u32? {
-  count = try (try line.strip_suffix(" times:")).cut_last(' ').1
-  if line.contains("Repeat") { u32.of(try count.to_int()) } else { none }
-}
-
-// Adds a second turn, so that the loop closes. It returns false at the opening rule.
-fn repeat_turn(edit frames: List<Frame>, start: Int, turns: u32) -> Bool {
-  turn = frames[start..].list()
-  for edit frame in frames[start..] { frame.times = max(Int(turns) - 1, 1) }
-  frames.extend(turn)
-  not turn.is_empty()
-}
-
-// The errors from the inside out, and the line that they start on.
-fn dotnet_headings(head: [Str], frame: Str) -> (List<Cause>, Int?) {
-  last = head.find_last_where(line => is_dotnet_overflow(line) or error_by_name(line) is not none)
-  if last is some(at) and error_by_name(head[at]) is none {
-    return ([Cause { kind: "System.StackOverflowException" }], at)
-  }
-
-  var causes = List<Cause>(), from: Int? = none, part_start = head.size - 1
-  parts = head.join("\n").split_text("---> ").map(part => "{part}")
-  for part in reverse parts {
-    // An error starts at its arrow, even if it has no name.
-    if not causes.is_empty() { from = part_start }
-    part_start -= part.count("\n")
-    lines = part.trim_end().lines()
-    named = owner_of_frames(lines, frame)
-    causes.push(named?.cause else Cause {})
-    if named is some(heading) { from = part_start + heading.at }
-
-    // An inner error's heading follows its arrow, so an arrow before any other belongs to the log.
-    if lines.size > 1 and ((named?.at else 0) > 0 or last_error_by_name(lines[1..]) is not none) {
-      break
-    }
-  }
-
-  (causes, from)
 }
 
 const python_joints = ["above exception was the direct cause", "above exception, another exception"]

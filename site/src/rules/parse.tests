@@ -8,7 +8,7 @@ fn outline(text: Str) -> List<Text> {
   )
 }
 
-const java = """
+const java_trace = """
   Exception in thread "main" a.JobException: job 40317729 failed
   \tat a.Job.run(Job.java:31)
   \tat java.base/java.lang.Thread.run(Thread.java:833) ~[na:na]
@@ -27,9 +27,9 @@ const java_outline: List<Text> = [
 ]
 
 test "Java's causes are listed from the root, without suppressed errors" {
-  expect outline(java) == java_outline
-  expect parse(java).language == Language.java
-  expect parse(java).causes[1].frames[0].place == "Job.java:31"
+  expect outline(java_trace) == java_outline
+  expect parse(java_trace).language == Language.java
+  expect parse(java_trace).causes[1].frames[0].place == "Job.java:31"
 }
 
 fn logged(text: Str, prefix: Str) -> Text { prefixed(text, prefix).replace("\n", "\r\n") }
@@ -44,18 +44,18 @@ fn any_prefix() -> Str {
 }
 
 test "a log's prefixes and other lines are ignored" {
-  log = "started at noon (UTC)\na.Runner: it failed\n{java}\nretrying in 5s"
+  log = "started at noon (UTC)\na.Runner: it failed\n{java_trace}\nretrying in 5s"
   expect outline(logged(log, any_prefix())) == java_outline
 }
 
 test "a trace that was escaped for a JSON log is read" {
-  expect outline(java.replace("\n", `\n`).replace("\t", `\t`)) == java_outline
+  expect outline(java_trace.replace("\n", `\n`).replace("\t", `\t`)) == java_outline
 }
 
 test "only the first of two traces is read" {
-  twice = "{java}\nb.OtherError: no\n\tat b.Other.run(Other.java:1)"
+  twice = "{java_trace}\nb.OtherError: no\n\tat b.Other.run(Other.java:1)"
   expect outline(twice) == java_outline
-  expect parse(twice).has_another and not parse(java).has_another
+  expect parse(twice).has_another and not parse(java_trace).has_another
 }
 
 test "generated code has the same name in every run" {
@@ -76,11 +76,11 @@ test "text with no frames has at most a heading" {
 }
 
 test "a trace that's cut short or damaged is still read" (at: u16, junk: Text) {
-  cut = at % (java.size + 1)
-  expect parse("{java[..cut]}{junk}\n\tat a.Last.call(Last.java:1)").language is not none
+  cut = at % (java_trace.size + 1)
+  expect parse("{java_trace[..cut]}{junk}\n\tat a.Last.call(Last.java:1)").language is not none
 }
 
-const python = """
+const python_trace = """
   Traceback (most recent call last):
     File "<frozen runpy>", line 88, in _run_code
     File "C:\\work\\grid\\__init__.py", line 4, in load
@@ -98,7 +98,7 @@ const python = """
   """
 
 test "Python's frames are turned round, and its source lines skipped" {
-  text = if each(true, false) { logged(python, any_prefix()) } else { python }
+  text = if each(true, false) { logged(python_trace, any_prefix()) } else { python_trace }
   expect outline(text) == [
     "grid.StaleCurve: EUR [curves.walk grid.__init__.load runpy._run_code]",
     "SystemExit:  [cli.main]",
@@ -107,7 +107,7 @@ test "Python's frames are turned round, and its source lines skipped" {
     == Frame { call: "curves.walk", place: "curves.py:12", times: 97 }
 }
 
-const node = """
+const node_trace = """
   Error [ERR_BUILD]: bad token at /app/a.js:1:2
       at async Builder.run [as start] (/app/lib/build.js:45:11)
       at async Promise.all (index 3)
@@ -119,14 +119,14 @@ const node = """
   """
 
 test "Node's causes are read" {
-  text = if each(true, false) { logged(node, any_prefix()) } else { node }
+  text = if each(true, false) { logged(node_trace, any_prefix()) } else { node_trace }
   expect outline(text) == [
     "TypeError: x is not a function [lex.index.new Lexer]",
     "Error: bad token at /app/a.js:1:2 [build.Builder.run Promise.all node:internal/main/run.<anonymous>]",
   ]
 }
 
-const dotnet = """
+const dotnet_trace = """
   Unhandled exception. Bank.SendException: not sent
    ---> System.Net.WebException: refused ---> System.TimeoutException: slow
      at Net.Socket.Open(String host, Int32 port)
@@ -137,7 +137,7 @@ const dotnet = """
   """
 
 test ".NET's headings are paired with their frames" {
-  text = if each(true, false) { logged(dotnet, any_prefix()) } else { dotnet }
+  text = if each(true, false) { logged(dotnet_trace, any_prefix()) } else { dotnet_trace }
   expect outline(text) == [
     "System.TimeoutException: slow [Net.Socket.Open]",
     "System.Net.WebException: refused [Net.Client.Get]",
@@ -147,8 +147,9 @@ test ".NET's headings are paired with their frames" {
 }
 
 test "a count of turns that's never closed doesn't reach the next cause" {
-  stray =
-    dotnet.replace("port)\n", "port)\nRepeat 9 times:\n").replace("Next()\n", "Next()\n------\n")
+  stray = dotnet_trace
+    .replace("port)\n", "port)\nRepeat 9 times:\n")
+    .replace("Next()\n", "Next()\n------\n")
   expect stray.contains("Repeat")
     and parse(stray.replace("Next()\n", "Next()\n  at A.B.C()\n")).causes
         .map(cause => cause.frames.size)
@@ -156,12 +157,12 @@ test "a count of turns that's never closed doesn't reach the next cause" {
 }
 
 test "a trace that's pasted twice is read once" {
-  text = each(java, python, node, dotnet)
+  text = each(java_trace, python_trace, node_trace, dotnet_trace)
   expect parse("{text}\n{text}") == Trace { ..parse(text), has_another: true }
 }
 
 test "any shuffle of traces' lines and scraps can be read" (picks: List<(u8, u8)>) {
-  all = "{java}\n{python}\n{node}\n{dotnet}"
+  all = "{java_trace}\n{python_trace}\n{node_trace}\n{dotnet_trace}"
   lines = all.lines()
   text =
     picks.map(((line, size)) => "{lines[line % lines.size].first_bytes(255 - size)}\n").join("")
@@ -174,7 +175,7 @@ test "a frame is kept when its line number is long enough to be masked" {
 
 test "Python's causes stay apart when an error's name is in lower case" {
   (name, kind) = each(("socket.gaierror", "socket.gaierror"), ("odd", ""))
-  causes = parse(python.replace("grid.StaleCurve", name)).causes
+  causes = parse(python_trace.replace("grid.StaleCurve", name)).causes
   expect causes.map(cause => "{cause.kind} {cause.frames.size}") == ["{kind} 3", "SystemExit 1"]
 }
 
@@ -211,14 +212,14 @@ test "an escaped line break in a message doesn't break a Windows path" {
 }
 
 test "a build's log may start each line with its own word for an error" {
-  expect outline(logged(java, "Error:  ")) == java_outline
+  expect outline(logged(java_trace, "Error:  ")) == java_outline
 }
 
 test "a frame may follow any prefix if it's indented, and one that's no sentence if it isn't" {
-  text = each(java, python, node, dotnet)
+  text = each(java_trace, python_trace, node_trace, dotnet_trace)
   expect outline(logged(text, "night job on web ")) == outline(text)
   prefix = each("web-1 ", "web | ", "[main] ERROR ", "job[4]: ", "> ", "a.Job - ", "web | Jan 8 ")
-  expect outline(logged(unindented(dotnet), prefix)) == outline(dotnet)
+  expect outline(logged(unindented(dotnet_trace), prefix)) == outline(dotnet_trace)
 }
 
 test "a timestamp may come after a frame, or after a heading that has no message" {
@@ -253,12 +254,12 @@ test "a .NET error may have a code after its name" {
 }
 
 test "the arrows in Docker's log aren't causes" {
-  expect outline("Step 3/4\n ---> Using cache\n{dotnet}") == outline(dotnet)
+  expect outline("Step 3/4\n ---> Using cache\n{dotnet_trace}") == outline(dotnet_trace)
 }
 
 test "a line of Python's source doesn't end its trace" {
   source = each("Amount: int = parse(1)", "load()  # See the above exception.")
-  expect outline(python.replace("except KeyError:", source)) == outline(python)
+  expect outline(python_trace.replace("except KeyError:", source)) == outline(python_trace)
 }
 
 test "a Node frame with no name may have brackets in its path" {
@@ -310,16 +311,16 @@ test "the root of a group of errors is its first one, and the others are said to
 
 test "a Python cause that was never raised is still the root" {
   expect outline(
-    "KeyError: 0\n\nThe above exception was the direct cause of the following exception:\n\n{python}"
-  ) == ["KeyError: 0 []"] + outline(python)
+    "KeyError: 0\n\nThe above exception was the direct cause of the following exception:\n\n{python_trace}"
+  ) == ["KeyError: 0 []"] + outline(python_trace)
 }
 
 test "a Python trace after a Java one isn't read as part of it" {
-  expect parse("{java}\n{python}") == Trace { ..parse(java), has_another: true }
+  expect parse("{java_trace}\n{python_trace}") == Trace { ..parse(java_trace), has_another: true }
 }
 
 test "a reading says which lines its trace is on" {
-  trace = each(java, python, node, dotnet)
+  trace = each(java_trace, python_trace, node_trace, dotnet_trace)
   reading = read(values.scrub("INFO started\n\n{trace}\nINFO retrying\n{each("", trace)}"))
   expect (reading.from, reading.to) == (2, 2 + trace.lines().size)
 }
@@ -342,7 +343,7 @@ test "a .NET frame that mentions a file as Python would is read once" {
 test "each trace has a line that no other has, even if two lines have run together" (
   picks: List<(u8, u8)>,
 ) {
-  all = "{java}\n{python}\n{node}\n{dotnet}"
+  all = "{java_trace}\n{python_trace}\n{node_trace}\n{dotnet_trace}"
   lines = all.lines()
   text =
     picks.map(((a, b)) => "{lines[a % lines.size]} {lines[b % lines.size].cut(',').0}\n").join("")

@@ -1,44 +1,19 @@
 // Finds the end of a group's later errors, which aren't read, and aren't traces of their own.
 // `printed` has the same lines as `lines`, with their timestamps and margins still on.
-import ./frames { read_frame }
-import ./error_lines { is_traceback, starts_a_trace }
+import ./error_lines { starts_a_trace }
 import ./prefixes { indent_after }
 import ./readers/dotnet
+import ./readers/python
 import ./trace { Language }
 
 // Where the next trace may start, after the log's first was read up to the line `to`.
 pub fn after_later_errors(language: Language, lines: [Str], printed: [Str], to: Int) -> Int {
   match language {
-    :python => after_python_errors(lines, printed, to)
+    :python => python.after_later_errors(lines, printed, to)
     :node => after_node_errors(lines, printed, to)
     :dotnet => dotnet.after_later_errors(lines, to)
     :java => to
   }
-}
-
-// A rule's number is masked if it makes a long one with a timestamp, as after 2027-01-08.
-pub fn is_first_rule(printed: Str) -> Bool {
-  printed.contains("--- 1 ---") or printed.contains("+-+---")
-}
-
-// Each error is under a numbered rule, and the last has a plain rule after it. Their lines have a
-// bar in the margin, which tells them from what follows a group that was cut off.
-fn after_python_errors(lines: [Str], printed: [Str], to: Int) -> Int {
-  var end = to, logs_own_bars: Int? = none
-  for at in to..lines.size {
-    (line, bars) = (lines[at], printed[at].count("|"))
-    if printed[at].contains("+---------------- ") and not is_first_rule(printed[at]) {
-      (end, logs_own_bars) = (at + 1, bars)
-    } else if logs_own_bars is not none and printed[at].contains("+-----------------") {
-      (end, logs_own_bars) = (at + 1, none)
-    } else if logs_own_bars is some(own) and bars > own {
-      end = at + 1
-    } else if is_traceback(line) or read_frame(line) is not none {
-      break
-    }
-  }
-
-  end
 }
 
 const node_list = "[errors]:"

@@ -1,23 +1,23 @@
 // Finds the traces in pasted text, and separates their causes.
 import ./accounts { Masked }
 import ./error_lines {
-  Named, cause_from, error_by_name, error_by_place, has_message, is_traceback, last_error_by_name,
-  message_may_go_on, owner_of_frames, python_error, starts_a_trace,
+  Named, cause_from, error_by_name, error_by_place, has_message, last_error_by_name,
+  message_may_go_on, owner_of_frames, starts_a_trace,
 }
 import ./frames { is_syntax_error, read_frame }
-import ./groups { after_later_errors, is_first_rule }
+import ./groups { after_later_errors }
 import ./log_text { Record, unwrap, with_plain_spaces }
 import ./markers {
   Marker, closes_a_bracket, counts_omitted_frames, ends_in_a_count, is_linked, marker_in,
 }
 import ./prefixes { has_same_prefix, indent_of }
 import ./readers/dotnet
+import ./readers/python
 import ./readers/reading { Reading }
 import ./shared_frames { gap_in, with_gaps_filled }
 import ./timestamps { without_last_timestamp, without_timestamp }
-import ./trace { Cause, Frame, Language, Trace }
+import ./trace { Cause, Language, Trace }
 import ./values
-import ./words { masked_digit }
 
 // A log can have a whole document on one line, but a frame or a heading is near its line's start.
 const longest_line = 2000
@@ -46,9 +46,8 @@ pub fn read_traces(log: Masked, records: [Record], most: Int = Int.max_value()) 
     (rest, printed_rest) = (lines[start..end], printed[start..end])
     next = read_first(rest, printed_rest, offset, language)
 
-    // Python prints what wraps a group after its later errors, where the reading stopped.
-    is_wrapper = readings.last()?.trace.language == Language.python
-      and rest.first_items(2).any(is_python_joint)
+    is_wrapper =
+      readings.last()?.trace.language == Language.python and python.starts_with_a_wrapper(rest)
     if not is_wrapper {
       readings.push(Reading { ..next, from: start + next.from, to: start + next.to })
     }
@@ -87,7 +86,7 @@ fn read_first(lines: [Str], printed: [Str], first_frame: Int, language: Language
       lines[first_frame],
     )
     :dotnet => dotnet.read(lines, first_frame)
-    :python => read_python(lines, printed, first_frame)
+    :python => python.read(lines, printed, first_frame)
   }
 }
 
@@ -201,75 +200,4 @@ fn end_of_opening_error(head: [Str], frame: Str) -> Int {
   }
 
   end
-}
-
-const python_joints = ["above exception was the direct cause", "above exception, another exception"]
-
-fn is_python_joint(line: Str) -> Bool { python_joints.any(joint => line.contains(joint)) }
-
-// Python prints the root cause first, and each error's heading after its frames. A group is the
-// exception, since it comes before its errors, each of which is under a numbered rule.
-fn read_python(lines: [Str], printed: [Str], first_frame: Int) -> Reading {
-  var causes = List<Cause>(), groups = List<Cause>(), calls = List<Frame>()
-  var last_frame = "", start = 0, has_ended = false, has_another = false
-  var from = lines[..first_frame].find_last_where(is_traceback) else first_frame, to = first_frame
-  var later_heading: Int? = none
-  for at, line in lines {
-    if read_frame(line) is some((language, frame)) {
-      later_heading = none
-
-      // Another runtime's frames may be part of a message, which a later joint or rule would show.
-      has_another = has_ended
-      if language is not :python { continue }
-      if has_ended { break }
-      calls.push(frame)
-      (last_frame, to) = (line, at + 1)
-    } else if repeats_in(line) is some(more) and not calls.is_empty() {
-      calls[calls.size - 1].times += more
-      to = at + 1
-    } else if is_python_joint(line) {
-      // The next trace starts with a cause that was never raised.
-      if later_heading is some(heading) and at - heading <= 2 {
-        has_another = true
-        break
-      }
-
-      if not calls.is_empty() {
-        causes.push(Cause { frames: calls.reversed() })
-      } else if not has_ended and last_error_by_name(lines[start..at]) is some(never_raised) {
-        causes.push(never_raised.cause)
-        (from, to) = (min(from, start + never_raised.at), at + 1)
-      }
-
-      (calls, start, has_ended, has_another) = ([], at, false, false)
-    } else if has_ended and is_first_rule(printed[at]) {
-      (groups, causes, start, has_ended, has_another) = (causes + groups, [], at, false, false)
-    } else if not groups.is_empty() and line.contains("-----") {
-      if not calls.is_empty() { causes.push(Cause { frames: calls.reversed() }) }
-      (causes, groups, calls, has_ended, has_another) = (causes + groups, [], [], true, false)
-      if not line.contains("--- 2 ---") and not line.contains("--- {masked_digit} ---") {
-        to = at + 1
-      }
-    } else if not calls.is_empty() and python_error(line, last_frame) is some(heading) {
-      causes.push(Cause { ..heading, frames: calls.reversed() })
-      (calls, has_ended, to) = ([], true, at + 1)
-    } else if not calls.is_empty() and is_traceback(line) and line.ends_with("last):") {
-      causes.push(Cause { frames: calls.reversed() })
-      (calls, has_ended) = ([], true)
-    } else if has_ended and python_error(line, last_frame) is not none {
-      if error_by_name(line) is not none { later_heading = at }
-    }
-  }
-
-  if not calls.is_empty() { causes.push(Cause { frames: calls.reversed() }) }
-  Reading {
-    trace: Trace { language: Language.python, causes: causes + groups, has_another },
-    from,
-    to,
-  }
-}
-
-fn repeats_in(line: Str) -> u32? {
-  count = try line.cut_text("[Previous line repeated ").1
-  u32.of(try count.cut(' ').0.to_int())
 }

@@ -1,5 +1,5 @@
 import ../helpers/printing { prefixed, unindented }
-import ./trace { Language }
+import ./trace { Frame, Language }
 
 // Each cause as "kind: message [calls]", from the root outward.
 fn outline(text: Str) -> List<Text> {

@@ -1,6 +1,6 @@
 // Node prints a count in place of the frames that an error shares with its cause.
-import ./trace { Cause, Frame }
-import ./words { starts_masked }
+import ../trace { Cause, Frame }
+import ../words { starts_masked }
 
 // Until they're put back, a frame with no call stands for them. Its `times` is 0 if the count was
 // masked along with a timestamp.

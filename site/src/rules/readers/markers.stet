@@ -1,9 +1,8 @@
 // The words that Java and Node put between one error and the next, and after the last.
-import ./error_lines { has_error_class }
-import ./frames { read_frame }
-import ./prefixes { has_same_prefix, indent_after }
-import ./timestamps { without_timestamp }
-import ./words { is_number_or_masked }
+import ../error_lines { has_error_class }
+import ../frames { read_frame }
+import ../prefixes { has_same_prefix, indent_after }
+import ../words { is_number_or_masked }
 
 pub table Marker | text: Str {
   caused_by      | "Caused by: "
@@ -12,17 +11,21 @@ pub table Marker | text: Str {
   suppressed     | "Suppressed: "
 }
 
-// A line's marker, how far it's indented, and what follows it. One in a message doesn't count.
-pub fn marker_in(line: Str) -> (Marker, Int, Text)? {
+// A line that has a marker. `heading` is what follows that.
+pub data Marked { marker: Marker, indent: Int, heading: Text }
+
+// One in a message doesn't count.
+pub fn marker_in(line: Str) -> Marked? {
   markers = Marker.all.filter(marker => line.contains(marker.text))
   marker = try markers.min_by(marker => line.cut_text(marker.text).0.size)
   (before, after) = line.cut_text(marker.text)
-  if has_error_class(before) { none } else { (marker, indent_after(before), try after) }
+  if has_error_class(before) { return none }
+  Marked { marker, indent: indent_after(before), heading: try after }
 }
 
 // Whether a line goes on to the cause or the wrapper of the error before it.
 pub fn is_linked(line: Str) -> Bool {
-  marker_in(line) is some((marker, _, _)) and marker != :suppressed
+  marker_in(line) is some(marked) and marked.marker != :suppressed
 }
 
 // Java's "... 6 more", or Logback's "... 6 common frames omitted".
@@ -32,6 +35,9 @@ pub fn counts_omitted_frames(line: Str) -> Bool {
     and words.trim() is "more" | "common frames omitted" | "frames truncated"
 }
 
+// A count is the trace's own if it has the frames' prefix, unlike "INFO listed a, b ... 6 more".
+pub fn is_own_count(line: Str, frame: Str) -> Bool { has_same_prefix(line, "... ", frame) }
+
 // Whether the next frames end in such a count, which shows that they're a cause's own.
 pub fn ends_in_a_count(lines: [Str], frame: Str) -> Bool {
   var has_frames = false
@@ -40,17 +46,11 @@ pub fn ends_in_a_count(lines: [Str], frame: Str) -> Bool {
       if language is not :java { break }
       has_frames = true
     } else if counts_omitted_frames(line) {
-      return has_same_prefix(line, "... ", frame)
+      return is_own_count(line, frame)
     } else if has_frames or marker_in(line) is not none {
       break
     }
   }
 
   false
-}
-
-// Whether a line, with its timestamp still on, has only a "}" or a "]" after the frame's prefix.
-pub fn closes_a_bracket(printed: Str, frame: Str) -> Bool {
-  printed.trim_end().bytes.last() is some('}' | ']')
-    and has_same_prefix(without_timestamp(printed), "}", frame)
 }

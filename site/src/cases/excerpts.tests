@@ -8,7 +8,7 @@ import ../rules/values { scrub }
 
 // A ranking depends on nothing but the causes.
 fn reads_the_same(log: Str) -> Bool {
-  parse(saved_trace(log)) == Trace { ..parse(log), has_another: false }
+  parse(saved_trace(log)) == Trace { ..parse(log), has_later_error: false }
 }
 
 test "a write-up keeps a log's trace whole, and nothing else of it" (
@@ -29,7 +29,7 @@ test "a write-up keeps a log's trace whole, and nothing else of it" (
 test "a second trace is left out, with the lines before it" (second: u8, between: List<u8>) {
   for trace in all_traces {
     log = "{trace}\n{some_lines(between)}{all_traces[second % all_traces.size]}"
-    if parse(log) == Trace { ..parse(trace), has_another: true } {
+    if parse(log) == Trace { ..parse(trace), has_later_error: true } {
       expect saved_trace(log) == scrub(trace).text
     }
 

@@ -1,9 +1,8 @@
 // The part of a pasted log that may be saved or copied: the trace that was read, and no more.
 import ./accounts { Masked, only_has_safe_digits }
 import ./log_text { unwrap }
-import ./parse { parse, read }
+import ./parse { parse, parse_log }
 import ./readers/reading { Reading }
-import ./values
 
 // Blank lines don't count as being left out.
 pub data Excerpt { trace: Masked, has_calls: Bool, leaves_some_out: Bool }
@@ -13,15 +12,14 @@ pub fn excerpt_of(log: Str) -> Excerpt {
   claim only_has_safe_digits(result.trace, unwrap(log).text)
   claim result.has_calls == any cause in parse(log).causes { not cause.frames.is_empty() }
 
-  unwrapped = unwrap(log)
-  masked = values.scrub(unwrapped.text)
-  reading = read(masked, unwrapped.records)
-  lines = masked.text.split('\n').list()
+  parsed = parse_log(log, most_traces: 1)
+  reading = parsed.first()
+  lines = parsed.masked.text.split('\n').list()
   (before, after) = (lines[..reading.from], lines[reading.to..])
   Excerpt {
-    trace: cut_out(masked, reading),
+    trace: cut_out(parsed.masked, reading),
     has_calls: reading.trace.causes.any(cause => not cause.frames.is_empty()),
-    leaves_some_out: unwrapped.has_lost_fields
+    leaves_some_out: parsed.has_lost_fields
       or before.any(line => not line.is_blank())
       or after.any(line => not line.is_blank()),
   }

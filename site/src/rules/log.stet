@@ -3,9 +3,8 @@ import ./accounts { Masked, only_has_safe_digits }
 import ./chain { Chain, chain_of, fits_in_memory, is_same_crash }
 import ./excerpt { cut_out }
 import ./log_text { unwrap }
-import ./parse { read_traces }
+import ./parse { Parsed, parse_log }
 import ./readers/reading { Reading }
-import ./values
 
 // `line` is where a trace starts in the log as it was pasted, counting from 1.
 pub data Entry { reading: Reading, line: Int }
@@ -15,10 +14,8 @@ pub type Log { pub readonly entries: List<Entry>, masked: Masked }
 pub fn Log.new(text: Str) -> Log {
   claim only_has_safe_digits(result.masked, unwrap(text).text)
 
-  unwrapped = unwrap(text)
-  masked = values.scrub(unwrapped.text)
-  entries = read_traces(masked, unwrapped.records)
-    .map(reading => Entry { reading, line: unwrapped.origins[reading.from] + 1 })
+  Parsed { masked, readings, origins, .. } = parse_log(text)
+  entries = readings.map(reading => Entry { reading, line: origins[reading.from] + 1 })
   Log { entries, masked }
 }
 

@@ -1,9 +1,9 @@
 // Finds the traces in pasted text. A trace's first frame shows which runtime printed it, and that
 // runtime's reader, in readers/, separates its causes.
-import ./accounts { Masked }
+import ./accounts { Masked, only_has_safe_digits }
 import ./error_lines { has_message, last_error_by_name }
 import ./frames { read_frame }
-import ./log_text { Record, unwrap, with_plain_spaces }
+import ./log_text { Record, Unwrapped, unwrap, with_plain_spaces }
 import ./readers/dotnet
 import ./readers/java_and_node
 import ./readers/node_fields
@@ -16,19 +16,38 @@ import ./values
 // A log can have a whole document on one line, but a frame or a heading is near its line's start.
 const longest_line = 2000
 
-// The text's first trace. It's scrubbed first, so a Trace has no timestamps or account numbers.
-pub fn parse(text: Str) -> Trace {
-  unwrapped = unwrap(text)
-  read(values.scrub(unwrapped.text), unwrapped.records).trace
+// A log that's been read. The readings count the lines of `masked`, and `origins` has the pasted
+// line that each of those came from. `has_lost_fields` says that a record's other fields aren't
+// there.
+pub data Parsed {
+  masked: Masked,
+  readings: List<Reading>,
+  origins: List<Int>,
+  has_lost_fields: Bool,
 }
 
-pub fn read(log: Masked, records: [Record] = []) -> Reading {
-  read_traces(log, records, most: 1).first() else Reading { trace: Trace {}, from: 0, to: 0 }
+// All pasted text is read through here, since this order is what keeps account numbers out:
+// 1. Unwrap it, since a color or an escape could hide a number from the masking.
+// 2. Scrub all of it, so that no later cut can make a number too short to be masked.
+// 3. Read what's left, so that a Trace has no timestamps or account numbers.
+pub fn parse_log(text: Str, most_traces: Int = Int.max_value()) -> Parsed {
+  claim only_has_safe_digits(result.masked, unwrap(text).text)
+
+  Unwrapped { text: plain, records, origins, has_lost_fields } = unwrap(text)
+  masked = values.scrub(plain)
+  Parsed { readings: read_traces(masked, records, most_traces), masked, origins, has_lost_fields }
 }
+
+pub fn Parsed.first(self) -> Reading {
+  @readings.first() else Reading { trace: Trace {}, from: 0, to: 0 }
+}
+
+// The text's first trace.
+pub fn parse(text: Str) -> Trace { parse_log(text, most_traces: 1).first().trace }
 
 // Each trace is read as if the log began where the one before it ended. If there's none, the last
 // error that the log names is the only reading.
-pub fn read_traces(log: Masked, records: [Record], most: Int = Int.max_value()) -> List<Reading> {
+fn read_traces(log: Masked, records: [Record], most: Int) -> List<Reading> {
   spaced = with_plain_spaces(log.text)
   printed = spaced.lines()
   whole_lines = printed.map(without_timestamp)

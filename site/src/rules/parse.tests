@@ -55,7 +55,7 @@ test "a trace that was escaped for a JSON log is read" {
 test "only the first of two traces is read" {
   twice = "{java_trace}\nb.OtherError: no\n\tat b.Other.run(Other.java:1)"
   expect outline(twice) == java_outline
-  expect parse(twice).has_another and not parse(java_trace).has_another
+  expect parse(twice).has_later_error and not parse(java_trace).has_later_error
 }
 
 test "generated code has the same name in every run" {
@@ -158,7 +158,7 @@ test "a count of turns that's never closed doesn't reach the next cause" {
 
 test "a trace that's pasted twice is read once" {
   text = each(java_trace, python_trace, node_trace, dotnet_trace)
-  expect parse("{text}\n{text}") == Trace { ..parse(text), has_another: true }
+  expect parse("{text}\n{text}") == Trace { ..parse(text), has_later_error: true }
 }
 
 test "any shuffle of traces' lines and scraps can be read" (picks: List<(u8, u8)>) {
@@ -306,7 +306,7 @@ const group = """
 
 test "the root of a group of errors is its first one, and the others are said to be there" {
   expect parse(group).causes.map(cause => copy cause.kind) == ["KeyError", "ExceptionGroup"]
-  expect parse(group).has_another
+  expect parse(group).has_later_error
 }
 
 test "a Python cause that was never raised is still the root" {
@@ -316,18 +316,19 @@ test "a Python cause that was never raised is still the root" {
 }
 
 test "a Python trace after a Java one isn't read as part of it" {
-  expect parse("{java_trace}\n{python_trace}") == Trace { ..parse(java_trace), has_another: true }
+  expect parse("{java_trace}\n{python_trace}")
+    == Trace { ..parse(java_trace), has_later_error: true }
 }
 
 test "a reading says which lines its trace is on" {
   trace = each(java_trace, python_trace, node_trace, dotnet_trace)
-  reading = read(values.scrub("INFO started\n\n{trace}\nINFO retrying\n{each("", trace)}"))
+  reading = parse_log("INFO started\n\n{trace}\nINFO retrying\n{each("", trace)}").first()
   expect (reading.from, reading.to) == (2, 2 + trace.lines().size)
 }
 
 test "a Node error's fields aren't part of its trace, nor a group's later errors" {
-  expect read(values.scrub("Error\n    at f (/a.js:1:2) \{\n  user: 'a.okafor'\n}")).to == 2
-  expect read(values.scrub(group)).to == 8
+  expect parse_log("Error\n    at f (/a.js:1:2) \{\n  user: 'a.okafor'\n}").first().to == 2
+  expect parse_log(group).first().to == 8
 }
 
 test "a group's first error is its root, even if it has no name that can be read" {
@@ -337,7 +338,7 @@ test "a group's first error is its root, even if it has no name that can be read
 
 // A long run on damaged input found this one.
 test "a .NET frame that mentions a file as Python would is read once" {
-  expect read_traces(values.scrub(`at A.B.C() File "`), [], most: 2).size == 1
+  expect parse_log(`at A.B.C() File "`, most_traces: 2).readings.size == 1
 }
 
 test "each trace has a line that no other has, even if two lines have run together" (
@@ -347,7 +348,7 @@ test "each trace has a line that no other has, even if two lines have run togeth
   lines = all.lines()
   text =
     picks.map(((a, b)) => "{lines[a % lines.size]} {lines[b % lines.size].cut(',').0}\n").join("")
-  readings = read_traces(values.scrub(text), [], most: picks.size + 1)
+  readings = parse_log(text, most_traces: picks.size + 1).readings
   for at, reading in readings {
     expect (readings.get(at - 1)?.to else 0) <= reading.from < reading.to
   }

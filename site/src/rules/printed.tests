@@ -138,7 +138,7 @@ test "each cause gets its own calls, in order, however they're printed" (
   })
 
   trace = parse(print(language, causes))
-  expect trace.language == language and not trace.has_another
+  expect trace.language == language and not trace.has_later_error
   expect trace.causes.map(cause => cause.frames.map(frame => method_in(frame.call)))
     == stacks.map(calls => calls.map(((method, _)) => some(method)))
 }
@@ -156,9 +156,9 @@ test "a second trace is never read, and is always reported, whatever their langu
 ) {
   causes: List<Printed> = [crash(first, "load"), crash(first, "post")]
   text = print(first, causes[..if is_wrapped { 2 } else { 1 }])
-  expect not parse(text).has_another
+  expect not parse(text).has_later_error
   expect parse(text + print(second, [crash(second, "send")]))
-    == Trace { ..parse(text), has_another: true }
+    == Trace { ..parse(text), has_later_error: true }
 }
 
 test "a cause with no frames keeps its place" (language: Language, has_frames: List<Bool>) {
@@ -195,7 +195,7 @@ test "a group reads as if its first error were its cause" {
   others = List.filled(each(0, 1, 2), print(language, [crash(language, "send")]))
   plain = parse(print(language, first + [crash(language, "send")]))
   expect parse(print_group(language, [print(language, first)] + others))
-    == Trace { ..plain, has_another: not others.is_empty() }
+    == Trace { ..plain, has_later_error: not others.is_empty() }
 }
 
 test "a Python group that was wrapped in turn comes between its error and its wrapper" {
@@ -246,14 +246,15 @@ test "Java's causes are the same from the root as from the outside" (
 
   // After an error with nothing under it, a second trace's heading would be more of its message.
   ends = [errors[0], errors[errors.size - 1]]
-  has_another = wants_another and ends.all(error => error.omits_some or not error.frames.is_empty())
-  second = if has_another { logback(errors, each(true, false)) } else { "" }
+  has_later_error =
+    wants_another and ends.all(error => error.omits_some or not error.frames.is_empty())
+  second = if has_later_error { logback(errors, each(true, false)) } else { "" }
   traces = [true, false].map(is_root_first => {
     log = "INFO connected\n{logback(errors, is_root_first)}{second}"
     parse(prefixed(log, prefix))
   })
 
-  expect traces[0] == traces[1] and traces[0].has_another == has_another
+  expect traces[0] == traces[1] and traces[0].has_later_error == has_later_error
   expect traces[0].causes.map(cause => (copy cause.kind, cause.frames.size))
     == List.filled_by(errors.size, at => ("a.Job{at}Error", errors[at].frames.size))
 }

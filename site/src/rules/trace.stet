@@ -20,6 +20,13 @@ pub data Cause {
   has_more: Bool = false,
 }
 
-// The root cause comes first, and each later one wraps the one before it. `has_another` says that
-// the text went on to a second trace, which wasn't read.
-pub data Trace { language: Language? = none, causes: List<Cause> = [], has_another: Bool = false }
+// The root cause comes first, and each later one wraps the one before it.
+//
+// `has_later_error` says that another error was printed after these. That's usually the log's next
+// trace, which is listed. But if this is the only one, that error was never read, as a group's
+// later ones aren't, and the page warns of it.
+pub data Trace {
+  language: Language? = none,
+  causes: List<Cause> = [],
+  has_later_error: Bool = false,
+}

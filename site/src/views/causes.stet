@@ -28,7 +28,7 @@ pub view Causes(trace: Trace, is_listed: Bool) {
         </li>
       }
     </ol>
-    if trace.has_another and not is_listed {
+    if trace.has_later_error and not is_listed {
       <p class="warning">"There's another trace after this one. Only the first was read."</p>
     }
     if @frames > 0 {

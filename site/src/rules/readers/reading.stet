@@ -17,5 +17,5 @@ pub fn Stage.at_frame(self) -> Stage {
 
 // The trace of a reader that stopped at this stage. The root cause is first.
 pub fn Stage.trace(self, language: Language, take causes: List<Cause>) -> Trace {
-  Trace { language, causes, has_another: self is :at_later_error }
+  Trace { language, causes, has_later_error: self is :at_later_error }
 }

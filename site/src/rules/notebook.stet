@@ -57,6 +57,15 @@ pub fn Notebook.put(edit self, number: Int, write_up: WriteUp, seen: WriteUp) ->
 
 pub fn Notebook.remove(edit self, number: Int) -> WriteUp? { @write_ups.swap_remove(number) }
 
+// Undoes a removal. Another tab may have saved an edit under that number since, and then both are
+// kept. That's what `put` does for a caller that has seen nothing but the removed one.
+pub fn Notebook.restore(edit self, number: Int, removed: WriteUp) {
+  claim every other_number, other in old @write_ups { @write_ups.get(other_number) == other }
+  claim if (old @write_ups).get(number) is none { @write_ups.get(number) == removed }
+
+  _ = @put(number, removed, seen: removed)
+}
+
 pub fn Notebook.cases(self) -> List<Case> {
   @write_ups.keys().sorted().map(number => Case(id_of(number), @write_ups[number]))
 }

@@ -8,7 +8,7 @@ test "a removed write-up keeps its number, and comes back in its place" {
   first = book.remove(1) else panic("it was added")
   _ = book.remove(3)
   _ = book.add(titled("d"))
-  _ = book.put(1, first, first)
+  book.restore(1, first)
   expect book.cases().map(case => "{case.id} {case.title()}") == ["MY-1 a", "MY-2 b", "MY-4 d"]
 }
 

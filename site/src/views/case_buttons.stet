@@ -12,7 +12,7 @@ action delete(number: Int) {
   removed = write_ups.remove(number) else return
   if router.query("case") is not none { router.replace("?view=library") }
   if await toasts.show_with_button("Deleted {notebook.id_of(number)}.", "Undo") {
-    _ = write_ups.put(number, removed, removed)
+    write_ups.restore(number, removed)
   }
 }
 

@@ -24,10 +24,14 @@ pub fn revise(number: Int, continued: Unfinished? = none) {
   @opened = Opened { draft: write_up.draft(), original: Original { number, write_up }, continued }
 }
 
-pub fn resume(kept: Unfinished) {
+pub fn resume(unfinished: Unfinished) {
   // Saving it a second time mustn't add it twice.
-  if write_ups.finished_as is some(number) { return revise(number, continued: copy kept) }
-  @opened = Opened { draft: kept.contents.draft(), original: kept.original, continued: kept }
+  if write_ups.pending_number is some(number) { return revise(number, continued: copy unfinished) }
+  @opened = Opened {
+    draft: unfinished.contents.draft(),
+    original: unfinished.original,
+    continued: unfinished,
+  }
 }
 
 fn announce(saved: Int, wanted: Int, was_continued: Bool) {
@@ -83,7 +87,7 @@ view Form(first: Draft, original: Original?, continued: Unfinished?) {
       none => write_ups.add(write_up)
     }
 
-    if continued is some(kept) { write_ups.finish(kept, number) }
+    if continued is some(unfinished) { write_ups.remove_once_stored(unfinished, number) }
     announce(number, original?.number else number, continued is not none)
     @opened = none
   }
@@ -96,7 +100,7 @@ view Form(first: Draft, original: Original?, continued: Unfinished?) {
 
     // Another tab may keep a different one while the question is open.
     loop {
-      match write_ups.keep(next, seen) {
+      match write_ups.keep_for_later(next, seen) {
         :done => @opened = none
         :refused => @was_refused = true
         :found_another => {
@@ -164,7 +168,7 @@ view Form(first: Draft, original: Original?, continued: Unfinished?) {
               on.keydown={leave_on_tab(event)}
             />
           </Field>
-          <div class="kept" id="as-saved" tabindex="-1">
+          <div class="saved-trace" id="as-saved" tabindex="-1">
             <code_view.Code title="As it will be saved" text={@excerpt.trace.text}/>
             <small role="status">
               if @has_note {

@@ -31,7 +31,8 @@ test "only the trace of a log or a JSON record is copied, shown, saved and expor
   expect tab.copied() == masked_sweep
   tab.click("Write it up")
   expect tab.is_visible(notice)
-  expect tab.has_text(css(".kept"), "••••-••••-••") and not tab.has_text(css(".kept"), "okafor")
+  expect tab.has_text(css(".saved-trace"), "••••-••••-••")
+    and not tab.has_text(css(".saved-trace"), "okafor")
   fill_in(tab, "No sweep")
   tab.click("Save")
   expect traces_of(stored(tab)) == [masked_sweep] and tab.texts(css(".dial")) == ["100"]

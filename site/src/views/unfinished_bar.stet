@@ -5,18 +5,18 @@ import ../rules/unfinished { Unfinished }
 import ../write_ups
 import ./editor
 
-action discard(kept: Unfinished) {
+action discard(unfinished: Unfinished) {
   skip if running
 
   is_sure = await dialog.confirm(
     "Discard the unfinished write-up?",
-    detail: "“{kept.title()}” can't be brought back.",
+    detail: "“{unfinished.title()}” can't be brought back.",
     accept: "Discard",
     decline: "Keep it",
     is_destructive: true,
   )
   if not is_sure { return }
-  match write_ups.discard(kept) {
+  match write_ups.discard(unfinished) {
     :done => {}
     :refused => toasts.show("This browser wouldn't discard it.", kind: :error)
     :found_another => toasts.show("It was changed in another tab, so it wasn't discarded.")
@@ -24,12 +24,12 @@ action discard(kept: Unfinished) {
 }
 
 pub view UnfinishedBar() {
-  if write_ups.unfinished is some(kept) {
+  if write_ups.unfinished is some(unfinished) {
     <section class="unfinished" aria-label="Unfinished write-up">
-      <p>"Unfinished: {kept.title()}"</p>
+      <p>"Unfinished: {unfinished.title()}"</p>
       <div class="row">
-        <button on.click={editor.resume(kept)}>"Continue"</button>
-        <button class="ghost" on.click={discard(kept)}>"Discard"</button>
+        <button on.click={editor.resume(unfinished)}>"Continue"</button>
+        <button class="ghost" on.click={discard(unfinished)}>"Discard"</button>
       </div>
     </section>
   }

@@ -4,8 +4,8 @@ import site
 import widgets/dialog
 import widgets/toasts
 import widgets/tooltips
-import ./rules/write_up { Draft }
-import ./views/editor { Editor }
+import ./views/editor
+import ./views/form { OpenForm }
 import ./views/open_trace
 import ./views/case_screen { CaseScreen }
 import ./views/library_screen { LibraryScreen }
@@ -40,9 +40,7 @@ view Page() {
     </nav>
     <button
       class="ghost"
-      on.click={editor.open(Draft {
-        trace: if @screen is :search { open_trace.text_for_form() } else { "" },
-      })}
+      on.click={editor.open_new(if @screen is :search { open_trace.text_for_form() } else { "" })}
     >
       <Icon name={icons.plus}/>"New write-up"
     </button>
@@ -58,7 +56,7 @@ view Page() {
       :case(id) => <CaseScreen id={id}/>
     }
   </main>
-  <Editor/>
+  <OpenForm/>
   <dialog.ConfirmDialog/>
   <toasts.ToastList/>
   <tooltips.Tooltips popup_class="mono"/>

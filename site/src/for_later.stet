@@ -34,7 +34,8 @@ var pending: PendingSave? = none
 
 // The number that the unfinished write-up took, while its save is pending.
 pub live pending_number: Int? = match @pending {
-  some(save) if @unfinished == save.continued and @stored.value.write_ups.has(save.number) => save.number
+  some(save) if @unfinished == save.continued and @stored.value.write_ups.has(save.number) =>
+    save.number
   else => none
 }
 

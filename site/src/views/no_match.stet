@@ -1,7 +1,6 @@
 // What's shown when a paste finds nothing.
 import ../rules/outline { lines_of, telling_steps }
 import ../rules/trace { Trace }
-import ../rules/write_up { Draft }
 import ../sharing
 import ../write_ups
 import ./editor
@@ -29,7 +28,7 @@ pub view NoMatch(trace: Trace) {
         <p>"No write-up shares enough of its telling calls. Shared noise doesn't count."</p>
       </hgroup>
       <div class="row">
-        <button class="primary" on.click={editor.open(Draft { trace: open_trace.text_for_form() })}>
+        <button class="primary" on.click={editor.open_new(open_trace.text_for_form())}>
           "Write it up"
         </button>
         <button on.click={sharing.copy_trace(open_trace.excerpt())}>

@@ -1,7 +1,7 @@
 // Boils a trace down to what's ranked: the kind of its root error, and one chain of calls.
 import ./overflow {
   Loop, Overflow, calls_in, counted_frames, is_loop_of, is_wrapped_in, names, overflow_in,
-  with_wrappers_loop,
+  with_counted_causes, with_wrappers_loop,
 }
 import ./trace { Cause, Frame, Trace }
 
@@ -16,7 +16,7 @@ pub fn chain_of(trace: Trace) -> Chain {
 
   Chain {
     failure: trace.causes.first()?.kind else "",
-    calls: fold_repeats((with_wrappers_loop(trace.causes) else trace.causes).flat_map(calls_of)),
+    calls: fold_repeats(with_counted_causes(trace, causes => causes.flat_map(calls_of))),
   }
 }
 
@@ -130,6 +130,9 @@ pub proof fn same_crash_has_same_chain(deep: Trace, shallow: Trace) {
   prove every at, cause in mine { calls_of(cause) == calls_of(theirs[at]) } by {
     same_cause_has_same_calls(cause, theirs[at])
   }
+
+  prove chain_of(deep).calls == chain_of(shallow).calls
+  prove chain_of(deep).failure == chain_of(shallow).failure
 }
 
 // So whatever such an overflow was calling, and whether or not it's printed with its loop, two runs

@@ -1,9 +1,9 @@
 // Lays out a trace as lines, and two traces side by side.
 import ./chain { calls_of, chain_of }
 import ./library { Library, Standing }
-import ./overflow { with_wrappers_loop }
+import ./overflow { with_counted_causes }
 import ./search { Match }
-import ./trace { Trace }
+import ./trace { Cause, Trace }
 
 // One call of a trace's chain. `times` is how often its cause has it.
 pub data Step {
@@ -25,7 +25,7 @@ pub data Row { left: Line?, right: Line?, is_paired: Bool = false }
 pub fn lines_of(library: Library, trace: Trace) -> List<Line> {
   calls = chain_of(trace).calls
   weights = library.weigh(calls)
-  sightings = last_sightings(trace)
+  sightings = with_counted_causes(trace, last_sightings)
 
   var lines = List<Line>(), position = 0
   for at, cause in trace.causes {
@@ -44,9 +44,9 @@ pub fn lines_of(library: Library, trace: Trace) -> List<Line> {
 type Sighting { cause: Int, place: Text, times: Int }
 
 // A chain keeps the outermost of each call, so that's the one that's shown.
-fn last_sightings(trace: Trace) -> Map<Text, Sighting> {
+fn last_sightings(causes: [Cause]) -> Map<Text, Sighting> {
   var sightings = Map<Text, Sighting>()
-  for at, cause in with_wrappers_loop(trace.causes) else trace.causes {
+  for at, cause in causes {
     counted = Set.of(calls_of(cause))
     for frame in cause.frames {
       if not counted.has(frame.call) { continue }

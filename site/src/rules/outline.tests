@@ -1,5 +1,5 @@
 import ./fixtures
-import ./trace { Cause, Frame }
+import ./trace { Frame }
 import ./write_up { Case }
 
 // Each word is a cause, and each letter a call.

@@ -61,3 +61,57 @@ proof fn is_in_each_turn(frames: [Frame], cycle: Loop, at: Int, start: Int) {
     is_in_each_turn(frames, cycle, at - cycle.size, start)
   }
 }
+
+// Any stretch of a loop that's as long as a turn has just the loop's calls.
+pub proof fn has_the_loops_calls(
+  frames: [Frame],
+  overflow: Overflow,
+  cycle: Loop,
+  from: Int,
+  to: Int,
+) {
+  require is_loop_of(cycle, frames, overflow)
+  require cycle.from <= from and from + cycle.size <= to <= cycle.to
+  claim every call in names(frames)[from..to] { calls_in(cycle, frames).has(call) }
+  claim every call in calls_in(cycle, frames) { names(frames)[from..to].has(call) }
+
+  prove every at in from..to { calls_in(cycle, frames).has(names(frames)[at]) } by {
+    is_in_each_turn(frames, cycle, at, cycle.from)
+  }
+
+  prove every at in cycle.from..cycle.from + cycle.size {
+    names(frames)[from..from + cycle.size].has(names(frames)[at])
+  }
+}
+
+// The range that's counted for a cut-off trace has each of the loop's calls, in a whole one too.
+proof fn each_loop_is_in_range(frames: [Frame], overflow: Overflow, from: Int, to: Int) {
+  require 0 <= from <= to <= frames.size
+  require every cycle: Loop {
+    if is_loop_of(cycle, frames, :cut_off) {
+      cycle.from <= from and from + cycle.size <= to <= cycle.to
+    }
+  }
+
+  claim every cycle: Loop {
+    if is_loop_of(cycle, frames, overflow) {
+      every call in calls_in(cycle, frames) { frames[from..to].any(it => it.call == call) }
+    }
+  }
+
+  prove every cycle: Loop {
+    if is_loop_of(cycle, frames, overflow) {
+      every call in calls_in(cycle, frames) { frames[from..to].any(it => it.call == call) }
+    }
+  } by {
+    prove is_loop_of(cycle, frames, :cut_off)
+    has_the_loops_calls(frames, :cut_off, cycle, from, to)
+  }
+}
+
+// An example, which shows that `is_loop_of` doesn't ask the impossible.
+pub proof fn a_loop_may_have_a_call_under_it(frames: [Frame]) {
+  require names(frames) == ["get", "sum", "visit", "sum", "visit", "sum"]
+  require every frame in frames { frame.times == 1 }
+  claim is_loop_of(Loop { from: 1, to: 5, size: 2 }, frames, :cut_off)
+}

@@ -192,18 +192,14 @@ fn with_plain_gaps(chars: [Char]) -> List<Char> {
 
 fn mask_as_written(chars: [Char]) -> List<Char> {
   claim hides_each_account(result, chars)
-
-  // Only digits are hidden, and only in text that has an account number.
-  claim every at, c in chars { result[at] == c or (is_digit(c) and result[at] == bullet) }
-  claim if has_no_account(chars) { result == chars }
   claim has_no_account(result)
 
-  // A shorter number is left alone, even in text that has an account number.
+  // Only digits are hidden, and a shorter number is left alone.
+  claim every at, c in chars { result[at] == c or (is_digit(c) and result[at] == bullet) }
   claim every at, c in chars { result[at] == c or is_in_account(chars, at) }
 
   var masked = chars.list(), start = 0
   while start < chars.size {
-    invariant if has_no_account(chars) { masked == chars }
     invariant every at, c in chars { masked[at] == c or is_in_account(chars, at) }
     invariant start == 0 or start > chars.size or not is_in_number(chars[start - 1])
     invariant every to in 0..start {

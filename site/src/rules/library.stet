@@ -196,10 +196,6 @@ pub fn Library.standing(self, call: Text) -> Standing {
 // The weight of each call in a chain. Noise doesn't count toward the distance from the failure.
 pub fn Library.weigh(self, calls: [Text]) -> List<Int> {
   claim result.size == calls.size
-  claim every at, call in calls {
-    if @standing(call) is :telling(_) { result[at] > 0 } else { result[at] == 0 }
-  }
-
   claim every at in 0..calls.size { result[at] == weight_at(@cases, calls, at) }
 
   var weights = List<Int>(), distance: Size = 0

@@ -4,7 +4,7 @@ import ../helpers/answers { known, saved_trace, saved_traces }
 import ../helpers/printing { prefixed, renumbered, stamps }
 import ../helpers/samples {
   deadlock, groups, info, out_of_memory, page_traces, push, rates_frames, s3_frames, schema_lock,
-  short_log,
+  short_log, unauthorized,
 }
 import ../rules/crashes { crashes_in }
 import ../rules/log { Log }
@@ -166,13 +166,6 @@ test "an ordinary line with the word 'at' changes nothing, before a trace or aft
   expect listed(log) == ["LockException ×1 at {start}: KE-202 100"]
   expect saved_traces(log) == [schema_lock] and saved_trace(log) == schema_lock
 }
-
-const unauthorized = """
-  HttpError: 401 Unauthorized
-      at checkStatus (/app/node_modules/tellerkit/http.js:19:11)
-      at async Mirror.fetchManifest (/app/node_modules/tellerkit/mirror.js:66:5)
-      at async Widgets.install (/app/node_modules/tellerkit/widgets.js:27:18)
-  """
 
 test "a timestamp with the word 'at' doesn't hide a trace, or what's saved of it" {
   (stamp, trace, row) = each(

@@ -32,6 +32,14 @@ pub const schema_lock = """
       at com.marlow.keystone.run.Migrator.apply(Migrator.java:51)
   """
 
+// This one finds KE-402.
+pub const unauthorized = """
+  HttpError: 401 Unauthorized
+      at checkStatus (/app/node_modules/tellerkit/http.js:19:11)
+      at async Mirror.fetchManifest (/app/node_modules/tellerkit/mirror.js:66:5)
+      at async Widgets.install (/app/node_modules/tellerkit/widgets.js:27:18)
+  """
+
 pub const out_of_memory = """
   java.util.concurrent.ExecutionException: java.lang.OutOfMemoryError: Java heap space
       at com.marlow.feeds.Loader.load(Loader.java:27)

@@ -5,9 +5,9 @@ import ./trace { Cause, Frame, Trace }
 
 part proofs/overflow
 
-// Java and Node print only the top of the stack, and Node just ten frames of it. Python and .NET
-// print it whole, so one with few turns was shortened by hand, and its loop can't be told by
-// counting.
+// Java and Node print only the top of the stack, and Node just ten frames of it. .NET prints it
+// whole, and so does Python at its usual limit. So one of theirs with few turns was shortened by
+// hand, and its loop can't be told by counting.
 pub table Overflow | fewest_turns: Int {
   cut_off          | 2
   whole            | 10

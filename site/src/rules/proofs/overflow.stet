@@ -104,7 +104,6 @@ proof fn each_loop_is_in_range(frames: [Frame], overflow: Overflow, from: Int, t
       every call in calls_in(cycle, frames) { frames[from..to].any(it => it.call == call) }
     }
   } by {
-    prove is_loop_of(cycle, frames, :cut_off)
     has_the_loops_calls(frames, :cut_off, cycle, from, to)
   }
 }
